@@ -1,0 +1,18 @@
+# Notes
+
+## Open questions
+SPEC.md is a short brief, so these were decided here. The owner may want another answer.
+- **Does a preview cover frames that no shot has yet?** Here it does. A show has a declared length, and a frame without a shot isn't ready, so a show with a gap has no complete preview. A report can be asked for a part of the show.
+- **Whose revision is "current"?** Here each frame has its own. It's the artist's version number of the scene, given with the shot or with the latest edit that covered the frame.
+- **Which comes first, spacing or a loaded scene?** Here it's spacing. A loaded scene only decides among frames of the same spacing.
+- **When is a machine lost?** Here it's after two minutes of silence, and not when its connection drops.
+- **Who may do what?** Here artists and machines each have a token, and any artist may change any show.
+
+## Rules that must always hold
+1. A frame is called ready only when every one of its views has been confirmed for its current revision.
+2. A confirmed view is kept until its frame is edited or its shot is dropped. Losing a machine, or the server, requeues only the views that weren't confirmed.
+3. An edit never touches a frame outside its range.
+4. No frame is out with two machines at once, and none is forgotten: each is ready, out with one machine, or waiting for the next.
+5. No frame is handed out while a more widely spaced one waits.
+6. The reports can be trusted. The preview is complete and no finer one is, and a stretch has no frame that isn't ready.
+7. Only an artist changes a show, and only the machine that holds a frame confirms its views.
