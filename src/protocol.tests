@@ -1,0 +1,23 @@
+test "a malformed request is told why" {
+  for (line, reason) in [
+    ("", Rejection.unknown),
+    ("shows", :unknown),
+    ("SHOWS all", :args),
+    ("SHOW orion 100", :args),
+    ("SHOW orion 0 6", :bad),
+    ("SHOW orion 1000001 6", :bad),
+    ("SHOW orion 99999999999999999999 6", :bad),
+    ("SHOW orion 100 0", :bad),
+    ("SHOW orion 100 33", :bad),
+    ("SHOW .. 100 6", :bad),
+    ("SHOW -rf 100 6", :bad),
+    ("SHOW a/b 100 6", :bad),
+  ] {
+    expect rejection_of(line) == reason
+  }
+}
+
+fn rejection_of(line: Str) -> Rejection? {
+  _ = parse(line) catch reason { return reason }
+  none
+}

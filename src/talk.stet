@@ -1,0 +1,55 @@
+// Handles one connection. A change gets its reply only once it's on disk, and a query sees only
+// what's on disk.
+import error
+import net
+import server/listener
+import server/rules
+import ./commands
+import ./protocol
+import ./rejection { Rejection }
+import ./state { database }
+
+const max_line_size = 1_024
+
+pub const options: listener.Options = listener.Options {
+  files_per_connection: 0,
+  idle_timeout: 10m,
+  request_read_timeout: 30s,
+  shutdown_timeout: 4s,
+}
+
+pub fn handle_connection(edit connection: listener.Connection) {
+  loop {
+    connection.mark_idle()  // A shutdown doesn't wait for a connection that is between requests.
+    line = connection.read_line(max_line_size)
+    reply = respond(line) catch e {
+      match e {
+        // The client may be speaking another protocol, so its later lines mustn't run as commands.
+        Rejection(:unknown) => return connection.send("ERR unknown\n")
+        Rejection(reason) => "ERR {reason.name}"
+        error.Error(failure) => {
+          Log.line("can't serve a request: {failure}")
+          return connection.send("ERR down\n")
+        }
+      }
+    }
+
+    connection.send("{reply}\n")
+  }
+}
+
+fn respond(line: [u8]) -> Text {
+  match protocol.parse(line) {
+    :query(query) => commands.answer(database.state(), query)
+    :artist(command) =>
+      database.change(rules.no_caller(), (state, _) => commands.run_for_artist(edit state, command))
+  }
+}
+
+pub fn send_goodbye(socket: net.Conn, reason: listener.EndReason) {
+  match reason {
+    :full => _ = Net.write(socket, "ERR down\n")
+    :too_long => _ = Net.write(socket, "ERR unknown\n")
+    :draining | :idle | :stopped(_) | :closed | :aborted => {}
+  }
+}
