@@ -7,6 +7,7 @@ import system
 import tasks
 import server/listener
 import server/saved_state
+import ./sign_in { Roster }
 import ./state { database }
 import ./talk
 
@@ -14,13 +15,13 @@ data Options is cli.Cli {
   listen: net.Address,  // where artists and render machines connect
 }
 
-fn serve(address: net.Address) {
+fn serve(address: net.Address, roster: Roster) {
   has_listened = listener.serve(
     address.host,
     address.port,
     talk.options,
     port => Console.line("listening on {address.line_with_port(port)}"),
-    connection => talk.handle_connection(edit connection),
+    connection => talk.handle_connection(edit connection, roster),
     talk.send_goodbye,
   )
   if not has_listened { tasks.quit(1) }
@@ -29,5 +30,8 @@ fn serve(address: net.Address) {
 fn main() {
   system.private_file_modes()  // so that this machine's other users can't read what it saves
   options = cli.read<Options>("domequeue")
-  with saved_state.Store = database.open() { database.upkeep().run(() => serve(options.listen)) }
+  roster = sign_in.read_roster()
+  with saved_state.Store = database.open() {
+    database.upkeep().run(() => serve(options.listen, roster))
+  }
 }

@@ -7,6 +7,7 @@ import server/rules
 import ./commands
 import ./protocol
 import ./rejection { Rejection }
+import ./sign_in { Caller, Roster }
 import ./state { database }
 
 const max_line_size = 1_024
@@ -18,11 +19,17 @@ pub const options: listener.Options = listener.Options {
   shutdown_timeout: 4s,
 }
 
-pub fn handle_connection(edit connection: listener.Connection) {
+pub fn handle_connection(edit connection: listener.Connection, roster: Roster) {
+  connection.mark_idle()
+  first_line = connection.read_line(max_line_size)
+  caller =
+    roster.identify(connection.socket, first_line) else return connection.send("ERR denied\n")
+  connection.send("OK\n")
+
   loop {
     connection.mark_idle()  // A shutdown doesn't wait for a connection that is between requests.
     line = connection.read_line(max_line_size)
-    reply = respond(line) catch e {
+    reply = respond(caller, line) catch e {
       match e {
         // The client may be speaking another protocol, so its later lines mustn't run as commands.
         Rejection(:unknown) => return connection.send("ERR unknown\n")
@@ -38,11 +45,13 @@ pub fn handle_connection(edit connection: listener.Connection) {
   }
 }
 
-fn respond(line: [u8]) -> Text {
+fn respond(caller: Caller, line: [u8]) -> Text {
   match protocol.parse(line) {
     :query(query) => commands.answer(database.state(), query)
-    :artist(command) =>
+    :artist(command) => {
+      if caller is not :artist(_) { fail Rejection.denied }
       database.change(rules.no_caller(), (state, _) => commands.run_for_artist(edit state, command))
+    }
   }
 }
 
