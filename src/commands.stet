@@ -1,5 +1,5 @@
-// Carries out each request on a State, and words its reply. Nothing here waits.
-import ./protocol { ArtistCommand, Query }
+// Carries out each command on a State, and words its reply. Nothing here waits.
+import ./protocol { ArtistCommand }
 import ./shows
 import ./state { State }
 
@@ -9,21 +9,9 @@ pub fn run_for_artist(edit state: State, command: ArtistCommand) -> Text {
       shows.add_show(edit state, name, show)
       "OK"
     }
+    :add_shot(shot, revision) => {
+      shows.add_shot(edit state, shot, revision)
+      "OK"
+    }
   }
-}
-
-pub fn answer(state: State, query: Query) -> Text {
-  match query {
-    :shows => listing(state.shows.all()
-      .to_list()
-      .map(((name, show)) => { "{name} {show.length} {show.view_count}" }))
-  }
-}
-
-// A reply of several lines begins with how many follow.
-fn listing(lines: [Text]) -> Text {
-  var reply = "OK {lines.size}"
-  for line in lines { reply.add("\n{line}") }
-
-  reply
 }

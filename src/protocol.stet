@@ -1,29 +1,55 @@
-// Parses a line into a request. README.md describes the commands.
+// Parses a line into a request, and has the forms that replies share. README.md describes the
+// commands.
 import ./rejection { Rejection }
-import ./state { Show }
-import ./terms { Name, ShowLength, ViewCount }
+import ./state { Shot, Show }
+import ./terms { FrameNumber, Name, Revision, ShowLength, Span, View, ViewCount }
 
 pub type Request = query(Query) | artist(ArtistCommand)
 
-pub type Query = | shows
+pub type Query = shows | shots(show: Name) | frame(show: Name, number: FrameNumber)
 
-pub type ArtistCommand = | add_show(name: Name, show: Show)
+pub type ArtistCommand = add_show(name: Name, show: Show) | add_shot(shot: Shot, revision: Revision)
 
 pub fn parse(line: [u8]) -> Request {
   text = line.utf8() else fail Rejection.unknown
   match text.words().list()[..] {
     ["SHOW", name, length, views] => :artist(:add_show(parse_name(name), parse_show(length, views)))
+    ["SHOT", show, name, first, last, scene, revision] => {
+      shot = Shot {
+        show: parse_name(show),
+        name: parse_name(name),
+        span: parse_span(first, last),
+        scene: parse_name(scene),
+      }
+
+      :artist(:add_shot(shot, parse_revision(revision)))
+    }
     ["SHOWS"] => :query(:shows)
+    ["SHOTS", show] => :query(:shots(parse_name(show)))
+    ["FRAME", show, number] => :query(:frame(parse_name(show), parse_frame(number)))
     [word, ..] if is_command(word) => fail Rejection.args
     else => fail Rejection.unknown
   }
 }
 
-fn is_command(word: Str) -> Bool { word is "SHOW" | "SHOWS" }
+fn is_command(word: Str) -> Bool { word is "SHOW" | "SHOT" | "SHOWS" | "SHOTS" | "FRAME" }
 
 fn parse_name(word: Str) -> Name { Name.of(word) else fail Rejection.bad }
 
 fn parse_number(word: Str) -> Int { word.parse_digits(10) else fail Rejection.bad }
+
+fn parse_frame(word: Str) -> FrameNumber {
+  FrameNumber.of(parse_number(word)) else fail Rejection.bad
+}
+
+fn parse_revision(word: Str) -> Revision { Revision.of(parse_number(word)) else fail Rejection.bad }
+
+fn parse_span(first_word: Str, last_word: Str) -> Span {
+  first = parse_frame(first_word)
+  last = parse_frame(last_word)
+  if first > last { fail Rejection.bad }
+  Span { first, last }
+}
 
 fn parse_show(length: Str, views: Str) -> Show {
   Show {
@@ -31,3 +57,15 @@ fn parse_show(length: Str, views: Str) -> Show {
     view_count: ViewCount.of(parse_number(views)) else fail Rejection.bad,
   }
 }
+
+// ## Replies
+
+// A reply of several lines begins with how many follow.
+pub fn listing(lines: [Text]) -> Text {
+  var reply = "OK {lines.size}"
+  for line in lines { reply.add("\n{line}") }
+
+  reply
+}
+
+pub fn views_text(views: [View]) -> Text { views.map(view => "{view}").join(",") }

@@ -12,6 +12,10 @@ test "a malformed request is told why" {
     ("SHOW .. 100 6", :bad),
     ("SHOW -rf 100 6", :bad),
     ("SHOW a/b 100 6", :bad),
+    ("SHOT orion intro 9 8 sky 1", :bad),
+    ("SHOT orion intro -1 8 sky 1", :bad),
+    ("SHOT orion intro 0 1000000 sky 1", :bad),
+    ("SHOT orion intro 0 9 sky 0", :bad),
   ] {
     expect rejection_of(line) == reason
   }

@@ -4,5 +4,8 @@ pub type Rejection =
   | args     // It has the wrong number of arguments.
   | bad      // An argument is malformed, or beyond the server's limits.
   | denied   // The token is wrong, or the command is for the other kind of caller.
+  | missing  // There's no such show or shot, or no shot has that frame.
+  | outside  // A frame is outside its show.
+  | overlap  // Another shot has some of those frames.
   | exists   // That name is taken.
   | full     // The queue has no room for it.

@@ -6,6 +6,7 @@ import server/listener
 import server/rules
 import ./commands
 import ./protocol
+import ./queries
 import ./rejection { Rejection }
 import ./sign_in { Caller, Roster }
 import ./state { database }
@@ -47,7 +48,7 @@ pub fn handle_connection(edit connection: listener.Connection, roster: Roster) {
 
 fn respond(caller: Caller, line: [u8]) -> Text {
   match protocol.parse(line) {
-    :query(query) => commands.answer(database.state(), query)
+    :query(query) => queries.answer(database.state(), query)
     :artist(command) => {
       if caller is not :artist(_) { fail Rejection.denied }
       database.change(rules.no_caller(), (state, _) => commands.run_for_artist(edit state, command))

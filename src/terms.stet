@@ -7,6 +7,23 @@ pub const max_views = 32
 pub type ShowLength = Int where 1 <= it <= max_show_length
 pub type ViewCount = Int where 1 <= it <= max_views
 
+// Frames and views count from 0.
+pub type FrameNumber = Int where 0 <= it < max_show_length
+pub type View = Int where 0 <= it < max_views
+
+// An artist's version number for a scene. A higher one is newer.
+pub type Revision = Int where it >= 1
+
+// Shots are numbered in the order in which they were submitted.
+pub type ShotId = distinct Int
+
+// A range of frames, which includes both ends.
+pub data Span { first: FrameNumber, last: FrameNumber } where first <= last
+
+pub fn Span.length(self) -> Size { @last - @first + 1 }
+pub fn Span.has(self, number: Int) -> Bool { @first <= number <= @last }
+pub fn Span.overlaps(self, other: Span) -> Bool { @first <= other.last and other.first <= @last }
+
 // The name of a show, a shot or a scene. It has no slash and can't begin with a dot or a hyphen, so
 // a machine can safely use it in a path or a command.
 pub type Name = Text where is_name(it)
