@@ -1,7 +1,10 @@
 // Carries out each command on a State, and words its reply. Nothing here waits.
-import ./protocol { ArtistCommand }
+import ./protocol { ArtistCommand, MachineCommand, views_text }
+import ./runs
 import ./shows
-import ./state { State }
+import ./state { Run, State }
+
+const poll_interval = 5s  // How soon a machine with nothing to do should ask again.
 
 pub fn run_for_artist(edit state: State, command: ArtistCommand) -> Text {
   match command {
@@ -14,4 +17,29 @@ pub fn run_for_artist(edit state: State, command: ArtistCommand) -> Text {
       "OK"
     }
   }
+}
+
+pub fn run_for_machine(edit state: State, machine: Str, command: MachineCommand) -> Text {
+  match command {
+    :next => {
+      run = runs.start_next(edit state, machine) else return "WAIT {poll_interval.seconds()}"
+      describe_run(state, run)
+    }
+    :confirm(id, number, view) => {
+      run = runs.held_by(state, machine, id)
+      verdict = if runs.confirm(edit state, run, number, view) { "OK" } else { "STALE" }
+      "{verdict} {runs.frames_left(state, run).size}"
+    }
+  }
+}
+
+// Lists the views that the run has yet to confirm.
+fn describe_run(state: State, run: Run) -> Text {
+  shot = state.shot(run.shot)
+  var reply = "RUN {Int(run.id)} {shot.show} {shot.name} {shot.scene} {run.revision}"
+  for number in runs.frames_left(state, run) {
+    reply.add(" {number}:{views_text(state.frame((run.shot, number)).missing_views())}")
+  }
+
+  reply
 }

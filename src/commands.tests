@@ -3,18 +3,21 @@ import ./queries
 
 type Farm { state: State = State {} }
 
-// Handles an artist's request as talk.stet does. A rejected request's draft is discarded.
-fn Farm.artist(edit self, line: Str) -> Text {
+fn Farm.artist(edit self, line: Str) -> Text { @send("ann", line) }
+
+// Handles a request as talk.stet does. A rejected request's draft is discarded.
+fn Farm.send(edit self, caller: Str, line: Str) -> Text {
   var draft = copy @state
-  reply = respond(edit draft, line) catch reason { return "ERR {reason.name}" }
+  reply = respond(edit draft, caller, line) catch reason { return "ERR {reason.name}" }
   @state = draft
   reply
 }
 
-fn respond(edit state: State, line: Str) -> Text {
+fn respond(edit state: State, caller: Str, line: Str) -> Text {
   match protocol.parse(line) {
     :query(query) => queries.answer(state, query)
     :artist(command) => run_for_artist(edit state, command)
+    :machine(command) => run_for_machine(edit state, caller, command)
   }
 }
 
@@ -58,4 +61,53 @@ test "a shot has to fit in a free part of its show" {
   ] {
     expect farm.artist(line) == reply
   }
+}
+
+// ## Runs
+
+test "frames go out from the most widely spaced to the closest, across all the shots" {
+  var farm = farm_after(["SHOW orion 9 1", "SHOT orion a 0 4 sky 1", "SHOT orion b 5 8 sky 1"])
+  order =
+    List.filled_by(9, i => farm.send("m{i}", "NEXT").cut_last(' ').1.map(word => "{word}") else "")
+  expect order.join(" ") == "0:0 8:0 4:0 2:0 6:0 1:0 3:0 5:0 7:0"
+  expect farm.send("late", "NEXT") == "WAIT 5"
+}
+
+test "a frame is ready once each view is confirmed, and a repeat doesn't count twice" {
+  var farm = farm_after(["SHOW orion 1 2", "SHOT orion a 0 0 sky 7"])
+  expect farm.send("m0", "NEXT") == "RUN 1 orion a sky 7 0:0,1"
+  for _ in 0..2 { expect farm.send("m0", "DONE 1 0 1") == "OK 1" }
+  expect farm.artist("FRAME orion 0") == "OK a 7 rendering 0"
+
+  for _ in 0..2 { expect farm.send("m0", "DONE 1 0 0") == "OK 0" }
+  expect farm.artist("FRAME orion 0") == "OK a 7 ready"
+  expect farm.artist("SHOTS orion") == "OK 1\na 0 0 sky 1"
+  expect farm.send("m0", "NEXT") == "WAIT 5"
+}
+
+test "a frame may have 32 views" {
+  var farm = farm_after(["SHOW orion 1 32", "SHOT orion a 0 0 sky 1"])
+  _ = farm.send("m0", "NEXT")
+  for view in 0..31 { expect farm.send("m0", "DONE 1 0 {view}") == "OK 1" }
+  expect farm.artist("FRAME orion 0") == "OK a 1 rendering 31"
+  expect farm.send("m0", "DONE 1 0 31") == "OK 0"
+}
+
+test "a machine can only confirm what it was given" {
+  var farm = farm_after(["SHOW orion 2 2", "SHOT orion a 0 1 sky 1"])
+  expect farm.send("m0", "NEXT") == "RUN 1 orion a sky 1 0:0,1"
+  expect farm.send("m1", "DONE 1 0 0") == "ERR gone"
+  expect farm.send("m1", "NEXT") == "RUN 2 orion a sky 1 1:0,1"
+  expect farm.send("m1", "DONE 1 0 0") == "ERR gone"
+  expect farm.send("m1", "DONE 2 0 0") == "ERR outside"
+  expect farm.send("m1", "DONE 2 1 2") == "ERR outside"
+  expect farm.artist("FRAME orion 0") == "OK a 1 rendering 0,1"
+}
+
+test "a machine that asks again gives up its run, but not the views that it confirmed" {
+  var farm = farm_after(["SHOW orion 1 3", "SHOT orion a 0 0 sky 1"])
+  expect farm.send("m0", "NEXT") == "RUN 1 orion a sky 1 0:0,1,2"
+  expect farm.send("m0", "DONE 1 0 1") == "OK 1"
+  expect farm.send("m0", "NEXT") == "RUN 2 orion a sky 1 0:0,2"
+  expect farm.send("m0", "DONE 1 0 0") == "ERR gone"
 }

@@ -2,18 +2,19 @@
 must not panic
 
 import server/store
-import ./terms { Revision, View, ViewCount }
+import ./terms { Revision, RunId, View, ViewCount }
 
 pub type Frame {
   pub readonly revision: Revision,
   pub readonly view_count: ViewCount,
+  pub readonly run: RunId? = none,  // The run that has it, or that finished it.
   missing: u64,  // It has a bit for each view that hasn't been confirmed for this revision.
 } where missing < u64(1) << view_count
 
 pub Frame is store.Row, Equal
 
 pub fn Frame.new(revision: Revision, view_count: ViewCount) -> Frame {
-  claim result.revision == revision and result.view_count == view_count
+  claim result.revision == revision and result.view_count == view_count and result.run is none
   claim every view in 0..terms.max_views { result.lacks(view) == (view < view_count) }
 
   Frame { revision, view_count, missing: (u64(1) << view_count) - 1 }
@@ -35,4 +36,36 @@ pub fn Frame.is_ready(self) -> Bool {
   claim result == every view in 0..terms.max_views { not @lacks(view) }
 
   @missing == 0
+}
+
+pub fn Frame.is_waiting(self) -> Bool { @run is none and not @is_ready() }
+
+pub fn Frame.assign(edit self, run: RunId) {
+  require @is_waiting()
+  claim self == Frame { ..old self, run }
+
+  @run = run
+}
+
+// Puts the frame back in the queue, if that run has it.
+pub fn Frame.release(edit self, run: RunId) {
+  // The views that were confirmed are kept.
+  claim self == if old @run == run { Frame { ..old self, run: none } } else { old self }
+
+  if @run == run { @run = none }
+}
+
+// Records a view that a run rendered at a revision, and returns whether it counts.
+pub fn Frame.confirm(edit self, run: RunId, revision: Revision, view: View) -> Bool {
+  // A view counts exactly when it's of the current revision, and from the run that has the frame.
+  claim result == (old @run == run and old @revision == revision)
+  claim every other in 0..terms.max_views {
+    @lacks(other) == ((old self).lacks(other) and not (result and other == view))
+  }
+
+  claim @run == old @run and @revision == old @revision and @view_count == old @view_count
+
+  if @run != run or @revision != revision { return false }
+  @missing &= ~(u64(1) << view)
+  true
 }

@@ -1,4 +1,5 @@
 // These tests run the real main on a simulated network, disk and clock.
+import tasks
 import server/scenarios { close, power_loss, start, write_bytes }
 
 with scenarios
@@ -29,6 +30,15 @@ fn call(name: Str, request: Str) -> Text {
   reply = if send(name, greeting_of(name)) == "OK" { send(name, request) } else { "" }
   close(name)
   reply
+}
+
+// Begins with the show orion, which is all one shot.
+fn with_shot(length: Int, view_count: Int, scenario: fn()) {
+  with_server(() => {
+    expect call("ann", "SHOW orion {length} {view_count}") == "OK"
+    expect call("ann", "SHOT orion a 0 {length - 1} sky 1") == "OK"
+    scenario()
+  })
 }
 
 test "a show survives a power failure" {
@@ -72,5 +82,37 @@ test "a machine may read the shows, but not change them" {
   with_server(() => {
     expect call("m0", "SHOW orion 100 6") == "ERR denied"
     expect call("m0", "SHOWS") == "OK 0"
+  })
+}
+
+test "an artist can't take a run or confirm a view" {
+  with_shot(1, 1, () => {
+    expect call("ann", "NEXT") == "ERR denied"
+    expect call("m0", "NEXT") == "RUN 1 orion a sky 1 0:0"
+    expect call("ann", "DONE 1 0 0") == "ERR denied"
+  })
+}
+
+test "machines that ask at once get different frames" {
+  with_shot(2, 1, () => {
+    replies = simulate(only: [], () => tasks.map_index(3, i => call("m{i}", "NEXT")))
+    expect replies.sorted() == ["RUN 1 orion a sky 1 0:0", "RUN 2 orion a sky 1 1:0", "WAIT 5"]
+  })
+}
+
+// This runs many times, each with a different crash, power loss or disk fault inside `simulate`.
+test "whatever fails, an acknowledged view is kept, and the machine can carry on" {
+  with_shot(1, 2, () => {
+    expect call("m0", "NEXT") == "RUN 1 orion a sky 1 0:0,1"
+    reply = simulate(() => call("m0", "DONE 1 0 0"))
+
+    frame = call("ann", "FRAME orion 0")
+    expect frame == "OK a 1 rendering 1" or (frame == "OK a 1 rendering 0,1" and reply != "OK 1")
+    expect call("m0", "DONE 1 0 0") == "OK 1"
+    expect call("m0", "DONE 1 0 1") == "OK 0"
+
+    power_loss()
+    start([])
+    expect call("ann", "FRAME orion 0") == "OK a 1 ready"
   })
 }

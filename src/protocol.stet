@@ -2,13 +2,15 @@
 // commands.
 import ./rejection { Rejection }
 import ./state { Shot, Show }
-import ./terms { FrameNumber, Name, Revision, ShowLength, Span, View, ViewCount }
+import ./terms { FrameNumber, Name, Revision, RunId, ShowLength, Span, View, ViewCount }
 
-pub type Request = query(Query) | artist(ArtistCommand)
+pub type Request = query(Query) | artist(ArtistCommand) | machine(MachineCommand)
 
 pub type Query = shows | shots(show: Name) | frame(show: Name, number: FrameNumber)
 
 pub type ArtistCommand = add_show(name: Name, show: Show) | add_shot(shot: Shot, revision: Revision)
+
+pub type MachineCommand = next | confirm(run: RunId, number: FrameNumber, view: View)
 
 pub fn parse(line: [u8]) -> Request {
   text = line.utf8() else fail Rejection.unknown
@@ -24,6 +26,9 @@ pub fn parse(line: [u8]) -> Request {
 
       :artist(:add_shot(shot, parse_revision(revision)))
     }
+    ["NEXT"] => :machine(:next)
+    ["DONE", run, number, view] =>
+      :machine(:confirm(parse_run(run), parse_frame(number), parse_view(view)))
     ["SHOWS"] => :query(:shows)
     ["SHOTS", show] => :query(:shots(parse_name(show)))
     ["FRAME", show, number] => :query(:frame(parse_name(show), parse_frame(number)))
@@ -32,7 +37,9 @@ pub fn parse(line: [u8]) -> Request {
   }
 }
 
-fn is_command(word: Str) -> Bool { word is "SHOW" | "SHOT" | "SHOWS" | "SHOTS" | "FRAME" }
+fn is_command(word: Str) -> Bool {
+  word is "SHOW" | "SHOT" | "NEXT" | "DONE" | "SHOWS" | "SHOTS" | "FRAME"
+}
 
 fn parse_name(word: Str) -> Name { Name.of(word) else fail Rejection.bad }
 
@@ -41,6 +48,10 @@ fn parse_number(word: Str) -> Int { word.parse_digits(10) else fail Rejection.ba
 fn parse_frame(word: Str) -> FrameNumber {
   FrameNumber.of(parse_number(word)) else fail Rejection.bad
 }
+
+fn parse_view(word: Str) -> View { View.of(parse_number(word)) else fail Rejection.bad }
+
+fn parse_run(word: Str) -> RunId { RunId(parse_number(word)) }
 
 fn parse_revision(word: Str) -> Revision { Revision.of(parse_number(word)) else fail Rejection.bad }
 

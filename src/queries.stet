@@ -34,6 +34,7 @@ fn describe_frame(state: State, show: Name, number: FrameNumber) -> Text {
   (id, shot) = state.shots_of(show).first_where(((_, each)) => each.span.has(number))
     else fail Rejection.missing
   frame = state.frame((id, number))
-  progress = if frame.is_ready() { "ready" } else { "waiting {views_text(frame.missing_views())}" }
-  "OK {shot.name} {frame.revision} {progress}"
+  if frame.is_ready() { return "OK {shot.name} {frame.revision} ready" }
+  stage = if frame.is_waiting() { "waiting" } else { "rendering" }
+  "OK {shot.name} {frame.revision} {stage} {views_text(frame.missing_views())}"
 }

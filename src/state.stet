@@ -2,8 +2,9 @@
 import server/saved_state
 import server/store
 import ./frames { Frame }
+import ./passes { Pass }
 import ./rejection { Rejection }
-import ./terms { FrameNumber, Name, ShotId, ShowLength, Span, ViewCount }
+import ./terms { FrameNumber, Name, Revision, RunId, ShotId, ShowLength, Span, ViewCount }
 
 pub data Show { length: ShowLength, view_count: ViewCount }
 
@@ -22,11 +23,25 @@ pub ShotIndexes is store.Indexes<ShotId, Shot> {
 // A frame's number counts from the start of its show, and not of its shot.
 pub type FrameKey = (ShotId, FrameNumber)
 
+// This index is the queue. It's worked out from the rows, so no change can leave a frame out of it.
+pub data FrameIndexes { waiting: store.Index<(Pass, ShotId)> }
+
+pub FrameIndexes is store.Indexes<FrameKey, Frame> {
+  fn add_keys(edit self, key: FrameKey, frame: Frame) {
+    if frame.is_waiting() { @waiting.add((passes.pass_of(key.1), key.0)) }
+  }
+}
+
+// The frames that a machine was given. They're all of one shot, one pass and one revision.
+pub data Run { id: RunId, shot: ShotId, revision: Revision, frames: List<FrameNumber> }
+
 pub data State {
   shows: store.Table<Name, Show> = store.Table(),
   shots: store.Table<ShotId, Shot, store.InMemory, ShotIndexes> = store.Table(),
-  frames: store.Table<FrameKey, Frame> = store.Table(),
+  frames: store.Table<FrameKey, Frame, store.InMemory, FrameIndexes> = store.Table(),
+  runs: store.Table<Text, Run> = store.Table(),  // by the name of the machine
   next_shot: ShotId = ShotId(1),
+  next_run: RunId = RunId(1),
 }
 
 pub State is store.Tables
@@ -38,6 +53,10 @@ pub State is saved_state.Stored {
 }
 
 pub fn State.show(self, name: Name) -> Show { @shows.get(name) else fail Rejection.missing }
+
+pub fn State.shot(self, id: ShotId) -> Shot {
+  @shots.get(id) else panic("a frame or a run never outlives its shot")
+}
 
 pub fn State.find_shot(self, show: Name, name: Name) -> (ShotId, Shot)? {
   @shots.find(it => it.name, (show, name))
@@ -51,4 +70,22 @@ pub fn State.shots_of(self, show: Name) -> List<(ShotId, Shot)> {
 // Every frame in a shot's span has a row.
 pub fn State.frame(self, key: FrameKey) -> Frame {
   @frames.get(key) else panic("the frame is in one of the queue's shots")
+}
+
+pub fn State.edit_frame(edit self, key: FrameKey, make_edit: fn(edit Frame)) {
+  var frame = @frame(key)
+  make_edit(edit frame)
+  @frames.put(key, frame)
+}
+
+// Returns the coarsest pass that has a frame waiting, and the oldest shot that has one of those.
+pub fn State.first_waiting(self) -> (Pass, ShotId)? {
+  var waiting = @frames.all_by(it => it.waiting)
+  (shot, number) = (try waiting.next()).key()
+  (passes.pass_of(number), shot)
+}
+
+// Returns the first of a shot's frames that are waiting in a pass.
+pub fn State.waiting_frames(self, pass: Pass, shot: ShotId, limit: Int) -> List<FrameNumber> {
+  @frames.all_with_key(it => it.waiting, (pass, shot)).limit(limit).map(row => row.key().1)
 }

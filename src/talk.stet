@@ -53,6 +53,13 @@ fn respond(caller: Caller, line: [u8]) -> Text {
       if caller is not :artist(_) { fail Rejection.denied }
       database.change(rules.no_caller(), (state, _) => commands.run_for_artist(edit state, command))
     }
+    :machine(command) => {
+      :machine(name) = caller else fail Rejection.denied
+      database.change(
+        rules.no_caller(),
+        (state, _) => commands.run_for_machine(edit state, name, command),
+      )
+    }
   }
 }
 

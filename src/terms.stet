@@ -17,6 +17,8 @@ pub type Revision = Int where it >= 1
 // Shots are numbered in the order in which they were submitted.
 pub type ShotId = distinct Int
 
+pub type RunId = distinct Int
+
 // A range of frames, which includes both ends.
 pub data Span { first: FrameNumber, last: FrameNumber } where first <= last
 
