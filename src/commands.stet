@@ -1,5 +1,6 @@
 // Carries out each command on a State, and words its reply. Nothing here waits.
 import ./protocol { ArtistCommand, MachineCommand, views_text }
+import ./rejection { Rejection }
 import ./runs
 import ./shows
 import ./state { Run, State }
@@ -16,10 +17,21 @@ pub fn run_for_artist(edit state: State, command: ArtistCommand) -> Text {
       shows.add_shot(edit state, shot, revision)
       "OK"
     }
+    :recall(machine) => {
+      if not state.runs.has(machine) { fail Rejection.missing }
+      runs.end(edit state, machine)
+      "OK"
+    }
   }
 }
 
-pub fn run_for_machine(edit state: State, machine: Str, command: MachineCommand) -> Text {
+pub fn run_for_machine(
+  edit state: State,
+  machine: Str,
+  command: MachineCommand,
+  now: MonotonicTime,
+) -> Text {
+  runs.hear_from(edit state, machine, now)
   match command {
     :next => {
       run = runs.start_next(edit state, machine) else return "WAIT {poll_interval.seconds()}"
@@ -29,6 +41,11 @@ pub fn run_for_machine(edit state: State, machine: Str, command: MachineCommand)
       run = runs.held_by(state, machine, id)
       verdict = if runs.confirm(edit state, run, number, view) { "OK" } else { "STALE" }
       "{verdict} {runs.frames_left(state, run).size}"
+    }
+    :heartbeat(id) => describe_run(state, runs.held_by(state, machine, id))
+    :leave => {
+      runs.end(edit state, machine)
+      "OK"
     }
   }
 }

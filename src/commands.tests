@@ -17,7 +17,7 @@ fn respond(edit state: State, caller: Str, line: Str) -> Text {
   match protocol.parse(line) {
     :query(query) => queries.answer(state, query)
     :artist(command) => run_for_artist(edit state, command)
-    :machine(command) => run_for_machine(edit state, caller, command)
+    :machine(command) => run_for_machine(edit state, caller, command, Clock.monotonic())
   }
 }
 
@@ -110,4 +110,21 @@ test "a machine that asks again gives up its run, but not the views that it conf
   expect farm.send("m0", "DONE 1 0 1") == "OK 1"
   expect farm.send("m0", "NEXT") == "RUN 2 orion a sky 1 0:0,2"
   expect farm.send("m0", "DONE 1 0 0") == "ERR gone"
+}
+
+test "a heartbeat lists what's left, and a run that's left or recalled goes back in the queue" {
+  var farm = farm_after(["SHOW orion 1 3", "SHOT orion a 0 0 sky 1"])
+  _ = farm.send("m0", "NEXT")
+  expect farm.send("m0", "DONE 1 0 0") == "OK 1"
+  expect farm.send("m0", "BEAT 1") == "RUN 1 orion a sky 1 0:1,2"
+  expect farm.artist("RUNS") == "OK 1\nm0 1 orion a 1"
+
+  expect farm.send("m0", "LEAVE") == "OK"
+  expect farm.artist("FRAME orion 0") == "OK a 1 waiting 1,2"
+
+  expect farm.send("m1", "NEXT") == "RUN 2 orion a sky 1 0:1,2"
+  expect farm.artist("RECALL m1") == "OK"
+  expect farm.artist("RECALL m1") == "ERR missing"
+  expect farm.send("m1", "BEAT 2") == "ERR gone"
+  expect farm.artist("FRAME orion 0") == "OK a 1 waiting 1,2"
 }

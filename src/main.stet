@@ -10,6 +10,7 @@ import server/saved_state
 import ./sign_in { Roster }
 import ./state { database }
 import ./talk
+import ./watchdog
 
 data Options is cli.Cli {
   listen: net.Address,  // where artists and render machines connect
@@ -23,6 +24,7 @@ fn serve(address: net.Address, roster: Roster) {
     port => Console.line("listening on {address.line_with_port(port)}"),
     connection => talk.handle_connection(edit connection, roster),
     talk.send_goodbye,
+    background: watchdog.watch,
   )
   if not has_listened { tasks.quit(1) }
 }

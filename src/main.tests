@@ -1,6 +1,7 @@
 // These tests run the real main on a simulated network, disk and clock.
+import sim
 import tasks
-import server/scenarios { close, power_loss, start, write_bytes }
+import server/scenarios { close, kill, move_clock, power_loss, start, wait, write_bytes }
 
 with scenarios
 
@@ -114,5 +115,58 @@ test "whatever fails, an acknowledged view is kept, and the machine can carry on
     power_loss()
     start([])
     expect call("ann", "FRAME orion 0") == "OK a 1 ready"
+  })
+}
+
+test "a lost machine's confirmed views are kept, and only the rest are requeued" {
+  with_shot(1, 3, () => {
+    expect call("m0", "NEXT") == "RUN 1 orion a sky 1 0:0,1,2"
+    expect call("m0", "DONE 1 0 1") == "OK 1"
+    wait(118s)
+    expect call("m1", "NEXT") == "WAIT 5"
+
+    wait(8s)
+    expect call("m1", "NEXT") == "RUN 2 orion a sky 1 0:0,2"
+    expect call("m0", "DONE 1 0 0") == "ERR gone"
+  })
+}
+
+test "heartbeats keep a run through a slow view, whatever the date does" {
+  with_shot(1, 1, () => {
+    _ = call("m0", "NEXT")
+    for _ in 0..3 {
+      move_clock(1h)
+      wait(100s)
+      expect call("m0", "BEAT 1") == "RUN 1 orion a sky 1 0:0"
+    }
+  })
+}
+
+test "after an outage, each machine has two minutes to call" {
+  with_shot(2, 1, () => {
+    for machine in ["m0", "m1"] { _ = call(machine, "NEXT") }
+    kill()
+    wait(5m)
+    start([])
+
+    wait(110s)
+    expect call("m0", "BEAT 1") == "RUN 1 orion a sky 1 0:0"
+    wait(20s)
+    expect call("ann", "RUNS") == "OK 1\nm0 1 orion a 1"
+  })
+}
+
+test "a view that arrives as its machine is given up on is either kept or refused" {
+  with_shot(1, 2, () => {
+    _ = call("m0", "NEXT")
+    wait(119s)
+    reply = simulate(only: [], () => {
+      wait(Sim.below(70) * 100ms)
+      call("m0", "DONE 1 0 0")
+    })
+
+    wait(10s)
+    outcome = (reply, call("ann", "FRAME orion 0"))
+    expect outcome is ("OK 1", "OK a 1 rendering 1") | ("ERR gone", "OK a 1 waiting 0,1")
   })
 }

@@ -6,11 +6,18 @@ import ./terms { FrameNumber, Name, Revision, RunId, ShowLength, Span, View, Vie
 
 pub type Request = query(Query) | artist(ArtistCommand) | machine(MachineCommand)
 
-pub type Query = shows | shots(show: Name) | frame(show: Name, number: FrameNumber)
+pub type Query = shows | runs | shots(show: Name) | frame(show: Name, number: FrameNumber)
 
-pub type ArtistCommand = add_show(name: Name, show: Show) | add_shot(shot: Shot, revision: Revision)
+pub type ArtistCommand =
+  | add_show(name: Name, show: Show)
+  | add_shot(shot: Shot, revision: Revision)
+  | recall(machine: Name)
 
-pub type MachineCommand = next | confirm(run: RunId, number: FrameNumber, view: View)
+pub type MachineCommand =
+  | next
+  | confirm(run: RunId, number: FrameNumber, view: View)
+  | heartbeat(run: RunId)
+  | leave
 
 pub fn parse(line: [u8]) -> Request {
   text = line.utf8() else fail Rejection.unknown
@@ -26,9 +33,13 @@ pub fn parse(line: [u8]) -> Request {
 
       :artist(:add_shot(shot, parse_revision(revision)))
     }
+    ["RECALL", machine] => :artist(:recall(parse_name(machine)))
     ["NEXT"] => :machine(:next)
     ["DONE", run, number, view] =>
       :machine(:confirm(parse_run(run), parse_frame(number), parse_view(view)))
+    ["BEAT", run] => :machine(:heartbeat(parse_run(run)))
+    ["LEAVE"] => :machine(:leave)
+    ["RUNS"] => :query(:runs)
     ["SHOWS"] => :query(:shows)
     ["SHOTS", show] => :query(:shots(parse_name(show)))
     ["FRAME", show, number] => :query(:frame(parse_name(show), parse_frame(number)))
@@ -38,7 +49,8 @@ pub fn parse(line: [u8]) -> Request {
 }
 
 fn is_command(word: Str) -> Bool {
-  word is "SHOW" | "SHOT" | "NEXT" | "DONE" | "SHOWS" | "SHOTS" | "FRAME"
+  word is "SHOW" | "SHOT" | "RECALL" | "NEXT" | "DONE" | "BEAT" | "LEAVE" | "RUNS" | "SHOWS"
+    | "SHOTS" | "FRAME"
 }
 
 fn parse_name(word: Str) -> Name { Name.of(word) else fail Rejection.bad }

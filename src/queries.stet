@@ -1,12 +1,14 @@
 // Answers the requests that only read.
 import ./protocol { listing, Query, views_text }
 import ./rejection { Rejection }
+import ./runs
 import ./state { State }
 import ./terms { FrameNumber, Name }
 
 pub fn answer(state: State, query: Query) -> Text {
   match query {
     :shows => list_shows(state)
+    :runs => list_runs(state)
     :shots(show) => list_shots(state, show)
     :frame(show, number) => describe_frame(state, show, number)
   }
@@ -15,6 +17,13 @@ pub fn answer(state: State, query: Query) -> Text {
 fn list_shows(state: State) -> Text {
   shows = state.shows.all().to_list()
   listing(shows.map(((name, show)) => "{name} {show.length} {show.view_count}"))
+}
+
+fn list_runs(state: State) -> Text {
+  listing(state.runs.all().to_list().map(((machine, run)) => {
+    shot = state.shot(run.shot)
+    "{machine} {Int(run.id)} {shot.show} {shot.name} {runs.frames_left(state, run).size}"
+  }))
 }
 
 fn list_shots(state: State, show: Name) -> Text {

@@ -4,7 +4,7 @@ pub type Rejection =
   | args     // It has the wrong number of arguments.
   | bad      // An argument is malformed, or beyond the server's limits.
   | denied   // The token is wrong, or the command is for the other kind of caller.
-  | missing  // There's no such show or shot, or no shot has that frame.
+  | missing  // There's no such show, shot or run, or no shot has that frame.
   | outside  // A frame is outside its show or its run, or the show has no such view.
   | overlap  // Another shot has some of those frames.
   | gone     // That isn't this machine's run, or no longer is.

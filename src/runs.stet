@@ -1,7 +1,11 @@
 // Hands frames out to machines, and takes their views in. A machine has at most one run.
 import ./rejection { Rejection }
-import ./state { Run, State }
+import ./state { Machine, Run, State }
 import ./terms { FrameNumber, RunId, View }
+
+pub fn hear_from(edit state: State, machine: Str, now: MonotonicTime) {
+  state.machines.put(machine, Machine { heard: now })
+}
 
 // Ends the machine's last run, and starts another unless there's nothing for it to do.
 pub fn start_next(edit state: State, machine: Str) -> Run? {

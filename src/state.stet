@@ -35,11 +35,15 @@ pub FrameIndexes is store.Indexes<FrameKey, Frame> {
 // The frames that a machine was given. They're all of one shot, one pass and one revision.
 pub data Run { id: RunId, shot: ShotId, revision: Revision, frames: List<FrameNumber> }
 
+// What's known of a machine that has called since the server started.
+pub data Machine { heard: MonotonicTime }
+
 pub data State {
   shows: store.Table<Name, Show> = store.Table(),
   shots: store.Table<ShotId, Shot, store.InMemory, ShotIndexes> = store.Table(),
   frames: store.Table<FrameKey, Frame, store.InMemory, FrameIndexes> = store.Table(),
   runs: store.Table<Text, Run> = store.Table(),  // by the name of the machine
+  machines: store.Table<Text, Machine, store.Unsaved> = store.Table(),
   next_shot: ShotId = ShotId(1),
   next_run: RunId = RunId(1),
 }

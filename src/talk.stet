@@ -57,7 +57,7 @@ fn respond(caller: Caller, line: [u8]) -> Text {
       :machine(name) = caller else fail Rejection.denied
       database.change(
         rules.no_caller(),
-        (state, _) => commands.run_for_machine(edit state, name, command),
+        (state, _) => commands.run_for_machine(edit state, name, command, Clock.monotonic()),
       )
     }
   }
