@@ -17,6 +17,8 @@ pub fn run_for_artist(edit state: State, command: ArtistCommand) -> Text {
       shows.add_shot(edit state, shot, revision)
       "OK"
     }
+    :edit_shot(show, shot, span, revision) =>
+      "OK {shows.edit_shot(edit state, show, shot, span, revision)}"
     :recall(machine) => {
       if not state.runs.has(machine) { fail Rejection.missing }
       runs.end(edit state, machine)

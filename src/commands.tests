@@ -28,6 +28,35 @@ fn farm_after(lines: [Str]) -> Farm {
   farm
 }
 
+// Takes the machine's next run, confirms all of it, and returns its frames.
+fn Farm.render(edit self, machine: Str) -> List<Int> {
+  reply = @send(machine, "NEXT")
+  words = reply.words().list()
+  ["RUN", id, ..] = words else return []
+
+  var numbers = List<Int>()
+  for item in words[6..] {
+    (number, views) = item.cut(':')
+    for view in (views else panic("no views")).split(',') {
+      expect @send(machine, "DONE {id} {number} {view}").starts_with("OK")
+    }
+
+    numbers.push(number.to_int() else panic("no frame"))
+  }
+
+  numbers
+}
+
+// Renders all that's waiting, and returns the frames in the order that they went out.
+fn Farm.render_all(edit self) -> List<Int> {
+  var numbers = List<Int>()
+  loop {
+    run = @render("m0")
+    if run.is_empty() { return numbers }
+    numbers.append(run)
+  }
+}
+
 // ## Shots
 
 test "a show's shots are listed in the order in which they play" {
@@ -127,4 +156,48 @@ test "a heartbeat lists what's left, and a run that's left or recalled goes back
   expect farm.artist("RECALL m1") == "ERR missing"
   expect farm.send("m1", "BEAT 2") == "ERR gone"
   expect farm.artist("FRAME orion 0") == "OK a 1 waiting 1,2"
+}
+
+// ## Edits
+
+test "an edit requeues its range and nothing else, widest frames first" {
+  var farm = farm_after(["SHOW orion 20 2", "SHOT orion a 0 9 sky 1", "SHOT orion b 10 19 sky 1"])
+  expect farm.render_all().size == 20
+  expect farm.artist("EDIT orion a 5 9 2") == "OK 5"
+  expect farm.artist("FRAME orion 4") == "OK a 1 ready"
+  expect farm.artist("FRAME orion 5") == "OK a 2 waiting 0,1"
+  expect farm.render_all() == [8, 6, 5, 7, 9]
+}
+
+test "views from two revisions never make a frame ready" {
+  var farm = farm_after(["SHOW orion 1 2", "SHOT orion a 0 0 sky 1"])
+  _ = farm.send("m0", "NEXT")
+  expect farm.send("m0", "DONE 1 0 0") == "OK 1"
+  expect farm.artist("EDIT orion a 0 0 2") == "OK 1"
+  expect farm.send("m0", "BEAT 1") == "RUN 1 orion a sky 1"
+
+  expect farm.send("m1", "NEXT") == "RUN 2 orion a sky 2 0:0,1"
+  expect farm.send("m1", "DONE 2 0 0") == "OK 1"
+  expect farm.send("m0", "DONE 1 0 1") == "STALE 0"
+  expect farm.send("m0", "LEAVE") == "OK"
+  expect farm.artist("FRAME orion 0") == "OK a 2 rendering 1"
+}
+
+test "a repeated edit loses no work, and one revision may touch two ranges" {
+  var farm = farm_after(["SHOW orion 10 1", "SHOT orion a 0 9 sky 1"])
+  expect farm.artist("EDIT orion a 2 4 2") == "OK 3"
+  _ = farm.render_all()
+  expect farm.artist("EDIT orion a 2 4 2") == "OK 0"
+  expect farm.artist("EDIT orion a 4 5 2") == "OK 1"
+  expect farm.render_all() == [5]
+}
+
+test "an edit is refused whole if it leaves its shot, or is older than one of its frames" {
+  var farm = farm_after(["SHOW orion 10 1", "SHOT orion a 2 7 sky 1"])
+  expect farm.artist("EDIT orion a 5 5 3") == "OK 1"
+  expect farm.artist("EDIT orion a 2 5 2") == "ERR stale"
+  expect farm.artist("EDIT orion a 1 5 4") == "ERR outside"
+  expect farm.artist("EDIT orion a 2 8 4") == "ERR outside"
+  expect farm.artist("EDIT orion b 2 7 4") == "ERR missing"
+  expect farm.artist("FRAME orion 2") == "OK a 1 waiting 0"
 }

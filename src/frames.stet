@@ -69,3 +69,14 @@ pub fn Frame.confirm(edit self, run: RunId, revision: Revision, view: View) -> B
   @missing &= ~(u64(1) << view)
   true
 }
+
+// Starts the frame again at a newer revision.
+pub fn Frame.revise(edit self, revision: Revision) {
+  require revision > @revision
+
+  // No view of the old revision is kept, and the run that was rendering it loses the frame.
+  claim @revision == revision and @view_count == old @view_count and @run is none
+  claim every view in 0..terms.max_views { @lacks(view) == (view < @view_count) }
+
+  self = Frame(revision, @view_count)
+}

@@ -170,3 +170,23 @@ test "a view that arrives as its machine is given up on is either kept or refuse
     expect outcome is ("OK 1", "OK a 1 rendering 1") | ("ERR gone", "OK a 1 waiting 0,1")
   })
 }
+
+test "an edit that races a frame's last view always leaves the frame to be rendered again" {
+  with_shot(1, 1, () => {
+    _ = call("m0", "NEXT")
+    (confirmed, edited) = simulate(only: [], () => {
+      tasks.all(() => call("m0", "DONE 1 0 0"), () => call("ann", "EDIT orion a 0 0 2"))
+    })
+
+    expect confirmed is "OK 0" | "STALE 0" and edited == "OK 1"
+    expect call("ann", "FRAME orion 0") == "OK a 2 waiting 0"
+  })
+}
+
+test "an edit that's refused partway through its range changes nothing" {
+  with_shot(4, 1, () => {
+    expect call("ann", "EDIT orion a 3 3 5") == "OK 1"
+    expect call("ann", "EDIT orion a 0 3 2") == "ERR stale"
+    expect call("ann", "FRAME orion 0") == "OK a 1 waiting 0"
+  })
+}

@@ -11,6 +11,7 @@ pub type Query = shows | runs | shots(show: Name) | frame(show: Name, number: Fr
 pub type ArtistCommand =
   | add_show(name: Name, show: Show)
   | add_shot(shot: Shot, revision: Revision)
+  | edit_shot(show: Name, shot: Name, span: Span, revision: Revision)
   | recall(machine: Name)
 
 pub type MachineCommand =
@@ -33,6 +34,10 @@ pub fn parse(line: [u8]) -> Request {
 
       :artist(:add_shot(shot, parse_revision(revision)))
     }
+    ["EDIT", show, shot, first, last, revision] => {
+      span = parse_span(first, last)
+      :artist(:edit_shot(parse_name(show), parse_name(shot), span, parse_revision(revision)))
+    }
     ["RECALL", machine] => :artist(:recall(parse_name(machine)))
     ["NEXT"] => :machine(:next)
     ["DONE", run, number, view] =>
@@ -49,8 +54,8 @@ pub fn parse(line: [u8]) -> Request {
 }
 
 fn is_command(word: Str) -> Bool {
-  word is "SHOW" | "SHOT" | "RECALL" | "NEXT" | "DONE" | "BEAT" | "LEAVE" | "RUNS" | "SHOWS"
-    | "SHOTS" | "FRAME"
+  word is "SHOW" | "SHOT" | "EDIT" | "RECALL" | "NEXT" | "DONE" | "BEAT" | "LEAVE" | "RUNS"
+    | "SHOWS" | "SHOTS" | "FRAME"
 }
 
 fn parse_name(word: Str) -> Name { Name.of(word) else fail Rejection.bad }

@@ -2,8 +2,8 @@
 // fails.
 import ./frames { Frame }
 import ./rejection { Rejection }
-import ./state { Shot, Show, State }
-import ./terms { Name, Revision, ShotId }
+import ./state { FrameKey, Shot, Show, State }
+import ./terms { Name, Revision, ShotId, Span }
 
 const max_shows = 1_000
 const max_shots = 10_000
@@ -38,4 +38,45 @@ pub fn add_shot(edit state: State, shot: Shot, revision: Revision) {
   for number in shot.span.first..=shot.span.last {
     state.frames.insert((id, number), Frame(revision, show.view_count))
   }
+}
+
+// Moves a range of a shot's frames to a revision, and returns how many that requeued. Frames that
+// already have that revision are left alone, so it's safe to repeat an edit.
+pub fn edit_shot(
+  edit state: State,
+  show: Name,
+  name: Name,
+  span: Span,
+  revision: Revision,
+) -> Size {
+  (id, shot) = state.find_shot(show, name) else fail Rejection.missing
+  if not shot.span.has(span.first) or not shot.span.has(span.last) { fail Rejection.outside }
+  revise_frames(edit state, id, span, revision)
+}
+
+fn revise_frames(edit state: State, shot: ShotId, span: Span, revision: Revision) -> Size {
+  // An edit never touches a frame outside its range, in this shot or any other.
+  claim every key: FrameKey {
+    (key.0 == shot and span.first <= key.1 <= span.last)
+      or identical(state.frames.row(key), (old state).frames.row(key))
+  }
+
+  // It reaches every frame inside.
+  claim if succeeds {
+    every number in span.first..=span.last {
+      state.frames.row((shot, number)) is some(frame) and frame.revision == revision
+    }
+  }
+
+  var requeued = 0
+  for number in span.first..span.last + 1 {
+    var frame = state.frame((shot, number))
+    if frame.revision > revision { fail Rejection.stale }
+    if frame.revision == revision { continue }
+    frame.revise(revision)
+    state.frames.put((shot, number), frame)
+    requeued += 1
+  }
+
+  requeued
 }
