@@ -1,4 +1,5 @@
 // These tests send requests to a plain State, with no server around it.
+import server/saved_state
 import ./queries
 
 type Farm { state: State = State {} }
@@ -9,6 +10,11 @@ fn Farm.artist(edit self, line: Str) -> Text { @send("ann", line) }
 fn Farm.send(edit self, caller: Str, line: Str) -> Text {
   var draft = copy @state
   reply = respond(edit draft, caller, line) catch reason { return "ERR {reason.name}" }
+
+  var tx = saved_state.fake_tx("", Moment.epoch())
+  saved_state.run_rules(@state, draft, edit tx)
+  expect tx.broken_rule is none
+
   @state = draft
   reply
 }

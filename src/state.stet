@@ -53,7 +53,51 @@ pub State is store.Tables
 pub const database = saved_state.Database<State>.new()
 
 pub State is saved_state.Stored {
-  fn rules(_before: State, _after: State, edit _tx: saved_state.Tx) {}
+  // This runs after every change, and nothing is saved if a rule is broken.
+  fn rules(before: State, after: State, edit tx: saved_state.Tx) {
+    views_are_kept = after.frames.all_changes(before.frames, (_, was, now) => keeps_views(was, now))
+    kept_views = tx.keeps_rule("a confirmed view is kept until its frame is edited", views_are_kept)
+    proved require kept_views
+
+    starts_empty = after.frames.all_changes(before.frames, (_, was, now) => starts_afresh(was, now))
+    kept_start = tx.keeps_rule("each revision of a frame starts with no views", starts_empty)
+    proved require kept_start
+
+    runs_agree = after.runs.all_changes(before.runs, (_, was, now) => {
+      (was is not some(ended) or now?.id == ended.id or after.has_released(ended))
+        and (now is not some(begun) or before.was_free(begun, was?.id))
+    })
+
+    tx.guard_rule("a frame is never left with an ended run, or given to two", runs_agree)
+  }
+}
+
+fn keeps_views(was: Frame?, now: Frame?) -> Bool {
+  (some(earlier), some(later)) = (was, now) else return true
+  if later.revision != earlier.revision { return later.revision > earlier.revision }
+  every view in 0..terms.max_views { earlier.lacks(view) or not later.lacks(view) }
+}
+
+fn starts_afresh(was: Frame?, now: Frame?) -> Bool {
+  later = now else return true
+  if was is some(earlier) and earlier.revision == later.revision { return true }
+  every view in 0..terms.max_views { later.lacks(view) == (view < later.view_count) }
+}
+
+// Whether the run has let go of every frame that it didn't finish.
+fn State.has_released(self, run: Run) -> Bool {
+  run.frames.all(number => {
+    frame = @frames.get((run.shot, number)) else return true
+    frame.run != run.id or frame.is_ready()
+  })
+}
+
+// Whether a new run's frames were all waiting, or else in its machine's last run.
+fn State.was_free(self, run: Run, last_run: RunId?) -> Bool {
+  run.frames.all(number => {
+    frame = @frame((run.shot, number))
+    frame.run is none or frame.run == last_run
+  })
 }
 
 pub fn State.show(self, name: Name) -> Show { @shows.get(name) else fail Rejection.missing }

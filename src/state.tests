@@ -1,0 +1,45 @@
+// These tests break each rule in `State.rules` on purpose, which the commands never do.
+import ./runs
+import ./shows
+
+const key: FrameKey = (ShotId(1), 0)
+
+// Returns whether the rules allow this edit. It starts from one frame at revision 5, which m0 has,
+// with the first of its two views confirmed.
+fn is_allowed(make_edit: fn(edit State)) -> Bool {
+  var before = State {}
+  shows.add_show(edit before, "orion", Show { length: 1, view_count: 2 })
+  shot = Shot { show: "orion", name: "a", span: Span { first: 0, last: 0 }, scene: "sky" }
+  shows.add_shot(edit before, shot, 5)
+  run = runs.start_next(edit before, "m0") else panic("a frame is waiting")
+  expect runs.confirm(edit before, run, 0, 0)
+
+  var after = copy before, tx = saved_state.fake_tx("", Moment.epoch())
+  make_edit(edit after)
+  saved_state.run_rules(before, after, edit tx)
+  tx.broken_rule is none
+}
+
+test "a frame starts again only at a newer revision" {
+  expect is_allowed(state => state.frames.put(key, Frame(6, 2)))
+  expect not is_allowed(state => state.frames.put(key, Frame(5, 2)))
+  expect not is_allowed(state => state.frames.put(key, Frame(4, 2)))
+}
+
+test "a new revision can't arrive with a view" {
+  var frame = Frame(6, 2)
+  frame.assign(RunId(9))
+  expect frame.confirm(RunId(9), 6, 0)
+  frame.release(RunId(9))
+  expect not is_allowed(state => state.frames.put(key, frame))
+}
+
+test "a run can't end and keep its frames" {
+  expect is_allowed(state => runs.end(edit state, "m0"))
+  expect not is_allowed(state => state.runs.remove("m0"))
+}
+
+test "a frame can't go to a second machine" {
+  second = Run { id: RunId(2), shot: ShotId(1), revision: 5, frames: [0] }
+  expect not is_allowed(state => state.runs.put("m1", second))
+}
