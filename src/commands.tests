@@ -207,3 +207,39 @@ test "an edit is refused whole if it leaves its shot, or is older than one of it
   expect farm.artist("EDIT orion b 2 7 4") == "ERR missing"
   expect farm.artist("FRAME orion 2") == "OK a 1 waiting 0"
 }
+
+// ## Reports
+
+test "the preview gets finer with each pass, and an edit sets it back" {
+  var farm = farm_after(["SHOW orion 8 2", "SHOT orion a 0 2 sky 1", "SHOT orion b 3 7 sea 1"])
+  var previews = [farm.artist("PREVIEW orion")] + List<Text>()
+  while not farm.render("m0").is_empty() { previews.push(farm.artist("PREVIEW orion")) }
+  previews.dedup()
+  expect previews == ["OK none", "OK 8", "OK 4", "OK 2", "OK 1"]
+
+  expect farm.artist("EDIT orion b 5 6 2") == "OK 2"
+  expect farm.artist("PREVIEW orion") == "OK 4"
+  expect farm.artist("PREVIEW orion 0 5") == "OK 2"
+  expect farm.artist("PREVIEW orion 0 4") == "OK 1"
+  expect farm.artist("PREVIEW orion 5 7") == "OK none"
+  expect farm.artist("PREVIEW orion 0 8") == "ERR outside"
+}
+
+test "a stretch runs across shots, and stops at an edit or at a frame with no shot" {
+  var farm = farm_after([
+    "SHOW orion 20 1",
+    "SHOT orion c 13 19 sky 1",
+    "SHOT orion a 0 4 sky 1",
+    "SHOT orion b 5 11 sea 1",
+  ])
+  expect farm.artist("STRETCHES orion 1") == "OK 0"
+
+  _ = farm.render_all()
+  expect farm.artist("STRETCHES orion 1") == "OK 2\n0 11\n13 19"
+  expect farm.artist("PREVIEW orion") == "OK 8"
+
+  expect farm.artist("EDIT orion a 2 3 2") == "OK 2"
+  expect farm.artist("STRETCHES orion 2") == "OK 3\n0 1\n4 11\n13 19"
+  expect farm.artist("STRETCHES orion 8") == "OK 1\n4 11"
+  expect farm.artist("STRETCHES orion 1 10 14") == "OK 2\n10 11\n13 14"
+}

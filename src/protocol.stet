@@ -6,7 +6,13 @@ import ./terms { FrameNumber, Name, Revision, RunId, ShowLength, Span, View, Vie
 
 pub type Request = query(Query) | artist(ArtistCommand) | machine(MachineCommand)
 
-pub type Query = shows | runs | shots(show: Name) | frame(show: Name, number: FrameNumber)
+pub type Query =
+  | shows
+  | runs
+  | shots(show: Name)
+  | frame(show: Name, number: FrameNumber)
+  | preview(show: Name, part: Span?)
+  | stretches(show: Name, shortest: ShowLength, part: Span?)
 
 pub type ArtistCommand =
   | add_show(name: Name, show: Show)
@@ -48,6 +54,12 @@ pub fn parse(line: [u8]) -> Request {
     ["SHOWS"] => :query(:shows)
     ["SHOTS", show] => :query(:shots(parse_name(show)))
     ["FRAME", show, number] => :query(:frame(parse_name(show), parse_frame(number)))
+    ["PREVIEW", show] => :query(:preview(parse_name(show), none))
+    ["PREVIEW", show, first, last] => :query(:preview(parse_name(show), parse_span(first, last)))
+    ["STRETCHES", show, shortest] =>
+      :query(:stretches(parse_name(show), parse_length(shortest), none))
+    ["STRETCHES", show, shortest, first, last] =>
+      :query(:stretches(parse_name(show), parse_length(shortest), parse_span(first, last)))
     [word, ..] if is_command(word) => fail Rejection.args
     else => fail Rejection.unknown
   }
@@ -55,7 +67,7 @@ pub fn parse(line: [u8]) -> Request {
 
 fn is_command(word: Str) -> Bool {
   word is "SHOW" | "SHOT" | "EDIT" | "RECALL" | "NEXT" | "DONE" | "BEAT" | "LEAVE" | "RUNS"
-    | "SHOWS" | "SHOTS" | "FRAME"
+    | "SHOWS" | "SHOTS" | "FRAME" | "PREVIEW" | "STRETCHES"
 }
 
 fn parse_name(word: Str) -> Name { Name.of(word) else fail Rejection.bad }
@@ -64,6 +76,10 @@ fn parse_number(word: Str) -> Int { word.parse_digits(10) else fail Rejection.ba
 
 fn parse_frame(word: Str) -> FrameNumber {
   FrameNumber.of(parse_number(word)) else fail Rejection.bad
+}
+
+fn parse_length(word: Str) -> ShowLength {
+  ShowLength.of(parse_number(word)) else fail Rejection.bad
 }
 
 fn parse_view(word: Str) -> View { View.of(parse_number(word)) else fail Rejection.bad }
@@ -81,7 +97,7 @@ fn parse_span(first_word: Str, last_word: Str) -> Span {
 
 fn parse_show(length: Str, views: Str) -> Show {
   Show {
-    length: ShowLength.of(parse_number(length)) else fail Rejection.bad,
+    length: parse_length(length),
     view_count: ViewCount.of(parse_number(views)) else fail Rejection.bad,
   }
 }

@@ -1,9 +1,13 @@
 // Answers the requests that only read.
+import ./passes
+import ./playback
 import ./protocol { listing, Query, views_text }
 import ./rejection { Rejection }
 import ./runs
 import ./state { State }
-import ./terms { FrameNumber, Name }
+import ./terms { FrameNumber, Name, Span }
+
+const max_stretches = 1_000  // in one reply
 
 pub fn answer(state: State, query: Query) -> Text {
   match query {
@@ -11,6 +15,9 @@ pub fn answer(state: State, query: Query) -> Text {
     :runs => list_runs(state)
     :shots(show) => list_shots(state, show)
     :frame(show, number) => describe_frame(state, show, number)
+    :preview(show, part) => describe_preview(state, show, part_of(state, show, part))
+    :stretches(show, shortest, part) =>
+      list_stretches(state, show, shortest, part_of(state, show, part))
   }
 }
 
@@ -46,4 +53,35 @@ fn describe_frame(state: State, show: Name, number: FrameNumber) -> Text {
   if frame.is_ready() { return "OK {shot.name} {frame.revision} ready" }
   stage = if frame.is_waiting() { "waiting" } else { "rendering" }
   "OK {shot.name} {frame.revision} {stage} {views_text(frame.missing_views())}"
+}
+
+fn describe_preview(state: State, show: Name, part: Span) -> Text {
+  pass = playback.finest_preview(readiness(state, show, part), part) else return "OK none"
+  "OK {passes.spacing_of(pass)}"
+}
+
+fn list_stretches(state: State, show: Name, shortest: Int, part: Span) -> Text {
+  var stretches = playback.stretches(readiness(state, show, part), part)
+  stretches.retain(stretch => stretch.length() >= shortest)
+  listing(stretches.first_items(max_stretches).map(stretch => "{stretch.first} {stretch.last}"))
+}
+
+// A report is on the whole show unless it's asked for a part.
+fn part_of(state: State, show: Name, asked: Span?) -> Span {
+  length = state.show(show).length
+  part = asked else Span { first: 0, last: length - 1 }
+  if part.last >= length { fail Rejection.outside }
+  part
+}
+
+// Says, by number, whether each frame in the part is ready. One that no shot has isn't.
+fn readiness(state: State, show: Name, part: Span) -> List<Bool> {
+  var ready = List.filled(part.last + 1, false)
+  for (id, _) in state.shots_of(show) {
+    for row in state.frames.all().from((id, part.first)).through((id, part.last)) {
+      ready[row.key().1] = row.value().is_ready()
+    }
+  }
+
+  ready
 }

@@ -1,5 +1,6 @@
 // Handles one connection. A change gets its reply only once it's on disk, and a query sees only
 // what's on disk.
+import cores
 import error
 import net
 import server/listener
@@ -48,7 +49,12 @@ pub fn handle_connection(edit connection: listener.Connection, roster: Roster) {
 
 fn respond(caller: Caller, line: [u8]) -> Text {
   match protocol.parse(line) {
-    :query(query) => queries.answer(database.state(), query)
+    :query(query) => {
+      // A report may read a whole show, so other connections take turns with it.
+      state = database.state()
+      cores.compute(() => queries.answer(state, query))
+        else fail error.other("a query was cut short")
+    }
     :artist(command) => {
       if caller is not :artist(_) { fail Rejection.denied }
       database.change(rules.no_caller(), (state, _) => commands.run_for_artist(edit state, command))
