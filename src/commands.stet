@@ -33,18 +33,26 @@ pub fn run_for_machine(
   command: MachineCommand,
   now: MonotonicTime,
 ) -> Text {
-  runs.hear_from(edit state, machine, now)
+  state.hear_from(machine, now)
   match command {
     :next => {
-      run = runs.start_next(edit state, machine) else return "WAIT {poll_interval.seconds()}"
+      run = runs.start_next(edit state, machine, now) else return "WAIT {poll_interval.seconds()}"
       describe_run(state, run)
     }
     :confirm(id, number, view) => {
-      run = runs.held_by(state, machine, id)
-      verdict = if runs.confirm(edit state, run, number, view) { "OK" } else { "STALE" }
+      run = runs.check_in(edit state, machine, id, now)
+      verdict = if runs.confirm(edit state, machine, run, number, view, now) {
+        "OK"
+      } else {
+        "STALE"
+      }
+
       "{verdict} {runs.frames_left(state, run).size}"
     }
-    :heartbeat(id) => describe_run(state, runs.held_by(state, machine, id))
+    :heartbeat(id) => {
+      run = runs.check_in(edit state, machine, id, now)
+      describe_run(state, run)
+    }
     :leave => {
       runs.end(edit state, machine)
       "OK"

@@ -2,14 +2,14 @@
 import server/saved_state
 import ./queries
 
-type Farm { state: State = State {} }
+type Farm { state: State = State {}, now: MonotonicTime = MonotonicTime.distant_past() }
 
 fn Farm.artist(edit self, line: Str) -> Text { @send("ann", line) }
 
 // Handles a request as talk.stet does. A rejected request's draft is discarded.
 fn Farm.send(edit self, caller: Str, line: Str) -> Text {
   var draft = copy @state
-  reply = respond(edit draft, caller, line) catch reason { return "ERR {reason.name}" }
+  reply = respond(edit draft, caller, line, @now) catch reason { return "ERR {reason.name}" }
 
   var tx = saved_state.fake_tx("", Moment.epoch())
   saved_state.run_rules(@state, draft, edit tx)
@@ -19,11 +19,11 @@ fn Farm.send(edit self, caller: Str, line: Str) -> Text {
   reply
 }
 
-fn respond(edit state: State, caller: Str, line: Str) -> Text {
+fn respond(edit state: State, caller: Str, line: Str, now: MonotonicTime) -> Text {
   match protocol.parse(line) {
     :query(query) => queries.answer(state, query)
     :artist(command) => run_for_artist(edit state, command)
-    :machine(command) => run_for_machine(edit state, caller, command, Clock.monotonic())
+    :machine(command) => run_for_machine(edit state, caller, command, now)
   }
 }
 
@@ -35,7 +35,7 @@ fn farm_after(lines: [Str]) -> Farm {
 }
 
 // Takes the machine's next run, confirms all of it, and returns its frames.
-fn Farm.render(edit self, machine: Str) -> List<Int> {
+fn Farm.render(edit self, machine: Str, per_view: Duration = 1s) -> List<Int> {
   reply = @send(machine, "NEXT")
   words = reply.words().list()
   ["RUN", id, ..] = words else return []
@@ -44,6 +44,7 @@ fn Farm.render(edit self, machine: Str) -> List<Int> {
   for item in words[6..] {
     (number, views) = item.cut(':')
     for view in (views else panic("no views")).split(',') {
+      @now += per_view
       expect @send(machine, "DONE {id} {number} {view}").starts_with("OK")
     }
 
@@ -242,4 +243,72 @@ test "a stretch runs across shots, and stops at an edit or at a frame with no sh
   expect farm.artist("STRETCHES orion 2") == "OK 3\n0 1\n4 11\n13 19"
   expect farm.artist("STRETCHES orion 8") == "OK 1\n4 11"
   expect farm.artist("STRETCHES orion 1 10 14") == "OK 2\n10 11\n13 14"
+}
+
+// ## The size of a run
+
+// Only the odd frames of this show's 2,000 are left, and m1 hasn't rendered any.
+fn farm_in_last_pass() -> Farm {
+  var farm = farm_after(["SHOW orion 2000 2", "SHOT orion a 0 1999 sky 1"])
+  while farm.artist("PREVIEW orion") != "OK 2" { _ = farm.render("m0") }
+
+  farm
+}
+
+test "a machine gets one frame to be measured by, and then five minutes' work at its latest speed" {
+  var farm = farm_in_last_pass()
+  expect farm.render("m1", 30s) == [1]
+  expect farm.render("m1", 10s) == [3, 5, 7, 9, 11]
+  expect farm.render("m1", 0s).size == 15
+  expect farm.render("m1", 0s).size == 256
+
+  expect farm.render("slow", 1h).size == 1
+  expect farm.render("slow", 1h).size == 1
+}
+
+test "a machine is measured again on another scene" {
+  var farm = farm_after(["SHOW orion 16 1", "SHOT orion a 0 7 sky 1", "SHOT orion b 8 15 sea 1"])
+  while farm.artist("PREVIEW orion") != "OK 2" { _ = farm.render("m0") }
+
+  expect List.filled_by(4, _ => farm.render("m1").size) == [1, 3, 1, 3]
+}
+
+test "views that are confirmed together, or twice, don't make a machine look faster" {
+  var farm = farm_after(["SHOW orion 64 2", "SHOT orion a 0 63 sky 1"])
+  while farm.artist("PREVIEW orion") != "OK 2" { _ = farm.render("m0") }
+
+  id = Int(farm.state.next_run)
+  _ = farm.send("m1", "NEXT")
+  farm.now += 100s
+  for view in [0, 0, 1, 1] {
+    expect farm.send("m1", "DONE {id} 1 {view}").starts_with("OK")
+  }
+
+  expect farm.render("m1") == [3, 5, 7]
+}
+
+test "a run that takes twice its time keeps only the frame that it has reached" {
+  var farm = farm_after(["SHOW orion 8 1", "SHOT orion a 0 7 sky 1"])
+  while farm.artist("PREVIEW orion") != "OK 2" { _ = farm.render("m0") }
+
+  expect farm.send("m0", "NEXT") == "RUN 4 orion a sky 1 1:0 3:0 5:0 7:0"
+  farm.now += 599s
+  expect farm.send("m0", "DONE 4 1 0") == "OK 3"
+  farm.now += 1s
+  expect farm.send("m0", "BEAT 4") == "RUN 4 orion a sky 1 3:0"
+  expect farm.render("m1") == [5]
+  expect farm.send("m0", "DONE 4 3 0") == "OK 0"
+  expect farm.send("m0", "DONE 4 7 0") == "STALE 0"
+}
+
+test "a run has one revision, and an edit takes only its own frames from it" {
+  var farm = farm_after(["SHOW orion 8 1", "SHOT orion a 0 7 sky 1"])
+  while farm.artist("PREVIEW orion") != "OK 2" { _ = farm.render("m0") }
+
+  expect farm.artist("EDIT orion a 7 7 2") == "OK 1"
+  expect farm.send("m0", "NEXT") == "RUN 4 orion a sky 1 1:0 3:0 5:0"
+  expect farm.artist("EDIT orion a 3 3 2") == "OK 1"
+  expect farm.send("m0", "DONE 4 3 0") == "STALE 2"
+  expect farm.send("m0", "DONE 4 5 0") == "OK 1"
+  expect farm.send("m0", "BEAT 4") == "RUN 4 orion a sky 1 1:0"
 }

@@ -1,18 +1,22 @@
 // Hands frames out to machines, and takes their views in. A machine has at most one run.
+import ./pace { Stopwatch }
 import ./rejection { Rejection }
-import ./state { Machine, Run, State }
-import ./terms { FrameNumber, RunId, View }
-
-pub fn hear_from(edit state: State, machine: Str, now: MonotonicTime) {
-  state.machines.put(machine, Machine { heard: now })
-}
+import ./state { Run, State }
+import ./terms { FrameNumber, RunId, ShotId, View }
 
 // Ends the machine's last run, and starts another unless there's nothing for it to do.
-pub fn start_next(edit state: State, machine: Str) -> Run? {
+pub fn start_next(edit state: State, machine: Str, now: MonotonicTime) -> Run? {
   end(edit state, machine)
-  (pass, shot) = try state.first_waiting()
-  numbers = state.waiting_frames(pass, shot, 1)
+  last_run = state.machine(machine).stopwatch
+  (pass, shot_id) = try state.first_waiting()
 
+  shot = state.shot(shot_id)
+  length = pace.run_length(last_run, shot.scene, state.show(shot.show).view_count)
+  state.machine(machine).stopwatch = Stopwatch { scene: shot.scene, started: now }
+  assign(edit state, machine, shot_id, state.waiting_frames(pass, shot_id, length))
+}
+
+fn assign(edit state: State, machine: Str, shot: ShotId, numbers: List<FrameNumber>) -> Run {
   id = state.next_run
   state.next_run = RunId(Int(id) + 1)
   for number in numbers { state.edit_frame((shot, number), frame => frame.assign(id)) }
@@ -25,26 +29,55 @@ pub fn start_next(edit state: State, machine: Str) -> Run? {
 // Puts what the machine hasn't confirmed back in the queue.
 pub fn end(edit state: State, machine: Str) {
   run = state.runs.get(machine) else return
-  for number in frames_left(state, run) {
-    state.edit_frame((run.shot, number), frame => frame.release(run.id))
-  }
-
+  release(edit state, run, frames_left(state, run))
   state.runs.remove(machine)
 }
 
-pub fn held_by(state: State, machine: Str, id: RunId) -> Run {
+fn release(edit state: State, run: Run, numbers: [FrameNumber]) {
+  for number in numbers {
+    state.edit_frame((run.shot, number), frame => frame.release(run.id))
+  }
+}
+
+// Returns the run that a machine says it's working on. If it's overdue, it keeps
+// only the frame that it has reached.
+pub fn check_in(edit state: State, machine: Str, id: RunId, now: MonotonicTime) -> Run {
   run = state.runs.get(machine) else fail Rejection.gone
   if run.id != id { fail Rejection.gone }
+
+  // A run that began before the server did is timed from here.
+  stopwatch = state.machine(machine).stopwatch
+    else Stopwatch { scene: state.shot(run.shot).scene, started: now }
+  state.machine(machine).stopwatch = stopwatch
+
+  if stopwatch.is_overdue(now) {
+    left = frames_left(state, run)
+    if left.size > 1 { release(edit state, run, left[1..]) }
+  }
+
   run
 }
 
 // Returns false if the frame has been taken from the run, so that the view doesn't count.
-pub fn confirm(edit state: State, run: Run, number: FrameNumber, view: View) -> Bool {
+pub fn confirm(
+  edit state: State,
+  machine: Str,
+  run: Run,
+  number: FrameNumber,
+  view: View,
+  now: MonotonicTime,
+) -> Bool {
   if not run.frames.has(number) { fail Rejection.outside }
   var frame = state.frame((run.shot, number))
   if view >= frame.view_count { fail Rejection.outside }
+
+  is_new = frame.lacks(view)
   if not frame.confirm(run.id, run.revision, view) { return false }
   state.frames.put((run.shot, number), frame)
+  if is_new and edit state.machine(machine).stopwatch is some(stopwatch) {
+    stopwatch.count_view(now)
+  }
+
   true
 }
 

@@ -2,6 +2,7 @@
 import server/saved_state
 import server/store
 import ./frames { Frame }
+import ./pace { Stopwatch }
 import ./passes { Pass }
 import ./rejection { Rejection }
 import ./terms { FrameNumber, Name, Revision, RunId, ShotId, ShowLength, Span, ViewCount }
@@ -36,7 +37,10 @@ pub FrameIndexes is store.Indexes<FrameKey, Frame> {
 pub data Run { id: RunId, shot: ShotId, revision: Revision, frames: List<FrameNumber> }
 
 // What's known of a machine that has called since the server started.
-pub data Machine { heard: MonotonicTime }
+pub data Machine {
+  heard: MonotonicTime,
+  stopwatch: Stopwatch? = none,  // for its run, or its last one
+}
 
 pub data State {
   shows: store.Table<Name, Show> = store.Table(),
@@ -133,7 +137,19 @@ pub fn State.first_waiting(self) -> (Pass, ShotId)? {
   (passes.pass_of(number), shot)
 }
 
-// Returns the first of a shot's frames that are waiting in a pass.
+// Returns the first of a shot's frames that are waiting in a pass, up to any change of revision.
 pub fn State.waiting_frames(self, pass: Pass, shot: ShotId, limit: Int) -> List<FrameNumber> {
-  @frames.all_with_key(it => it.waiting, (pass, shot)).limit(limit).map(row => row.key().1)
+  rows = @frames.all_with_key(it => it.waiting, (pass, shot)).limit(limit).to_list()
+  end = rows.find_where(((_, frame)) => frame.revision != rows[0].1.revision) else rows.size
+  rows[..end].map(((key, _)) => key.1)
+}
+
+pub fn State.hear_from(edit self, name: Str, now: MonotonicTime) {
+  known = @machines.get(name) else Machine { heard: now }
+  @machines.put(name, Machine { ..known, heard: now })
+}
+
+pub fn State.machine(edit self, name: Str) -> edit Machine {
+  edit machine = @machines.get_to_edit(name) else panic("each call begins with `hear_from`")
+  machine
 }

@@ -11,8 +11,10 @@ fn is_allowed(make_edit: fn(edit State)) -> Bool {
   shows.add_show(edit before, "orion", Show { length: 1, view_count: 2 })
   shot = Shot { show: "orion", name: "a", span: Span { first: 0, last: 0 }, scene: "sky" }
   shows.add_shot(edit before, shot, 5)
-  run = runs.start_next(edit before, "m0") else panic("a frame is waiting")
-  expect runs.confirm(edit before, run, 0, 0)
+  now = Clock.monotonic()
+  before.hear_from("m0", now)
+  run = runs.start_next(edit before, "m0", now) else panic("a frame is waiting")
+  expect runs.confirm(edit before, "m0", run, 0, 0, now)
 
   var after = copy before, tx = saved_state.fake_tx("", Moment.epoch())
   make_edit(edit after)
