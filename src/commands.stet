@@ -5,8 +5,6 @@ import ./runs
 import ./shows
 import ./state { Run, State }
 
-const poll_interval = 5s  // How soon a machine with nothing to do should ask again.
-
 pub fn run_for_artist(edit state: State, command: ArtistCommand) -> Text {
   match command {
     :add_show(name, show) => {
@@ -35,8 +33,9 @@ pub fn run_for_machine(
 ) -> Text {
   state.hear_from(machine, now)
   match command {
-    :next => {
-      run = runs.start_next(edit state, machine, now) else return "WAIT {poll_interval.seconds()}"
+    :next(loaded) => {
+      run = runs.start_next(edit state, machine, loaded, now)
+        else return "WAIT {runs.poll_interval.seconds()}"
       describe_run(state, run)
     }
     :confirm(id, number, view) => {

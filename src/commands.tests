@@ -312,3 +312,78 @@ test "a run has one revision, and an edit takes only its own frames from it" {
   expect farm.send("m0", "DONE 4 5 0") == "OK 1"
   expect farm.send("m0", "BEAT 4") == "RUN 4 orion a sky 1 1:0"
 }
+
+// ## Loaded scenes
+
+// Only the odd frames are left. Shots a and c use the scene sky, and b uses sea.
+fn farm_with_two_scenes() -> Farm {
+  var farm = farm_after([
+    "SHOW orion 24 1",
+    "SHOT orion a 0 7 sky 1",
+    "SHOT orion b 8 15 sea 1",
+    "SHOT orion c 16 23 sky 1",
+  ])
+  while farm.artist("PREVIEW orion") != "OK 2" { _ = farm.render("m0") }
+
+  expect farm.send("m0", "LEAVE") == "OK"
+  farm
+}
+
+// Sends a NEXT, and returns the shot that the machine gets, or "wait".
+fn Farm.shot_for(edit self, machine: Str, line: Str) -> Text {
+  @send(machine, line).split(' ').get(3) else "wait"
+}
+
+test "a machine gets the scene that it has loaded" {
+  var farm = farm_with_two_scenes()
+  expect farm.shot_for("m1", "NEXT sea") == "b"
+  expect farm.shot_for("m2", "NEXT sea") == "b"
+  expect farm.shot_for("m3", "NEXT sky") == "a"
+}
+
+test "a machine that has to load a scene gets the one that the fewest others are on" {
+  var farm = farm_with_two_scenes()
+  expect farm.shot_for("m1", "NEXT") == "a"
+  expect farm.shot_for("m2", "NEXT moon") == "b"
+  expect farm.shot_for("m3", "NEXT sea") == "b"
+  expect farm.shot_for("m4", "NEXT") == "a"
+}
+
+test "a loaded scene doesn't get ahead of a wider frame" {
+  var farm = farm_with_two_scenes()
+  expect farm.artist("EDIT orion b 10 10 2") == "OK 1"
+  expect farm.shot_for("m1", "NEXT sky") == "b"
+}
+
+// All is rendered, `warm` is idle with the scene loaded, and then frames 1 and 3 are edited.
+fn farm_with_idle_machine() -> Farm {
+  var farm = farm_after(["SHOW orion 4 1", "SHOT orion a 0 3 sky 1"])
+  _ = farm.render_all()
+  expect farm.send("warm", "NEXT sky") == "WAIT 5"
+  for number in [1, 3] {
+    expect farm.artist("EDIT orion a {number} {number} 2") == "OK 1"
+  }
+
+  farm
+}
+
+test "new work waits for an idle machine that has its scene, and then others may help" {
+  var farm = farm_with_idle_machine()
+  expect farm.shot_for("cold", "NEXT sea") == "wait"
+  expect farm.shot_for("warm", "NEXT sky") == "a"
+  expect farm.shot_for("cold", "NEXT sea") == "a"
+}
+
+test "new work waits ten seconds at most for an idle machine" {
+  var farm = farm_with_idle_machine()
+  farm.now += 9s
+  expect farm.shot_for("cold", "NEXT") == "wait"
+  farm.now += 1s
+  expect farm.shot_for("cold", "NEXT") == "a"
+}
+
+test "an idle machine that leaves or unloads its scene holds nobody up" {
+  var farm = farm_with_idle_machine()
+  expect farm.send("warm", each("LEAVE", "NEXT")) != "WAIT 5"
+  expect farm.shot_for("cold", "NEXT") == "a"
+}

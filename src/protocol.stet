@@ -21,7 +21,7 @@ pub type ArtistCommand =
   | recall(machine: Name)
 
 pub type MachineCommand =
-  | next
+  | next(loaded_scene: Name?)
   | confirm(run: RunId, number: FrameNumber, view: View)
   | heartbeat(run: RunId)
   | leave
@@ -45,7 +45,8 @@ pub fn parse(line: [u8]) -> Request {
       :artist(:edit_shot(parse_name(show), parse_name(shot), span, parse_revision(revision)))
     }
     ["RECALL", machine] => :artist(:recall(parse_name(machine)))
-    ["NEXT"] => :machine(:next)
+    ["NEXT"] => :machine(:next(none))
+    ["NEXT", scene] => :machine(:next(parse_name(scene)))
     ["DONE", run, number, view] =>
       :machine(:confirm(parse_run(run), parse_frame(number), parse_view(view)))
     ["BEAT", run] => :machine(:heartbeat(parse_run(run)))

@@ -1,19 +1,54 @@
 // Hands frames out to machines, and takes their views in. A machine has at most one run.
+import ./affinity { Offer }
 import ./pace { Stopwatch }
+import ./passes { Pass }
 import ./rejection { Rejection }
 import ./state { Run, State }
-import ./terms { FrameNumber, RunId, ShotId, View }
+import ./terms { FrameNumber, Name, RunId, ShotId, View }
+
+pub const poll_interval = 5s  // How soon a machine with nothing to do should ask again.
 
 // Ends the machine's last run, and starts another unless there's nothing for it to do.
-pub fn start_next(edit state: State, machine: Str, now: MonotonicTime) -> Run? {
+pub fn start_next(edit state: State, machine: Str, loaded: Name?, now: MonotonicTime) -> Run? {
   end(edit state, machine)
-  last_run = state.machine(machine).stopwatch
-  (pass, shot_id) = try state.first_waiting()
+  (pass, shot_id) = choose_work(state, loaded, now) else {
+    state.machine(machine).idle_with = loaded
+    return none
+  }
 
   shot = state.shot(shot_id)
+  last_run = state.machine(machine).stopwatch
   length = pace.run_length(last_run, shot.scene, state.show(shot.show).view_count)
   state.machine(machine).stopwatch = Stopwatch { scene: shot.scene, started: now }
   assign(edit state, machine, shot_id, state.waiting_frames(pass, shot_id, length))
+}
+
+fn choose_work(state: State, loaded: Name?, now: MonotonicTime) -> (Pass, ShotId)? {
+  pass = try state.coarsest_waiting_pass()
+
+  var rendering = Map<Name, Int>()
+  for row in state.runs.all() { rendering.increment(state.shot(row.value().shot).scene) }
+
+  // An idle machine that has missed its next call no longer holds anyone up.
+  var reserved = Set<Name>()
+  for row in state.machines.all() {
+    other = row.value()
+    if other.idle_with is some(scene) and now - other.heard < poll_interval * 2 {
+      reserved.add(scene)
+    }
+  }
+
+  offers = state.waiting_shots(pass).map(shot => {
+    scene = state.shot(shot).scene
+    Offer {
+      shot,
+      scene,
+      is_reserved: reserved.has(scene),
+      machines_on_scene: rendering.get(scene) else 0,
+    }
+  })
+
+  (pass, offers[try affinity.choose(offers, loaded)].shot)
 }
 
 fn assign(edit state: State, machine: Str, shot: ShotId, numbers: List<FrameNumber>) -> Run {

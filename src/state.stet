@@ -40,6 +40,7 @@ pub data Run { id: RunId, shot: ShotId, revision: Revision, frames: List<FrameNu
 pub data Machine {
   heard: MonotonicTime,
   stopwatch: Stopwatch? = none,  // for its run, or its last one
+  idle_with: Name? = none,       // The scene that it has loaded, if its last call found no work.
 }
 
 pub data State {
@@ -130,11 +131,21 @@ pub fn State.edit_frame(edit self, key: FrameKey, make_edit: fn(edit Frame)) {
   @frames.put(key, frame)
 }
 
-// Returns the coarsest pass that has a frame waiting, and the oldest shot that has one of those.
-pub fn State.first_waiting(self) -> (Pass, ShotId)? {
+pub fn State.coarsest_waiting_pass(self) -> Pass? {
   var waiting = @frames.all_by(it => it.waiting)
-  (shot, number) = (try waiting.next()).key()
-  (passes.pass_of(number), shot)
+  passes.pass_of((try waiting.next()).key().1)
+}
+
+// Returns the shots that have frames waiting in a pass, oldest first.
+pub fn State.waiting_shots(self, pass: Pass) -> List<ShotId> {
+  var shots = List<ShotId>()
+  loop {
+    // Each turn skips the rest of the last shot's frames.
+    var rest =
+      @frames.all_by(it => it.waiting).under(pass).after((pass, shots.last() else ShotId(0)))
+    row = rest.next() else return shots
+    shots.push(row.key().0)
+  }
 }
 
 // Returns the first of a shot's frames that are waiting in a pass, up to any change of revision.
@@ -146,7 +157,7 @@ pub fn State.waiting_frames(self, pass: Pass, shot: ShotId, limit: Int) -> List<
 
 pub fn State.hear_from(edit self, name: Str, now: MonotonicTime) {
   known = @machines.get(name) else Machine { heard: now }
-  @machines.put(name, Machine { ..known, heard: now })
+  @machines.put(name, Machine { ..known, heard: now, idle_with: none })
 }
 
 pub fn State.machine(edit self, name: Str) -> edit Machine {

@@ -13,7 +13,7 @@ fn is_allowed(make_edit: fn(edit State)) -> Bool {
   shows.add_shot(edit before, shot, 5)
   now = Clock.monotonic()
   before.hear_from("m0", now)
-  run = runs.start_next(edit before, "m0", now) else panic("a frame is waiting")
+  run = runs.start_next(edit before, "m0", none, now) else panic("a frame is waiting")
   expect runs.confirm(edit before, "m0", run, 0, 0, now)
 
   var after = copy before, tx = saved_state.fake_tx("", Moment.epoch())

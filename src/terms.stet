@@ -14,7 +14,7 @@ pub type View = Int where 0 <= it < max_views
 // An artist's version number for a scene. A higher one is newer.
 pub type Revision = Int where it >= 1
 
-// Shots are numbered in the order in which they were submitted.
+// Shots are numbered from 1, in the order in which they were submitted.
 pub type ShotId = distinct Int
 
 pub type RunId = distinct Int
