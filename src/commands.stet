@@ -17,6 +17,14 @@ pub fn run_for_artist(edit state: State, command: ArtistCommand) -> Text {
     }
     :edit_shot(show, shot, span, revision) =>
       "OK {shows.edit_shot(edit state, show, shot, span, revision)}"
+    :drop_shot(show, shot) => {
+      shows.drop_shot(edit state, show, shot)
+      "OK"
+    }
+    :drop_show(name) => {
+      shows.drop_show(edit state, name)
+      "OK"
+    }
     :recall(machine) => {
       if not state.runs.has(machine) { fail Rejection.missing }
       runs.end(edit state, machine)

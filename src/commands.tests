@@ -387,3 +387,29 @@ test "an idle machine that leaves or unloads its scene holds nobody up" {
   expect farm.send("warm", each("LEAVE", "NEXT")) != "WAIT 5"
   expect farm.shot_for("cold", "NEXT") == "a"
 }
+
+// ## Dropping
+
+test "a dropped shot's run ends, and can't confirm for the shot that replaces it" {
+  var farm = farm_after(["SHOW orion 2 1", "SHOT orion a 0 0 sky 1", "SHOT orion b 1 1 sky 1"])
+  expect farm.send("m0", "NEXT") == "RUN 1 orion a sky 1 0:0"
+  expect farm.send("m1", "NEXT") == "RUN 2 orion b sky 1 1:0"
+  expect farm.artist("DROP orion a") == "OK"
+  expect farm.artist("SHOT orion a 0 0 sea 1") == "OK"
+
+  expect farm.send("m0", "DONE 1 0 0") == "ERR gone"
+  expect farm.send("m1", "DONE 2 1 0") == "OK 0"
+  expect farm.send("m0", "NEXT") == "RUN 3 orion a sea 1 0:0"
+}
+
+test "a show can be dropped once it has no shots" {
+  var farm = farm_after(["SHOW orion 9 1", "SHOT orion a 0 8 sky 1"])
+  expect farm.artist("DROP orion") == "ERR used"
+  for line in ["DROP orion a", "DROP orion"] {
+    expect farm.artist(line) == "OK"
+    expect farm.artist(line) == "ERR missing"
+  }
+
+  expect farm.state.frames.size() == 0
+  expect farm.send("m0", "NEXT") == "WAIT 5"
+}

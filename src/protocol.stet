@@ -18,6 +18,8 @@ pub type ArtistCommand =
   | add_show(name: Name, show: Show)
   | add_shot(shot: Shot, revision: Revision)
   | edit_shot(show: Name, shot: Name, span: Span, revision: Revision)
+  | drop_shot(show: Name, shot: Name)
+  | drop_show(name: Name)
   | recall(machine: Name)
 
 pub type MachineCommand =
@@ -44,6 +46,8 @@ pub fn parse(line: [u8]) -> Request {
       span = parse_span(first, last)
       :artist(:edit_shot(parse_name(show), parse_name(shot), span, parse_revision(revision)))
     }
+    ["DROP", show, shot] => :artist(:drop_shot(parse_name(show), parse_name(shot)))
+    ["DROP", show] => :artist(:drop_show(parse_name(show)))
     ["RECALL", machine] => :artist(:recall(parse_name(machine)))
     ["NEXT"] => :machine(:next(none))
     ["NEXT", scene] => :machine(:next(parse_name(scene)))
@@ -67,7 +71,7 @@ pub fn parse(line: [u8]) -> Request {
 }
 
 fn is_command(word: Str) -> Bool {
-  word is "SHOW" | "SHOT" | "EDIT" | "RECALL" | "NEXT" | "DONE" | "BEAT" | "LEAVE" | "RUNS"
+  word is "SHOW" | "SHOT" | "EDIT" | "DROP" | "RECALL" | "NEXT" | "DONE" | "BEAT" | "LEAVE" | "RUNS"
     | "SHOWS" | "SHOTS" | "FRAME" | "PREVIEW" | "STRETCHES"
 }
 

@@ -9,5 +9,6 @@ pub type Rejection =
   | overlap  // Another shot has some of those frames.
   | gone     // That isn't this machine's run, or no longer is.
   | stale    // A frame in the edit's range already has a newer revision.
+  | used     // The show still has shots.
   | exists   // That name is taken.
   | full     // The queue has no room for it.

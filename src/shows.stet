@@ -80,3 +80,20 @@ fn revise_frames(edit state: State, shot: ShotId, span: Span, revision: Revision
 
   requeued
 }
+
+// Removes a shot, with its frames and the runs that are rendering it.
+pub fn drop_shot(edit state: State, show: Name, name: Name) {
+  (id, _) = state.find_shot(show, name) else fail Rejection.missing
+  for (machine, run) in state.runs.all().to_list() {
+    if run.shot == id { state.runs.remove(machine) }
+  }
+
+  _ = state.frames.remove_range(:under(id))
+  state.shots.remove(id)
+}
+
+pub fn drop_show(edit state: State, name: Name) {
+  if not state.shows.has(name) { fail Rejection.missing }
+  if not state.shots_of(name).is_empty() { fail Rejection.used }
+  state.shows.remove(name)
+}
