@@ -39,6 +39,9 @@ pub fn run_for_machine(
   command: MachineCommand,
   now: MonotonicTime,
 ) -> Text {
+  // Nothing that a machine sends loses a confirmed view, or changes a frame's revision.
+  claim state.keeps_work_of(old state)
+
   state.hear_from(machine, now)
   match command {
     :next(loaded) => {

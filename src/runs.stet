@@ -52,6 +52,8 @@ fn choose_work(state: State, loaded: Name?, now: MonotonicTime) -> (Pass, ShotId
 }
 
 fn assign(edit state: State, machine: Str, shot: ShotId, numbers: List<FrameNumber>) -> Run {
+  claim state.keeps_work_of(old state)
+
   id = state.next_run
   state.next_run = RunId(Int(id) + 1)
   for number in numbers { state.edit_frame((shot, number), frame => frame.assign(id)) }
@@ -69,13 +71,15 @@ pub fn end(edit state: State, machine: Str) {
 }
 
 fn release(edit state: State, run: Run, numbers: [FrameNumber]) {
+  claim state.keeps_work_of(old state)
+
   for number in numbers {
     state.edit_frame((run.shot, number), frame => frame.release(run.id))
   }
 }
 
-// Returns the run that a machine says it's working on. If it's overdue, it keeps
-// only the frame that it has reached.
+// Returns the run that a machine says it's working on. If it's overdue, it keeps only the frame
+// that it has reached.
 pub fn check_in(edit state: State, machine: Str, id: RunId, now: MonotonicTime) -> Run {
   run = state.runs.get(machine) else fail Rejection.gone
   if run.id != id { fail Rejection.gone }

@@ -125,6 +125,14 @@ pub fn State.frame(self, key: FrameKey) -> Frame {
   @frames.get(key) else panic("the frame is in one of the queue's shots")
 }
 
+// Whether the same frames exist as before, each at the same revision and with every view it had.
+pub spec fn State.keeps_work_of(self, before: State) -> Bool {
+  every key: FrameKey {
+    @frames.row(key)?.revision == before.frames.row(key)?.revision
+      and keeps_views(before.frames.row(key), @frames.row(key))
+  }
+}
+
 pub fn State.edit_frame(edit self, key: FrameKey, make_edit: fn(edit Frame)) {
   var frame = @frame(key)
   make_edit(edit frame)
