@@ -1,0 +1,68 @@
+// Lets a test send requests to a plain State, with no server around it.
+import server/saved_state
+import ./commands
+import ./protocol
+import ./queries
+import ./state { State }
+
+pub data Farm { state: State = State {}, now: MonotonicTime = MonotonicTime.distant_past() }
+
+pub fn Farm.artist(edit self, line: Str) -> Text { @send("ann", line) }
+
+// Handles a request as talk.stet does. A rejected request's draft is discarded.
+pub fn Farm.send(edit self, caller: Str, line: Str) -> Text {
+  var draft = copy @state
+  reply = respond(edit draft, caller, line, @now) catch reason { return "ERR {reason.name}" }
+
+  var tx = saved_state.fake_tx("", Moment.epoch())
+  saved_state.run_rules(@state, draft, edit tx)
+  expect tx.broken_rule is none
+
+  @state = draft
+  reply
+}
+
+fn respond(edit state: State, caller: Str, line: Str, now: MonotonicTime) -> Text {
+  match protocol.parse(line) {
+    :query(query) => queries.answer(state, query)
+    :artist(command) => commands.run_for_artist(edit state, command)
+    :machine(command) => commands.run_for_machine(edit state, caller, command, now)
+  }
+}
+
+pub fn farm_after(lines: [Str]) -> Farm {
+  var farm = Farm {}
+  for line in lines { expect farm.artist(line) == "OK" }
+
+  farm
+}
+
+// Takes the machine's next run, confirms all of it, and returns its frames.
+pub fn Farm.render(edit self, machine: Str, per_view: Duration = 1s) -> List<Int> {
+  reply = @send(machine, "NEXT")
+  words = reply.words().list()
+  ["RUN", id, ..] = words else return []
+
+  var numbers = List<Int>()
+  for item in words[6..] {
+    (number, views) = item.cut(':')
+    for view in (views else panic("no views")).split(',') {
+      @now += per_view
+      expect @send(machine, "DONE {id} {number} {view}").starts_with("OK")
+    }
+
+    numbers.push(number.to_int() else panic("no frame"))
+  }
+
+  numbers
+}
+
+// Renders all that's waiting, and returns the frames in the order that they went out.
+pub fn Farm.render_all(edit self) -> List<Int> {
+  var numbers = List<Int>()
+  loop {
+    run = @render("m0")
+    if run.is_empty() { return numbers }
+    numbers.append(run)
+  }
+}
