@@ -1,0 +1,53 @@
+"""What the scripts share: starting the built server, and talking to it."""
+import os
+import socket
+import subprocess
+
+PORT = int(os.environ["PORT"])
+
+
+def token_of(name):
+    return f"0123456789abcdef-{name}"
+
+
+def start_server(machines):
+    def roster(names):
+        return ",".join(f"{name}:{token_of(name)}" for name in names)
+
+    server = subprocess.Popen(
+        [os.environ["PROGRAM"], "--listen", f"127.0.0.1:{PORT}"],
+        env={**os.environ, "ARTISTS": roster(["ann"]), "MACHINES": roster(machines)},
+        stdout=subprocess.PIPE,
+    )
+    assert server.stdout.readline().startswith(b"listening"), "the server didn't start"
+    return server
+
+
+class Client:
+    def __init__(self, name):
+        self.socket = socket.create_connection(("127.0.0.1", PORT), timeout=60)
+        self.replies = self.socket.makefile("r")
+        assert self.ask(f"{'ARTIST' if name == 'ann' else 'MACHINE'} {token_of(name)}") == "OK"
+
+    def read(self):
+        line = self.replies.readline()
+        if not line.endswith("\n"):
+            raise ConnectionError("the server hung up")
+        return line[:-1]
+
+    def ask(self, request):
+        self.socket.sendall(f"{request}\n".encode())
+        return self.read()
+
+    def expect(self, request, expected):
+        reply = self.ask(request)
+        assert reply == expected, f"{request} gave {reply}"
+
+    def list(self, request):
+        return [self.read() for _ in range(int(self.ask(request).removeprefix("OK ")))]
+
+
+def views_in(run):
+    """Returns the (frame, view) pairs in the words of a RUN reply."""
+    items = (item.split(":") for item in run[6:])
+    return [(int(frame), int(view)) for frame, views in items for view in views.split(",")]

@@ -1,0 +1,63 @@
+#!/usr/bin/env python3
+"""Fills the queue to its limits, runs each command there, and prints how long each took."""
+import os
+import sys
+import time
+
+sys.path.insert(0, os.path.dirname(os.path.abspath(__file__)))
+from harness import Client, start_server, views_in
+
+
+def timed(label, action):
+    began = time.monotonic()
+    result = action()
+    print(f"{time.monotonic() - began:7.3f} s  {label}", flush=True)
+    return result
+
+
+def check(client, request, expected):
+    timed(request, lambda: client.expect(request, expected))
+
+
+def submit_all(requests):
+    for request in requests:
+        ann.expect(request, "OK")
+
+
+def render(machine):
+    run = machine.ask("NEXT").split()
+    for frame, view in views_in(run):
+        assert machine.ask(f"DONE {run[1]} {frame} {view}").startswith("OK")
+    return run
+
+
+server = start_server(["m0"])
+try:
+    # One shot is as long as a shot may be, and the other 9,999 share the rest of the frames.
+    ann, m0 = Client("ann"), Client("m0")
+    check(ann, "SHOW huge 1000000 1", "OK")
+    check(ann, "SHOT huge long 0 49999 sky 1", "OK")
+    ends = [50_000 + 95 * i for i in range(9_999)] + [1_000_000]
+    shots = (f"SHOT huge s{i} {ends[i]} {ends[i + 1] - 1} scene{i} 1" for i in range(9_999))
+    timed("9,999 more shots", lambda: submit_all(shots))
+    timed("999 more shows", lambda: submit_all(f"SHOW s{i} 1000000 32" for i in range(999)))
+    check(ann, "SHOW extra 1 1", "ERR full")
+    check(ann, "SHOT s0 extra 0 0 sky 1", "ERR full")
+
+    timed("1,024 runs", lambda: [render(m0) for _ in range(1024)])
+    assert timed("PREVIEW", lambda: ann.ask("PREVIEW huge")) == "OK 1024"
+    assert len(timed("STRETCHES", lambda: ann.list("STRETCHES huge 1"))) == 1_000
+    assert len(timed("SHOTS", lambda: ann.list("SHOTS huge"))) == 10_000
+    assert len(timed("SHOWS", lambda: ann.list("SHOWS"))) == 1_000
+    check(ann, "FRAME huge 999999", "OK s9998 1 waiting 0")
+    check(ann, "EDIT huge long 0 49999 2", "OK 50000")
+
+    server.kill()
+    server.wait()
+    server = timed("a restart", lambda: start_server(["m0"]))
+    ann = Client("ann")
+    check(ann, "PREVIEW huge 50000 999999", "OK 1024")
+    check(ann, "DROP huge long", "OK")
+    check(ann, "SHOT s0 extra 0 49999 sky 1", "OK")
+finally:
+    server.kill()
