@@ -47,8 +47,7 @@ fn list_shots(state: State, show: Name) -> Text {
 
 fn describe_frame(state: State, show: Name, number: FrameNumber) -> Text {
   if number >= state.show(show).length { fail Rejection.outside }
-  (id, shot) = state.shots_of(show).first_where(((_, each)) => each.span.has(number))
-    else fail Rejection.missing
+  (id, shot) = state.shot_in(show, Span { first: number, last: number }) else fail Rejection.missing
   frame = state.frame((id, number))
   if frame.is_ready() { return "OK {shot.name} {frame.revision} ready" }
   stage = if frame.is_waiting() { "waiting" } else { "rendering" }

@@ -24,9 +24,7 @@ pub fn add_shot(edit state: State, shot: Shot, revision: Revision) {
   if shot.span.last >= show.length { fail Rejection.outside }
   if shot.span.length() > max_shot_length { fail Rejection.bad }
   if state.find_shot(shot.show, shot.name) is not none { fail Rejection.exists }
-  if state.shots_of(shot.show).any(((_, other)) => other.span.overlaps(shot.span)) {
-    fail Rejection.overlap
-  }
+  if state.shot_in(shot.show, shot.span) is not none { fail Rejection.overlap }
 
   if state.shots.size() >= max_shots or state.frames.size() + shot.span.length() > max_frames {
     fail Rejection.full

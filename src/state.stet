@@ -115,6 +115,14 @@ pub fn State.find_shot(self, show: Name, name: Name) -> (ShotId, Shot)? {
   @shots.find(it => it.name, (show, name))
 }
 
+// Returns a shot that has one of these frames, if any does.
+pub fn State.shot_in(self, show: Name, span: Span) -> (ShotId, Shot)? {
+  // Shots don't overlap, so of those that start early enough, the last one reaches furthest.
+  var earlier = @shots.all_by(it => it.start).under(show).through((show, span.last)).reversed()
+  row = try earlier.next()
+  if row.value().span.last >= span.first { (row.key(), row.value()) } else { none }
+}
+
 // Returns a show's shots in the order in which they play.
 pub fn State.shots_of(self, show: Name) -> List<(ShotId, Shot)> {
   @shots.all_by(it => it.start).under(show).to_list()

@@ -24,7 +24,6 @@ pub data Span { first: FrameNumber, last: FrameNumber } where first <= last
 
 pub fn Span.length(self) -> Size { @last - @first + 1 }
 pub fn Span.has(self, number: Int) -> Bool { @first <= number <= @last }
-pub fn Span.overlaps(self, other: Span) -> Bool { @first <= other.last and other.first <= @last }
 
 // The name of a show, a shot or a scene. It has no slash and can't begin with a dot or a hyphen, so
 // a machine can safely use it in a path or a command.
