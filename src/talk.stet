@@ -14,6 +14,10 @@ import ./state { database }
 
 const max_line_size = 1_024
 
+// The most that a query takes, which is for the stretches of a long show with every other frame
+// ready.
+const query_memory = 16 << 20
+
 pub const options: listener.Options = listener.Options {
   files_per_connection: 0,
   idle_timeout: 10m,
@@ -31,13 +35,14 @@ pub fn handle_connection(edit connection: listener.Connection, roster: Roster) {
   loop {
     connection.mark_idle()  // A shutdown doesn't wait for a connection that is between requests.
     line = connection.read_line(max_line_size)
-    reply = respond(caller, line) catch e {
+    reply = respond(edit connection, caller, line) catch e {
       match e {
         // The client may be speaking another protocol, so its later lines mustn't run as commands.
         Rejection(:unknown) => return connection.send("ERR unknown\n")
         Rejection(reason) => "ERR {reason.name}"
+        listener.EndReason(reason) => fail reason
         error.Error(failure) => {
-          Log.line("can't serve a request: {failure}")
+          Log.line("can't save a change: {failure}")
           return connection.send("ERR down\n")
         }
       }
@@ -47,13 +52,14 @@ pub fn handle_connection(edit connection: listener.Connection, roster: Roster) {
   }
 }
 
-fn respond(caller: Caller, line: [u8]) -> Text {
+fn respond(edit connection: listener.Connection, caller: Caller, line: [u8]) -> Text {
   match protocol.parse(line) {
     :query(query) => {
+      connection.reserve_memory(query_memory)
+
       // A report may read a whole show, so other connections take turns with it.
       state = database.state()
-      cores.compute(() => queries.answer(state, query))
-        else fail error.other("a query was cut short")
+      cores.compute(() => queries.answer(state, query)) else fail listener.EndReason.aborted
     }
     :artist(command) => {
       if caller is not :artist(_) { fail Rejection.denied }
