@@ -148,8 +148,15 @@ pub fn State.edit_frame(edit self, key: FrameKey, make_edit: fn(edit Frame)) {
 }
 
 pub fn State.coarsest_waiting_pass(self) -> Pass? {
-  var waiting = @frames.all_by(it => it.waiting)
-  passes.pass_of((try waiting.next()).key().1)
+  // No waiting frame is overlooked, or is more widely spaced than that pass.
+  claim every key: FrameKey {
+    if @frames.row(key) is some(frame) and frame.is_waiting() {
+      result is some(pass) and pass <= passes.pass_of(key.1)
+    }
+  }
+
+  first = try @frames.all_by(it => it.waiting).limit(1).keys().first()
+  passes.pass_of(first.1)
 }
 
 // Returns the shots that have frames waiting in a pass, oldest first.
