@@ -1,7 +1,9 @@
 // These tests run the real main on a simulated network, disk and clock.
 import sim
 import tasks
-import server/scenarios { close, kill, move_clock, power_loss, start, wait, write_bytes }
+import server/scenarios {
+  checkpoint, close, kill, move_clock, power_loss, start, wait, write_bytes,
+}
 
 with scenarios
 
@@ -76,6 +78,24 @@ test "nothing runs without the right token" {
     }
 
     expect call("ann", "SHOWS") == "OK 0"
+  })
+}
+
+test "the server won't start with a token that has two roles, or a name that isn't one word" {
+  with_server(() => {
+    machines = each("m0:{token_of("ann")}", "rack 1:{token_of("m0")}")
+    kill()
+    since = checkpoint()
+    start(["MACHINES={machines}"])
+    expect since.exit_codes() == [2]
+  })
+}
+
+test "a line that's too long closes the connection" {
+  with_server(() => {
+    reply = write_bytes("script", "{greeting_of("ann")}\nSHOTS {"a".repeat(2_000)}\nSHOWS\n", 1s)
+    expect reply.bytes() == "OK\nERR unknown\n"
+    expect reply.is_closed()
   })
 }
 
