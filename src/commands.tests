@@ -81,8 +81,16 @@ test "a machine that asks again gives up its run, but not the views that it conf
   var farm = farm_after(["SHOW orion 1 3", "SHOT orion a 0 0 sky 1"])
   expect farm.send("m0", "NEXT") == "RUN 1 orion a sky 1 0:0,1,2"
   expect farm.send("m0", "DONE 1 0 1") == "OK 1"
+  expect farm.send("m0", "NEXT") == "WAIT 5"
   expect farm.send("m0", "NEXT") == "RUN 2 orion a sky 1 0:0,2"
   expect farm.send("m0", "DONE 1 0 0") == "ERR gone"
+}
+
+test "a machine that keeps crashing doesn't keep its frame from the others" {
+  var farm = farm_after(["SHOW orion 1 1", "SHOT orion a 0 0 sky 1"])
+  expect farm.send("broken", "NEXT sky") == "RUN 1 orion a sky 1 0:0"
+  expect farm.send("broken", "NEXT sky") == "WAIT 5"
+  expect farm.render("m0") == [0]
 }
 
 test "a heartbeat lists what's left, and a run that's left or recalled goes back in the queue" {

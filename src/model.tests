@@ -74,6 +74,7 @@ fn Model.release(edit self, machine: Machine) {
 }
 
 fn Model.next(edit self, machine: Machine, loaded: Scene) {
+  has_given_up = not @unfinished(machine).is_empty()
   @release(machine)
   waiting = @unfinished(none)
   widest = waiting.filter(number => waiting.all(other => spacing_of(other) <= spacing_of(number)))
@@ -85,9 +86,9 @@ fn Model.next(edit self, machine: Machine, loaded: Scene) {
   }
 
   reply = @farm.send(machine.name, "NEXT {loaded.name}")
-  if allowed.is_empty() {
+  if has_given_up or allowed.is_empty() {
     expect reply == "WAIT 5"
-    @idle[machine] = loaded
+    if not has_given_up { @idle[machine] = loaded }
     return
   }
 

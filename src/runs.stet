@@ -8,9 +8,15 @@ import ./terms { FrameNumber, Name, RunId, ShotId, View }
 
 pub const poll_interval = 5s  // How soon a machine with nothing to do should ask again.
 
-// Ends the machine's last run, and starts another unless there's nothing for it to do.
+// Ends the machine's last run, and starts another unless the machine has to wait.
 pub fn start_next(edit state: State, machine: Str, loaded: Name?, now: MonotonicTime) -> Run? {
+  has_given_up = state.runs.get(machine) is some(run) and not frames_left(state, run).is_empty()
   end(edit state, machine)
+
+  // Give the others a chance at those frames. Otherwise a machine that keeps crashing would get the
+  // same one back each time, and hold up every preview.
+  if has_given_up { return none }
+
   (pass, shot_id) = choose_work(state, loaded, now) else {
     state.machine(machine).idle_with = loaded
     return none
