@@ -16,3 +16,16 @@ SPEC.md is a short brief, so these were decided here. The owner may want another
 5. No frame is handed out while a more widely spaced one waits.
 6. The reports can be trusted. The preview is complete and no finer one is, and a stretch has no frame that isn't ready.
 7. Only an artist changes a show, and only the machine that holds a frame confirms its views.
+
+## Other rules
+- An edit stays within one shot. It leaves alone the frames that already have its revision, and is refused whole if any has a newer one.
+- Frames outside an edit keep their old revision, and are handed out with it if they're still to be rendered. So a scene's older revisions have to stay available.
+- A scene counts as loaded by its name, whatever the revision or the show.
+- Ties between shots go to the one that was submitted first.
+- A machine that sends `NEXT` with frames unfinished is told to wait, so that another can take them. A frame that no machine can render is offered again and again, until it's edited or dropped.
+- A view from a machine that was given up on is refused, even if nobody else has the frame yet.
+- A machine that sends heartbeats keeps its current frame for as long as it likes, unless an artist recalls it.
+- Speeds aren't saved, so machines are measured again after a restart.
+- Repeating a `SHOW` or a `SHOT` gives `ERR exists`, and repeating a `DROP` gives `ERR missing`.
+- A name has 1 to 64 letters, digits, underscores, hyphens and dots, and doesn't begin with a hyphen or a dot.
+- The server hangs up after `ERR unknown`, `ERR down`, a failed sign-in, a line over 1,024 bytes or ten idle minutes.

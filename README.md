@@ -1,3 +1,80 @@
 # Dome Frame Render Queue
 
-A TCP render queue for planetarium shows. SPEC.md is the brief.
+A TCP render queue for planetarium shows, where each frame needs several projector views. Artists submit shots, and render machines call in for runs of frames and confirm each view. Widely spaced frames go out first, so a rough preview of the whole show exists early. An edit requeues only its own range.
+
+## Running it
+
+    stet build
+    ann=$(openssl rand -hex 16) rack1=$(openssl rand -hex 16)
+    ARTISTS=ann:$ann MACHINES=rack1:$rack1 tmp/main --listen 127.0.0.1:7400 &
+
+`ARTISTS` and `MACHINES` are comma-separated `name:token` pairs, and each machine needs its own. The queue is saved in the folder that `DATA` names, or else in `data`. There's no encryption, so keep it on the studio's network.
+
+Once it says that it's listening, try it from bash:
+
+    ask() { exec 3<> /dev/tcp/127.0.0.1/7400; printf '%s\n' "$@" >&3; timeout 1 cat <&3; }
+    ask "ARTIST $ann" 'SHOW orion 100 2' 'SHOT orion intro 0 99 nebula 1'
+    ask "MACHINE $rack1" NEXT 'DONE 1 0 0' 'DONE 1 0 1' 'NEXT nebula' 'PREVIEW orion'
+
+The machine is told:
+
+    OK
+    RUN 1 orion intro nebula 1 0:0,1
+    OK 1
+    OK 0
+    RUN 2 orion intro nebula 1 64:0,1
+    OK 128
+
+## The protocol
+A request is one line of words, and a connection's first is `ARTIST token` or `MACHINE token`. Frames and views count from 0, and `first last` includes both ends. A revision is the artist's version number for the scene, from 1. A change is on disk before it's acknowledged.
+
+| An artist sends | To | Reply |
+|-|-|-|
+| `SHOW show length views` | add a show | `OK` |
+| `SHOT show shot first last scene revision` | queue a free range of the show | `OK` |
+| `EDIT show shot first last revision` | requeue that range at a newer revision | `OK frames-requeued` |
+| `DROP show shot`, `DROP show` | remove a shot, or a show that has none | `OK` |
+| `RECALL machine` | take a run back from a machine that's stuck | `OK` |
+
+| A machine sends | To | Reply |
+|-|-|-|
+| `NEXT [loaded-scene]` | end its run and get another | `RUN id show shot scene revision frame:view,view …`, or `WAIT seconds` |
+| `DONE id frame view` | confirm a view | `OK frames-left`, or `STALE frames-left` if the frame was taken from the run |
+| `BEAT id` | keep its run, and see what's left of it | `RUN …` |
+| `LEAVE` | give back what's left | `OK` |
+
+| Either may send | For | Reply |
+|-|-|-|
+| `PREVIEW show [first last]` | the finest complete preview | `OK spacing`, if every frame whose number is a multiple of that is ready, or `OK none` |
+| `STRETCHES show shortest [first last]` | the unbroken stretches of at least that many ready frames | a list of `first last`. It stops at 1,000, so then ask for the part after them |
+| `FRAME show frame` | one frame's state | `OK shot revision` and `ready`, or `waiting` or `rendering` and the missing views |
+| `SHOWS` | | a list of `show length views` |
+| `SHOTS show` | | a list of `shot first last scene frames-ready` |
+| `RUNS` | | a list of `machine id show shot frames-left` |
+
+A list is `OK n` and then n lines. A refusal is `ERR word`, and changes nothing. src/rejection.stet explains each word but `down`, which means that the server is full of connections or couldn't save. After `ERR down` or no reply, the request may or may not have taken effect, and it's safe to send again.
+
+**A machine** should render its frames in order, confirm each view as soon as its picture is stored, and send `BEAT` every 30 seconds or so. It asks for the `NEXT` run when no frames are left, or on `ERR gone`. Put the revision in each picture's path, so that a late machine can't overwrite a newer one.
+
+## How work is shared out
+- **Order.** Frames go out in passes: …, every 8th frame, then the rest of every 4th, of every 2nd, and last the odd ones. All shows share the passes, so each gets a rough preview before any gets a fine one.
+- **Scenes.** Within a pass, a machine gets the scene that it has loaded. Failing that, it gets the one that the fewest machines are on. If an idle machine has a scene loaded, its frames wait up to ten seconds for that machine.
+- **Size.** A machine that's new to a scene gets one frame. After that it gets five minutes' work at the speed of its last run, up to 256 frames. A run that's still going after ten minutes keeps only the frame that it has reached.
+- **Loss.** After two minutes of silence, a machine's unconfirmed views are requeued. Hanging up doesn't count, and nor does time that the server spent down.
+
+The queue holds 1,000 shows, 10,000 shots and 1,000,000 frames in all, with up to 50,000 frames in a shot and 32 views in a frame. Full, it takes about 75 MB and starts in a second. The slowest requests then are a largest shot's `SHOT`, `EDIT` and `DROP`, at about 0.15 s.
+
+## What's proved
+These take the storage library's word for how its tables behave.
+- A frame is ready exactly when it lacks no view. A view counts exactly when it's for the frame's current revision and from the run that has the frame. Matching a machine's request to its run is only tested.
+- No change starts a frame's revision with a view already confirmed, lowers a revision, or loses a confirmed view while the frame keeps its revision. Nothing that a machine sends changes a revision or removes a frame.
+- Revising a range of frames reaches all of them, and leaves every other frame as it was. Finding the shot that an `EDIT` names is only tested.
+- The pass that's chosen is at least as coarse as that of every waiting frame. Taking a run's frames from that pass is only tested.
+- Given which frames are ready, the preview is complete and no finer one is, and the stretches are exactly the unbroken ranges of ready frames. Gathering those frames, and leaving out short stretches, are only tested.
+- Among the shots on offer, a machine gets its loaded scene if that's there, and is never sent to load one that's held for an idle machine. It gets none only if all are held. Working out the offers is only tested.
+- Given a time per frame, a run's limit is the most frames that fit in five minutes, from 1 to 256. Measuring that time is only tested.
+
+## What's checked or tested
+Every change is checked as it's made, and isn't saved if a run would end without releasing its unfinished frames, or take a frame that another machine has.
+
+The rest is only tested: the protocol, against examples and a plain model; sign-in, lost machines, races, crashes and disk faults, in simulation; and the built server, with 20 machines and at its limits.
