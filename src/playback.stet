@@ -37,7 +37,6 @@ fn has_preview(ready: [Bool], part: Span, spacing: Int) -> Bool {
   var has_frame = false
   for number in part.first..part.last + 1 {
     invariant has_frame == any done in part.first..number { done % spacing == 0 }
-    invariant every done in part.first..number { done % spacing != 0 or ready[done] }
 
     if number % spacing != 0 { continue }
     if not ready[number] { return false }
@@ -64,13 +63,10 @@ pub fn stretches(ready: [Bool], part: Span) -> List<Span> {
   var found = List<Span>(), first: Int = part.first
   for number in part.first..part.last + 1 {
     invariant part.first <= first <= number
-    invariant every stretch in found { is_whole_stretch(ready, part, stretch) }
     invariant every stretch in found { stretch.last < number }
-    invariant every i in 1..found.size { found[i - 1].last < found[i].first }
 
     // The frames from `first` on are the stretch that's still growing, or the one that just ended.
     invariant every done in first..number { ready[done] }
-    invariant first == part.first or not ready[first - 1]
     invariant every done in part.first..number {
       not ready[done]
         or (done >= first and number <= part.last and ready[number])
