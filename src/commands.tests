@@ -190,6 +190,32 @@ test "a stretch runs across shots, and stops at an edit or at a frame with no sh
   expect farm.artist("STRETCHES orion 1 10 14") == "OK 2\n10 11\n13 14"
 }
 
+test "one show's frames never count in another's reports" {
+  var farm = farm_after(["SHOW orion 4 1", "SHOW orion2 4 1", "SHOW lyra 4 1"])
+  expect farm.artist("SHOT orion a 0 1 sky 1") == "OK"
+  for show in ["orion2", "lyra"] { expect farm.artist("SHOT {show} a 0 3 sky 1") == "OK" }
+
+  _ = farm.render_all()
+  expect farm.artist("EDIT lyra a 0 1 2") == "OK 2"
+  for (show, preview, stretch) in [
+    ("orion", "4", "0 1"),
+    ("orion2", "1", "0 3"),
+    ("lyra", "none", "2 3"),
+  ] {
+    expect farm.artist("PREVIEW {show}") == "OK {preview}"
+    expect farm.artist("STRETCHES {show} 1") == "OK 1\n{stretch}"
+  }
+}
+
+test "a frame that's still rendering isn't ready in any report" {
+  var farm = farm_after(["SHOW orion 1 2", "SHOT orion a 0 0 sky 1"])
+  _ = farm.send("m0", "NEXT")
+  expect farm.send("m0", "DONE 1 0 0") == "OK 1"
+  expect farm.artist("SHOTS orion") == "OK 1\na 0 0 sky 0"
+  expect farm.artist("PREVIEW orion") == "OK none"
+  expect farm.artist("STRETCHES orion 1") == "OK 0"
+}
+
 // ## The size of a run
 
 // Only the odd frames of this show's 2,000 are left, and m1 hasn't rendered any.
@@ -345,6 +371,19 @@ test "a dropped shot's run ends, and can't confirm for the shot that replaces it
   expect farm.send("m0", "DONE 1 0 0") == "ERR gone"
   expect farm.send("m1", "DONE 2 1 0") == "OK 0"
   expect farm.send("m0", "NEXT") == "RUN 3 orion a sea 1 0:0"
+}
+
+test "dropping a shot keeps the views of the shots before and after it" {
+  var farm = farm_after([
+    "SHOW orion 6 1",
+    "SHOT orion a 0 1 sky 1",
+    "SHOT orion b 2 3 sky 1",
+    "SHOT orion c 4 5 sky 1",
+  ])
+  _ = farm.render_all()
+  expect farm.artist("DROP orion b") == "OK"
+  expect farm.artist("SHOTS orion") == "OK 2\na 0 1 sky 2\nc 4 5 sky 2"
+  expect farm.artist("STRETCHES orion 1") == "OK 2\n0 1\n4 5"
 }
 
 test "a show can be dropped once it has no shots" {
