@@ -1,39 +1,57 @@
 // Compares the queue with a plain model of SPEC.md, through the protocol alone. The model never
 // clears a view. It remembers which revision each came from, and works out the rest when asked.
-import ./farm as farms { Farm, farm_after }
+import ./farm as farms { Farm }
 
-const length = 12
-const view_count = 2
+const max_length = 12
 
+// There are few of each, so that steps often meet. One show's name begins with the other's.
+type ShowName = orion | orion2
+type ShotName = a | b | c
 type Machine = m0 | m1 | m2
 type Scene = sky | sea
-type Number = Int where 0 <= it < length
-type View = Int where 0 <= it < view_count
+type Number = Int where 0 <= it < max_length
 
 type Step =
   | next(Machine, Scene)
-  | confirm(Machine, pick: u8, View)
+  | confirm(Machine, pick: u8, view_pick: u8)
   | finish(Machine)  // It confirms all of its run, whatever has happened since.
   | lose(Machine)
-  | revise(Number, Number)
+  | recall(Machine)
+  | revise(ShowName, ShotName, Number, Number, revision: Revision)
+  | revise_inside(pick: u8, u8, u8)  // This edit is always accepted.
+  | report(ShowName, Number, Number, shortest: Shortest)
   | wait_five_minutes
   | restart
 
+type Revision = Int where 1 <= it <= 4
+type Shortest = Int where 1 <= it <= 4
+
+data ModelShow { length: Int, view_count: Int }
+data ModelShot { show: ShowName, name: ShotName, first: Int, last: Int, scene: Scene }
+
 data ModelFrame {
-  revision: Int = 1,
-  sources: [Int; view_count] = [0; view_count],
+  shot: ModelShot,
+  number: Int,
+  revision: Int,
+  sources: List<Int>,  // The revision that each view was last confirmed for, or 0.
   holder: Machine? = none,
 }
 
 fn ModelFrame.missing(self) -> List<Text> {
-  [0, 1].filter(view => @sources[view] != @revision).map(view => "{view}")
+  up_to(@sources.size).filter(view => @sources[view] != @revision).map(view => "{view}")
 }
 
 fn ModelFrame.is_ready(self) -> Bool { @missing().is_empty() }
 
+fn ModelFrame.spacing(self) -> Int {
+  [16, 8, 4, 2].first_where(each => @number % each == 0) else 1
+}
+
 // What a machine was last told. It keeps this after it's lost.
 data Order {
   id: Text,
+  shot: ModelShot,
+  view_count: Int,
   revision: Int,
   numbers: List<Int>,
   is_lost: Bool = false,
@@ -41,27 +59,33 @@ data Order {
 }
 
 type Model {
-  farm: Farm,
-  frames: List<ModelFrame> = List.filled(length, ModelFrame {}),
+  farm: Farm = Farm {},
+  shows: Map<ShowName, ModelShow> = Map(),
+  shots: List<ModelShot> = [],    // in the order in which they were submitted
+  frames: List<ModelFrame> = [],  // in that order too
   orders: Map<Machine, Order> = Map(),
   idle: Map<Machine, Scene> = Map(),
-  latest_revision: Int = 1,
 }
 
-fn shot_of(number: Int) -> Str {
-  if number < 5 { "a" } else { "b" }
+fn up_to(end: Int) -> List<Int> { List.filled_by(end, number => number) }
+
+fn Model.unfinished(self, holder: Machine?) -> List<ModelFrame> {
+  @frames.filter(frame => frame.holder == holder and not frame.is_ready())
 }
 
-fn scene_of(number: Int) -> Scene {
-  if number < 5 { :sky } else { :sea }
+fn Model.frame(edit self, shot: ModelShot, number: Int) -> edit ModelFrame {
+  at = @frames.find_where(frame => frame.shot == shot and frame.number == number)
+  @frames[at else panic("the shot has that frame")]
 }
 
-fn spacing_of(number: Int) -> Int { [16, 8, 4, 2].first_where(each => number % each == 0) else 1 }
-fn all_numbers() -> List<Int> { List.filled_by(length, number => number) }
+fn Model.find_shot(self, show: ShowName, name: ShotName) -> ModelShot? {
+  @shots.first_where(shot => shot.show == show and shot.name == name)
+}
 
-fn Model.unfinished(self, holder: Machine?) -> List<Int> {
-  all_numbers()
-    .filter(number => @frames[number].holder == holder and not @frames[number].is_ready())
+// Returns the order that a machine is working on.
+fn Model.run_of(self, machine: Machine) -> Order? {
+  order = try @orders.get(machine)
+  if order.is_lost { none } else { order }
 }
 
 fn Model.release(edit self, machine: Machine) {
@@ -70,100 +94,248 @@ fn Model.release(edit self, machine: Machine) {
   }
 
   if edit @orders.get(machine) is some(order) { order.is_lost = true }
-  @idle.swap_remove(machine)
+}
+
+// ## Machines
+
+// Returns the frames that a machine's next run may have, in the order in which it gets them.
+fn Model.on_offer(self, loaded: Scene) -> List<ModelFrame> {
+  waiting = @unfinished(none)
+  widest = waiting.filter(frame => waiting.all(other => other.spacing() <= frame.spacing()))
+  warm = widest.filter(frame => frame.shot.scene == loaded)
+  allowed = if warm.is_empty() {
+    widest.filter(frame => not @idle.values().has(frame.shot.scene))
+  } else {
+    warm
+  }
+
+  first = allowed.min_by(frame => {
+    Machine.all.count(machine => @run_of(machine)?.shot.scene == frame.shot.scene)
+  }) else return []
+
+  allowed.filter(frame => frame.shot == first.shot)
+}
+
+fn run_reply(order: Order, frames: [ModelFrame]) -> Text {
+  shot = order.shot
+  items = frames.map(frame => " {frame.number}:{frame.missing().join(",")}").join("")
+  "RUN {order.id} {shot.show.name} {shot.name.name} {shot.scene.name} {order.revision}{items}"
 }
 
 fn Model.next(edit self, machine: Machine, loaded: Scene) {
   has_given_up = not @unfinished(machine).is_empty()
   @release(machine)
-  waiting = @unfinished(none)
-  widest = waiting.filter(number => waiting.all(other => spacing_of(other) <= spacing_of(number)))
-  warm = widest.filter(number => scene_of(number) == loaded)
-  allowed = if warm.is_empty() {
-    widest.filter(number => not @idle.values().has(scene_of(number)))
-  } else {
-    warm
-  }
+  @idle.swap_remove(machine)
+  offered = @on_offer(loaded)
 
   reply = @farm.send(machine.name, "NEXT {loaded.name}")
-  if has_given_up or allowed.is_empty() {
+  if has_given_up or offered.is_empty() {
     expect reply == "WAIT 5"
     if not has_given_up { @idle[machine] = loaded }
     return
   }
 
+  // The run's size is left to the queue.
   words = reply.words().list()
-  numbers = words[6..].map(item => item.cut(':').0.to_int() else panic("no frame"))
-  expect not numbers.is_empty()
-  for at, number in numbers {
-    frame = @frames[number]
-    expect allowed.has(number) and frame.holder is none
-    expect words[2..6].join(" ")
-      == "orion {shot_of(number)} {scene_of(number).name} {frame.revision}"
-    expect words[6 + at] == "{number}:{frame.missing().join(",")}"
-    @frames[number].holder = machine
+  expect words.size > 6
+  given = offered.first_items(words.size - 6)
+  order = Order {
+    id: words[1],
+    shot: given[0].shot,
+    view_count: given[0].sources.size,
+    revision: given[0].revision,
+    numbers: given.map(frame => frame.number),
+    timed_from: @farm.now,
   }
 
-  @orders[machine] = Order {
-    id: words[1],
-    revision: @frames[numbers[0]].revision,
-    numbers,
-    timed_from: @farm.now,
+  expect reply == run_reply(order, given)
+  expect given.all(frame => frame.revision == order.revision)
+  expect @orders.all((_, other) => other.id != order.id)
+  for number in order.numbers { @frame(order.shot, number).holder = machine }
+  @orders[machine] = order
+}
+
+// Notes a call about a run. One that's ten minutes old keeps only the frame that it has reached.
+fn Model.check_in(edit self, machine: Machine) {
+  edit order = @orders.get(machine) else panic("it has a run")
+  timed_from = order.timed_from else @farm.now
+  order.timed_from = timed_from
+  if @farm.now - timed_from < 10m { return }
+  for at, frame in @unfinished(machine) {
+    if at > 0 { @frame(frame.shot, frame.number).holder = none }
   }
 }
 
-fn Model.confirm(edit self, machine: Machine, number: Int, view: Int) {
-  edit order = @orders.get(machine) else panic("it has had a run")
+fn Model.confirm(edit self, machine: Machine, order: Order, number: Int, view: Int) {
   reply = @farm.send(machine.name, "DONE {order.id} {number} {view}")
-  if order.is_lost {
+  if @run_of(machine)?.id != order.id {
     expect reply == "ERR gone"
     return
   }
 
-  revision = order.revision
-  timed_from = order.timed_from else @farm.now
-  order.timed_from = timed_from
-  if @farm.now - timed_from >= 10m {
-    for at, each in @unfinished(machine) {
-      if at > 0 { @frames[each].holder = none }
-    }
-  }
-
-  counts = @frames[number].holder == machine
-  if counts { @frames[number].sources[view] = revision }
+  @check_in(machine)
+  edit frame = @frame(order.shot, number)
+  counts = frame.holder == machine
+  if counts { frame.sources[view] = order.revision }
   expect reply == "{if counts { "OK" } else { "STALE" }} {@unfinished(machine).size}"
 }
 
-fn Model.revise(edit self, first: Int, last: Int) {
-  reply = @farm.artist("EDIT orion {shot_of(first)} {first} {last} {@latest_revision + 1}")
-  if shot_of(first) != shot_of(last) {
-    expect reply == "ERR outside"
+// ## Artists
+
+fn Model.add_show(edit self, name: ShowName, show: ModelShow) {
+  expect @farm.artist("SHOW {name.name} {show.length} {show.view_count}") == "OK"
+  @shows[name] = show
+}
+
+fn Model.add_shot(edit self, shot: ModelShot, revision: Int) {
+  reply = @farm.artist(
+    "SHOT {shot.show.name} {shot.name.name} {shot.first} {shot.last} {shot.scene.name} {revision}"
+  )
+  expect reply == "OK"
+
+  @shots.push(shot)
+  sources = List.filled(@shows.get(shot.show)?.view_count else panic("it has a show"), 0)
+  for number in shot.first..=shot.last {
+    @frames.push(ModelFrame { shot, number, revision, sources })
+  }
+}
+
+fn Model.revise(edit self, show: ShowName, name: ShotName, first: Int, last: Int, revision: Int) {
+  reply = @farm.artist("EDIT {show.name} {name.name} {first} {last} {revision}")
+  shot = @find_shot(show, name) else {
+    expect reply == "ERR missing"
     return
   }
 
-  expect reply == "OK {last - first + 1}"
-  @latest_revision += 1
-  for number in first..=last {
-    @frames[number].revision = @latest_revision
-    @frames[number].holder = none
+  covered = @frames.filter(frame => frame.shot == shot and first <= frame.number <= last)
+  if covered.size < last - first + 1 {
+    expect reply == "ERR outside"
+  } else if covered.any(frame => frame.revision > revision) {
+    expect reply == "ERR stale"
+  } else {
+    older = covered.filter(frame => frame.revision < revision)
+    expect reply == "OK {older.size}"
+    for frame in older {
+      @frame(shot, frame.number) = ModelFrame { ..frame, revision, holder: none }
+    }
   }
 }
+
+// ## Reports
+
+fn listing(lines: [Text]) -> Text { "OK {lines.size}{lines.map(line => "\n{line}").join("")}" }
+
+// `words` is how the request names the part.
+fn Model.check_playback(edit self, show: ShowName, part: [Int], shortest: Int, words: Str) {
+  replies = (
+    @farm.artist("PREVIEW {show.name} {words}"),
+    @farm.artist("STRETCHES {show.name} {shortest} {words}"),
+  )
+
+  length = @shows.get(show)?.length else {
+    expect replies == ("ERR missing", "ERR missing")
+    return
+  }
+
+  if part.any(number => number >= length) {
+    expect replies == ("ERR outside", "ERR outside")
+    return
+  }
+
+  ready = part.filter(number => {
+    @frames.any(frame => frame.shot.show == show and frame.number == number and frame.is_ready())
+  })
+
+  finest = [1, 2, 4, 8, 16].first_where(spacing => {
+    played = part.filter(number => number % spacing == 0)
+    not played.is_empty() and played.all(number => ready.has(number))
+  })
+
+  expect replies.0 == if finest is some(spacing) { "OK {spacing}" } else { "OK none" }
+
+  firsts = ready.filter(number => not ready.has(number - 1))
+  lasts = ready.filter(number => not ready.has(number + 1))
+  long_enough = up_to(firsts.size).filter(i => lasts[i] - firsts[i] + 1 >= shortest)
+  expect replies.1 == listing(long_enough.map(i => "{firsts[i]} {lasts[i]}"))
+}
+
+fn Model.frame_reply(self, show: ShowName, number: Int) -> Text {
+  length = @shows.get(show)?.length else return "ERR missing"
+  if number >= length { return "ERR outside" }
+  frame = @frames.first_where(frame => frame.shot.show == show and frame.number == number)
+    else return "ERR missing"
+  stage = if frame.holder is none { "waiting" } else { "rendering" }
+  progress = if frame.is_ready() { "ready" } else { "{stage} {frame.missing().join(",")}" }
+  "OK {frame.shot.name.name} {frame.revision} {progress}"
+}
+
+fn Model.shots_reply(self, show: ShowName) -> Text {
+  if not @shows.has(show) { return "ERR missing" }
+  listing(@shots.filter(shot => shot.show == show).sorted_by(shot => shot.first).map(shot => {
+    ready = @frames.count(frame => frame.shot == shot and frame.is_ready())
+    "{shot.name.name} {shot.first} {shot.last} {shot.scene.name} {ready}"
+  }))
+}
+
+fn Model.runs_reply(self) -> Text {
+  listing(Machine.all.filter_map(machine => {
+    run = try @run_of(machine)
+    left = @unfinished(machine).size
+    "{machine.name} {run.id} {run.shot.show.name} {run.shot.name.name} {left}"
+  }))
+}
+
+fn Model.check_reports(edit self) {
+  expect @farm.artist("RUNS") == @runs_reply()
+  for show in ShowName.all {
+    length = @shows.get(show)?.length else 0
+    expect @farm.artist("SHOTS {show.name}") == @shots_reply(show)
+    for number in 0..=length {
+      expect @farm.artist("FRAME {show.name} {number}") == @frame_reply(show, number)
+    }
+
+    @check_playback(show, up_to(length), 1, "")
+  }
+}
+
+// ## Steps
 
 fn Model.take_step(edit self, step: Step) {
   match step {
     :next(machine, loaded) => @next(machine, loaded)
-    :confirm(machine, pick, view) => {
-      numbers = @orders.get(machine)?.numbers else return
-      @confirm(machine, numbers[pick % numbers.size], view)
+    :confirm(machine, pick, view_pick) => {
+      order = @orders.get(machine) else return
+      number = order.numbers[pick % order.numbers.size]
+      @confirm(machine, order, number, view_pick % order.view_count)
     }
-    :finish(machine) => for number in copy (@orders.get(machine)?.numbers else return) {
-      for view in 0..view_count { @confirm(machine, number, view) }
+    :finish(machine) => {
+      order = @orders.get(machine) else return
+      for number in order.numbers {
+        for view in 0..order.view_count { @confirm(machine, order, number, view) }
+      }
     }
     :lose(machine) => {
       expect @farm.send(machine.name, "LEAVE") == "OK"
       @release(machine)
+      @idle.swap_remove(machine)
     }
-    :revise(one, other) => @revise(min(one, other), max(one, other))
+    :recall(machine) => {
+      expect @farm.artist("RECALL {machine.name}")
+        == if @run_of(machine) is none { "ERR missing" } else { "OK" }
+      @release(machine)
+    }
+    :revise(show, name, one, other, revision) =>
+      @revise(show, name, min(one, other), max(one, other), revision)
+    :revise_inside(pick, one, other) => {
+      shot = @shots[pick % @shots.size]
+      ends = [one, other].map(end => shot.first + end % (shot.last - shot.first + 1)).sorted()
+      newest = @frames.map(frame => frame.revision).max() else panic("a shot has frames")
+      @revise(shot.show, shot.name, ends[0], ends[1], newest + 1)
+    }
+    :report(show, one, other, shortest) => {
+      (first, last) = (min(one, other), max(one, other))
+      @check_playback(show, up_to(last + 1)[first..], shortest, "{first} {last}")
+    }
     :wait_five_minutes => {
       @farm.now += 5m
       @idle.clear()
@@ -176,38 +348,25 @@ fn Model.take_step(edit self, step: Step) {
   }
 }
 
-fn Model.check_reports(edit self) {
-  for number, frame in copy @frames {
-    stage = if frame.holder is none { "waiting" } else { "rendering" }
-    progress = if frame.is_ready() { "ready" } else { "{stage} {frame.missing().join(",")}" }
-    expect @farm.artist("FRAME orion {number}")
-      == "OK {shot_of(number)} {frame.revision} {progress}"
-  }
-
-  ready = all_numbers().filter(number => @frames[number].is_ready())
-  finest = [1, 2, 4, 8, 16].first_where(
-    spacing => all_numbers().all(n => n % spacing != 0 or ready.has(n))
-  )
-  expect @farm.artist("PREVIEW orion")
-    == if finest is some(spacing) { "OK {spacing}" } else { "OK none" }
-
-  firsts = ready.filter(number => not ready.has(number - 1))
-  lasts = ready.filter(number => not ready.has(number + 1))
-  lines = List.filled_by(firsts.size, i => "\n{firsts[i]} {lasts[i]}")
-  expect @farm.artist("STRETCHES orion 1") == "OK {lines.size}{lines.join("")}"
+// The shows share frame numbers, a scene and a shot's name, and the second has gaps.
+fn model_with_two_shows() -> Model {
+  var model = Model {}
+  model.add_show(:orion, ModelShow { length: 12, view_count: 2 })
+  model.add_show(:orion2, ModelShow { length: 8, view_count: 3 })
+  model.add_shot(ModelShot { show: :orion, name: :a, first: 0, last: 4, scene: :sky }, 1)
+  model.add_shot(ModelShot { show: :orion2, name: :a, first: 2, last: 5, scene: :sea }, 2)
+  model.add_shot(ModelShot { show: :orion, name: :b, first: 5, last: 11, scene: :sea }, 1)
+  model
 }
 
-type HeadStart = Int where 0 <= it <= 6  // Runs grow longer once the first few are done.
+type HeadStart = Int where 0 <= it <= 12  // Runs grow longer once the first few are done.
 type Steps = List<Step> where it.size <= 60
 
-test "the queue agrees with the model, and one machine can always finish the show" (
+test "the queue agrees with the model, and one machine can always finish the shows" (
   head_start: HeadStart,
   steps: Steps,
 ) {
-  var model = Model {
-    farm: farm_after(["SHOW orion 12 2", "SHOT orion a 0 4 sky 1", "SHOT orion b 5 11 sea 1"]),
-  }
-
+  var model = model_with_two_shows()
   for _ in 0..head_start {
     model.next(:m0, :sea)
     model.take_step(:finish(:m0))
@@ -219,10 +378,11 @@ test "the queue agrees with the model, and one machine can always finish the sho
   }
 
   for machine in Machine.all { model.take_step(:lose(machine)) }
-  for _ in 0..length {
+  for _ in 0..model.frames.size {
     model.next(:m0, :sky)
     model.take_step(:finish(:m0))
   }
 
-  expect model.farm.artist("STRETCHES orion 1") == "OK 1\n0 11"
+  expect model.frames.all(frame => frame.is_ready())
+  model.check_reports()
 }
