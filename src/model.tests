@@ -14,9 +14,17 @@ type Number = Int where 0 <= it < max_length
 type Step =
   | next(Machine, Scene)
   | confirm(Machine, pick: u8, view_pick: u8)
-  | finish(Machine)  // It confirms all of its run, whatever has happened since.
+  | finish(Machine)                   // It confirms all of its run, whatever has happened since.
+  | pose_as(Machine, owner: Machine)  // It confirms a view of the owner's run.
+  | beat(Machine)
   | lose(Machine)
   | recall(Machine)
+  | add_show(ShowName, last: Number, ViewCount)
+  | add_shot(ShowName, ShotName, Number, Number, Scene, Revision)
+  | fill_gap(pick: u8, size: Number, Scene, Revision)  // This shot fits, if there's room for any.
+  | drop_shot(ShowName, ShotName)
+  | drop_show(ShowName)
+  | clear_show(ShowName)  // It drops each shot, and then the show.
   | revise(ShowName, ShotName, Number, Number, revision: Revision)
   | revise_inside(pick: u8, u8, u8)  // This edit is always accepted.
   | report(ShowName, Number, Number, shortest: Shortest)
@@ -24,6 +32,7 @@ type Step =
   | restart
 
 type Revision = Int where 1 <= it <= 4
+type ViewCount = Int where 1 <= it <= 3
 type Shortest = Int where 1 <= it <= 4
 
 data ModelShow { length: Int, view_count: Int }
@@ -180,23 +189,87 @@ fn Model.confirm(edit self, machine: Machine, order: Order, number: Int, view: I
   expect reply == "{if counts { "OK" } else { "STALE" }} {@unfinished(machine).size}"
 }
 
+fn Model.beat(edit self, machine: Machine) {
+  reply = @farm.send(machine.name, "BEAT {@orders.get(machine)?.id else "0"}")
+  order = @run_of(machine) else {
+    expect reply == "ERR gone"
+    return
+  }
+
+  @check_in(machine)
+  expect reply == run_reply(order, @unfinished(machine))
+}
+
 // ## Artists
 
 fn Model.add_show(edit self, name: ShowName, show: ModelShow) {
-  expect @farm.artist("SHOW {name.name} {show.length} {show.view_count}") == "OK"
-  @shows[name] = show
+  expect @farm.artist("SHOW {name.name} {show.length} {show.view_count}")
+    == if @shows.has(name) { "ERR exists" } else { "OK" }
+  if not @shows.has(name) { @shows[name] = show }
+}
+
+fn Model.is_free(self, show: ShowName, number: Int) -> Bool {
+  number < (@shows.get(show)?.length else 0)
+    and not @frames.any(frame => frame.shot.show == show and frame.number == number)
+}
+
+fn Model.shot_reply(self, shot: ModelShot) -> Str {
+  show = @shows.get(shot.show) else return "ERR missing"
+  if shot.last >= show.length { return "ERR outside" }
+  if @find_shot(shot.show, shot.name) is not none { return "ERR exists" }
+  fits = up_to(shot.last + 1)[shot.first..].all(number => @is_free(shot.show, number))
+  if fits { "OK" } else { "ERR overlap" }
 }
 
 fn Model.add_shot(edit self, shot: ModelShot, revision: Int) {
   reply = @farm.artist(
     "SHOT {shot.show.name} {shot.name.name} {shot.first} {shot.last} {shot.scene.name} {revision}"
   )
-  expect reply == "OK"
+  expect reply == @shot_reply(shot)
+  if reply != "OK" { return }
 
   @shots.push(shot)
   sources = List.filled(@shows.get(shot.show)?.view_count else panic("it has a show"), 0)
   for number in shot.first..=shot.last {
     @frames.push(ModelFrame { shot, number, revision, sources })
+  }
+}
+
+fn Model.fill_gap(edit self, pick: Int, size: Int, scene: Scene, revision: Int) {
+  gaps = ShowName.all.flat_map(show => {
+    up_to(max_length).filter(number => @is_free(show, number)).map(number => (show, number))
+  })
+
+  if gaps.is_empty() { return }
+  (show, first) = gaps[pick % gaps.size]
+  name = ShotName.all.first_where(name => @find_shot(show, name) is none) else return
+  var last = first
+  while last < first + size and @is_free(show, last + 1) { last += 1 }
+  @add_shot(ModelShot { show, name, first, last, scene }, revision)
+}
+
+fn Model.drop_shot(edit self, show: ShowName, name: ShotName) {
+  reply = @farm.artist("DROP {show.name} {name.name}")
+  shot = @find_shot(show, name) else {
+    expect reply == "ERR missing"
+    return
+  }
+
+  expect reply == "OK"
+  @shots.retain(other => other != shot)
+  @frames.retain(frame => frame.shot != shot)
+  for machine in Machine.all {
+    if @run_of(machine)?.shot == shot { @release(machine) }
+  }
+}
+
+fn Model.drop_show(edit self, show: ShowName) {
+  reply = @farm.artist("DROP {show.name}")
+  if @shots.any(shot => shot.show == show) {
+    expect reply == "ERR used"
+  } else {
+    expect reply == if @shows.has(show) { "OK" } else { "ERR missing" }
+    @shows.swap_remove(show)
   }
 }
 
@@ -287,6 +360,11 @@ fn Model.runs_reply(self) -> Text {
 
 fn Model.check_reports(edit self) {
   expect @farm.artist("RUNS") == @runs_reply()
+  expect @farm.artist("SHOWS") == listing(ShowName.all.filter_map(name => {
+    show = try @shows.get(name)
+    "{name.name} {show.length} {show.view_count}"
+  }))
+
   for show in ShowName.all {
     length = @shows.get(show)?.length else 0
     expect @farm.artist("SHOTS {show.name}") == @shots_reply(show)
@@ -314,6 +392,11 @@ fn Model.take_step(edit self, step: Step) {
         for view in 0..order.view_count { @confirm(machine, order, number, view) }
       }
     }
+    :pose_as(machine, owner) => {
+      order = @orders.get(owner) else return
+      @confirm(machine, order, order.numbers[0], 0)
+    }
+    :beat(machine) => @beat(machine)
     :lose(machine) => {
       expect @farm.send(machine.name, "LEAVE") == "OK"
       @release(machine)
@@ -324,9 +407,22 @@ fn Model.take_step(edit self, step: Step) {
         == if @run_of(machine) is none { "ERR missing" } else { "OK" }
       @release(machine)
     }
+    :add_show(name, last, view_count) => @add_show(name, ModelShow { length: last + 1, view_count })
+    :add_shot(show, name, one, other, scene, revision) => {
+      (first, last) = (min(one, other), max(one, other))
+      @add_shot(ModelShot { show, name, first, last, scene }, revision)
+    }
+    :fill_gap(pick, size, scene, revision) => @fill_gap(pick, size, scene, revision)
+    :drop_shot(show, name) => @drop_shot(show, name)
+    :drop_show(show) => @drop_show(show)
+    :clear_show(show) => {
+      for name in ShotName.all { @drop_shot(show, name) }
+      @drop_show(show)
+    }
     :revise(show, name, one, other, revision) =>
       @revise(show, name, min(one, other), max(one, other), revision)
     :revise_inside(pick, one, other) => {
+      if @shots.is_empty() { return }
       shot = @shots[pick % @shots.size]
       ends = [one, other].map(end => shot.first + end % (shot.last - shot.first + 1)).sorted()
       newest = @frames.map(frame => frame.revision).max() else panic("a shot has frames")
@@ -362,10 +458,8 @@ fn model_with_two_shows() -> Model {
 type HeadStart = Int where 0 <= it <= 12  // Runs grow longer once the first few are done.
 type Steps = List<Step> where it.size <= 60
 
-test "the queue agrees with the model, and one machine can always finish the shows" (
-  head_start: HeadStart,
-  steps: Steps,
-) {
+// It also checks that one machine can always finish what's left.
+fn check_against_model(head_start: HeadStart, steps: [Step]) {
   var model = model_with_two_shows()
   for _ in 0..head_start {
     model.next(:m0, :sea)
@@ -385,4 +479,19 @@ test "the queue agrees with the model, and one machine can always finish the sho
 
   expect model.frames.all(frame => frame.is_ready())
   model.check_reports()
+}
+
+test "the queue agrees with the model" (head_start: HeadStart, steps: Steps) {
+  check_against_model(head_start, steps)
+}
+
+// Drops soon empty the queue, so this test leaves them out, to reach the later passes.
+test "the queue agrees with the model when nothing is dropped" (
+  head_start: HeadStart,
+  steps: Steps,
+) {
+  check_against_model(
+    head_start,
+    steps.filter(step => step is not :drop_shot(_, _) | :clear_show(_)),
+  )
 }
