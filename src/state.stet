@@ -36,6 +36,11 @@ pub FrameIndexes is store.Indexes<FrameKey, Frame> {
 // The frames that a machine was given. They're all of one shot, one pass and one revision.
 pub data Run { id: RunId, shot: ShotId, revision: Revision, frames: List<FrameNumber> }
 
+// Whether this is the run that the frame is marked with, and it was given that frame.
+fn Run.lists(self, key: FrameKey, frame: Frame) -> Bool {
+  frame.run == @id and frame.revision == @revision and key.0 == @shot and @frames.has(key.1)
+}
+
 // What's known of a machine that has called since the server started.
 pub data Machine {
   heard: MonotonicTime,
@@ -68,12 +73,21 @@ pub State is saved_state.Stored {
     kept_start = tx.keeps_rule("each revision of a frame starts with no views", starts_empty)
     proved require kept_start
 
-    runs_agree = after.runs.all_changes(before.runs, (_, was, now) => {
-      (was is not some(ended) or now?.id == ended.id or after.has_released(ended))
-        and (now is not some(begun) or before.was_free(begun, was?.id))
+    marks_are_listed = after.frames.all_changes(before.frames, (key, was, now) => {
+      frame = now else return true
+      (was?.run == frame.run and was?.revision == frame.revision) or after.accounts_for(key, frame)
     })
 
-    tx.guard_rule("a frame is never left with an ended run, or given to two", runs_agree)
+    tx.guard_rule("a frame is only marked with a run that lists it", marks_are_listed)
+
+    runs_let_go = after.runs.all_old_rows(before.runs, run => after.accounts_for_frames_of(run))
+    tx.guard_rule("a frame is never left with an ended run", runs_let_go)
+
+    none_shared = after.runs.all_changes(before.runs, (_, was, now) => {
+      now is not some(begun) or before.was_free(begun, was?.id)
+    })
+
+    tx.guard_rule("a frame is never given to two machines", none_shared)
   }
 }
 
@@ -89,11 +103,15 @@ fn starts_afresh(was: Frame?, now: Frame?) -> Bool {
   every view in 0..terms.max_views { later.lacks(view) == (view < later.view_count) }
 }
 
-// Whether the run has let go of every frame that it didn't finish.
-fn State.has_released(self, run: Run) -> Bool {
+// Whether the frame is ready, waiting, or in a run.
+fn State.accounts_for(self, key: FrameKey, frame: Frame) -> Bool {
+  frame.run is none or frame.is_ready() or @runs.all().any(row => row.value().lists(key, frame))
+}
+
+fn State.accounts_for_frames_of(self, run: Run) -> Bool {
   run.frames.all(number => {
     frame = @frames.get((run.shot, number)) else return true
-    frame.run != run.id or frame.is_ready()
+    @accounts_for((run.shot, number), frame)
   })
 }
 

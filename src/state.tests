@@ -4,12 +4,12 @@ import ./shows
 
 const key: FrameKey = (ShotId(1), 0)
 
-// Returns whether the rules allow this edit. It starts from one frame at revision 5, which m0 has,
-// with the first of its two views confirmed.
+// Returns whether the rules allow this edit. It starts from two frames at revision 5. m0 has frame
+// 0, with the first of its two views confirmed, and frame 1 is waiting.
 fn is_allowed(make_edit: fn(edit State)) -> Bool {
   var before = State {}
-  shows.add_show(edit before, "orion", Show { length: 1, view_count: 2 })
-  shot = Shot { show: "orion", name: "a", span: Span { first: 0, last: 0 }, scene: "sky" }
+  shows.add_show(edit before, "orion", Show { length: 2, view_count: 2 })
+  shot = Shot { show: "orion", name: "a", span: Span { first: 0, last: 1 }, scene: "sky" }
   shows.add_shot(edit before, shot, 5)
   now = Clock.monotonic()
   before.hear_from("m0", now)
@@ -44,4 +44,20 @@ test "a run can't end and keep its frames" {
 test "a frame can't go to a second machine" {
   second = Run { id: RunId(2), shot: ShotId(1), revision: 5, frames: [0] }
   expect not is_allowed(state => state.runs.put("m1", second))
+}
+
+test "a frame can't be marked with a run that doesn't list it" {
+  id = RunId(each(1, 2))  // m0's run, or one that doesn't exist
+  expect not is_allowed(state => state.edit_frame((ShotId(1), 1), frame => frame.assign(id)))
+}
+
+test "a revised frame can't stay with its run" {
+  var frame = Frame(6, 2)
+  frame.assign(RunId(1))
+  expect not is_allowed(state => state.frames.put(key, frame))
+}
+
+test "a run can't stop listing a frame that it has" {
+  run = Run { id: RunId(1), shot: ShotId(1), revision: 5, frames: [1] }
+  expect not is_allowed(state => state.runs.put("m0", run))
 }
