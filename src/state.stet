@@ -73,6 +73,13 @@ pub State is saved_state.Stored {
     kept_start = tx.keeps_rule("each revision of a frame starts with no views", starts_empty)
     proved require kept_start
 
+    go_with_shot = after.frames.all_changes(before.frames, (key, _, now) => {
+      now is not none or not after.shots.has(key.0)
+    })
+
+    kept_frames = tx.keeps_rule("a frame is only removed with its shot", go_with_shot)
+    proved require kept_frames
+
     marks_are_listed = after.frames.all_changes(before.frames, (key, was, now) => {
       frame = now else return true
       (was?.run == frame.run and was?.revision == frame.revision) or after.accounts_for(key, frame)

@@ -36,6 +36,11 @@ test "a new revision can't arrive with a view" {
   expect not is_allowed(state => state.frames.put(key, frame))
 }
 
+test "a frame can't be removed from a shot that stays" {
+  expect is_allowed(state => shows.drop_shot(edit state, "orion", "a"))
+  expect not is_allowed(state => state.frames.remove((ShotId(1), each(0, 1))))
+}
+
 test "a run can't end and keep its frames" {
   expect is_allowed(state => runs.end(edit state, "m0"))
   expect not is_allowed(state => state.runs.remove("m0"))
