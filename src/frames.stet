@@ -20,6 +20,13 @@ pub fn Frame.new(revision: Revision, view_count: ViewCount) -> Frame {
   Frame { revision, view_count, missing: (u64(1) << view_count) - 1 }
 }
 
+// Whether the frame is at that revision, with no view confirmed and in no run.
+pub spec fn Frame.is_new_at(self, revision: Revision) -> Bool {
+  @revision == revision
+    and @run is none
+    and every view in 0..terms.max_views { @lacks(view) == (view < @view_count) }
+}
+
 // Whether the frame has such a view, and still needs it.
 pub fn Frame.lacks(self, view: View) -> Bool { ((@missing >> view) & 1) == 1 }
 

@@ -20,6 +20,8 @@ pub fn add_show(edit state: State, name: Name, show: Show) {
 }
 
 pub fn add_shot(edit state: State, shot: Shot, revision: Revision) {
+  claim if succeeds and (old state).has_valid_shots() { state.has_valid_shots() }
+
   show = state.show(shot.show)
   if shot.span.last >= show.length { fail Rejection.outside }
   if shot.span.length() > max_shot_length { fail Rejection.bad }
@@ -33,9 +35,20 @@ pub fn add_shot(edit state: State, shot: Shot, revision: Revision) {
   id = state.next_shot
   state.next_shot = ShotId(Int(id) + 1)
   state.shots.insert(id, shot)
-  for number in shot.span.first..=shot.span.last {
-    state.frames.insert((id, number), Frame(revision, show.view_count))
+  add_frames(edit state, id, shot.span, Frame(revision, show.view_count))
+}
+
+fn add_frames(edit state: State, shot: ShotId, span: Span, frame: Frame) {
+  // It fills the span, and replaces nothing.
+  claim every key: FrameKey {
+    if key.0 == shot and span.first <= key.1 <= span.last {
+      (old state).frames.row(key) is none and state.frames.row(key) == frame
+    } else {
+      state.frames.row(key) == (old state).frames.row(key)
+    }
   }
+
+  for number in span.first..span.last + 1 { state.frames.insert((shot, number), frame) }
 }
 
 // Moves a range of a shot's frames to a revision, and returns how many that requeued. Frames that
@@ -47,9 +60,19 @@ pub fn edit_shot(
   span: Span,
   revision: Revision,
 ) -> Size {
+  claim if succeeds and (old state).has_valid_shots() { state.has_valid_shots() }
+
   (id, shot) = state.find_shot(show, name) else fail Rejection.missing
   if not shot.span.has(span.first) or not shot.span.has(span.last) { fail Rejection.outside }
   revise_frames(edit state, id, span, revision)
+}
+
+spec fn is_revised(was: Frame?, now: Frame?, revision: Revision) -> Bool {
+  (some(earlier), some(later)) = (was, now) else return false
+  if earlier.revision == revision { return later == earlier }
+  earlier.revision < revision
+    and later.is_new_at(revision)
+    and later.view_count == earlier.view_count
 }
 
 fn revise_frames(edit state: State, shot: ShotId, span: Span, revision: Revision) -> Size {
@@ -59,10 +82,12 @@ fn revise_frames(edit state: State, shot: ShotId, span: Span, revision: Revision
       or identical(state.frames.row(key), (old state).frames.row(key))
   }
 
-  // It reaches every frame inside.
+  // Each frame inside starts again at the revision, unless it already had it.
   claim if succeeds {
-    every number in span.first..=span.last {
-      state.frames.row((shot, number)) is some(frame) and frame.revision == revision
+    every key: FrameKey {
+      if key.0 == shot and span.first <= key.1 <= span.last {
+        is_revised((old state).frames.row(key), state.frames.row(key), revision)
+      }
     }
   }
 
@@ -81,6 +106,8 @@ fn revise_frames(edit state: State, shot: ShotId, span: Span, revision: Revision
 
 // Removes a shot, with its frames and the runs that are rendering it.
 pub fn drop_shot(edit state: State, show: Name, name: Name) {
+  claim if succeeds and (old state).has_valid_shots() { state.has_valid_shots() }
+
   (id, _) = state.find_shot(show, name) else fail Rejection.missing
   for (machine, run) in state.runs.all().to_list() {
     if run.shot == id { state.runs.remove(machine) }

@@ -1,4 +1,6 @@
 // The queue's tables, and the rules that every change to them has to follow.
+part validity
+
 import server/saved_state
 import server/store
 import ./frames { Frame }
@@ -11,6 +13,10 @@ pub data Show { length: ShowLength, view_count: ViewCount }
 
 // A part of a show that's rendered from one scene. Several shots may use the same scene.
 pub data Shot { show: Name, name: Name, span: Span, scene: Name }
+
+spec fn Shot.has_any(self, show: Name, span: Span) -> Bool {
+  @show == show and @span.first <= span.last and span.first <= @span.last
+}
 
 pub data ShotIndexes { name: store.Index<(Name, Name)>, start: store.Index<(Name, FrameNumber)> }
 
@@ -95,6 +101,11 @@ pub State is saved_state.Stored {
     })
 
     tx.guard_rule("a frame is never given to two machines", none_shared)
+
+    // Only a test that breaks a rule on purpose skips the proof.
+    if not tx.skips_proof {
+      proved require if before.has_valid_shots() { after.has_valid_shots() }
+    }
   }
 }
 
@@ -137,19 +148,69 @@ pub fn State.shot(self, id: ShotId) -> Shot {
 }
 
 pub fn State.find_shot(self, show: Name, name: Name) -> (ShotId, Shot)? {
+  claim if result is some((id, shot)) {
+    @shots.row(id) == shot and shot.show == show and shot.name == name
+  } else {
+    every id: ShotId {
+      @shots.row(id) is not some(shot) or shot.show != show or shot.name != name
+    }
+  }
+
   @shots.find(it => it.name, (show, name))
 }
 
 // Returns a shot that has one of these frames, if any does.
 pub fn State.shot_in(self, show: Name, span: Span) -> (ShotId, Shot)? {
+  claim if result is some((id, shot)) { @shots.row(id) == shot and shot.has_any(show, span) }
+  claim if result is none and @has_valid_shots() {
+    every id: ShotId {
+      @shots.row(id) is not some(shot) or not shot.has_any(show, span)
+    }
+  }
+
   // Shots don't overlap, so of those that start early enough, the last one reaches furthest.
-  var earlier = @shots.all_by(it => it.start).under(show).through((show, span.last)).reversed()
-  row = try earlier.next()
-  if row.value().span.last >= span.first { (row.key(), row.value()) } else { none }
+  earlier = @shots.all_by(it => it.start).under(show).through((show, span.last))
+  prove every other_id: ShotId {
+    if @shots.row(other_id) is some(other)
+        and other.show == show
+        and other.span.first <= span.last {
+      earlier.plan.rows.get(other_id) is not none
+    }
+  }
+
+  ids = earlier.reversed().limit(1).keys()
+  prove every other_id: ShotId {
+    if @shots.row(other_id) is some(other)
+        and other.show == show
+        and other.span.first <= span.last {
+      ids.size > 0
+    }
+  }
+
+  id = try ids.first()
+  shot = @shot(id)
+  prove shot.show == show
+  prove shot.span.first <= span.last
+  prove every other_id: ShotId {
+    if @shots.row(other_id) is some(other)
+        and other.show == show
+        and other.span.first <= span.last {
+      other.span.first <= shot.span.first
+    }
+  }
+
+  if shot.span.last >= span.first { (id, shot) } else { none }
 }
 
 // Returns a show's shots in the order in which they play.
 pub fn State.shots_of(self, show: Name) -> List<(ShotId, Shot)> {
+  claim every (id, shot) in result { @shots.row(id) == shot and shot.show == show }
+  claim every id: ShotId {
+    if @shots.row(id)?.show == show {
+      any item in result { item.0 == id }
+    }
+  }
+
   @shots.all_by(it => it.start).under(show).to_list()
 }
 
@@ -158,10 +219,12 @@ pub fn State.frame(self, key: FrameKey) -> Frame {
   @frames.get(key) else panic("the frame is in one of the queue's shots")
 }
 
-// Whether the same frames exist as before, each at the same revision and with every view it had.
+// Whether the same shows, shots and frames exist as before, and each frame is at the same revision
+// and has every view that it had.
 pub spec fn State.keeps_work_of(self, before: State) -> Bool {
-  every key: FrameKey {
+  identical(@shows, before.shows) and identical(@shots, before.shots) and every key: FrameKey {
     @frames.row(key)?.revision == before.frames.row(key)?.revision
+      and @frames.row(key)?.view_count == before.frames.row(key)?.view_count
       and keeps_views(before.frames.row(key), @frames.row(key))
   }
 }
