@@ -41,6 +41,7 @@ pub fn run_for_machine(
 ) -> Text {
   // Nothing that a machine sends loses a confirmed view, or changes a frame's revision.
   claim state.keeps_work_of(old state)
+  claim if (old state).is_valid() { state.is_valid() }
 
   state.hear_from(machine, now)
   match command {

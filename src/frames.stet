@@ -47,6 +47,8 @@ pub fn Frame.is_ready(self) -> Bool {
 
 pub fn Frame.is_waiting(self) -> Bool { @run is none and not @is_ready() }
 
+pub spec fn Frame.with_run(self, run: RunId?) -> Frame { Frame { ..self, run } }
+
 pub fn Frame.assign(edit self, run: RunId) {
   require @is_waiting()
   claim self == Frame { ..old self, run }

@@ -3,13 +3,16 @@ import ./affinity { Offer }
 import ./pace { Stopwatch }
 import ./passes { Pass }
 import ./rejection { Rejection }
-import ./state { Run, State }
+import ./state { FrameKey, Run, State }
 import ./terms { FrameNumber, Name, RunId, ShotId, View }
 
 pub const poll_interval = 5s  // How soon a machine with nothing to do should ask again.
 
 // Ends the machine's last run, and starts another unless the machine has to wait.
 pub fn start_next(edit state: State, machine: Str, loaded: Name?, now: MonotonicTime) -> Run? {
+  claim state.keeps_work_of(old state)
+  claim if (old state).is_valid() { state.is_valid() }
+
   has_given_up = state.runs.get(machine) is some(run) and not frames_left(state, run).is_empty()
   end(edit state, machine)
 
@@ -58,19 +61,42 @@ fn choose_work(state: State, loaded: Name?, now: MonotonicTime) -> (Pass, ShotId
 }
 
 fn assign(edit state: State, machine: Str, shot: ShotId, numbers: List<FrameNumber>) -> Run {
+  proved require every number in numbers {
+    state.frames.row((shot, number))?.revision == state.frames.row((shot, numbers[0]))?.revision
+  }
+
   claim state.keeps_work_of(old state)
+  claim if (old state).is_valid() { state.is_valid() }
 
   id = state.next_run
   state.next_run = RunId(Int(id) + 1)
-  for number in numbers { state.edit_frame((shot, number), frame => frame.assign(id)) }
+  mark(edit state, shot, numbers, id)
 
   run = Run { id, shot, revision: state.frame((shot, numbers[0])).revision, frames: numbers }
   state.runs.insert(machine, run)
   run
 }
 
+fn mark(edit state: State, shot: ShotId, numbers: [FrameNumber], id: RunId) {
+  claim state.keeps_work_of(old state)
+  claim every key: FrameKey {
+    if key.0 == shot and numbers.has(key.1) {
+      (old state).frames.row(key) is some(frame)
+        and frame.is_waiting()
+        and state.frames.row(key) == frame.with_run(id)
+    } else {
+      state.frames.row(key) == (old state).frames.row(key)
+    }
+  }
+
+  for number in numbers { state.edit_frame((shot, number), frame => frame.assign(id)) }
+}
+
 // Puts what the machine hasn't confirmed back in the queue.
 pub fn end(edit state: State, machine: Str) {
+  claim state.keeps_work_of(old state)
+  claim if (old state).is_valid() { state.is_valid() }
+
   run = state.runs.get(machine) else return
   release(edit state, run, frames_left(state, run))
   state.runs.remove(machine)
@@ -78,6 +104,16 @@ pub fn end(edit state: State, machine: Str) {
 
 fn release(edit state: State, run: Run, numbers: [FrameNumber]) {
   claim state.keeps_work_of(old state)
+  claim every key: FrameKey {
+    if key.0 == run.shot
+        and numbers.has(key.1)
+        and (old state).frames.row(key) is some(frame)
+        and frame.run == run.id {
+      state.frames.row(key) == frame.with_run(none)
+    } else {
+      state.frames.row(key) == (old state).frames.row(key)
+    }
+  }
 
   for number in numbers {
     state.edit_frame((run.shot, number), frame => frame.release(run.id))
@@ -87,6 +123,9 @@ fn release(edit state: State, run: Run, numbers: [FrameNumber]) {
 // Returns the run that a machine says it's working on. If it's overdue, it keeps only the frame
 // that it has reached.
 pub fn check_in(edit state: State, machine: Str, id: RunId, now: MonotonicTime) -> Run {
+  claim state.keeps_work_of(old state)
+  claim if (old state).is_valid() { state.is_valid() }
+
   run = state.runs.get(machine) else fail Rejection.gone
   if run.id != id { fail Rejection.gone }
 
@@ -112,6 +151,9 @@ pub fn confirm(
   view: View,
   now: MonotonicTime,
 ) -> Bool {
+  claim state.keeps_work_of(old state)
+  claim if (old state).is_valid() { state.is_valid() }
+
   if not run.frames.has(number) { fail Rejection.outside }
   var frame = state.frame((run.shot, number))
   if view >= frame.view_count { fail Rejection.outside }
@@ -128,6 +170,14 @@ pub fn confirm(
 
 // Returns the frames that the run still has, and that still need a view.
 pub fn frames_left(state: State, run: Run) -> List<FrameNumber> {
+  claim every number: FrameNumber {
+    result.has(number)
+      == (run.frames.has(number)
+        and state.frames.row((run.shot, number)) is some(frame)
+        and frame.run == run.id
+        and not frame.is_ready())
+  }
+
   run.frames.filter(number => {
     frame = state.frame((run.shot, number))
     frame.run == run.id and not frame.is_ready()

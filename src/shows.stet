@@ -20,7 +20,7 @@ pub fn add_show(edit state: State, name: Name, show: Show) {
 }
 
 pub fn add_shot(edit state: State, shot: Shot, revision: Revision) {
-  claim if succeeds and (old state).has_valid_shots() { state.has_valid_shots() }
+  claim if succeeds and (old state).is_valid() { state.is_valid() }
 
   show = state.show(shot.show)
   if shot.span.last >= show.length { fail Rejection.outside }
@@ -60,7 +60,7 @@ pub fn edit_shot(
   span: Span,
   revision: Revision,
 ) -> Size {
-  claim if succeeds and (old state).has_valid_shots() { state.has_valid_shots() }
+  claim if succeeds and (old state).is_valid() { state.is_valid() }
 
   (id, shot) = state.find_shot(show, name) else fail Rejection.missing
   if not shot.span.has(span.first) or not shot.span.has(span.last) { fail Rejection.outside }
@@ -106,15 +106,26 @@ fn revise_frames(edit state: State, shot: ShotId, span: Span, revision: Revision
 
 // Removes a shot, with its frames and the runs that are rendering it.
 pub fn drop_shot(edit state: State, show: Name, name: Name) {
-  claim if succeeds and (old state).has_valid_shots() { state.has_valid_shots() }
+  claim if succeeds and (old state).is_valid() { state.is_valid() }
 
   (id, _) = state.find_shot(show, name) else fail Rejection.missing
-  for (machine, run) in state.runs.all().to_list() {
-    if run.shot == id { state.runs.remove(machine) }
-  }
-
+  drop_runs(edit state, id)
   _ = state.frames.remove_range(:under(id))
   state.shots.remove(id)
+}
+
+fn drop_runs(edit state: State, shot: ShotId) {
+  claim every machine: Text {
+    if (old state).runs.row(machine)?.shot == shot {
+      state.runs.row(machine) is none
+    } else {
+      state.runs.row(machine) == (old state).runs.row(machine)
+    }
+  }
+
+  for machine in state.runs.all().keys() {
+    if state.runs.get(machine)?.shot == shot { state.runs.remove(machine) }
+  }
 }
 
 pub fn drop_show(edit state: State, name: Name) {

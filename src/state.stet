@@ -104,7 +104,7 @@ pub State is saved_state.Stored {
 
     // Only a test that breaks a rule on purpose skips the proof.
     if not tx.skips_proof {
-      proved require if before.has_valid_shots() { after.has_valid_shots() }
+      proved require if before.is_valid() { after.is_valid() }
     }
   }
 }
@@ -261,8 +261,21 @@ pub fn State.waiting_shots(self, pass: Pass) -> List<ShotId> {
 
 // Returns the first of a shot's frames that are waiting in a pass, up to any change of revision.
 pub fn State.waiting_frames(self, pass: Pass, shot: ShotId, limit: Int) -> List<FrameNumber> {
+  claim every number in result {
+    passes.pass_of(number) == pass
+      and @frames.row((shot, number)) is some(frame)
+      and frame.is_waiting()
+      and frame.revision == @frames.row((shot, result[0]))?.revision
+  }
+
   rows = @frames.all_with_key(it => it.waiting, (pass, shot)).limit(limit).to_list()
+  prove every (key, frame) in rows { @frames.row(key) == frame }
+  prove every (key, frame) in rows {
+    frame.is_waiting() and key.0 == shot and passes.pass_of(key.1) == pass
+  }
+
   end = rows.find_where(((_, frame)) => frame.revision != rows[0].1.revision) else rows.size
+  prove every i in 0..end { rows[i].1.revision == rows[0].1.revision }
   rows[..end].map(((key, _)) => key.1)
 }
 

@@ -2,7 +2,11 @@
 // has every change prove that it stays true. None of this runs.
 part of state
 
-pub proof fn empty_queue_is_valid() { claim State {}.has_valid_shots() }
+pub spec fn State.is_valid(self) -> Bool { @has_valid_shots() and @has_valid_runs() }
+
+pub proof fn empty_queue_is_valid() { claim State {}.is_valid() }
+
+// ## Shots
 
 pub spec fn State.has_valid_shots(self) -> Bool {
   @shots_fit_shows() and @shots_are_apart() and @frames_match_shots()
@@ -38,6 +42,39 @@ spec fn State.frames_match_shots(self) -> Bool {
       @frames.row(key) is some(frame) and frame.view_count == @shows.row(shot.show)?.view_count
     } else {
       @frames.row(key) is none
+    }
+  }
+}
+
+// ## Runs
+
+pub spec fn State.has_valid_runs(self) -> Bool {
+  @runs_fit_shots() and @run_ids_are_unique() and @no_frame_is_forgotten()
+}
+
+spec fn State.runs_fit_shots(self) -> Bool {
+  every machine: Text {
+    if @runs.row(machine) is some(run) {
+      @shots.row(run.shot) is some(shot) and every number in run.frames { shot.span.has(number) }
+    }
+  }
+}
+
+// A frame is marked with one id, so this is why no two machines have it at once.
+spec fn State.run_ids_are_unique(self) -> Bool {
+  every machine: Text {
+    if @runs.row(machine) is some(run) {
+      Int(run.id) < Int(@next_run)
+        and every other: Text { other == machine or @runs.row(other)?.id != run.id }
+    }
+  }
+}
+
+// A frame that's neither ready nor waiting is in a machine's run, at its current revision.
+spec fn State.no_frame_is_forgotten(self) -> Bool {
+  every key: FrameKey {
+    if @frames.row(key) is some(frame) and not frame.is_ready() and not frame.is_waiting() {
+      any machine: Text { @runs.row(machine) is some(run) and run.lists(key, frame) }
     }
   }
 }
