@@ -3,9 +3,31 @@ import ./protocol { ArtistCommand, MachineCommand, views_text }
 import ./rejection { Rejection }
 import ./runs
 import ./shows
-import ./state { Run, State }
+import ./state { FrameKey, Run, State }
 
 pub fn run_for_artist(edit state: State, command: ArtistCommand) -> Text {
+  claim if succeeds and (old state).is_valid() { state.is_valid() }
+
+  // Only an EDIT that covers a frame, or a DROP of its shot, changes its revision or its views.
+  claim if succeeds {
+    every key: FrameKey {
+      if (old state).frames.row(key) is some(was) and not is_aimed_at(command, old state, key) {
+        state.frames.row(key) is some(now) and now.with_run(none) == was.with_run(none)
+      }
+    }
+  }
+
+  // An EDIT starts its own frames again, and doesn't so much as take another from its machine.
+  claim if succeeds
+      and command is :edit_shot(show, shot, span, revision)
+      and (old state).is_valid() {
+    shows.is_edited(old state, state, show, shot, span, revision)
+  }
+
+  claim if succeeds and command is :drop_shot(show, shot) and (old state).is_valid() {
+    shows.is_dropped(old state, state, show, shot)
+  }
+
   match command {
     :add_show(name, show) => {
       shows.add_show(edit state, name, show)
@@ -30,6 +52,14 @@ pub fn run_for_artist(edit state: State, command: ArtistCommand) -> Text {
       runs.end(edit state, machine)
       "OK"
     }
+  }
+}
+
+spec fn is_aimed_at(command: ArtistCommand, state: State, key: FrameKey) -> Bool {
+  match command {
+    :edit_shot(show, shot, span, _) => state.is_named(key.0, show, shot) and span.has(key.1)
+    :drop_shot(show, shot) => state.is_named(key.0, show, shot)
+    else => false
   }
 }
 

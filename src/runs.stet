@@ -97,6 +97,16 @@ pub fn end(edit state: State, machine: Str) {
   claim state.keeps_work_of(old state)
   claim if (old state).is_valid() { state.is_valid() }
 
+  // The machine has no run. Its unfinished frames are waiting, and no other frame is touched.
+  claim state.runs.row(machine) is none and state.runs.differs_only_at((old state).runs, machine)
+  claim every key: FrameKey {
+    if (old state).frames.row(key) is some(frame) and (old state).is_out_with(machine, key) {
+      state.frames.row(key) == frame.with_run(none)
+    } else {
+      state.frames.row(key) == (old state).frames.row(key)
+    }
+  }
+
   run = state.runs.get(machine) else return
   release(edit state, run, frames_left(state, run))
   state.runs.remove(machine)

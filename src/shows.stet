@@ -22,6 +22,16 @@ pub fn add_show(edit state: State, name: Name, show: Show) {
 pub fn add_shot(edit state: State, shot: Shot, revision: Revision) {
   claim if succeeds and (old state).is_valid() { state.is_valid() }
 
+  // Every frame is as it was, but for the new ones, which have no views.
+  claim if succeeds {
+    every key: FrameKey {
+      state.frames.row(key) == (old state).frames.row(key)
+        or ((old state).frames.row(key) is none
+          and state.frames.row(key) is some(frame)
+          and frame.is_new_at(revision))
+    }
+  }
+
   show = state.show(shot.show)
   if shot.span.last >= show.length { fail Rejection.outside }
   if shot.span.length() > max_shot_length { fail Rejection.bad }
@@ -62,9 +72,35 @@ pub fn edit_shot(
 ) -> Size {
   claim if succeeds and (old state).is_valid() { state.is_valid() }
 
+  // It's accepted exactly when the shot has all of those frames, and none has a newer revision.
+  claim if (old state).is_valid() {
+    succeeds == any id: ShotId {
+      (old state).is_named(id, show, name) and every number in span.first..=span.last {
+        (old state).frames.row((id, number)) is some(frame) and frame.revision <= revision
+      }
+    }
+  }
+
   (id, shot) = state.find_shot(show, name) else fail Rejection.missing
   if not shot.span.has(span.first) or not shot.span.has(span.last) { fail Rejection.outside }
   revise_frames(edit state, id, span, revision)
+}
+
+pub spec fn is_edited(
+  before: State,
+  after: State,
+  show: Name,
+  name: Name,
+  span: Span,
+  revision: Revision,
+) -> Bool {
+  identical(after, State { ..before, frames: after.frames }) and every key: FrameKey {
+    if before.is_named(key.0, show, name) and span.has(key.1) {
+      is_revised(before.frames.row(key), after.frames.row(key), revision)
+    } else {
+      after.frames.row(key) == before.frames.row(key)
+    }
+  }
 }
 
 spec fn is_revised(was: Frame?, now: Frame?, revision: Revision) -> Bool {
@@ -91,6 +127,12 @@ fn revise_frames(edit state: State, shot: ShotId, span: Span, revision: Revision
     }
   }
 
+  claim if fails {
+    any number in span.first..=span.last {
+      (old state).frames.row((shot, number)) is some(frame) and frame.revision > revision
+    }
+  }
+
   var requeued = 0
   for number in span.first..span.last + 1 {
     var frame = state.frame((shot, number))
@@ -112,6 +154,25 @@ pub fn drop_shot(edit state: State, show: Name, name: Name) {
   drop_runs(edit state, id)
   _ = state.frames.remove_range(:under(id))
   state.shots.remove(id)
+}
+
+// Whether that shot is gone with its frames and its runs, and all the others are as they were.
+pub spec fn is_dropped(before: State, after: State, show: Name, name: Name) -> Bool {
+  (every id: ShotId {
+    after.shots.row(id) == if before.is_named(id, show, name) { none } else { before.shots.row(id) }
+  })
+    and (every key: FrameKey {
+      after.frames.row(key)
+        == if before.is_named(key.0, show, name) { none } else { before.frames.row(key) }
+    })
+    and every machine: Text {
+      after.runs.row(machine)
+        == if before.runs.row(machine) is some(run) and before.is_named(run.shot, show, name) {
+          none
+        } else {
+          before.runs.row(machine)
+        }
+    }
 }
 
 fn drop_runs(edit state: State, shot: ShotId) {

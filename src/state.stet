@@ -147,13 +147,15 @@ pub fn State.shot(self, id: ShotId) -> Shot {
   @shots.get(id) else panic("a frame or a run never outlives its shot")
 }
 
+pub spec fn State.is_named(self, id: ShotId, show: Name, name: Name) -> Bool {
+  @shots.row(id) is some(shot) and shot.show == show and shot.name == name
+}
+
 pub fn State.find_shot(self, show: Name, name: Name) -> (ShotId, Shot)? {
   claim if result is some((id, shot)) {
-    @shots.row(id) == shot and shot.show == show and shot.name == name
+    @shots.row(id) == shot and @is_named(id, show, name)
   } else {
-    every id: ShotId {
-      @shots.row(id) is not some(shot) or shot.show != show or shot.name != name
-    }
+    every id: ShotId { not @is_named(id, show, name) }
   }
 
   @shots.find(it => it.name, (show, name))
@@ -217,6 +219,12 @@ pub fn State.shots_of(self, show: Name) -> List<(ShotId, Shot)> {
 // Every frame in a shot's span has a row.
 pub fn State.frame(self, key: FrameKey) -> Frame {
   @frames.get(key) else panic("the frame is in one of the queue's shots")
+}
+
+// Whether the frame is unfinished, and in that machine's run.
+pub spec fn State.is_out_with(self, machine: Str, key: FrameKey) -> Bool {
+  (some(run), some(frame)) = (@runs.row(machine), @frames.row(key)) else return false
+  frame.run == run.id and key.0 == run.shot and run.frames.has(key.1) and not frame.is_ready()
 }
 
 // Whether the same shows, shots and frames exist as before, and each frame is at the same revision
