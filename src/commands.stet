@@ -4,6 +4,7 @@ import ./rejection { Rejection }
 import ./runs
 import ./shows
 import ./state { FrameKey, Run, State }
+import ./terms { View }
 
 pub fn run_for_artist(edit state: State, command: ArtistCommand) -> Text {
   claim if succeeds and (old state).is_valid() { state.is_valid() }
@@ -69,9 +70,32 @@ pub fn run_for_machine(
   command: MachineCommand,
   now: MonotonicTime,
 ) -> Text {
-  // Nothing that a machine sends loses a confirmed view, or changes a frame's revision.
+  // Nothing that a machine sends changes a show, a shot or a revision, or loses a confirmed view.
   claim state.keeps_work_of(old state)
   claim if (old state).is_valid() { state.is_valid() }
+
+  // A view is only confirmed by a DONE that names it, from the machine that has its frame.
+  claim every key: FrameKey {
+    every view in 0..terms.max_views {
+      if (old state).lacks(key, view) and not state.lacks(key, view) {
+        (old state).is_out_with(machine, key) and confirms(command, old state, machine, key, view)
+      }
+    }
+  }
+
+  // Such a DONE is accepted. It counts, unless the run was overdue and has just lost the frame.
+  claim every key: FrameKey {
+    every view in 0..terms.max_views {
+      if (old state).is_out_with(machine, key)
+          and (old state).lacks(key, view)
+          and confirms(command, old state, machine, key, view) {
+        succeeds and (not state.lacks(key, view) or runs.is_overdue(old state, machine, now))
+      }
+    }
+  }
+
+  // Another machine's run and frames are left alone.
+  claim if (old state).is_valid() { state.spares_others(old state, machine) }
 
   state.hear_from(machine, now)
   match command {
@@ -99,6 +123,21 @@ pub fn run_for_machine(
       "OK"
     }
   }
+}
+
+// Whether the command is a DONE of that view, for the machine's run and the frame's revision.
+spec fn confirms(
+  command: MachineCommand,
+  state: State,
+  machine: Str,
+  key: FrameKey,
+  view: View,
+) -> Bool {
+  command is :confirm(id, number, named_view)
+    and (number, named_view) == (key.1, view)
+    and state.runs.row(machine) is some(run)
+    and run.id == id
+    and run.revision == state.frames.row(key)?.revision
 }
 
 // Lists the views that the run has yet to confirm.

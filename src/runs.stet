@@ -10,8 +10,8 @@ pub const poll_interval = 5s  // How soon a machine with nothing to do should as
 
 // Ends the machine's last run, and starts another unless the machine has to wait.
 pub fn start_next(edit state: State, machine: Str, loaded: Name?, now: MonotonicTime) -> Run? {
-  claim state.keeps_work_of(old state)
-  claim if (old state).is_valid() { state.is_valid() }
+  claim state.keeps_work_of(old state) and state.has_views_of(old state)
+  claim if (old state).is_valid() { state.is_valid() and state.spares_others(old state, machine) }
 
   has_given_up = state.runs.get(machine) is some(run) and not frames_left(state, run).is_empty()
   end(edit state, machine)
@@ -65,8 +65,8 @@ fn assign(edit state: State, machine: Str, shot: ShotId, numbers: List<FrameNumb
     state.frames.row((shot, number))?.revision == state.frames.row((shot, numbers[0]))?.revision
   }
 
-  claim state.keeps_work_of(old state)
-  claim if (old state).is_valid() { state.is_valid() }
+  claim state.keeps_work_of(old state) and state.has_views_of(old state)
+  claim if (old state).is_valid() { state.is_valid() and state.spares_others(old state, machine) }
 
   id = state.next_run
   state.next_run = RunId(Int(id) + 1)
@@ -135,6 +135,17 @@ fn release(edit state: State, run: Run, numbers: [FrameNumber]) {
 pub fn check_in(edit state: State, machine: Str, id: RunId, now: MonotonicTime) -> Run {
   claim state.keeps_work_of(old state)
   claim if (old state).is_valid() { state.is_valid() }
+  claim succeeds == ((old state).runs.row(machine)?.id == id)
+  claim if succeeds { (old state).runs.row(machine) == result }
+
+  // It only takes frames back from this machine, and only if the run is overdue.
+  claim every key: FrameKey {
+    state.frames.row(key) == (old state).frames.row(key)
+      or (is_overdue(old state, machine, now)
+        and (old state).is_out_with(machine, key)
+        and (old state).frames.row(key) is some(frame)
+        and state.frames.row(key) == frame.with_run(none))
+  }
 
   run = state.runs.get(machine) else fail Rejection.gone
   if run.id != id { fail Rejection.gone }
@@ -152,6 +163,10 @@ pub fn check_in(edit state: State, machine: Str, id: RunId, now: MonotonicTime) 
   run
 }
 
+pub spec fn is_overdue(state: State, machine: Str, now: MonotonicTime) -> Bool {
+  state.machines.row(machine)?.stopwatch is some(stopwatch) and now - stopwatch.started >= 10m
+}
+
 // Returns false if the frame has been taken from the run, so that the view doesn't count.
 pub fn confirm(
   edit state: State,
@@ -161,9 +176,6 @@ pub fn confirm(
   view: View,
   now: MonotonicTime,
 ) -> Bool {
-  claim state.keeps_work_of(old state)
-  claim if (old state).is_valid() { state.is_valid() }
-
   if not run.frames.has(number) { fail Rejection.outside }
   var frame = state.frame((run.shot, number))
   if view >= frame.view_count { fail Rejection.outside }

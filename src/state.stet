@@ -7,7 +7,7 @@ import ./frames { Frame }
 import ./pace { Stopwatch }
 import ./passes { Pass }
 import ./rejection { Rejection }
-import ./terms { FrameNumber, Name, Revision, RunId, ShotId, ShowLength, Span, ViewCount }
+import ./terms { FrameNumber, Name, Revision, RunId, ShotId, ShowLength, Span, View, ViewCount }
 
 pub data Show { length: ShowLength, view_count: ViewCount }
 
@@ -225,6 +225,26 @@ pub fn State.frame(self, key: FrameKey) -> Frame {
 pub spec fn State.is_out_with(self, machine: Str, key: FrameKey) -> Bool {
   (some(run), some(frame)) = (@runs.row(machine), @frames.row(key)) else return false
   frame.run == run.id and key.0 == run.shot and run.frames.has(key.1) and not frame.is_ready()
+}
+
+pub spec fn State.lacks(self, key: FrameKey, view: View) -> Bool {
+  @frames.row(key) is some(frame) and frame.lacks(view)
+}
+
+pub spec fn State.has_views_of(self, before: State) -> Bool {
+  every key: FrameKey {
+    every view in 0..terms.max_views { @lacks(key, view) == before.lacks(key, view) }
+  }
+}
+
+// Whether every other machine has the same run as before, and its frames are untouched.
+pub spec fn State.spares_others(self, before: State, machine: Str) -> Bool {
+  every other: Text {
+    other == machine
+      or (@runs.row(other) == before.runs.row(other) and every key: FrameKey {
+        not before.is_out_with(other, key) or @frames.row(key) == before.frames.row(key)
+      })
+  }
 }
 
 // Whether the same shows, shots and frames exist as before, and each frame is at the same revision
