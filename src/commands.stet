@@ -94,6 +94,16 @@ pub fn run_for_machine(
     }
   }
 
+  // No frame is handed out while a more widely spaced one waits.
+  claim state.hands_out_in_order(old state)
+
+  // A machine that asks for a frame gets one, unless there's a reason for it to wait.
+  claim if command is :next(_) and (old state).is_valid() {
+    succeeds
+      and (runs.may_go_without(old state, machine, now)
+        or any key: FrameKey { state.is_out_with(machine, key) })
+  }
+
   // Another machine's run and frames are left alone.
   claim if (old state).is_valid() { state.spares_others(old state, machine) }
 

@@ -12,6 +12,14 @@ pub const poll_interval = 5s  // How soon a machine with nothing to do should as
 pub fn start_next(edit state: State, machine: Str, loaded: Name?, now: MonotonicTime) -> Run? {
   claim state.keeps_work_of(old state) and state.has_views_of(old state)
   claim if (old state).is_valid() { state.is_valid() and state.spares_others(old state, machine) }
+  claim state.hands_out_in_order(old state)
+  claim if succeeds and result is some(run) {
+    state.runs.row(machine) == run and any key: FrameKey { state.is_out_with(machine, key) }
+  }
+
+  claim if (old state).is_valid() {
+    succeeds and (result is not none or may_go_without(old state, machine, now))
+  }
 
   has_given_up = state.runs.get(machine) is some(run) and not frames_left(state, run).is_empty()
   end(edit state, machine)
@@ -32,21 +40,40 @@ pub fn start_next(edit state: State, machine: Str, loaded: Name?, now: Monotonic
   assign(edit state, machine, shot_id, state.waiting_frames(pass, shot_id, length))
 }
 
+// A machine is only told to wait if it's giving up a frame, or if there's no work to be had.
+pub spec fn may_go_without(state: State, machine: Str, now: MonotonicTime) -> Bool {
+  (any key: FrameKey { state.is_out_with(machine, key) }) or has_no_work(state, now)
+}
+
+// Whether nothing is waiting, or else a frame is waiting for an idle machine that has its scene.
+spec fn has_no_work(state: State, now: MonotonicTime) -> Bool {
+  (every key: FrameKey { not state.is_waiting(key) }) or any key: FrameKey {
+    state.is_waiting(key)
+      and state.shots.row(key.0) is some(shot)
+      and is_held(state, shot.scene, now)
+  }
+}
+
+spec fn is_held(state: State, scene: Name, now: MonotonicTime) -> Bool {
+  any machine: Text {
+    state.machines.row(machine) is some(idle) and idle.idle_with == scene and now - idle.heard < 10s
+  }
+}
+
 fn choose_work(state: State, loaded: Name?, now: MonotonicTime) -> (Pass, ShotId)? {
+  claim if result is some((pass, shot)) {
+    (any number: FrameNumber { state.is_waiting_in(pass, (shot, number)) })
+      and every key: FrameKey { not state.is_waiting(key) or pass <= passes.pass_of(key.1) }
+  }
+
+  claim if result is none and state.is_valid() { has_no_work(state, now) }
+
   pass = try state.coarsest_waiting_pass()
 
   var rendering = Map<Name, Int>()
   for row in state.runs.all() { rendering.increment(state.shot(row.value().shot).scene) }
 
-  // An idle machine that has missed its next call no longer holds anyone up.
-  var reserved = Set<Name>()
-  for row in state.machines.all() {
-    other = row.value()
-    if other.idle_with is some(scene) and now - other.heard < poll_interval * 2 {
-      reserved.add(scene)
-    }
-  }
-
+  reserved = reserved_scenes(state, now)
   offers = state.waiting_shots(pass).map(shot => {
     scene = state.shot(shot).scene
     Offer {
@@ -60,6 +87,21 @@ fn choose_work(state: State, loaded: Name?, now: MonotonicTime) -> (Pass, ShotId
   (pass, offers[try affinity.choose(offers, loaded)].shot)
 }
 
+fn reserved_scenes(state: State, now: MonotonicTime) -> Set<Name> {
+  claim every scene in result { is_held(state, scene, now) }
+
+  // An idle machine that has missed its next call no longer holds anyone up.
+  var reserved = Set<Name>()
+  for row in state.machines.all() {
+    other = row.value()
+    if other.idle_with is some(scene) and now - other.heard < poll_interval * 2 {
+      reserved.add(scene)
+    }
+  }
+
+  reserved
+}
+
 fn assign(edit state: State, machine: Str, shot: ShotId, numbers: List<FrameNumber>) -> Run {
   proved require every number in numbers {
     state.frames.row((shot, number))?.revision == state.frames.row((shot, numbers[0]))?.revision
@@ -67,6 +109,14 @@ fn assign(edit state: State, machine: Str, shot: ShotId, numbers: List<FrameNumb
 
   claim state.keeps_work_of(old state) and state.has_views_of(old state)
   claim if (old state).is_valid() { state.is_valid() and state.spares_others(old state, machine) }
+  claim state.runs.row(machine) == result and result.shot == shot and result.frames == numbers
+  claim every key: FrameKey {
+    if key.0 == shot and numbers.has(key.1) {
+      (old state).is_waiting(key) and state.is_out_with(machine, key)
+    } else {
+      state.frames.row(key) == (old state).frames.row(key)
+    }
+  }
 
   id = state.next_run
   state.next_run = RunId(Int(id) + 1)

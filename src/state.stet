@@ -105,6 +105,7 @@ pub State is saved_state.Stored {
     // Only a test that breaks a rule on purpose skips the proof.
     if not tx.skips_proof {
       proved require if before.is_valid() { after.is_valid() }
+      proved require after.hands_out_in_order(before)
     }
   }
 }
@@ -227,6 +228,26 @@ pub spec fn State.is_out_with(self, machine: Str, key: FrameKey) -> Bool {
   frame.run == run.id and key.0 == run.shot and run.frames.has(key.1) and not frame.is_ready()
 }
 
+pub spec fn State.is_waiting(self, key: FrameKey) -> Bool {
+  @frames.row(key) is some(frame) and frame.is_waiting()
+}
+
+pub spec fn State.is_waiting_in(self, pass: Pass, key: FrameKey) -> Bool {
+  @is_waiting(key) and passes.pass_of(key.1) == pass
+}
+
+// Whether each frame that has gone to a run since `before` was waiting, and no frame that's still
+// waiting is more widely spaced.
+pub spec fn State.hands_out_in_order(self, before: State) -> Bool {
+  every key: FrameKey {
+    if @frames.row(key)?.run is some(id) and before.frames.row(key)?.run != id {
+      before.is_waiting(key) and every other: FrameKey {
+        not @is_waiting(other) or passes.pass_of(key.1) <= passes.pass_of(other.1)
+      }
+    }
+  }
+}
+
 pub spec fn State.lacks(self, key: FrameKey, view: View) -> Bool {
   @frames.row(key) is some(frame) and frame.lacks(view)
 }
@@ -266,9 +287,12 @@ pub fn State.edit_frame(edit self, key: FrameKey, make_edit: fn(edit Frame)) {
 pub fn State.coarsest_waiting_pass(self) -> Pass? {
   // No waiting frame is overlooked, or is more widely spaced than that pass.
   claim every key: FrameKey {
-    if @frames.row(key) is some(frame) and frame.is_waiting() {
-      result is some(pass) and pass <= passes.pass_of(key.1)
-    }
+    if @is_waiting(key) { result is some(pass) and pass <= passes.pass_of(key.1) }
+  }
+
+  // A frame is waiting in it.
+  claim if result is some(pass) {
+    any key: FrameKey { @is_waiting_in(pass, key) }
   }
 
   first = try @frames.all_by(it => it.waiting).limit(1).keys().first()
@@ -277,14 +301,55 @@ pub fn State.coarsest_waiting_pass(self) -> Pass? {
 
 // Returns the shots that have frames waiting in a pass, oldest first.
 pub fn State.waiting_shots(self, pass: Pass) -> List<ShotId> {
-  var shots = List<ShotId>()
-  loop {
-    // Each turn skips the rest of the last shot's frames.
-    var rest =
-      @frames.all_by(it => it.waiting).under(pass).after((pass, shots.last() else ShotId(0)))
-    row = rest.next() else return shots
-    shots.push(row.key().0)
+  claim every key: FrameKey {
+    if @is_waiting_in(pass, key) and Int(key.0) > 0 { result.has(key.0) }
   }
+
+  claim every shot in result {
+    any number: FrameNumber { @is_waiting_in(pass, (shot, number)) }
+  }
+
+  var shots = List<ShotId>(), next = 1
+  loop {
+    invariant every key: FrameKey {
+      if @is_waiting_in(pass, key) and 0 < Int(key.0) < next { shots.has(key.0) }
+    }
+
+    shot = @first_waiting_shot(pass, ShotId(next)) else return shots
+    shots.push(shot)
+    next = Int(shot) + 1  // This skips the rest of its frames.
+  }
+}
+
+fn State.first_waiting_shot(self, pass: Pass, lowest: ShotId) -> ShotId? {
+  claim if result is some(shot) {
+    any number: FrameNumber { @is_waiting_in(pass, (shot, number)) }
+  }
+
+  claim every key: FrameKey {
+    if @is_waiting_in(pass, key) and Int(key.0) >= Int(lowest) {
+      result is some(shot) and Int(shot) <= Int(key.0)
+    }
+  }
+
+  rest = @frames.all_by(it => it.waiting).from((pass, lowest))
+  spec in_range = rest.plan.rows
+  found = rest.limit(1).keys().first()
+  prove if found is some(first) { passes.pass_of(first.1) >= pass }
+  prove if found is some(first) { @is_waiting(first) }
+  prove every key: FrameKey {
+    if @is_waiting_in(pass, key) and Int(key.0) >= Int(lowest) {
+      found is some(first)
+        and passes.pass_of(first.1) <= pass
+        and (passes.pass_of(first.1) < pass or Int(first.0) <= Int(key.0))
+    }
+  } by {
+    prove @frames.rows_with(it => it.waiting, (pass, key.0)).get(key) is not none
+    prove in_range.get(key) is not none
+  }
+
+  first = try found
+  if passes.pass_of(first.1) == pass { first.0 } else { none }
 }
 
 // Returns the first of a shot's frames that are waiting in a pass, up to any change of revision.

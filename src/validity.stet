@@ -9,13 +9,13 @@ pub proof fn empty_queue_is_valid() { claim State {}.is_valid() }
 // ## Shots
 
 pub spec fn State.has_valid_shots(self) -> Bool {
-  @shots_fit_shows() and @shots_are_apart() and @frames_match_shots()
+  Int(@next_shot) >= 1 and @shots_fit_shows() and @shots_are_apart() and @frames_match_shots()
 }
 
 spec fn State.shots_fit_shows(self) -> Bool {
   every id: ShotId {
     if @shots.row(id) is some(shot) {
-      @shows.row(shot.show) is some(show) and shot.span.last < show.length
+      Int(id) >= 1 and @shows.row(shot.show) is some(show) and shot.span.last < show.length
     }
   }
 }
