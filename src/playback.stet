@@ -58,7 +58,9 @@ pub fn stretches(ready: [Bool], part: Span) -> List<Span> {
     not ready[number] or any stretch in result { stretch.has(number) }
   }
 
-  claim every i in 1..result.size { result[i - 1].last < result[i].first }
+  claim every i in 0..result.size {
+    every j in 0..i { result[j].last < result[i].first }
+  }
 
   var found = List<Span>(), first: Int = part.first
   for number in part.first..part.last + 1 {

@@ -1,0 +1,56 @@
+// What a report has to say, in terms of the saved rows. Only claims use this.
+part of queries
+
+// The part that a report is asked for, if the show has it.
+spec fn part_meant(state: State, show: Name, asked: Span?) -> Span? {
+  length = (try state.shows.row(show)).length
+  part = asked else return Span { first: 0, last: length - 1 }
+  if part.last < length { part } else { none }
+}
+
+// Whether one of that show's shots has the frame, with every view confirmed.
+spec fn is_ready(state: State, show: Name, number: FrameNumber) -> Bool {
+  any id: ShotId {
+    state.shots.row(id)?.show == show
+      and state.frames.row((id, number)) is some(frame)
+      and frame.is_ready()
+  }
+}
+
+spec fn is_complete(state: State, show: Name, part: Span, spacing: Int) -> Bool {
+  (any number in part.first..=part.last { number % spacing == 0 })
+    and every number in part.first..=part.last {
+      number % spacing != 0 or is_ready(state, show, number)
+    }
+}
+
+spec fn is_finest_preview(state: State, show: Name, part: Span, finest: Pass?) -> Bool {
+  (finest is not some(pass) or is_complete(state, show, part, passes.spacing_of(pass)))
+    and every finer in (finest else -1) + 1..=passes.last_pass {
+      not is_complete(state, show, part, passes.spacing_of(finer))
+    }
+}
+
+spec fn are_stretches(state: State, show: Name, part: Span, shortest: Int, listed: [Span]) -> Bool {
+  // Each is whole and long enough, and they're in order.
+  (every stretch in listed {
+    is_stretch(state, show, part, stretch) and stretch.length() >= shortest
+  })
+    and (every i in 1..listed.size { listed[i - 1].last < listed[i].first })
+    // None is left out, except after the last of a full list.
+    and listed.size <= 1_000
+    and every stretch: Span {
+      if is_stretch(state, show, part, stretch) and stretch.length() >= shortest {
+        listed.has(stretch) or (listed.size == 1_000 and listed[999].last < stretch.first)
+      }
+    }
+}
+
+// Whether the frames are all ready, and the stretch can't be made longer within the part.
+spec fn is_stretch(state: State, show: Name, part: Span, stretch: Span) -> Bool {
+  part.first <= stretch.first
+    and stretch.last <= part.last
+    and (every number in stretch.first..=stretch.last { is_ready(state, show, number) })
+    and (stretch.first == part.first or not is_ready(state, show, stretch.first - 1))
+    and (stretch.last == part.last or not is_ready(state, show, stretch.last + 1))
+}
