@@ -1,12 +1,13 @@
 // Answers the requests that only read.
 part report_rules
 
+import ./frames { Frame }
 import ./passes { Pass }
 import ./playback
 import ./protocol { listing, Query, views_text }
 import ./rejection { Rejection }
 import ./runs
-import ./state { State }
+import ./state { FrameKey, Shot, State }
 import ./terms { FrameNumber, Name, ShotId, Span }
 
 const max_stretches = 1_000  // in one reply
@@ -33,10 +34,27 @@ pub fn answer(state: State, query: Query) -> Text {
     }
   }
 
+  claim if query is :shots(show) and state.shows.row(show) is not none and state.has_valid_shots() {
+    succeeds and any listed: List<Progress> {
+      result == shots_text(listed) and is_progress(state, show, listed)
+    }
+  }
+
+  // FRAME describes the frame that the show has at that number.
+  claim if query is :frame(show, number) and state.has_valid_shots() {
+    every id: ShotId {
+      if state.shots.row(id) is some(shot)
+          and shot.show == show
+          and state.frames.row((id, number)) is some(frame) {
+        succeeds and result == frame_text(shot.name, frame)
+      }
+    }
+  }
+
   match query {
     :shows => list_shows(state)
     :runs => list_runs(state)
-    :shots(show) => list_shots(state, show)
+    :shots(show) => shots_text(progress_of(state, show))
     :frame(show, number) => describe_frame(state, show, number)
     :preview(show, part) => preview_text(finest_preview(state, show, part_of(state, show, part)))
     :stretches(show, shortest, part) =>
@@ -56,25 +74,65 @@ fn list_runs(state: State) -> Text {
   }))
 }
 
-fn list_shots(state: State, show: Name) -> Text {
+data Progress { id: ShotId, shot: Shot, ready: Size }
+
+fn progress_of(state: State, show: Name) -> List<Progress> {
+  claim succeeds == (state.shows.row(show) is not none)
+  claim if succeeds and state.has_valid_shots() { is_progress(state, show, result) }
+
   _ = state.show(show)
-  listing(state.shots_of(show).map(((id, shot)) => {
-    var ready = 0
-    for row in state.frames.all().under(id) {
-      if row.value().is_ready() { ready += 1 }
+  state.shots_of(show).map(((id, shot)) => Progress { id, shot, ready: count_ready(state, id) })
+}
+
+fn shots_text(shots: [Progress]) -> Text {
+  listing(shots.map(each => {
+    shot = each.shot
+    "{shot.name} {shot.span.first} {shot.span.last} {shot.scene} {each.ready}"
+  }))
+}
+
+fn count_ready(state: State, id: ShotId) -> Size {
+  claim if state.has_valid_shots() and state.shots.row(id) is some(shot) {
+    result == ready_between(state, id, shot.span.first, shot.span.last + 1)
+  }
+
+  var ready = 0
+  spec first = Int(state.shots.row(id)?.span.first else 0)
+  spec is_known = state.has_valid_shots() and state.shots.row(id) is not none
+  spec var next = first
+  for row in state.frames.all().under(id) {
+    invariant if is_known {
+      first <= next <= (state.shots.row(id)?.span.last else 0) + 1
+        and ready == ready_between(state, id, first, next)
+        and every key: FrameKey {
+          (_rest.rows_left().get(key) is not none)
+            == (key.0 == id and key.1 >= next and state.frames.row(key) is not none)
+        }
     }
 
-    "{shot.name} {shot.span.first} {shot.span.last} {shot.scene} {ready}"
-  }))
+    prove if is_known {
+      row.key().1 >= next and state.frames.row((id, next)) is not none
+    }
+
+    prove if is_known { row.key().1 == next }
+    if row.value().is_ready() { ready += 1 }
+    spec next += 1
+  }
+
+  prove if is_known and next < terms.max_show_length { state.frames.row((id, next)) is none }
+  ready
 }
 
 fn describe_frame(state: State, show: Name, number: FrameNumber) -> Text {
   if number >= state.show(show).length { fail Rejection.outside }
   (id, shot) = state.shot_in(show, Span { first: number, last: number }) else fail Rejection.missing
-  frame = state.frame((id, number))
-  if frame.is_ready() { return "OK {shot.name} {frame.revision} ready" }
+  frame_text(shot.name, state.frame((id, number)))
+}
+
+fn frame_text(shot: Name, frame: Frame) -> Text {
+  if frame.is_ready() { return "OK {shot} {frame.revision} ready" }
   stage = if frame.is_waiting() { "waiting" } else { "rendering" }
-  "OK {shot.name} {frame.revision} {stage} {views_text(frame.missing_views())}"
+  "OK {shot} {frame.revision} {stage} {views_text(frame.missing_views())}"
 }
 
 fn finest_preview(state: State, show: Name, part: Span) -> Pass? {
@@ -140,9 +198,7 @@ fn readiness(state: State, show: Name, part: Span) -> List<Bool> {
 
     invariant every i in 0..at {
       every number in part.first..=part.last {
-        if state.frames.row((shots[i].0, number)) is some(frame) and frame.is_ready() {
-          ready[number]
-        }
+        if has_ready_frame(state, shots[i].0, number) { ready[number] }
       }
     }
 
@@ -155,9 +211,7 @@ fn readiness(state: State, show: Name, part: Span) -> List<Bool> {
 fn mark_ready(edit ready: [Bool], state: State, shot: ShotId, part: Span) {
   require part.last < ready.size
   claim every number in part.first..=part.last {
-    ready[number]
-      == ((old ready)[number]
-        or (state.frames.row((shot, number)) is some(frame) and frame.is_ready()))
+    ready[number] == ((old ready)[number] or has_ready_frame(state, shot, number))
   }
 
   for row in state.frames.all().from((shot, part.first)).through((shot, part.last)) {
@@ -165,8 +219,7 @@ fn mark_ready(edit ready: [Bool], state: State, shot: ShotId, part: Span) {
       ready[number]
         == ((old ready)[number]
           or (_rest.rows_left().get((shot, number)) is none
-            and state.frames.row((shot, number)) is some(frame)
-            and frame.is_ready()))
+            and has_ready_frame(state, shot, number)))
     }
 
     if row.value().is_ready() { ready[row.key().1] = true }

@@ -11,10 +11,14 @@ spec fn part_meant(state: State, show: Name, asked: Span?) -> Span? {
 // Whether one of that show's shots has the frame, with every view confirmed.
 spec fn is_ready(state: State, show: Name, number: FrameNumber) -> Bool {
   any id: ShotId {
-    state.shots.row(id)?.show == show
-      and state.frames.row((id, number)) is some(frame)
-      and frame.is_ready()
+    state.shots.row(id)?.show == show and has_ready_frame(state, id, number)
   }
+}
+
+spec fn has_ready_frame(state: State, shot: ShotId, number: Int) -> Bool {
+  0 <= number < terms.max_show_length
+    and state.frames.row((shot, number)) is some(frame)
+    and frame.is_ready()
 }
 
 spec fn is_complete(state: State, show: Name, part: Span, spacing: Int) -> Bool {
@@ -53,4 +57,20 @@ spec fn is_stretch(state: State, show: Name, part: Span, stretch: Span) -> Bool 
     and (every number in stretch.first..=stretch.last { is_ready(state, show, number) })
     and (stretch.first == part.first or not is_ready(state, show, stretch.first - 1))
     and (stretch.last == part.last or not is_ready(state, show, stretch.last + 1))
+}
+
+// Whether these are just the show's shots, each with its number of ready frames.
+spec fn is_progress(state: State, show: Name, listed: [Progress]) -> Bool {
+  (every each in listed {
+    state.shots.row(each.id) == each.shot
+      and each.shot.show == show
+      and each.ready == ready_between(state, each.id, each.shot.span.first, each.shot.span.last + 1)
+  })
+    and every id: ShotId {
+      state.shots.row(id)?.show != show or any each in listed { each.id == id }
+    }
+}
+
+spec fn ready_between(state: State, shot: ShotId, first: Int, end: Int) -> Int {
+  range_list(first, end).count(number => has_ready_frame(state, shot, number))
 }
