@@ -29,6 +29,8 @@ pub fn run_for_artist(edit state: State, command: ArtistCommand) -> Text {
     shows.is_dropped(old state, state, show, shot)
   }
 
+  claim if succeeds and command is :recall(machine) { runs.is_ended(old state, state, machine) }
+
   match command {
     :add_show(name, show) => {
       shows.add_show(edit state, name, show)
@@ -103,6 +105,8 @@ pub fn run_for_machine(
       and (runs.may_go_without(old state, machine, now)
         or any key: FrameKey { state.is_out_with(machine, key) })
   }
+
+  claim if command is :leave { succeeds and runs.is_ended(old state, state, machine) }
 
   // Another machine's run and frames are left alone.
   claim if (old state).is_valid() { state.spares_others(old state, machine) }

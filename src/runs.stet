@@ -147,19 +147,25 @@ pub fn end(edit state: State, machine: Str) {
   claim state.keeps_work_of(old state)
   claim if (old state).is_valid() { state.is_valid() }
 
-  // The machine has no run. Its unfinished frames are waiting, and no other frame is touched.
-  claim state.runs.row(machine) is none and state.runs.differs_only_at((old state).runs, machine)
-  claim every key: FrameKey {
-    if (old state).frames.row(key) is some(frame) and (old state).is_out_with(machine, key) {
-      state.frames.row(key) == frame.with_run(none)
-    } else {
-      state.frames.row(key) == (old state).frames.row(key)
-    }
-  }
+  claim is_ended(old state, state, machine)
 
   run = state.runs.get(machine) else return
   release(edit state, run, frames_left(state, run))
   state.runs.remove(machine)
+}
+
+// Whether the machine now has no run, its unfinished frames are waiting with the views that they
+// had, and no other run or frame is touched.
+pub spec fn is_ended(before: State, after: State, machine: Str) -> Bool {
+  after.runs.row(machine) is none
+    and after.runs.differs_only_at(before.runs, machine)
+    and every key: FrameKey {
+      if before.frames.row(key) is some(frame) and before.is_out_with(machine, key) {
+        after.frames.row(key) == frame.with_run(none)
+      } else {
+        after.frames.row(key) == before.frames.row(key)
+      }
+    }
 }
 
 fn release(edit state: State, run: Run, numbers: [FrameNumber]) {

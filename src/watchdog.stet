@@ -29,9 +29,25 @@ pub fn watch() {
 
 fn requeue_if_lost(machine: Str, started: MonotonicTime) {
   database.change(rules.no_caller(), (state, tx) => {
-    // It may have called while this change was waiting for its turn.
-    if not is_lost(state, machine, started, Clock.monotonic()) { return }
-    runs.end(edit state, machine)
-    tx.log_after_commit("{machine} went silent, so its run has ended")
+    if end_if_lost(edit state, machine, started, Clock.monotonic()) {
+      tx.log_after_commit("{machine} went silent, so its run has ended")
+    }
   })
+}
+
+// It asks again, since the machine may have called while this change was waiting for its turn.
+fn end_if_lost(
+  edit state: State,
+  machine: Str,
+  started: MonotonicTime,
+  now: MonotonicTime,
+) -> Bool {
+  spec silence = now - ((old state).machines.row(machine)?.heard else started)
+  claim result == ((old state).runs.row(machine) is not none and silence >= 2m)
+  claim if result { runs.is_ended(old state, state, machine) } else { identical(state, old state) }
+  claim state.keeps_work_of(old state)
+
+  if not is_lost(state, machine, started, now) { return false }
+  runs.end(edit state, machine)
+  true
 }
