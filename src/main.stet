@@ -12,6 +12,10 @@ import ./state { database }
 import ./talk
 import ./watchdog
 
+// Every change is a signed-in caller's request or the watchdog's, so their claims cover them all.
+claim never uses saved_state.Database.change except [talk.respond, watchdog.requeue_if_lost]
+claim never uses talk.respond except [talk.handle_connection]
+
 data Options is cli.Cli {
   listen: net.Address,  // where artists and render machines connect
 }

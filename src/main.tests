@@ -2,7 +2,7 @@
 import sim
 import tasks
 import server/scenarios {
-  checkpoint, close, kill, move_clock, power_loss, start, wait, write_bytes,
+  checkpoint, close, kill, move_clock, power_loss, set_disk_fault, start, wait, write_bytes,
 }
 
 with scenarios
@@ -103,6 +103,49 @@ test "a machine may read the shows, but not change them" {
   with_server(() => {
     expect call("m0", "SHOW orion 100 6") == "ERR denied"
     expect call("m0", "SHOWS") == "OK 0"
+  })
+}
+
+test "each command is refused to the other kind of caller, and changes nothing" {
+  with_shot(2, 1, () => {
+    expect call("ann", "SHOW empty 1 1") == "OK"
+    expect call("m0", "NEXT") == "RUN 1 orion a sky 1 0:0"
+    rows = scenarios.stored_rows()
+    for line in [
+      "SHOT empty a 0 0 sky 1",
+      "EDIT orion a 0 0 2",
+      "DROP orion a",
+      "DROP empty",
+      "RECALL m0",
+    ] {
+      expect call("m1", line) == "ERR denied"
+    }
+
+    for line in ["NEXT sky", "DONE 1 0 0", "BEAT 1", "LEAVE"] {
+      expect call("ann", line) == "ERR denied"
+    }
+
+    expect call("m1", "DONE 1 0 0") == "ERR gone"
+    expect not rows.is_empty() and scenarios.stored_rows() == rows
+  })
+}
+
+test "a wrong token tells nothing about the right ones, and no token is logged or saved" {
+  with_server(() => {
+    token = token_of("m0")
+    for guess in [token[..token.size - 1], "{token}0", token.upper_ascii(), token_of("ann"), "x"] {
+      expect send(guess, "MACHINE {guess}") == "ERR denied"
+    }
+
+    expect call("ann", "SHOW orion 1 1") == "OK"
+    expect call("ann", "SHOT orion a 0 0 sky 1") == "OK"
+    expect call("m0", "NEXT") == "RUN 1 orion a sky 1 0:0"
+    wait(130s)
+
+    from_start = scenarios.Checkpoint {}
+    expect from_start.was_logged("went silent")
+    expect not from_start.was_logged(token_of(""))
+    expect scenarios.count_files_containing(token_of("")) == 0
   })
 }
 
@@ -208,5 +251,103 @@ test "an edit that's refused partway through its range changes nothing" {
     expect call("ann", "EDIT orion a 3 3 5") == "OK 1"
     expect call("ann", "EDIT orion a 0 3 2") == "ERR stale"
     expect call("ann", "FRAME orion 0") == "OK a 1 waiting 0"
+  })
+}
+
+// Frame 0 is ready, and m0 has frame 2 with one of its views confirmed.
+fn with_work_begun(scenario: fn()) {
+  with_shot(3, 2, () => {
+    for line in ["NEXT", "DONE 1 0 0", "DONE 1 0 1", "NEXT", "DONE 2 2 0"] { _ = call("m0", line) }
+    expect call("ann", "SHOTS orion") == "OK 1\na 0 2 sky 1"
+    scenario()
+  })
+}
+
+// Returns the state of each frame of that show, and then the runs.
+fn progress() -> List<Text> {
+  ["FRAME orion 0", "FRAME orion 1", "FRAME orion 2", "RUNS"].map(line => call("ann", line))
+}
+
+// Sends a request as something fails. It has to take effect whole or not at all, and whole if it
+// was acknowledged. Sending it again has to finish the job.
+fn check_all_or_nothing(name: Str, request: Str, expected: [Text]) {
+  with_work_begun(() => {
+    before = progress()
+    reply = simulate(() => call(name, request))
+    after = progress()
+    expect after == expected or (after == before and reply is "" | "ERR down")
+
+    _ = call(name, request)
+    power_loss()
+    start([])
+    expect progress() == expected
+  })
+}
+
+test "whatever fails, an edit is saved whole or not at all" {
+  check_all_or_nothing("ann", "EDIT orion a 1 2 2", [
+    "OK a 1 ready",
+    "OK a 2 waiting 0,1",
+    "OK a 2 waiting 0,1",
+    "OK 1\nm0 2 orion a 0",
+  ])
+}
+
+test "whatever fails, a shot is dropped with its frames and its run, or not at all" {
+  check_all_or_nothing("ann", "DROP orion a", ["ERR missing", "ERR missing", "ERR missing", "OK 0"])
+}
+
+test "whatever fails, a run that's given back requeues only its unconfirmed views" {
+  check_all_or_nothing("m0", "LEAVE", [
+    "OK a 1 ready", "OK a 1 waiting 0,1", "OK a 1 waiting 1", "OK 0",
+  ])
+}
+
+test "whatever fails, the frame of a NEXT that got no reply isn't forgotten" {
+  with_shot(1, 1, () => {
+    _ = simulate(() => call("m0", "NEXT"))
+    wait(130s)
+    expect call("m1", "NEXT").ends_with(" orion a sky 1 0:0")
+  })
+}
+
+test "a machine that's lost while the disk is full is requeued once there's room" {
+  with_work_begun(() => {
+    set_disk_fault(:full)
+    wait(3m)
+    set_disk_fault(:ok)
+    wait(10s)
+    expect progress() == ["OK a 1 ready", "OK a 1 waiting 0,1", "OK a 1 waiting 1", "OK 0"]
+  })
+}
+
+test "a machine that keeps calling while the disk is full keeps its run" {
+  with_work_begun(() => {
+    set_disk_fault(:full)
+    for _ in 0..6 {
+      expect call("m0", "DONE 2 2 1") == "ERR down"
+      expect call("m0", "BEAT 2") == "RUN 2 orion a sky 1 2:1"
+      wait(30s)
+    }
+
+    set_disk_fault(:ok)
+    wait(10s)
+    expect call("m0", "DONE 2 2 1") == "OK 0"
+  })
+}
+
+test "a drop that races a view and a NEXT leaves no run behind" {
+  with_work_begun(() => {
+    (confirmed, given, dropped) = simulate(only: [], () => {
+      tasks.all(
+        () => call("m0", "DONE 2 2 1"),
+        () => call("m1", "NEXT"),
+        () => call("ann", "DROP orion a"),
+      )
+    })
+
+    expect confirmed is "OK 0" | "ERR gone" and dropped == "OK"
+    expect given is "RUN 3 orion a sky 1 1:0,1" | "WAIT 5"
+    expect progress() == ["ERR missing", "ERR missing", "ERR missing", "OK 0"]
   })
 }

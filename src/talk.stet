@@ -26,6 +26,11 @@ pub const options: listener.Options = listener.Options {
 }
 
 pub fn handle_connection(edit connection: listener.Connection, roster: Roster) {
+  // Nothing runs before a sign-in, or for anyone but the caller who signed in.
+  claim before respond(_, asker, _) {
+    last Roster.identify(_, _, _) returned found and found == asker
+  }
+
   connection.mark_idle()
   first_line = connection.read_line(max_line_size)
   caller =
@@ -53,6 +58,10 @@ pub fn handle_connection(edit connection: listener.Connection, roster: Roster) {
 }
 
 fn respond(edit connection: listener.Connection, caller: Caller, line: [u8]) -> Text {
+  // Only an artist's commands run as an artist's, and a machine only acts under its own name.
+  claim before commands.run_for_artist(_, _) { caller is :artist(_) }
+  claim before commands.run_for_machine(_, name, _, _) { caller is :machine(own) and own == name }
+
   match protocol.parse(line) {
     :query(query) => {
       connection.reserve_memory(query_memory)
