@@ -97,6 +97,8 @@ fn count_ready(state: State, id: ShotId) -> Size {
   }
 
   var ready = 0
+
+  // The walk meets each number of the shot's span in turn, and `next` is the one that it's up to.
   spec first = Int(state.shots.row(id)?.span.first else 0)
   spec is_known = state.has_valid_shots() and state.shots.row(id) is not none
   spec var next = first
@@ -149,25 +151,11 @@ fn find_stretches(state: State, show: Name, shortest: Int, part: Span) -> List<S
   claim are_stretches(state, show, part, shortest, result)
 
   all = playback.stretches(readiness(state, show, part), part)
-  prove every stretch in all { is_stretch(state, show, part, stretch) }
   prove every stretch: Span {
     if is_stretch(state, show, part, stretch) { all.has(stretch) }
-  } by {
-    prove any found in all { found.has(stretch.first) }
-    prove every found in all {
-      if found.has(stretch.first) { found == stretch }
-    }
   }
 
   long = all.filter(stretch => stretch.length() >= shortest)
-  prove every i in 0..all.size {
-    every j in 0..i { all[j].last < all[i].first }
-  }
-
-  prove every i in 0..long.size {
-    every j in 0..i { long[j].last < long[i].first }
-  }
-
   long.first_items(max_stretches)
 }
 
@@ -191,7 +179,6 @@ fn readiness(state: State, show: Name, part: Span) -> List<Bool> {
   var ready = List.filled(part.last + 1, false)
   shots = state.shots_of(show)
   for at, (id, _) in shots {
-    invariant ready.size == part.last + 1
     invariant every number in part.first..=part.last {
       not ready[number] or is_ready(state, show, number)
     }

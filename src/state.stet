@@ -362,13 +362,11 @@ pub fn State.waiting_frames(self, pass: Pass, shot: ShotId, limit: Int) -> List<
   }
 
   rows = @frames.all_with_key(it => it.waiting, (pass, shot)).limit(limit).to_list()
-  prove every (key, frame) in rows { @frames.row(key) == frame }
   prove every (key, frame) in rows {
     frame.is_waiting() and key.0 == shot and passes.pass_of(key.1) == pass
   }
 
   end = rows.find_where(((_, frame)) => frame.revision != rows[0].1.revision) else rows.size
-  prove every i in 0..end { rows[i].1.revision == rows[0].1.revision }
   rows[..end].map(((key, _)) => key.1)
 }
 
