@@ -1,5 +1,5 @@
 // The queue's tables, and the rules that every change to them has to follow.
-part validity
+part claim_terms, validity
 
 import server/saved_state
 import server/store
@@ -13,10 +13,6 @@ pub data Show { length: ShowLength, view_count: ViewCount }
 
 // A part of a show that's rendered from one scene. Several shots may use the same scene.
 pub data Shot { show: Name, name: Name, span: Span, scene: Name }
-
-spec fn Shot.has_any(self, show: Name, span: Span) -> Bool {
-  @show == show and @span.first <= span.last and span.first <= @span.last
-}
 
 pub data ShotIndexes { name: store.Index<(Name, Name)>, start: store.Index<(Name, FrameNumber)> }
 
@@ -148,10 +144,6 @@ pub fn State.shot(self, id: ShotId) -> Shot {
   @shots.get(id) else panic("a frame or a run never outlives its shot")
 }
 
-pub spec fn State.is_named(self, id: ShotId, show: Name, name: Name) -> Bool {
-  @shots.row(id) is some(shot) and shot.show == show and shot.name == name
-}
-
 pub fn State.find_shot(self, show: Name, name: Name) -> (ShotId, Shot)? {
   claim if result is some((id, shot)) {
     @shots.row(id) == shot and @is_named(id, show, name)
@@ -220,62 +212,6 @@ pub fn State.shots_of(self, show: Name) -> List<(ShotId, Shot)> {
 // Every frame in a shot's span has a row.
 pub fn State.frame(self, key: FrameKey) -> Frame {
   @frames.get(key) else panic("the frame is in one of the queue's shots")
-}
-
-// Whether the frame is unfinished, and in that machine's run.
-pub spec fn State.is_out_with(self, machine: Str, key: FrameKey) -> Bool {
-  (some(run), some(frame)) = (@runs.row(machine), @frames.row(key)) else return false
-  frame.run == run.id and key.0 == run.shot and run.frames.has(key.1) and not frame.is_ready()
-}
-
-pub spec fn State.is_waiting(self, key: FrameKey) -> Bool {
-  @frames.row(key) is some(frame) and frame.is_waiting()
-}
-
-pub spec fn State.is_waiting_in(self, pass: Pass, key: FrameKey) -> Bool {
-  @is_waiting(key) and passes.pass_of(key.1) == pass
-}
-
-// Whether each frame that has gone to a run since `before` was waiting, and no frame that's still
-// waiting is more widely spaced.
-pub spec fn State.hands_out_in_order(self, before: State) -> Bool {
-  every key: FrameKey {
-    if @frames.row(key)?.run is some(id) and before.frames.row(key)?.run != id {
-      before.is_waiting(key) and every other: FrameKey {
-        not @is_waiting(other) or passes.pass_of(key.1) <= passes.pass_of(other.1)
-      }
-    }
-  }
-}
-
-pub spec fn State.lacks(self, key: FrameKey, view: View) -> Bool {
-  @frames.row(key) is some(frame) and frame.lacks(view)
-}
-
-pub spec fn State.has_views_of(self, before: State) -> Bool {
-  every key: FrameKey {
-    every view in 0..terms.max_views { @lacks(key, view) == before.lacks(key, view) }
-  }
-}
-
-// Whether every other machine has the same run as before, and its frames are untouched.
-pub spec fn State.spares_others(self, before: State, machine: Str) -> Bool {
-  every other: Text {
-    other == machine
-      or (@runs.row(other) == before.runs.row(other) and every key: FrameKey {
-        not before.is_out_with(other, key) or @frames.row(key) == before.frames.row(key)
-      })
-  }
-}
-
-// Whether the same shows, shots and frames exist as before, and each frame is at the same revision
-// and has every view that it had.
-pub spec fn State.keeps_work_of(self, before: State) -> Bool {
-  identical(@shows, before.shows) and identical(@shots, before.shots) and every key: FrameKey {
-    @frames.row(key)?.revision == before.frames.row(key)?.revision
-      and @frames.row(key)?.view_count == before.frames.row(key)?.view_count
-      and keeps_views(before.frames.row(key), @frames.row(key))
-  }
 }
 
 pub fn State.edit_frame(edit self, key: FrameKey, make_edit: fn(edit Frame)) {

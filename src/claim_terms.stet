@@ -1,0 +1,70 @@
+// The terms that claims use for the queue's rows, and for how they change. None of this runs.
+part of state
+
+// ## Rows
+
+pub spec fn State.is_named(self, id: ShotId, show: Name, name: Name) -> Bool {
+  @shots.row(id) is some(shot) and shot.show == show and shot.name == name
+}
+
+spec fn Shot.has_any(self, show: Name, span: Span) -> Bool {
+  @show == show and @span.first <= span.last and span.first <= @span.last
+}
+
+// Whether the frame is unfinished, and in that machine's run.
+pub spec fn State.is_out_with(self, machine: Str, key: FrameKey) -> Bool {
+  (some(run), some(frame)) = (@runs.row(machine), @frames.row(key)) else return false
+  frame.run == run.id and key.0 == run.shot and run.frames.has(key.1) and not frame.is_ready()
+}
+
+pub spec fn State.is_waiting(self, key: FrameKey) -> Bool {
+  @frames.row(key) is some(frame) and frame.is_waiting()
+}
+
+pub spec fn State.is_waiting_in(self, pass: Pass, key: FrameKey) -> Bool {
+  @is_waiting(key) and passes.pass_of(key.1) == pass
+}
+
+pub spec fn State.lacks(self, key: FrameKey, view: View) -> Bool {
+  @frames.row(key) is some(frame) and frame.lacks(view)
+}
+
+// ## Changes
+
+// Whether each frame that has gone to a run since `before` was waiting, and no frame that's still
+// waiting is more widely spaced.
+pub spec fn State.hands_out_in_order(self, before: State) -> Bool {
+  every key: FrameKey {
+    if @frames.row(key)?.run is some(id) and before.frames.row(key)?.run != id {
+      before.is_waiting(key) and every other: FrameKey {
+        not @is_waiting(other) or passes.pass_of(key.1) <= passes.pass_of(other.1)
+      }
+    }
+  }
+}
+
+pub spec fn State.has_views_of(self, before: State) -> Bool {
+  every key: FrameKey {
+    every view in 0..terms.max_views { @lacks(key, view) == before.lacks(key, view) }
+  }
+}
+
+// Whether every other machine has the same run as before, and its frames are untouched.
+pub spec fn State.spares_others(self, before: State, machine: Str) -> Bool {
+  every other: Text {
+    other == machine
+      or (@runs.row(other) == before.runs.row(other) and every key: FrameKey {
+        not before.is_out_with(other, key) or @frames.row(key) == before.frames.row(key)
+      })
+  }
+}
+
+// Whether the same shows, shots and frames exist as before, and each frame is at the same revision
+// and has every view that it had.
+pub spec fn State.keeps_work_of(self, before: State) -> Bool {
+  identical(@shows, before.shows) and identical(@shots, before.shots) and every key: FrameKey {
+    @frames.row(key)?.revision == before.frames.row(key)?.revision
+      and @frames.row(key)?.view_count == before.frames.row(key)?.view_count
+      and keeps_views(before.frames.row(key), @frames.row(key))
+  }
+}
