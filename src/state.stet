@@ -82,18 +82,21 @@ pub State is saved_state.Stored {
     kept_frames = tx.keeps_rule("a frame is only removed with its shot", go_with_shot)
     proved require kept_frames
 
+    begun = after.runs_since(before)
     marks_are_listed = after.frames.all_changes(before.frames, (key, was, now) => {
       frame = now else return true
-      (was?.run == frame.run and was?.revision == frame.revision) or after.accounts_for(key, frame)
+      frame.run is none
+        or (was?.run == frame.run and was?.revision == frame.revision)
+        or begun.any(run => run.lists(key, frame))
     })
 
-    tx.guard_rule("a frame is only marked with a run that lists it", marks_are_listed)
+    tx.guard_rule("a frame is only marked with a new run that lists it", marks_are_listed)
 
     runs_let_go = after.runs.all_old_rows(before.runs, run => after.accounts_for_frames_of(run))
     tx.guard_rule("a frame is never left with an ended run", runs_let_go)
 
     none_shared = after.runs.all_changes(before.runs, (_, was, now) => {
-      now is not some(begun) or before.was_free(begun, was?.id)
+      now is not some(run) or before.was_free(run, was?.id)
     })
 
     tx.guard_rule("a frame is never given to two machines", none_shared)
@@ -118,15 +121,19 @@ fn starts_afresh(was: Frame?, now: Frame?) -> Bool {
   every view in 0..terms.max_views { later.lacks(view) == (view < later.view_count) }
 }
 
-// Whether the frame is ready, waiting, or in a run.
-fn State.accounts_for(self, key: FrameKey, frame: Frame) -> Bool {
-  frame.run is none or frame.is_ready() or @runs.all().any(row => row.value().lists(key, frame))
+fn State.runs_since(self, before: State) -> List<Run> {
+  if @next_run == before.next_run { return [] }
+  @runs.all().filter_map(row => {
+    if Int(row.value().id) >= Int(before.next_run) { row.value() } else { none }
+  })
 }
 
+// Whether each frame that the run was given is ready, waiting, or in a run that lists it.
 fn State.accounts_for_frames_of(self, run: Run) -> Bool {
   run.frames.all(number => {
-    frame = @frames.get((run.shot, number)) else return true
-    @accounts_for((run.shot, number), frame)
+    key = (run.shot, number)
+    frame = @frames.get(key) else return true
+    frame.run is none or frame.is_ready() or @runs.all().any(row => row.value().lists(key, frame))
   })
 }
 

@@ -56,6 +56,18 @@ test "a frame can't be marked with a run that doesn't list it" {
   expect not is_allowed(state => state.edit_frame((ShotId(1), 1), frame => frame.assign(id)))
 }
 
+test "a new run has to list every frame that's marked with it" {
+  for numbers in [List<FrameNumber>(), [1]] {
+    is_listed = is_allowed(state => {
+      state.edit_frame((ShotId(1), 1), frame => frame.assign(RunId(2)))
+      state.runs.put("m1", Run { id: RunId(2), shot: ShotId(1), revision: 5, frames: numbers })
+      state.next_run = RunId(3)
+    })
+
+    expect is_listed == numbers.has(1)
+  }
+}
+
 test "a revised frame can't stay with its run" {
   var frame = Frame(6, 2)
   frame.assign(RunId(1))
