@@ -62,19 +62,40 @@ A list is `OK n` and then n lines. A refusal is `ERR word`, and changes nothing.
 - **Size.** A machine that's new to a scene gets one frame. After that it gets five minutes' work at the speed of its last run, up to 256 frames. A run that's still going after ten minutes keeps only the frame that it has reached.
 - **Loss.** After two minutes of silence, a machine's unconfirmed views are requeued. Hanging up doesn't count, and nor does time that the server spent down.
 
-The queue holds 1,000 shows, 10,000 shots and 1,000,000 frames in all, with up to 50,000 frames in a shot and 32 views in a frame. Full, it takes about 75 MB and starts in a second. The slowest requests then are a largest shot's `SHOT`, `EDIT` and `DROP`, at about 0.15 s.
+The queue holds 1,000 shows, 10,000 shots and 1,000,000 frames in all, with up to 50,000 frames in a shot and 32 views in a frame. Full, it takes about 75 MB and starts in a second. The slowest requests then are a largest shot's `SHOT`, `EDIT` and `DROP`, at about 0.2 s.
 
 ## What's proved
-These take the storage library's word for how its tables behave.
-- A frame is ready exactly when it lacks no view. A view counts exactly when it's for the frame's current revision and from the run that has the frame. Matching a machine's request to its run is only tested.
-- No change starts a frame's revision with a view already confirmed, lowers a revision, or loses a confirmed view while the frame keeps its revision. Nothing that a machine sends changes a revision or removes a frame.
-- Revising a range of frames reaches all of them, and leaves every other frame as it was. Finding the shot that an `EDIT` names is only tested.
-- The pass that's chosen is at least as coarse as that of every waiting frame. Taking a run's frames from that pass is only tested.
-- Given which frames are ready, the preview is complete and no finer one is, and the stretches are exactly the unbroken ranges of ready frames. Gathering those frames, and leaving out short stretches, are only tested.
-- Among the shots on offer, a machine gets its loaded scene if that's there, and is never sent to load one that's held for an idle machine. It gets none only if all are held. Working out the offers is only tested.
-- Given a time per frame, a run's limit is the most frames that fit in five minutes, from 1 to 256. Measuring that time is only tested.
+The proofs start from a parsed request and end at the saved data, or at the facts that go into a report. They take the storage library's word for how its tables behave, and say nothing of a request that panics, which saves nothing. The numbers are those of the rules in NOTES.md.
+
+**The queue stays consistent (4).** This is true of an empty queue, and every change keeps it true. Nothing checks it of the data that's read at startup, and most of the proofs below rely on it.
+- Each shot is inside its show, shares no name or frame number with another there, and has just the frames of its range, each with the show's number of views.
+- Each frame is ready, waiting, or out with exactly one machine, whose run lists it at its current revision.
+
+**Views (1, 2, 7).**
+- A frame is ready exactly when it lacks no view. Each revision starts with none confirmed, and a revision is never lowered.
+- A view is only confirmed by a `DONE` that names it, from the machine that has the frame at its current revision. Such a `DONE` is accepted, and counts unless its run is ten minutes old. Which frames that run keeps is only tested.
+- A confirmed view is only lost to an `EDIT` that covers its frame, or a `DROP` of its shot. That `DROP` leaves every other shot, frame and run as it was.
+- The watchdog only ends a run two minutes after its machine was last heard from. That, `LEAVE` and `RECALL` put just the run's unfinished frames back in the queue, with the views that they have. Noting when a machine is heard from, and that the watchdog gets round to each, are only tested.
+
+**Edits (3).** An `EDIT` is accepted exactly when its shot has all of the range and no frame there is newer. It starts each older frame in the range again, and changes nothing else.
+
+**Order (5).** No change hands out a frame that wasn't waiting, or leaves a more widely spaced one waiting. `NEXT` gives a frame unless the machine is giving one up, nothing is waiting, or an idle machine has a waiting frame's scene loaded.
+
+**Reports (1, 6).** These are about the named show's own frames, and aren't refused for a part or a frame that it has.
+- The `PREVIEW` is complete, and no finer one is.
+- `STRETCHES` lists just the unbroken ranges of ready frames that are long enough, in order, or the first 1,000 of them.
+- `SHOTS` has each shot, with its number of ready frames, and `FRAME` describes the right frame.
+
+**Callers (7).** Nothing runs before a sign-in. Only an artist's connection runs an artist's command, and a machine acts only under the name that it signed in with. Nothing that it sends changes a show, a shot, a revision, or another machine's run or frames. Checking the token is only tested.
+
+**Scenes and speeds.**
+- Among the shots on offer, a machine gets its loaded scene if that's there, and is never sent to load one that's held for an idle machine. Working out the offers is only tested.
+- Given a time per frame, a run's limit is the most frames that fit in five minutes, from 1 to 256. Measuring that time, and keeping a run to its limit, are only tested.
 
 ## What's checked or tested
-Every change is checked as it's made, and isn't saved if a run would end without releasing its unfinished frames, or take a frame that another machine has.
+Every change is also checked as it's made. It isn't saved if it would lose a confirmed view within a revision, lower a revision, start one with a view, remove a frame but not its shot, mark a frame with a run that doesn't list it, leave an unfinished frame with an ended run, or give a run a frame that another machine has.
 
-The rest is only tested: the protocol, against examples and a plain model; sign-in, lost machines, races, crashes and disk faults, in simulation; and the built server, with 20 machines and at its limits.
+The rest is only tested:
+- Parsing a request and wording its reply, against examples and a plain model of two shows that draws every command.
+- Sign-in, lost machines, races, crashes and disk faults, in simulation. That includes that what's acknowledged is on disk, and that no token turns up in a refusal, the log or the saved data.
+- The built server, with 20 machines and at its limits.
