@@ -73,13 +73,13 @@ The proofs start from a parsed request and end at the saved data, or at the fact
 
 **Views (1, 2, 7).**
 - A frame is ready exactly when it lacks no view. Each revision starts with none confirmed, and a revision is never lowered.
-- A view is only confirmed by a `DONE` that names it, from the machine that has the frame at its current revision. Such a `DONE` is accepted, and counts unless its run is ten minutes old. Which frames that run keeps is only tested.
+- A view is only confirmed by a `DONE` that names it, from the machine that has the frame at its current revision. Such a `DONE` is accepted, and counts unless its run is ten minutes old. Timing the run, and which frames it then keeps, are only tested.
 - A confirmed view is only lost to an `EDIT` that covers its frame, or a `DROP` of its shot. That `DROP` leaves every other shot, frame and run as it was.
 - The watchdog only ends a run two minutes after its machine was last heard from. That, `LEAVE` and `RECALL` put just the run's unfinished frames back in the queue, with the views that they have. Noting when a machine is heard from, and that the watchdog gets round to each, are only tested.
 
 **Edits (3).** An `EDIT` is accepted exactly when its shot has all of the range and no frame there is newer. It starts each older frame in the range again, and changes nothing else.
 
-**Order (5).** No change hands out a frame that wasn't waiting, or leaves a more widely spaced one waiting. `NEXT` gives a frame unless the machine is giving one up, nothing is waiting, or an idle machine has a waiting frame's scene loaded.
+**Order (5).** A frame is only handed out if it was waiting, and never while a more widely spaced one waits. `NEXT` gives a frame unless the machine is giving one up, nothing is waiting, or an idle machine has a waiting frame's scene loaded.
 
 **Reports (1, 6).** These are about the named show's own frames, and aren't refused for a part or a frame that it has.
 - The `PREVIEW` is complete, and no finer one is.
@@ -96,6 +96,6 @@ The proofs start from a parsed request and end at the saved data, or at the fact
 Every change is also checked as it's made. It isn't saved if it would lose a confirmed view within a revision, lower a revision, start one with a view, remove a frame but not its shot, mark a frame with a run that doesn't list it, leave an unfinished frame with an ended run, or give a run a frame that another machine has.
 
 The rest is only tested:
-- Parsing a request and wording its reply, against examples and a plain model of two shows that draws every command.
+- Parsing a request, wording its reply, and accepting a valid `SHOW`, `SHOT`, `DROP` or `RECALL`, against examples and a plain model of two shows that draws every command.
 - Sign-in, lost machines, races, crashes and disk faults, in simulation. That includes that what's acknowledged is on disk, and that no token turns up in a refusal, the log or the saved data.
 - The built server, with 20 machines and at its limits.

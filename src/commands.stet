@@ -19,10 +19,9 @@ pub fn run_for_artist(edit state: State, command: ArtistCommand) -> Text {
   }
 
   // An EDIT starts its own frames again, and doesn't so much as take another from its machine.
-  claim if succeeds
-      and command is :edit_shot(show, shot, span, revision)
-      and (old state).is_valid() {
-    shows.is_edited(old state, state, show, shot, span, revision)
+  claim if command is :edit_shot(show, shot, span, revision) and (old state).is_valid() {
+    succeeds == shows.can_edit(old state, show, shot, span, revision)
+      and (fails or shows.is_edited(old state, state, show, shot, span, revision))
   }
 
   claim if succeeds and command is :drop_shot(show, shot) and (old state).is_valid() {

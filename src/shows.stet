@@ -71,19 +71,20 @@ pub fn edit_shot(
   revision: Revision,
 ) -> Size {
   claim if succeeds and (old state).is_valid() { state.is_valid() }
-
-  // It's accepted exactly when the shot has all of those frames, and none has a newer revision.
-  claim if (old state).is_valid() {
-    succeeds == any id: ShotId {
-      (old state).is_named(id, show, name) and every number in span.first..=span.last {
-        (old state).frames.row((id, number)) is some(frame) and frame.revision <= revision
-      }
-    }
-  }
+  claim if (old state).is_valid() { succeeds == can_edit(old state, show, name, span, revision) }
 
   (id, shot) = state.find_shot(show, name) else fail Rejection.missing
   if not shot.span.has(span.first) or not shot.span.has(span.last) { fail Rejection.outside }
   revise_frames(edit state, id, span, revision)
+}
+
+// Whether the shot has all of those frames, and none has a newer revision.
+pub spec fn can_edit(state: State, show: Name, name: Name, span: Span, revision: Revision) -> Bool {
+  any id: ShotId {
+    state.is_named(id, show, name) and every number in span.first..=span.last {
+      state.frames.row((id, number)) is some(frame) and frame.revision <= revision
+    }
+  }
 }
 
 pub spec fn is_edited(
