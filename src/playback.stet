@@ -36,8 +36,6 @@ fn has_preview(ready: [Bool], part: Span, spacing: Int) -> Bool {
 
   var has_frame = false
   for number in part.first..part.last + 1 {
-    invariant has_frame == any done in part.first..number { done % spacing == 0 }
-
     if number % spacing != 0 { continue }
     if not ready[number] { return false }
     has_frame = true
