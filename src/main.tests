@@ -219,6 +219,19 @@ test "after an outage, each machine has two minutes to call" {
   })
 }
 
+test "a run that outlasts a restart doesn't make a slow machine look fast" {
+  with_shot(4, 1, () => {
+    for line in ["NEXT", "DONE 1 0 0"] { _ = call("m0", line) }
+    expect call("m0", "NEXT") == "RUN 2 orion a sky 1 2:0"
+    kill()
+    wait(6m)
+    start([])
+
+    expect call("m0", "DONE 2 2 0") == "OK 0"
+    expect call("m0", "NEXT") == "RUN 3 orion a sky 1 1:0"
+  })
+}
+
 test "a view that arrives as its machine is given up on is either kept or refused" {
   with_shot(1, 2, () => {
     _ = call("m0", "NEXT")
