@@ -28,12 +28,14 @@ type Step =
   | revise(ShowName, ShotName, Number, Number, revision: Revision)
   | revise_inside(pick: u8, u8, u8)  // This edit is always accepted.
   | report(ShowName, Number, Number, shortest: Shortest)
+  | wait(Seconds)
   | wait_five_minutes
   | restart
 
 type Revision = Int where 1 <= it <= 4
 type ViewCount = Int where 1 <= it <= 3
 type Shortest = Int where 1 <= it <= 4
+type Seconds = Int where 10 <= it <= 200  // No scene is held for an idle machine for this long.
 
 data ModelShow { length: Int, view_count: Int }
 data ModelShot { show: ShowName, name: ShotName, first: Int, last: Int, scene: Scene }
@@ -67,6 +69,9 @@ data Order {
   timed_from: MonotonicTime?,
 }
 
+// When a machine was given its latest run, and when it confirmed each view of it.
+data Timing { scene: Scene, given: MonotonicTime, confirmed: List<MonotonicTime> = [] }
+
 type Model {
   farm: Farm = Farm {},
   shows: Map<ShowName, ModelShow> = Map(),
@@ -74,6 +79,7 @@ type Model {
   frames: List<ModelFrame> = [],  // in that order too
   orders: Map<Machine, Order> = Map(),
   idle: Map<Machine, Scene> = Map(),
+  timings: Map<Machine, Timing> = Map(),  // of the runs that were given since the last restart
 }
 
 fn up_to(end: Int) -> List<Int> { List.filled_by(end, number => number) }
@@ -125,6 +131,24 @@ fn Model.on_offer(self, loaded: Scene) -> List<ModelFrame> {
   allowed.filter(frame => frame.shot == first.shot)
 }
 
+// Whether the machine has shown that it can render so many of a scene's views in five minutes.
+fn Model.has_time_for(self, machine: Machine, scene: Scene, views: Int) -> Bool {
+  timing = @timings.get(machine) else return false
+  ended = timing.confirmed.last() else return false
+  timing.scene == scene and (ended - timing.given) * views <= 5m * timing.confirmed.size
+}
+
+// A run has the first frame on offer, and as many more of that revision as there's time for.
+fn Model.run_size(self, machine: Machine, offered: [ModelFrame]) -> Int {
+  first = offered[0]
+  for size in 1..offered.size {
+    fits = @has_time_for(machine, first.shot.scene, (size + 1) * first.sources.size)
+    if not fits or offered[size].revision != first.revision { return size }
+  }
+
+  offered.size
+}
+
 fn run_reply(order: Order, frames: [ModelFrame]) -> Text {
   shot = order.shot
   items = frames.map(frame => " {frame.number}:{frame.missing().join(",")}").join("")
@@ -144,10 +168,9 @@ fn Model.next(edit self, machine: Machine, loaded: Scene) {
     return
   }
 
-  // The run's size is left to the queue.
   words = reply.words().list()
   expect words.size > 6
-  given = offered.first_items(words.size - 6)
+  given = offered.first_items(@run_size(machine, offered))
   order = Order {
     id: words[1],
     shot: given[0].shot,
@@ -162,6 +185,7 @@ fn Model.next(edit self, machine: Machine, loaded: Scene) {
   expect @orders.all((_, other) => other.id != order.id)
   for number in order.numbers { @frame(order.shot, number).holder = machine }
   @orders[machine] = order
+  @timings[machine] = Timing { scene: order.shot.scene, given: @farm.now }
 }
 
 // Notes a call about a run. One that's ten minutes old keeps only the frame that it has reached.
@@ -185,7 +209,11 @@ fn Model.confirm(edit self, machine: Machine, order: Order, number: Int, view: I
   @check_in(machine)
   edit frame = @frame(order.shot, number)
   counts = frame.holder == machine
-  if counts { frame.sources[view] = order.revision }
+  if counts and frame.sources[view] != order.revision {
+    frame.sources[view] = order.revision
+    if edit @timings.get(machine) is some(timing) { timing.confirmed.push(@farm.now) }
+  }
+
   expect reply == "{if counts { "OK" } else { "STALE" }} {@unfinished(machine).size}"
 }
 
@@ -378,6 +406,11 @@ fn Model.check_reports(edit self) {
 
 // ## Steps
 
+fn Model.wait(edit self, time: Duration) {
+  @farm.now += time
+  @idle.clear()
+}
+
 fn Model.take_step(edit self, step: Step) {
   match step {
     :next(machine, loaded) => @next(machine, loaded)
@@ -432,13 +465,12 @@ fn Model.take_step(edit self, step: Step) {
       (first, last) = (min(one, other), max(one, other))
       @check_playback(show, up_to(last + 1)[first..], shortest, "{first} {last}")
     }
-    :wait_five_minutes => {
-      @farm.now += 5m
-      @idle.clear()
-    }
+    :wait(seconds) => @wait(Duration.from_seconds(seconds))
+    :wait_five_minutes => @wait(5m)
     :restart => {
       @farm.state.machines.clear()
       @idle.clear()
+      @timings.clear()
       for _, edit order in @orders { order.timed_from = none }
     }
   }
@@ -494,4 +526,19 @@ test "the queue agrees with the model when nothing is dropped" (
     head_start,
     steps.filter(step => step is not :drop_shot(_, _) | :clear_show(_)),
   )
+}
+
+type Rounds = List<(Seconds, Step, Seconds)> where it.size <= 10
+
+// Steps that are drawn one at a time seldom finish a run, so here each comes in the middle of one.
+test "a run's size fits its machine's speed, whatever happened during the last one" (
+  head_start: HeadStart,
+  rounds: Rounds,
+) {
+  var steps = List<Step>()
+  for (before, step, after) in rounds {
+    steps.extend([:next(:m0, :sea), :wait(before), step, :wait(after), :finish(:m0)])
+  }
+
+  check_against_model(head_start, steps)
 }
