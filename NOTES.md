@@ -25,7 +25,7 @@ SPEC.md is a short brief, so these were decided here. The owner may want another
 - A machine that sends `NEXT` with frames unfinished is told to wait, so that another can take them. A frame that no machine can render is offered again and again, until it's edited or dropped.
 - A view from a machine that was given up on is refused, even if nobody else has the frame yet.
 - A machine that sends heartbeats keeps its current frame for as long as it likes, unless an artist recalls it.
-- Speeds aren't saved, so machines are measured again after a restart.
+- Speeds aren't saved, so after a restart each machine's first new run is one frame. A run that was already out has ten minutes from its machine's next call.
 - Repeating a `SHOW` or a `SHOT` gives `ERR exists`, and repeating a `DROP` gives `ERR missing`.
 - A name has 1 to 64 letters, digits, underscores, hyphens and dots, and doesn't begin with a hyphen or a dot.
 - The server hangs up after `ERR unknown`, `ERR down`, a failed sign-in, a line over 1,024 bytes or ten idle minutes.

@@ -8,7 +8,12 @@ const max_run_length = 256
 
 // Times one run. It's read over the whole run and not view by view, since a machine may render
 // several views together and then confirm them all at once.
-pub data Stopwatch { scene: Name, started: MonotonicTime, elapsed: Duration = 0s, views: Size = 0 }
+pub data Stopwatch {
+  scene: Name?,  // The scene that it measures. It measures none if it missed the run's start.
+  started: MonotonicTime,
+  elapsed: Duration = 0s,
+  views: Size = 0,
+}
 
 pub fn Stopwatch.count_view(edit self, now: MonotonicTime) {
   @elapsed = now - @started

@@ -206,9 +206,8 @@ pub fn check_in(edit state: State, machine: Str, id: RunId, now: MonotonicTime) 
   run = state.runs.get(machine) else fail Rejection.gone
   if run.id != id { fail Rejection.gone }
 
-  // A run that began before the server did is timed from here.
-  stopwatch = state.machine(machine).stopwatch
-    else Stopwatch { scene: state.shot(run.shot).scene, started: now }
+  // A run that began before the server did has its ten minutes from here.
+  stopwatch = state.machine(machine).stopwatch else Stopwatch { scene: none, started: now }
   state.machine(machine).stopwatch = stopwatch
 
   if stopwatch.is_overdue(now) {
