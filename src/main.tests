@@ -219,6 +219,14 @@ test "after an outage, each machine has two minutes to call" {
   })
 }
 
+test "a machine isn't lost because the server was frozen" {
+  with_work_begun(() => {
+    scenarios.main_host().pause(130s)
+    wait(131s)
+    expect call("m0", "DONE 2 2 1") == "OK 0"
+  })
+}
+
 test "a run that outlasts a restart doesn't make a slow machine look fast" {
   with_shot(4, 1, () => {
     for line in ["NEXT", "DONE 1 0 0"] { _ = call("m0", line) }
