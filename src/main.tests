@@ -227,6 +227,46 @@ test "a machine isn't lost because the server was frozen" {
   })
 }
 
+type Outage = killed | frozen
+type OutageSeconds = Int where 1 <= it <= 200
+type Outages = List<(Outage, OutageSeconds)> where it.size <= 3
+
+fn go_through(outage: Outage, length: Duration) {
+  match outage {
+    :killed => {
+      kill()
+      wait(length)
+      start([])
+    }
+    :frozen => {
+      scenarios.main_host().pause(length)
+      wait(length)
+    }
+  }
+}
+
+test "no outage of the server's counts as a machine's silence" (outages: Outages) {
+  with_work_begun(() => {
+    for (outage, seconds) in outages {
+      go_through(outage, Duration.from_seconds(seconds))
+      wait(20s)
+    }
+
+    expect call("m0", "DONE 2 2 1") == "OK 0"
+  })
+}
+
+test "a server that keeps freezing still gives up on a lost machine" {
+  with_work_begun(() => {
+    for _ in 0..3 {
+      go_through(:frozen, 30s)
+      wait(45s)
+    }
+
+    expect call("ann", "FRAME orion 2") == "OK a 1 waiting 1"
+  })
+}
+
 test "a run that outlasts a restart doesn't make a slow machine look fast" {
   with_shot(4, 1, () => {
     for line in ["NEXT", "DONE 1 0 0"] { _ = call("m0", line) }
