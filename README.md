@@ -60,7 +60,7 @@ A list is `OK n` and then n lines. A refusal is `ERR word`, and changes nothing.
 - **Order.** Frames go out in passes: …, every 8th frame, then the rest of every 4th, of every 2nd, and last the odd ones. All shows share the passes, so each gets a rough preview before any gets a fine one.
 - **Scenes.** Within a pass, a machine gets the scene that it has loaded. Failing that, it gets the one that the fewest machines are on. If an idle machine has a scene loaded, its frames wait up to ten seconds for that machine.
 - **Size.** A machine that's new to a scene gets one frame. After that it gets five minutes' work at the speed of its last run, up to 256 frames. A run that's still going after ten minutes keeps only the frame that it has reached.
-- **Loss.** After two minutes of silence, a machine's unconfirmed views are requeued. Hanging up doesn't count, and nor does time that the server spent down.
+- **Loss.** After two minutes of silence, a machine's unconfirmed views are requeued. Hanging up doesn't count, and nor does time that the server spent down or frozen.
 
 The queue holds 1,000 shows, 10,000 shots and 1,000,000 frames in all, with up to 50,000 frames in a shot and 32 views in a frame. Full, it takes about 75 MB and starts in a second. The slowest requests then are a largest shot's `SHOT`, `EDIT` and `DROP`, at about 0.2 s.
 

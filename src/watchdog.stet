@@ -7,19 +7,23 @@ import ./state { database, State }
 const max_silence = 2m
 const check_interval = 5s
 
-// Time that the server spent down isn't held against a machine, so one that hasn't called since
-// `started` has been silent only since then.
-fn is_lost(state: State, machine: Str, started: MonotonicTime, now: MonotonicTime) -> Bool {
-  heard = state.machines.get(machine)?.heard else started
-  state.runs.has(machine) and now - heard >= max_silence
+// A machine that hasn't called since the server started has been silent only since then.
+fn last_heard(state: State, machine: Str, started: MonotonicTime) -> MonotonicTime {
+  state.machines.get(machine)?.heard else started
 }
 
+// Silence is counted in checks, so a time when the server was frozen counts as one at most.
 pub fn watch() {
   started = Clock.monotonic()
+  var checks: List<MonotonicTime> = [started]
   while tasks.sleep(check_interval) is :woke {
-    now = Clock.monotonic()
+    checks.push(Clock.monotonic())
+    if check_interval * (checks.size - 1) < max_silence { continue }
+
+    cutoff = checks.remove(0)
     saved = database.state()
-    for machine in saved.runs.all().keys().filter(name => is_lost(saved, name, started, now)) {
+    silent = saved.runs.all().keys().filter(name => last_heard(saved, name, started) <= cutoff)
+    for machine in silent {
       requeue_if_lost(machine, started) catch e {
         Log.line("can't requeue the run of {machine} yet: {e}")
       }
@@ -47,7 +51,8 @@ fn end_if_lost(
   claim if result { runs.is_ended(old state, state, machine) } else { identical(state, old state) }
   claim state.keeps_work_of(old state)
 
-  if not is_lost(state, machine, started, now) { return false }
+  if not state.runs.has(machine) { return false }
+  if now - last_heard(state, machine, started) < max_silence { return false }
   runs.end(edit state, machine)
   true
 }
