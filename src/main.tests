@@ -397,6 +397,20 @@ test "a machine that keeps calling while the disk is full keeps its run" {
   })
 }
 
+test "a machine that only repeats its DONE while the disk is full keeps its run" {
+  with_work_begun(() => {
+    set_disk_fault(:full)
+    for _ in 0..5 {
+      expect call("m0", "DONE 2 2 1") == "ERR down"
+      wait(30s)
+    }
+
+    set_disk_fault(:ok)
+    wait(10s)
+    expect call("m0", "DONE 2 2 1") == "OK 0"
+  })
+}
+
 test "a drop that races a view and a NEXT leaves no run behind" {
   with_work_begun(() => {
     (confirmed, given, dropped) = simulate(only: [], () => {
