@@ -411,6 +411,36 @@ test "a machine that only repeats its DONE while the disk is full keeps its run"
   })
 }
 
+// m0 has had frames 1 and 3 for ten minutes, so that even its next BEAT has something to save.
+fn with_overdue_run(scenario: fn()) {
+  with_shot(4, 1, () => {
+    for line in ["NEXT", "DONE 1 0 0", "NEXT", "DONE 2 2 0", "NEXT"] { _ = call("m0", line) }
+    for _ in 0..6 {
+      expect call("m0", "BEAT 3") == "RUN 3 orion a sky 1 1:0 3:0"
+      wait(100s)
+    }
+
+    scenario()
+  })
+}
+
+test "any call that can't be saved gives its machine two more minutes, whoever else is calling" {
+  with_overdue_run(() => {
+    request = each("NEXT", "DONE 3 1 0", "BEAT 3", "LEAVE")
+    set_disk_fault(:full)
+    replies = simulate(only: [], () => {
+      tasks.all(() => call("m0", request), () => call("ann", "SHOW lyra 1 1"))
+    })
+
+    expect replies == ("ERR down", "ERR down")
+    set_disk_fault(:ok)
+    wait(110s)
+    expect call("ann", "RUNS") == "OK 1\nm0 3 orion a 2"
+    wait(20s)
+    expect call("ann", "RUNS") == "OK 0"
+  })
+}
+
 test "a drop that races a view and a NEXT leaves no run behind" {
   with_work_begun(() => {
     (confirmed, given, dropped) = simulate(only: [], () => {
