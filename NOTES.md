@@ -24,6 +24,7 @@ SPEC.md is a short brief, so these were decided here. The owner may want another
 - Ties between shots go to the one that was submitted first.
 - A machine that sends `NEXT` with frames unfinished is told to wait, so that another can take them. A frame that no machine can render is offered again and again, until it's edited or dropped.
 - A view from a machine that was given up on is refused, even if nobody else has the frame yet.
+- A machine breaks its silence with a `NEXT`, `DONE`, `BEAT` or `LEAVE` that's accepted or gets `ERR down`. A report or any other refusal doesn't count.
 - A restart gives each machine a fresh two minutes. A freeze of the server counts as five seconds of silence at most.
 - A machine that sends heartbeats keeps its current frame for as long as it likes, unless an artist recalls it.
 - Speeds aren't saved, so after a restart each machine's first new run is one frame. A run that was already out has ten minutes from its machine's next call.

@@ -427,12 +427,15 @@ fn with_overdue_run(scenario: fn()) {
 test "any call that can't be saved gives its machine two more minutes, whoever else is calling" {
   with_overdue_run(() => {
     request = each("NEXT", "DONE 3 1 0", "BEAT 3", "LEAVE")
-    set_disk_fault(:full)
-    replies = simulate(only: [], () => {
-      tasks.all(() => call("m0", request), () => call("ann", "SHOW lyra 1 1"))
-    })
+    for i in 1..5 { expect send("desk{i}", greeting_of("ann")) == "OK" }
 
-    expect replies == ("ERR down", "ERR down")
+    set_disk_fault(:full)
+    replies = simulate(only: [], () => tasks.map_index(5, i => {
+      if i == 0 { call("m0", request) } else { send("desk{i}", "SHOW s{i} 1 1") }
+    }))
+
+    expect replies.all(reply => reply == "ERR down")
+
     set_disk_fault(:ok)
     wait(110s)
     expect call("ann", "RUNS") == "OK 1\nm0 3 orion a 2"

@@ -11,6 +11,7 @@ import ./queries
 import ./rejection { Rejection }
 import ./sign_in { Caller, Roster }
 import ./state { database }
+import ./watchdog { FailedCalls }
 
 const max_line_size = 1_024
 
@@ -79,7 +80,10 @@ fn respond(edit connection: listener.Connection, caller: Caller, line: [u8]) -> 
       database.change(
         rules.no_caller(),
         (state, _) => commands.run_for_machine(edit state, name, command, Clock.monotonic()),
-      )
+      ) catch error.Error(failure) {
+        FailedCalls.note(name, Clock.monotonic())
+        fail failure
+      }
     }
   }
 }

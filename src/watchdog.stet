@@ -7,6 +7,20 @@ import ./state { database, State }
 const max_silence = 2m
 const check_interval = 5s
 
+// When each machine last made a call that couldn't be saved. This can't be in the State, since a
+// full disk also undoes the changes beside the one that it fails, even if they write nothing.
+pub shared port FailedCalls = CallTimes { note, has_call_after }
+
+default FailedCalls = CallTimes {}
+
+type CallTimes { latest: Map<Text, MonotonicTime> = Map() }
+
+fn CallTimes.note(edit self, machine: Str, now: MonotonicTime) { @latest[machine] = now }
+
+fn CallTimes.has_call_after(self, machine: Str, cutoff: MonotonicTime) -> Bool {
+  @latest.get(machine) is some(time) and time > cutoff
+}
+
 // A machine that hasn't called since the server started has been silent only since then.
 fn last_heard(state: State, machine: Str, started: MonotonicTime) -> MonotonicTime {
   state.machines.get(machine)?.heard else started
@@ -24,6 +38,7 @@ pub fn watch() {
     saved = database.state()
     silent = saved.runs.all().keys().filter(name => last_heard(saved, name, started) <= cutoff)
     for machine in silent {
+      if FailedCalls.has_call_after(machine, cutoff) { continue }
       requeue_if_lost(machine, started) catch e {
         Log.line("can't requeue the run of {machine} yet: {e}")
       }
