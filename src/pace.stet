@@ -33,11 +33,11 @@ pub fn run_length(last_run: Stopwatch?, scene: Name, view_count: ViewCount) -> S
 
 fn frames_that_fit(micros_per_frame: Int) -> Size {
   // Even the slowest machine gets a frame, but nobody gets more than fit in the time.
-  claim 1 <= result <= max_run_length
-  claim result == 1 or result * micros_per_frame <= target.micros()
+  claim 1 <= result <= 256
+  claim result == 1 or result * micros_per_frame <= 5m.micros()
 
   // One more wouldn't fit.
-  claim result == max_run_length or (result + 1) * micros_per_frame > target.micros()
+  claim result == 256 or (result + 1) * micros_per_frame > 5m.micros()
 
   if micros_per_frame <= 0 { return max_run_length }
   (target.micros() / micros_per_frame).clamp(1, max_run_length)
