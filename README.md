@@ -73,7 +73,7 @@ The proofs start from a parsed request and end at the saved data, or at the fact
 
 **Views (1, 2, 7).**
 - A frame is ready exactly when it lacks no view. Each revision starts with none confirmed, and a revision is never lowered.
-- A view is only confirmed by a `DONE` that names it, from the machine that has the frame at its current revision. Such a `DONE` is accepted, and counts unless its run is ten minutes old. Timing the run, and which frames it then keeps, are only tested.
+- A view is only confirmed by a `DONE` that names it, from the machine that has the frame at its current revision. Such a `DONE` is accepted, and counts unless its run is ten minutes old and has an earlier frame unfinished. Timing the run, and that it then gives up its later frames, are only tested.
 - A confirmed view is only lost to an `EDIT` that covers its frame, or a `DROP` of its shot. That `DROP` leaves every other shot, frame and run as it was.
 - The watchdog only ends a run two minutes after its machine was last heard from. That, `LEAVE` and `RECALL` put just the run's unfinished frames back in the queue, with the views that they have. Noting when a machine is heard from, and that the watchdog gets round to each, are only tested.
 

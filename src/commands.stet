@@ -84,13 +84,14 @@ pub fn run_for_machine(
     }
   }
 
-  // Such a DONE is accepted. It counts, unless the run was overdue and has just lost the frame.
+  // Such a DONE is accepted. It counts, unless the run is overdue and hasn't reached the frame.
   claim every key: FrameKey {
     every view in 0..terms.max_views {
       if (old state).is_out_with(machine, key)
           and (old state).lacks(key, view)
           and confirms(command, old state, machine, key, view) {
-        succeeds and (not state.lacks(key, view) or runs.is_overdue(old state, machine, now))
+        succeeds
+          and (not state.lacks(key, view) or runs.is_too_late_for(old state, machine, key, now))
       }
     }
   }

@@ -194,10 +194,10 @@ pub fn check_in(edit state: State, machine: Str, id: RunId, now: MonotonicTime) 
   claim succeeds == ((old state).runs.row(machine)?.id == id)
   claim if succeeds { (old state).runs.row(machine) == result }
 
-  // It only takes frames back from this machine, and only if the run is overdue.
+  // It only takes frames back from this machine, and only those that it's too late for.
   claim every key: FrameKey {
     state.frames.row(key) == (old state).frames.row(key)
-      or (is_overdue(old state, machine, now)
+      or (is_too_late_for(old state, machine, key, now)
         and (old state).is_out_with(machine, key)
         and (old state).frames.row(key) is some(frame)
         and state.frames.row(key) == frame.with_run(none))
@@ -212,14 +212,21 @@ pub fn check_in(edit state: State, machine: Str, id: RunId, now: MonotonicTime) 
 
   if stopwatch.is_overdue(now) {
     left = frames_left(state, run)
-    if left.size > 1 { release(edit state, run, left[1..]) }
+    if left.first() is some(reached) {
+      release(edit state, run, left.filter(number => number > reached))
+    }
   }
 
   run
 }
 
-pub spec fn is_overdue(state: State, machine: Str, now: MonotonicTime) -> Bool {
-  state.machines.row(machine)?.stopwatch is some(stopwatch) and now - stopwatch.started >= 10m
+// Whether the machine's run is ten minutes old, and has an unfinished frame before this one.
+pub spec fn is_too_late_for(state: State, machine: Str, key: FrameKey, now: MonotonicTime) -> Bool {
+  state.machines.row(machine)?.stopwatch is some(stopwatch)
+    and now - stopwatch.started >= 10m
+    and any earlier: FrameNumber {
+      earlier < key.1 and state.is_out_with(machine, (key.0, earlier))
+    }
 }
 
 // Returns false if the frame has been taken from the run, so that the view doesn't count.
