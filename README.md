@@ -8,7 +8,7 @@ A TCP render queue for planetarium shows, where each frame needs several project
     ann=$(openssl rand -hex 16) rack1=$(openssl rand -hex 16)
     ARTISTS=ann:$ann MACHINES=rack1:$rack1 tmp/main --listen 127.0.0.1:7400 &
 
-`ARTISTS` and `MACHINES` are comma-separated `name:token` pairs, and each machine needs its own. The queue is saved in the folder that `DATA` names, or else in `data`. There's no encryption, so keep it on the studio's network.
+`ARTISTS` and `MACHINES` are comma-separated `name:token` pairs, and each machine needs its own. The queue is saved in the folder that `DATA` names, or else in `data`. After the first start, set `DATA_THERE=1`, so that it won't begin with an empty queue if that folder is missing. There's no encryption, so keep it on the studio's network.
 
 Once it says that it's listening, try it from bash:
 
@@ -45,7 +45,7 @@ A request is one line of words, and a connection's first is `ARTIST token` or `M
 
 | Either may send | For | Reply |
 |-|-|-|
-| `PREVIEW show [first last]` | the finest complete preview | `OK spacing`, if every frame whose number is a multiple of that is ready, or `OK none` |
+| `PREVIEW show [first last]` | the finest complete preview whose spacing is a power of two | `OK spacing`, if every frame whose number is a multiple of that is ready, or `OK none` |
 | `STRETCHES show shortest [first last]` | the unbroken stretches of at least that many ready frames | a list of `first last`. It stops at 1,000, so then ask for the part after them |
 | `FRAME show frame` | one frame's state | `OK shot revision` and `ready`, or `waiting` or `rendering` and the missing views |
 | `SHOWS` | | a list of `show length views` |
@@ -72,17 +72,17 @@ The proofs start from a parsed request and end at the saved data, or at the fact
 - Each frame is ready, waiting, or out with exactly one machine, whose run lists it at its current revision.
 
 **Views (1, 2, 7).**
-- A frame is ready exactly when it lacks no view. Each revision starts with none confirmed, and a revision is never lowered.
+- A frame is ready exactly when it lacks no view. Each revision starts with none confirmed, and a revision is never lowered, short of dropping the shot.
 - A view is only confirmed by a `DONE` that names it, from the machine that has the frame at its current revision. Such a `DONE` is accepted, and counts unless its run is ten minutes old and has an earlier frame unfinished. Timing the run, and that it then gives up its later frames, are only tested.
 - A confirmed view is only lost to an `EDIT` that covers its frame, or a `DROP` of its shot. That `DROP` leaves every other shot, frame and run as it was.
-- The watchdog only ends a run two minutes after its machine was last heard from. That, `LEAVE` and `RECALL` put just the run's unfinished frames back in the queue, with the views that they have. Noting when a machine is heard from, and that the watchdog gets round to each, are only tested.
+- The watchdog only ends a run two minutes after its machine was last heard from. That, `LEAVE` and `RECALL` put just the run's unfinished frames back in the queue, with the views that they have. Noting when a machine is heard from, leaving out the server's own outages, and that the watchdog gets round to each, are only tested.
 
 **Edits (3).** An `EDIT` is accepted exactly when its shot has all of the range and no frame there is newer. It starts each older frame in the range again, and changes nothing else.
 
 **Order (5).** A frame is only handed out if it was waiting, and never while a more widely spaced one waits. `NEXT` gives a frame unless the machine is giving one up, nothing is waiting, or an idle machine has a waiting frame's scene loaded.
 
 **Reports (1, 6).** These are about the named show's own frames, and aren't refused for a part or a frame that it has.
-- The `PREVIEW` is complete, and no finer one is.
+- The `PREVIEW` is complete, and no finer pass's is.
 - `STRETCHES` lists just the unbroken ranges of ready frames that are long enough, in order, or the first 1,000 of them.
 - `SHOTS` has each shot, with its number of ready frames, and `FRAME` describes the right frame.
 
@@ -96,6 +96,6 @@ The proofs start from a parsed request and end at the saved data, or at the fact
 Every change is also checked as it's made. It isn't saved if it would lose a confirmed view within a revision, lower a revision, start one with a view, remove a frame but not its shot, mark a frame with a run that doesn't list it, leave an unfinished frame with an ended run, or give a run a frame that another machine has.
 
 The rest is only tested:
-- Parsing a request, wording its reply, and accepting a valid `SHOW`, `SHOT`, `DROP` or `RECALL`, against examples and a plain model of two shows that draws every command.
-- Sign-in, lost machines, races, crashes and disk faults, in simulation. That includes that what's acknowledged is on disk, and that no token turns up in a refusal, the log or the saved data.
+- Parsing a request, wording its reply, sizing a run, and accepting a valid `SHOW`, `SHOT`, `DROP` or `RECALL`, against examples and a plain model of two shows that draws every command.
+- Sign-in, lost machines, races, crashes, freezes and disk faults, in simulation. That includes that what's acknowledged is on disk, and that no token turns up in a refusal, the log or the saved data.
 - The built server, with 20 machines and at its limits.
