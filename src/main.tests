@@ -30,7 +30,10 @@ fn send(connection: Str, line: Str) -> Text {
 
 // Connects, signs in, makes one request and hangs up.
 fn call(name: Str, request: Str) -> Text {
-  reply = if send(name, greeting_of(name)) == "OK" { send(name, request) } else { "" }
+  // If the connection has been reset, `send` would open another, which hasn't signed in.
+  welcome = write_bytes(name, "{greeting_of(name)}\n", 10s)
+  is_signed_in = welcome.bytes() == "OK\n" and not welcome.is_closed()
+  reply = if is_signed_in { send(name, request) } else { "" }
   close(name)
   reply
 }
