@@ -338,6 +338,10 @@ fn check_all_or_nothing(name: Str, request: Str, expected: [Text]) {
   with_work_begun(() => {
     before = progress()
     reply = simulate(() => call(name, request))
+
+    // An unanswered request may still be on its way to the disk, and `progress` takes several
+    // reads.
+    if reply == "" { wait(10s) }
     after = progress()
     expect after == expected or (after == before and reply is "" | "ERR down")
 
