@@ -397,3 +397,22 @@ test "a show can be dropped once it has no shots" {
   expect farm.state.frames.size() == 0
   expect farm.send("m0", "NEXT") == "WAIT 5"
 }
+
+// ## Failures
+
+// Sends the same line several times, and returns the replies.
+fn Farm.repeat(edit self, machine: Str, line: Str, times: Size) -> List<Text> {
+  List.filled_by(times, _ => @send(machine, line))
+}
+
+test "a machine that has crashed twice on a frame moves on to a healthy show" {
+  var farm =
+    farm_after(["SHOW a 1 1", "SHOT a s 0 0 broken 1", "SHOW b 4 1", "SHOT b s 0 3 good 1"])
+  expect farm.repeat("m1", "NEXT", 5) == [
+    "RUN 1 a s broken 1 0:0",
+    "WAIT 5",
+    "RUN 2 a s broken 1 0:0",
+    "WAIT 5",
+    "RUN 3 b s good 1 0:0",
+  ]
+}
