@@ -2,7 +2,6 @@
 
 ## Open questions
 SPEC.md is a short brief, so these were decided here. The owner may want another answer.
-- **What should happen to a frame that no machine can render?** Here it's offered again and again, until it's edited or dropped. By rule 5, one broken scene then stops every show, once it has as many frames waiting as there are machines. Setting a frame aside after a few failures would keep the others going, but needs an exception to rule 5.
 - **Does a preview cover frames that no shot has yet?** Here it does. A show has a declared length, and a frame without a shot isn't ready, so a show with a gap has no complete preview. A report can be asked for a part of the show.
 - **Whose revision is "current"?** Here each frame has its own. It's the artist's version number of the scene, given with the shot or with the latest edit that covered the frame.
 - **Which comes first, spacing or a loaded scene?** Here it's spacing. A loaded scene only decides among frames of the same spacing.
@@ -15,10 +14,11 @@ SPEC.md is a short brief, so these were decided here. The owner may want another
 1. A frame is called ready only when every one of its views has been confirmed for its current revision.
 2. A confirmed view is kept until its frame is edited or its shot is dropped. Losing a machine, or the server, requeues only the views that weren't confirmed.
 3. An edit never touches a frame outside its range.
-4. No frame is out with two machines at once, and none is forgotten: each is ready, out with one machine, or waiting for the next.
-5. No frame is handed out while a more widely spaced one waits.
+4. No frame is out with two machines at once, and none is forgotten: each is ready, out with one machine, waiting, or set aside.
+5. No machine is handed a frame while a more widely spaced one waits that it may be given.
 6. The reports can be trusted. The preview is complete and no finer pass's is, and a stretch has no frame that isn't ready.
 7. Only an artist changes a show, and only the machine that holds a frame confirms its views.
+8. A frame that keeps failing never stops the other frames, and the failures of two machines alone never set a frame aside.
 
 ## Other rules
 - An edit stays within one shot. It leaves alone the frames that already have its revision, and is refused whole if any has a newer one.

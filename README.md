@@ -47,7 +47,7 @@ A request is one line of words, and a connection's first is `ARTIST token` or `M
 |-|-|-|
 | `PREVIEW show [first last]` | the finest complete preview whose spacing is a power of two | `OK spacing`, if every frame whose number is a multiple of that is ready, or `OK none` |
 | `STRETCHES show shortest [first last]` | the unbroken stretches of at least that many ready frames | a list of `first last`. It stops at 1,000, so then ask for the part after them |
-| `FRAME show frame` | one frame's state | `OK shot revision` and `ready`, or `waiting` or `rendering` and the missing views |
+| `FRAME show frame` | one frame's state | `OK shot revision` and `ready`, or `waiting`, `rendering` or `aside` and the missing views |
 | `SHOWS` | | a list of `show length views` |
 | `SHOTS show` | | a list of `shot first last scene frames-ready` |
 | `RUNS` | | a list of `machine id show shot frames-left` |
@@ -58,9 +58,10 @@ A list is `OK n` and then n lines. A refusal is `ERR word`, and changes nothing.
 
 ## How work is shared out
 - **Order.** Frames go out in passes: …, every 8th frame, then the rest of every 4th, of every 2nd, and last the odd ones. All shows share the passes, so each gets a rough preview before any gets a fine one.
-- **Scenes.** Within a pass, a machine gets the scene that it has loaded. Failing that, it gets the one that the fewest machines are on. If an idle machine has a scene loaded, its frames wait up to ten seconds for that machine.
+- **Scenes.** Within a pass, a machine gets the scene that it has loaded. Failing that, it gets the one that the fewest machines are on. If an idle machine has a scene loaded, a shot of that scene waits up to ten seconds for it, so long as it may be given the frame that would go out first.
 - **Size.** A machine that's new to a scene gets one frame. After that it gets five minutes' work at the speed of its last run, up to 256 frames. A run that's still going after ten minutes keeps only the frame that it has reached.
 - **Loss.** After two minutes of silence, a machine's unconfirmed views are requeued. Hanging up doesn't count, and nor does time that the server spent down or frozen.
+- **Failures.** When a `NEXT` or a `RECALL` ends a run with unfinished frames, the first of them gets a failure under the machine's name. Nothing else counts as one. A machine with two failures on a frame is given work as if that frame weren't waiting. A frame with five in all is set aside: it keeps its views, goes to nobody and holds up nothing. A frame's failures are cleared when one of its views is newly confirmed, or an `EDIT` requeues it.
 
 The queue holds 1,000 shows, 10,000 shots and 1,000,000 frames in all, with up to 50,000 frames in a shot and 32 views in a frame. Full, it takes about 75 MB and starts in a second. The slowest requests then are a largest shot's `SHOT`, `EDIT` and `DROP`, at about 0.2 s.
 

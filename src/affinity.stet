@@ -6,7 +6,7 @@ import ./terms { Name, ShotId }
 pub data Offer {
   shot: ShotId,
   scene: Name,
-  is_reserved: Bool,  // Another machine has the scene loaded and is idle, so it will soon ask.
+  is_reserved: Bool,  // An idle machine has the scene loaded, and may be given the first frame.
   machines_on_scene: Size,  // How many other machines are rendering the scene.
 }
 

@@ -17,12 +17,22 @@ pub spec fn State.is_out_with(self, machine: Str, key: FrameKey) -> Bool {
   frame.run == run.id and key.0 == run.shot and run.frames.has(key.1) and not frame.is_ready()
 }
 
+// Whether the machine's run has an unfinished frame before this one.
+pub spec fn State.has_earlier_frame(self, machine: Str, key: FrameKey) -> Bool {
+  any earlier: FrameNumber { earlier < key.1 and @is_out_with(machine, (key.0, earlier)) }
+}
+
 pub spec fn State.is_waiting(self, key: FrameKey) -> Bool {
   @frames.row(key) is some(frame) and frame.is_waiting()
 }
 
-pub spec fn State.is_waiting_in(self, pass: Pass, key: FrameKey) -> Bool {
-  @is_waiting(key) and passes.pass_of(key.1) == pass
+// Whether the frame is waiting, and that machine may be given it.
+pub spec fn State.may_give(self, machine: Str, key: FrameKey) -> Bool {
+  @frames.row(key) is some(frame) and frame.is_waiting() and not frame.bars(machine)
+}
+
+pub spec fn State.may_give_in(self, pass: Pass, machine: Str, key: FrameKey) -> Bool {
+  @may_give(machine, key) and passes.pass_of(key.1) == pass
 }
 
 pub spec fn State.lacks(self, key: FrameKey, view: View) -> Bool {
@@ -31,13 +41,15 @@ pub spec fn State.lacks(self, key: FrameKey, view: View) -> Bool {
 
 // ## Changes
 
-// Whether each frame that has gone to a run since `before` was waiting, and no frame that's still
-// waiting is more widely spaced.
+// Whether each frame that has gone to a run since `before` could be given to its machine, and no
+// frame that could still be given to that machine is more widely spaced.
 pub spec fn State.hands_out_in_order(self, before: State) -> Bool {
   every key: FrameKey {
     if @frames.row(key)?.run is some(id) and before.frames.row(key)?.run != id {
-      before.is_waiting(key) and every other: FrameKey {
-        not @is_waiting(other) or passes.pass_of(key.1) <= passes.pass_of(other.1)
+      any machine: Text {
+        @is_out_with(machine, key) and before.may_give(machine, key) and every other: FrameKey {
+          not @may_give(machine, other) or passes.pass_of(key.1) <= passes.pass_of(other.1)
+        }
       }
     }
   }

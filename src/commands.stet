@@ -13,7 +13,7 @@ pub fn run_for_artist(edit state: State, command: ArtistCommand) -> Text {
   claim if succeeds {
     every key: FrameKey {
       if (old state).frames.row(key) is some(was) and not is_aimed_at(command, old state, key) {
-        state.frames.row(key) is some(now) and now.with_run(none) == was.with_run(none)
+        state.frames.row(key) is some(now) and now.has_work_of(was)
       }
     }
   }
@@ -28,7 +28,7 @@ pub fn run_for_artist(edit state: State, command: ArtistCommand) -> Text {
     shows.is_dropped(old state, state, show, shot)
   }
 
-  claim if succeeds and command is :recall(machine) { runs.is_ended(old state, state, machine) }
+  claim if succeeds and command is :recall(machine) { runs.is_given_up(old state, state, machine) }
 
   match command {
     :add_show(name, show) => {
@@ -51,7 +51,7 @@ pub fn run_for_artist(edit state: State, command: ArtistCommand) -> Text {
     }
     :recall(machine) => {
       if not state.runs.has(machine) { fail Rejection.missing }
-      runs.end(edit state, machine)
+      _ = runs.give_up(edit state, machine)
       "OK"
     }
   }
@@ -96,7 +96,7 @@ pub fn run_for_machine(
     }
   }
 
-  // No frame is handed out while a more widely spaced one waits.
+  // No machine is handed a frame while a more widely spaced one waits that it may be given.
   claim state.hands_out_in_order(old state)
 
   // A machine that asks for a frame gets one, unless there's a reason for it to wait.

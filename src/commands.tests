@@ -416,3 +416,22 @@ test "a machine that has crashed twice on a frame moves on to a healthy show" {
     "RUN 3 b s good 1 0:0",
   ]
 }
+
+test "a machine doesn't hold a scene for a frame that it can't be given" {
+  var farm = farm_after(["SHOW a 1 1", "SHOT a s 0 0 x 1"])
+  expect farm.repeat("m1", "NEXT x", 5)
+    == ["RUN 1 a s x 1 0:0", "WAIT 5", "RUN 2 a s x 1 0:0", "WAIT 5", "WAIT 5"]
+  expect farm.send("m2", "NEXT") == "RUN 3 a s x 1 0:0"
+}
+
+test "a frame's fifth failure sets it aside with the views that it has" {
+  var farm = farm_after(["SHOW a 2 2", "SHOT a s 0 1 x 1"])
+  _ = farm.send("m1", "NEXT")
+  expect farm.send("m1", "DONE 1 0 0") == "OK 1"
+  expect farm.artist("RECALL m1") == "OK"
+  for machine in ["m2", "m3"] { _ = farm.repeat(machine, "NEXT", 4) }
+
+  expect farm.artist("FRAME a 0") == "OK s 1 aside 1"
+  expect farm.render_all() == [1]
+  expect farm.artist("STRETCHES a 1") == "OK 1\n1 1"
+}

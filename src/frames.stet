@@ -4,11 +4,18 @@ must not panic
 import server/store
 import ./terms { Revision, RunId, View, ViewCount }
 
+// A machine isn't given a frame that it has failed this many times.
+const failures_to_bar = 2
+
+// Nobody is given a frame with this many failures. It takes at least three machines to get there.
+const failures_to_set_aside = 5
+
 pub type Frame {
   pub readonly revision: Revision,
   pub readonly view_count: ViewCount,
   pub readonly run: RunId? = none,  // The run that has it, or that finished it.
   missing: u64,  // It has a bit for each view that hasn't been confirmed for this revision.
+  pub readonly failures: List<Text> = [],  // The machine's name for each one, oldest first.
 } where missing < u64(1) << view_count
 
 pub Frame is store.Row, Equal
@@ -16,14 +23,16 @@ pub Frame is store.Row, Equal
 pub fn Frame.new(revision: Revision, view_count: ViewCount) -> Frame {
   claim result.revision == revision and result.view_count == view_count and result.run is none
   claim every view in 0..terms.max_views { result.lacks(view) == (view < view_count) }
+  claim result.failures.is_empty()
 
   Frame { revision, view_count, missing: (u64(1) << view_count) - 1 }
 }
 
-// Whether the frame is at that revision, with no view confirmed and in no run.
+// Whether the frame is at that revision, in no run, with no view confirmed and no failure.
 pub spec fn Frame.is_new_at(self, revision: Revision) -> Bool {
   @revision == revision
     and @run is none
+    and @failures.is_empty()
     and every view in 0..terms.max_views { @lacks(view) == (view < @view_count) }
 }
 
@@ -45,9 +54,34 @@ pub fn Frame.is_ready(self) -> Bool {
   @missing == 0
 }
 
-pub fn Frame.is_waiting(self) -> Bool { @run is none and not @is_ready() }
+pub fn Frame.is_set_aside(self) -> Bool {
+  claim result == (@failures.size >= 5)
+
+  @failures.size >= failures_to_set_aside
+}
+
+pub fn Frame.is_waiting(self) -> Bool { @run is none and not @is_ready() and not @is_set_aside() }
+
+// Whether the machine has failed the frame too often to be given it again.
+pub fn Frame.bars(self, machine: Str) -> Bool {
+  claim result == (@failures.count(name => name == machine) >= 2)
+
+  @failures.count(name => name == machine) >= failures_to_bar
+}
 
 pub spec fn Frame.with_run(self, run: RunId?) -> Frame { Frame { ..self, run } }
+
+pub spec fn Frame.without_failures(self) -> Frame { Frame { ..self, failures: [] } }
+
+// Whether the two have the same revision and the same views.
+pub spec fn Frame.has_work_of(self, other: Frame) -> Bool {
+  @revision == other.revision and @view_count == other.view_count and @missing == other.missing
+}
+
+// Whether this is the earlier frame, with one more failure under that name.
+pub spec fn Frame.is_failed_once_more(self, earlier: Frame, machine: Str) -> Bool {
+  @without_failures() == earlier.without_failures() and @failures == earlier.failures + [machine]
+}
 
 pub fn Frame.assign(edit self, run: RunId) {
   require @is_waiting()
@@ -64,6 +98,8 @@ pub fn Frame.release(edit self, run: RunId) {
   if @run == run { @run = none }
 }
 
+pub fn Frame.add_failure(edit self, machine: Str) { @failures.push(machine) }
+
 // Records a view that a run rendered at a revision, and returns whether it counts.
 pub fn Frame.confirm(edit self, run: RunId, revision: Revision, view: View) -> Bool {
   // A view counts exactly when it's of the current revision, and from the run that has the frame.
@@ -74,7 +110,15 @@ pub fn Frame.confirm(edit self, run: RunId, revision: Revision, view: View) -> B
 
   claim @run == old @run and @revision == old @revision and @view_count == old @view_count
 
+  // Only a view that's newly confirmed clears the failures.
+  claim if result and (old self).lacks(view) {
+    @failures.is_empty()
+  } else {
+    @failures == old @failures
+  }
+
   if @run != run or @revision != revision { return false }
+  if @lacks(view) { @failures.clear() }
   @missing &= ~(u64(1) << view)
   true
 }
@@ -86,6 +130,7 @@ pub fn Frame.revise(edit self, revision: Revision) {
   // No view of the old revision is kept, and the run that was rendering it loses the frame.
   claim @revision == revision and @view_count == old @view_count and @run is none
   claim every view in 0..terms.max_views { @lacks(view) == (view < @view_count) }
+  claim @failures.is_empty()
 
   self = Frame(revision, @view_count)
 }

@@ -19,6 +19,8 @@ type Step =
   | beat(Machine)
   | lose(Machine)
   | recall(Machine)
+  | keep_crashing(Machine, Scene)  // It sends NEXT four times.
+  | all_crash(Scene)               // Each machine in turn keeps crashing.
   | add_show(ShowName, last: Number, ViewCount)
   | add_shot(ShowName, ShotName, Number, Number, Scene, Revision)
   | fill_gap(pick: u8, size: Number, Scene, Revision)  // This shot fits, if there's room for any.
@@ -46,6 +48,7 @@ data ModelFrame {
   revision: Int,
   sources: List<Int>,  // The revision that each view was last confirmed for, or 0.
   holder: Machine? = none,
+  failures: List<Machine> = [],
 }
 
 fn ModelFrame.missing(self) -> List<Text> {
@@ -53,6 +56,10 @@ fn ModelFrame.missing(self) -> List<Text> {
 }
 
 fn ModelFrame.is_ready(self) -> Bool { @missing().is_empty() }
+
+fn ModelFrame.may_go_to(self, machine: Machine) -> Bool {
+  @failures.size < 5 and @failures.count(each => each == machine) < 2
+}
 
 fn ModelFrame.spacing(self) -> Int {
   [16, 8, 4, 2].first_where(each => @number % each == 0) else 1
@@ -111,15 +118,27 @@ fn Model.release(edit self, machine: Machine) {
   if edit @orders.get(machine) is some(order) { order.is_lost = true }
 }
 
+// Ends a run as a NEXT or a RECALL does.
+fn Model.give_up(edit self, machine: Machine) {
+  if @unfinished(machine).first() is some(first) {
+    @frame(first.shot, first.number).failures.push(machine)
+  }
+
+  @release(machine)
+}
+
 // ## Machines
 
 // Returns the frames that a machine's next run may have, in the order in which it gets them.
-fn Model.on_offer(self, loaded: Scene) -> List<ModelFrame> {
-  waiting = @unfinished(none)
+fn Model.on_offer(self, asker: Machine, loaded: Scene) -> List<ModelFrame> {
+  waiting = @unfinished(none).filter(frame => frame.may_go_to(asker))
   widest = waiting.filter(frame => waiting.all(other => other.spacing() <= frame.spacing()))
   warm = widest.filter(frame => frame.shot.scene == loaded)
   allowed = if warm.is_empty() {
-    widest.filter(frame => not @idle.values().has(frame.shot.scene))
+    widest.filter(frame => {
+      leader = widest.filter(other => other.shot == frame.shot)[0]
+      not @idle.any((machine, scene) => scene == frame.shot.scene and leader.may_go_to(machine))
+    })
   } else {
     warm
   }
@@ -157,9 +176,9 @@ fn run_reply(order: Order, frames: [ModelFrame]) -> Text {
 
 fn Model.next(edit self, machine: Machine, loaded: Scene) {
   has_given_up = not @unfinished(machine).is_empty()
-  @release(machine)
+  @give_up(machine)
   @idle.swap_remove(machine)
-  offered = @on_offer(loaded)
+  offered = @on_offer(machine, loaded)
 
   reply = @farm.send(machine.name, "NEXT {loaded.name}")
   if has_given_up or offered.is_empty() {
@@ -211,6 +230,7 @@ fn Model.confirm(edit self, machine: Machine, order: Order, number: Int, view: I
   counts = frame.holder == machine
   if counts and frame.sources[view] != order.revision {
     frame.sources[view] = order.revision
+    frame.failures.clear()
     if edit @timings.get(machine) is some(timing) { timing.confirmed.push(@farm.now) }
   }
 
@@ -317,7 +337,7 @@ fn Model.revise(edit self, show: ShowName, name: ShotName, first: Int, last: Int
     older = covered.filter(frame => frame.revision < revision)
     expect reply == "OK {older.size}"
     for frame in older {
-      @frame(shot, frame.number) = ModelFrame { ..frame, revision, holder: none }
+      @frame(shot, frame.number) = ModelFrame { ..frame, revision, holder: none, failures: [] }
     }
   }
 }
@@ -365,7 +385,14 @@ fn Model.frame_reply(self, show: ShowName, number: Int) -> Text {
   if number >= length { return "ERR outside" }
   frame = @frames.first_where(frame => frame.shot.show == show and frame.number == number)
     else return "ERR missing"
-  stage = if frame.holder is none { "waiting" } else { "rendering" }
+  stage = if frame.failures.size == 5 {
+    "aside"
+  } else if frame.holder is none {
+    "waiting"
+  } else {
+    "rendering"
+  }
+
   progress = if frame.is_ready() { "ready" } else { "{stage} {frame.missing().join(",")}" }
   "OK {frame.shot.name.name} {frame.revision} {progress}"
 }
@@ -438,7 +465,13 @@ fn Model.take_step(edit self, step: Step) {
     :recall(machine) => {
       expect @farm.artist("RECALL {machine.name}")
         == if @run_of(machine) is none { "ERR missing" } else { "OK" }
-      @release(machine)
+      @give_up(machine)
+    }
+    :keep_crashing(machine, loaded) => {
+      for _ in 0..4 { @next(machine, loaded) }
+    }
+    :all_crash(loaded) => {
+      for machine in Machine.all { @take_step(:keep_crashing(machine, loaded)) }
     }
     :add_show(name, last, view_count) => @add_show(name, ModelShow { length: last + 1, view_count })
     :add_shot(show, name, one, other, scene, revision) => {
@@ -490,7 +523,8 @@ fn model_with_two_shows() -> Model {
 type HeadStart = Int where 0 <= it <= 12  // Runs grow longer once the first few are done.
 type Steps = List<Step> where it.size <= 60
 
-// It also checks that one machine can always finish what's left.
+// It also checks that each machine can finish all that it may be given, and that together they
+// leave only what's set aside.
 fn check_against_model(head_start: HeadStart, steps: [Step]) {
   var model = model_with_two_shows()
   for _ in 0..head_start {
@@ -504,12 +538,16 @@ fn check_against_model(head_start: HeadStart, steps: [Step]) {
   }
 
   for machine in Machine.all { model.take_step(:lose(machine)) }
-  for _ in 0..model.frames.size {
-    model.next(:m0, :sky)
-    model.take_step(:finish(:m0))
+  for machine in Machine.all {
+    for _ in model.unfinished(none) {
+      model.next(machine, :sky)
+      model.take_step(:finish(machine))
+    }
+
+    expect model.frames.all(frame => frame.is_ready() or not frame.may_go_to(machine))
   }
 
-  expect model.frames.all(frame => frame.is_ready())
+  expect model.frames.all(frame => frame.is_ready() or frame.failures.size == 5)
   model.check_reports()
 }
 

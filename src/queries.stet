@@ -133,7 +133,14 @@ fn describe_frame(state: State, show: Name, number: FrameNumber) -> Text {
 
 fn frame_text(shot: Name, frame: Frame) -> Text {
   if frame.is_ready() { return "OK {shot} {frame.revision} ready" }
-  stage = if frame.is_waiting() { "waiting" } else { "rendering" }
+  stage = if frame.is_set_aside() {
+    "aside"
+  } else if frame.is_waiting() {
+    "waiting"
+  } else {
+    "rendering"
+  }
+
   "OK {shot} {frame.revision} {stage} {views_text(frame.missing_views())}"
 }
 

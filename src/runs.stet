@@ -21,14 +21,10 @@ pub fn start_next(edit state: State, machine: Str, loaded: Name?, now: Monotonic
     succeeds and (result is not none or may_go_without(old state, machine, now))
   }
 
-  has_given_up = state.runs.get(machine) is some(run) and not frames_left(state, run).is_empty()
-  end(edit state, machine)
+  // Give the others a chance at a frame that it has failed, before it tries again.
+  if give_up(edit state, machine) { return none }
 
-  // Give the others a chance at those frames. Otherwise a machine that keeps crashing would get the
-  // same one back each time, and hold up every preview.
-  if has_given_up { return none }
-
-  (pass, shot_id) = choose_work(state, loaded, now) else {
+  (pass, shot_id) = choose_work(state, machine, loaded, now) else {
     state.machine(machine).idle_with = loaded
     return none
   }
@@ -37,49 +33,55 @@ pub fn start_next(edit state: State, machine: Str, loaded: Name?, now: Monotonic
   last_run = state.machine(machine).stopwatch
   length = pace.run_length(last_run, shot.scene, state.show(shot.show).view_count)
   state.machine(machine).stopwatch = Stopwatch { scene: shot.scene, started: now }
-  assign(edit state, machine, shot_id, state.waiting_frames(pass, shot_id, length))
+  assign(edit state, machine, shot_id, state.waiting_frames(machine, pass, shot_id, length))
 }
 
 // A machine is only told to wait if it's giving up a frame, or if there's no work to be had.
 pub spec fn may_go_without(state: State, machine: Str, now: MonotonicTime) -> Bool {
-  (any key: FrameKey { state.is_out_with(machine, key) }) or has_no_work(state, now)
+  (any key: FrameKey { state.is_out_with(machine, key) }) or has_no_work(state, machine, now)
 }
 
-// Whether nothing is waiting, or else a frame is waiting for an idle machine that has its scene.
-spec fn has_no_work(state: State, now: MonotonicTime) -> Bool {
-  (every key: FrameKey { not state.is_waiting(key) }) or any key: FrameKey {
-    state.is_waiting(key)
-      and state.shots.row(key.0) is some(shot)
-      and is_held(state, shot.scene, now)
+// Whether nothing is waiting that the machine may be given, or else such a frame is held for an
+// idle machine.
+spec fn has_no_work(state: State, machine: Str, now: MonotonicTime) -> Bool {
+  (every key: FrameKey { not state.may_give(machine, key) })
+    or any key: FrameKey { state.may_give(machine, key) and is_held(state, key, now) }
+}
+
+// Whether an idle machine has the frame's scene loaded, and may itself be given the frame.
+spec fn is_held(state: State, key: FrameKey, now: MonotonicTime) -> Bool {
+  state.shots.row(key.0) is some(shot) and any machine: Text {
+    is_idle_with(state, machine, shot.scene, now) and state.may_give(machine, key)
   }
 }
 
-spec fn is_held(state: State, scene: Name, now: MonotonicTime) -> Bool {
-  any machine: Text {
-    state.machines.row(machine) is some(idle) and idle.idle_with == scene and now - idle.heard < 10s
-  }
+spec fn is_idle_with(state: State, machine: Str, scene: Name, now: MonotonicTime) -> Bool {
+  state.machines.row(machine) is some(idle) and idle.idle_with == scene and now - idle.heard < 10s
 }
 
-fn choose_work(state: State, loaded: Name?, now: MonotonicTime) -> (Pass, ShotId)? {
+fn choose_work(state: State, machine: Str, loaded: Name?, now: MonotonicTime) -> (Pass, ShotId)? {
   claim if result is some((pass, shot)) {
-    (any number: FrameNumber { state.is_waiting_in(pass, (shot, number)) })
-      and every key: FrameKey { not state.is_waiting(key) or pass <= passes.pass_of(key.1) }
+    (any number: FrameNumber { state.may_give_in(pass, machine, (shot, number)) })
+      and every key: FrameKey {
+        not state.may_give(machine, key) or pass <= passes.pass_of(key.1)
+      }
   }
 
-  claim if result is none and state.is_valid() { has_no_work(state, now) }
+  claim if result is none and state.is_valid() { has_no_work(state, machine, now) }
 
-  pass = try state.coarsest_waiting_pass()
+  pass = try state.coarsest_waiting_pass(machine)
 
   var rendering = Map<Name, Int>()
   for row in state.runs.all() { rendering.increment(state.shot(row.value().shot).scene) }
 
-  reserved = reserved_scenes(state, now)
-  offers = state.waiting_shots(pass).map(shot => {
-    scene = state.shot(shot).scene
+  idle = idle_machines(state, now)
+  offers = state.waiting_shots(machine, pass).map(first => {
+    scene = state.shot(first.0).scene
     Offer {
-      shot,
+      shot: first.0,
       scene,
-      is_reserved: reserved.has(scene),
+      is_reserved: idle.get(scene) is some(names)
+        and names.any(name => not state.frame(first).bars(name)),
       machines_on_scene: rendering.get(scene) else 0,
     }
   })
@@ -87,19 +89,22 @@ fn choose_work(state: State, loaded: Name?, now: MonotonicTime) -> (Pass, ShotId
   (pass, offers[try affinity.choose(offers, loaded)].shot)
 }
 
-fn reserved_scenes(state: State, now: MonotonicTime) -> Set<Name> {
-  claim every scene in result { is_held(state, scene, now) }
+// Returns the names of the idle machines, by the scene that they have loaded.
+fn idle_machines(state: State, now: MonotonicTime) -> Map<Name, List<Text>> {
+  claim every scene, names in result {
+    every name in names { is_idle_with(state, name, scene, now) }
+  }
 
   // An idle machine that has missed its next call no longer holds anyone up.
-  var reserved = Set<Name>()
+  var idle = Map<Name, List<Text>>()
   for row in state.machines.all() {
     other = row.value()
     if other.idle_with is some(scene) and now - other.heard < poll_interval * 2 {
-      reserved.add(scene)
+      idle.get_or_insert(scene, []).push(row.key())
     }
   }
 
-  reserved
+  idle
 }
 
 fn assign(edit state: State, machine: Str, shot: ShotId, numbers: List<FrameNumber>) -> Run {
@@ -140,6 +145,37 @@ fn mark(edit state: State, shot: ShotId, numbers: [FrameNumber], id: RunId) {
   }
 
   for number in numbers { state.edit_frame((shot, number), frame => frame.assign(id)) }
+}
+
+// Ends the machine's run, and gives its first unfinished frame a failure. Returns whether there was
+// such a frame.
+pub fn give_up(edit state: State, machine: Str) -> Bool {
+  run = state.runs.get(machine) else return false
+  unfinished = frames_left(state, run)
+  end(edit state, machine)
+
+  first = unfinished.min() else return false
+  state.edit_frame((run.shot, first), frame => frame.add_failure(machine))
+  true
+}
+
+// Whether the run has ended as in `is_ended`, except that its first unfinished frame has one more
+// failure, under the machine's name.
+pub spec fn is_given_up(before: State, after: State, machine: Str) -> Bool {
+  after.runs.row(machine) is none
+    and after.runs.differs_only_at(before.runs, machine)
+    and every key: FrameKey {
+      if before.frames.row(key) is some(was) and before.is_out_with(machine, key) {
+        after.frames.row(key) is some(now)
+          and if before.has_earlier_frame(machine, key) {
+            now == was.with_run(none)
+          } else {
+            now.is_failed_once_more(was.with_run(none), machine)
+          }
+      } else {
+        after.frames.row(key) == before.frames.row(key)
+      }
+    }
 }
 
 // Puts what the machine hasn't confirmed back in the queue.
@@ -224,9 +260,7 @@ pub fn check_in(edit state: State, machine: Str, id: RunId, now: MonotonicTime) 
 pub spec fn is_too_late_for(state: State, machine: Str, key: FrameKey, now: MonotonicTime) -> Bool {
   state.machines.row(machine)?.stopwatch is some(stopwatch)
     and now - stopwatch.started >= 10m
-    and any earlier: FrameNumber {
-      earlier < key.1 and state.is_out_with(machine, (key.0, earlier))
-    }
+    and state.has_earlier_frame(machine, key)
 }
 
 // Returns false if the frame has been taken from the run, so that the view doesn't count.

@@ -128,7 +128,7 @@ fn State.runs_since(self, before: State) -> List<Run> {
   })
 }
 
-// Whether each frame that the run was given is ready, waiting, or in a run that lists it.
+// Whether each frame that the run was given is ready, in no run, or in one that lists it.
 fn State.accounts_for_frames_of(self, run: Run) -> Bool {
   run.frames.all(number => {
     key = (run.shot, number)
@@ -227,86 +227,68 @@ pub fn State.edit_frame(edit self, key: FrameKey, make_edit: fn(edit Frame)) {
   @frames.put(key, frame)
 }
 
-pub fn State.coarsest_waiting_pass(self) -> Pass? {
-  // No waiting frame is overlooked, or is more widely spaced than that pass.
+// Returns the coarsest pass that has a frame waiting for the machine.
+pub fn State.coarsest_waiting_pass(self, machine: Str) -> Pass? {
+  // No such frame is overlooked, or is more widely spaced than that pass.
   claim every key: FrameKey {
-    if @is_waiting(key) { result is some(pass) and pass <= passes.pass_of(key.1) }
+    if @may_give(machine, key) { result is some(pass) and pass <= passes.pass_of(key.1) }
   }
 
   // A frame is waiting in it.
   claim if result is some(pass) {
-    any key: FrameKey { @is_waiting_in(pass, key) }
+    any key: FrameKey { @may_give_in(pass, machine, key) }
   }
 
-  first = try @frames.all_by(it => it.waiting).limit(1).keys().first()
+  first = try @first_waiting(machine, 0, ShotId(Int.min_value()))
   passes.pass_of(first.1)
 }
 
-// Returns the shots that have frames waiting in a pass, oldest first.
-pub fn State.waiting_shots(self, pass: Pass) -> List<ShotId> {
+// Returns each shot's first frame that's waiting for the machine in a pass, oldest shot first.
+pub fn State.waiting_shots(self, machine: Str, pass: Pass) -> List<FrameKey> {
   claim every key: FrameKey {
-    if @is_waiting_in(pass, key) and Int(key.0) > 0 { result.has(key.0) }
+    if @may_give_in(pass, machine, key) and Int(key.0) > 0 {
+      any first in result { first.0 == key.0 }
+    }
   }
 
-  claim every shot in result {
-    any number: FrameNumber { @is_waiting_in(pass, (shot, number)) }
-  }
+  claim every first in result { @may_give_in(pass, machine, first) }
 
-  var shots = List<ShotId>(), next = 1
+  var firsts = List<FrameKey>(), next = 1
   loop {
-    invariant every key: FrameKey {
-      if @is_waiting_in(pass, key) and 0 < Int(key.0) < next { shots.has(key.0) }
-    }
-
-    shot = @first_waiting_shot(pass, ShotId(next)) else return shots
-    shots.push(shot)
-    next = Int(shot) + 1  // This skips the rest of its frames.
+    first = @first_waiting(machine, pass, ShotId(next)) else return firsts
+    if passes.pass_of(first.1) != pass { return firsts }
+    firsts.push(first)
+    next = Int(first.0) + 1  // This skips the rest of its frames.
   }
 }
 
-fn State.first_waiting_shot(self, pass: Pass, lowest: ShotId) -> ShotId? {
-  claim if result is some(shot) {
-    any number: FrameNumber { @is_waiting_in(pass, (shot, number)) }
+// Returns the first frame that the machine may be given, from that place in the queue on.
+fn State.first_waiting(self, machine: Str, pass: Pass, lowest: ShotId) -> FrameKey? {
+  for row in @frames.all_by(it => it.waiting).from((pass, lowest)) {
+    if not row.value().bars(machine) { return row.key() }
   }
 
-  claim every key: FrameKey {
-    if @is_waiting_in(pass, key) and Int(key.0) >= Int(lowest) {
-      result is some(shot) and Int(shot) <= Int(key.0)
-    }
-  }
-
-  rest = @frames.all_by(it => it.waiting).from((pass, lowest))
-  spec in_range = rest.plan.rows
-  found = rest.limit(1).keys().first()
-  prove if found is some(first) { passes.pass_of(first.1) >= pass }
-  prove if found is some(first) { @is_waiting(first) }
-  prove every key: FrameKey {
-    if @is_waiting_in(pass, key) and Int(key.0) >= Int(lowest) {
-      found is some(first)
-        and passes.pass_of(first.1) <= pass
-        and (passes.pass_of(first.1) < pass or Int(first.0) <= Int(key.0))
-    }
-  } by {
-    prove @frames.rows_with(it => it.waiting, (pass, key.0)).get(key) is not none
-    prove in_range.get(key) is not none
-  }
-
-  first = try found
-  if passes.pass_of(first.1) == pass { first.0 } else { none }
+  none
 }
 
-// Returns the first of a shot's frames that are waiting in a pass, up to any change of revision.
-pub fn State.waiting_frames(self, pass: Pass, shot: ShotId, limit: Int) -> List<FrameNumber> {
+// Returns the first of a shot's frames that are waiting for the machine in a pass, up to any change
+// of revision.
+pub fn State.waiting_frames(
+  self,
+  machine: Str,
+  pass: Pass,
+  shot: ShotId,
+  limit: Size,
+) -> List<FrameNumber> {
   claim every number in result {
-    passes.pass_of(number) == pass
-      and @frames.row((shot, number)) is some(frame)
-      and frame.is_waiting()
-      and frame.revision == @frames.row((shot, result[0]))?.revision
+    @may_give_in(pass, machine, (shot, number))
+      and @frames.row((shot, number))?.revision == @frames.row((shot, result[0]))?.revision
   }
 
-  rows = @frames.all_with_key(it => it.waiting, (pass, shot)).limit(limit).to_list()
-  prove every (key, frame) in rows {
-    frame.is_waiting() and key.0 == shot and passes.pass_of(key.1) == pass
+  var rows = List<(FrameKey, Frame)>()
+  for row in @frames.all_with_key(it => it.waiting, (pass, shot)) {
+    if rows.size == limit { break }
+    if not row.value().bars(machine) { rows.push((row.key(), row.value())) }
   }
 
   end = rows.find_where(((_, frame)) => frame.revision != rows[0].1.revision) else rows.size

@@ -70,10 +70,10 @@ spec fn State.run_ids_are_unique(self) -> Bool {
   }
 }
 
-// A frame that's neither ready nor waiting is in a machine's run, at its current revision.
+// A frame that isn't ready, waiting or set aside is in a machine's run, at its current revision.
 spec fn State.no_frame_is_forgotten(self) -> Bool {
   every key: FrameKey {
-    if @frames.row(key) is some(frame) and not frame.is_ready() and not frame.is_waiting() {
+    if @frames.row(key) is some(frame) and not frame.is_ready() and frame.run is not none {
       any machine: Text { @runs.row(machine) is some(run) and run.lists(key, frame) }
     }
   }
