@@ -14,7 +14,7 @@ SPEC.md is a short brief, so these were decided here. The owner may want another
 1. A frame is called ready only when every one of its views has been confirmed for its current revision.
 2. A confirmed view is kept until its frame is edited or its shot is dropped. Losing a machine, or the server, requeues only the views that weren't confirmed.
 3. An edit never touches a frame outside its range.
-4. No frame is out with two machines at once, and none is forgotten: each is ready, out with one machine, waiting, or set aside.
+4. No frame is out with two machines at once, and none is forgotten: each is ready, out with one machine, waiting, or set aside and listed by `FAILED`.
 5. No machine is handed a frame while a more widely spaced one waits that it may be given.
 6. The reports can be trusted. The preview is complete and no finer pass's is, and a stretch has no frame that isn't ready.
 7. Only an artist changes a show, and only the machine that holds a frame confirms its views.

@@ -47,6 +47,7 @@ A request is one line of words, and a connection's first is `ARTIST token` or `M
 |-|-|-|
 | `PREVIEW show [first last]` | the finest complete preview whose spacing is a power of two | `OK spacing`, if every frame whose number is a multiple of that is ready, or `OK none` |
 | `STRETCHES show shortest [first last]` | the unbroken stretches of at least that many ready frames | a list of `first last`. It stops at 1,000, so then ask for the part after them |
+| `FAILED show [first last]` | the frames that have a failure, in order | a list of `frame shot machine,machine`, with a name for each failure, oldest first. It stops at 1,000 too |
 | `FRAME show frame` | one frame's state | `OK shot revision` and `ready`, or `waiting`, `rendering` or `aside` and the missing views |
 | `SHOWS` | | a list of `show length views` |
 | `SHOTS show` | | a list of `shot first last scene frames-ready` |

@@ -60,7 +60,12 @@ test "whichever frames are broken, the rest are rendered and the machines come t
   for show in ShowName.all {
     for number in 0..length {
       is_broken = broken.any(bad => bad.0 == show and bad.1 == number)
-      expect (farm.artist("FRAME {show.name} {number}") == "OK a 1 ready") == not is_broken
+      frame = farm.artist("FRAME {show.name} {number}")
+      expect (frame == "OK a 1 ready") == not is_broken
+      expect frame.contains("aside") == (is_broken and machines.size > 2)
+
+      failed = farm.artist("FAILED {show.name} {number} {number}")
+      expect if is_broken { failed.starts_with("OK 1\n{number} a m") } else { failed == "OK 0" }
     }
   }
 

@@ -35,6 +35,10 @@ pub spec fn State.may_give_in(self, pass: Pass, machine: Str, key: FrameKey) -> 
   @may_give(machine, key) and passes.pass_of(key.1) == pass
 }
 
+pub spec fn State.has_failure(self, key: FrameKey) -> Bool {
+  @frames.row(key) is some(frame) and not frame.failures.is_empty()
+}
+
 pub spec fn State.lacks(self, key: FrameKey, view: View) -> Bool {
   @frames.row(key) is some(frame) and frame.lacks(view)
 }

@@ -415,6 +415,8 @@ test "a machine that has crashed twice on a frame moves on to a healthy show" {
     "WAIT 5",
     "RUN 3 b s good 1 0:0",
   ]
+  expect farm.artist("FRAME a 0") == "OK s 1 waiting 0"
+  expect farm.artist("FAILED a") == "OK 1\n0 s m1,m1"
 }
 
 test "a machine doesn't hold a scene for a frame that it can't be given" {
@@ -434,4 +436,55 @@ test "a frame's fifth failure sets it aside with the views that it has" {
   expect farm.artist("FRAME a 0") == "OK s 1 aside 1"
   expect farm.render_all() == [1]
   expect farm.artist("STRETCHES a 1") == "OK 1\n1 1"
+}
+
+test "leaving isn't a failure, and a new view clears a frame's failures" {
+  var farm = farm_after(["SHOW a 1 2", "SHOT a s 0 0 x 1"])
+  for line in ["NEXT", "LEAVE"] { _ = farm.send("m1", line) }
+  expect farm.artist("FAILED a") == "OK 0"
+
+  expect farm.repeat("m1", "NEXT", 3)[2] == "RUN 3 a s x 1 0:0,1"
+  expect farm.artist("FAILED a") == "OK 1\n0 s m1"
+  expect farm.send("m1", "DONE 3 0 0") == "OK 1"
+  expect farm.artist("FAILED a") == "OK 0"
+}
+
+test "a view that's confirmed again clears no failure" {
+  var farm = farm_after(["SHOW a 1 2", "SHOT a s 0 0 x 1"])
+  for id in [1, 2] {
+    _ = farm.send("m1", "NEXT")
+    expect farm.send("m1", "DONE {id} 0 0") == "OK 1"
+    expect farm.send("m1", "NEXT") == "WAIT 5"
+  }
+
+  expect farm.artist("FAILED a") == "OK 1\n0 s m1,m1"
+}
+
+test "an edit clears the failures of just the frames that it requeues" {
+  var farm = farm_after(["SHOW a 2 1", "SHOT a s 0 1 x 1"])
+  _ = farm.repeat("m1", "NEXT", 8)
+  expect farm.artist("FAILED a") == "OK 2\n0 s m1,m1\n1 s m1,m1"
+  expect farm.artist("EDIT a s 0 1 1") == "OK 0"
+  expect farm.artist("FAILED a") == "OK 2\n0 s m1,m1\n1 s m1,m1"
+
+  expect farm.artist("EDIT a s 1 1 2") == "OK 1"
+  expect farm.artist("FAILED a") == "OK 1\n0 s m1,m1"
+  expect farm.send("m1", "NEXT") == "RUN 5 a s x 2 1:0"
+}
+
+test "only a run's first unfinished frame gets a failure" {
+  var farm = farm_after(["SHOW a 8 1", "SHOT a s 1 7 x 1"])
+  expect farm.render("m1") == [4]
+  expect farm.repeat("m1", "NEXT x", 2) == ["RUN 2 a s x 1 2:0 6:0", "WAIT 5"]
+  expect farm.artist("FAILED a") == "OK 1\n2 s m1"
+}
+
+test "failed frames are listed in the order in which they play, and go with a dropped shot" {
+  var farm = farm_after(["SHOW a 3 1", "SHOT a late 2 2 x 1", "SHOT a early 0 1 x 1"])
+  _ = farm.repeat("m1", "NEXT", 10)
+  expect farm.artist("FAILED a") == "OK 3\n0 early m1,m1\n1 early m1\n2 late m1,m1"
+  expect farm.artist("FAILED a 1 1") == "OK 1\n1 early m1"
+
+  for line in ["DROP a early", "SHOT a early 0 1 x 1"] { expect farm.artist(line) == "OK" }
+  expect farm.artist("FAILED a") == "OK 1\n2 late m1,m1"
 }

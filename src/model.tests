@@ -347,19 +347,20 @@ fn Model.revise(edit self, show: ShowName, name: ShotName, first: Int, last: Int
 fn listing(lines: [Text]) -> Text { "OK {lines.size}{lines.map(line => "\n{line}").join("")}" }
 
 // `words` is how the request names the part.
-fn Model.check_playback(edit self, show: ShowName, part: [Int], shortest: Int, words: Str) {
+fn Model.check_part(edit self, show: ShowName, part: [Int], shortest: Int, words: Str) {
   replies = (
     @farm.artist("PREVIEW {show.name} {words}"),
     @farm.artist("STRETCHES {show.name} {shortest} {words}"),
+    @farm.artist("FAILED {show.name} {words}"),
   )
 
   length = @shows.get(show)?.length else {
-    expect replies == ("ERR missing", "ERR missing")
+    expect replies == ("ERR missing", "ERR missing", "ERR missing")
     return
   }
 
   if part.any(number => number >= length) {
-    expect replies == ("ERR outside", "ERR outside")
+    expect replies == ("ERR outside", "ERR outside", "ERR outside")
     return
   }
 
@@ -378,6 +379,14 @@ fn Model.check_playback(edit self, show: ShowName, part: [Int], shortest: Int, w
   lasts = ready.filter(number => not ready.has(number + 1))
   long_enough = up_to(firsts.size).filter(i => lasts[i] - firsts[i] + 1 >= shortest)
   expect replies.1 == listing(long_enough.map(i => "{firsts[i]} {lasts[i]}"))
+
+  failed = @frames.filter(frame => {
+    frame.shot.show == show and part.has(frame.number) and not frame.failures.is_empty()
+  })
+
+  expect replies.2 == listing(failed.sorted_by(frame => frame.number).map(frame => {
+    "{frame.number} {frame.shot.name.name} {frame.failures.map(each => each.name).join(",")}"
+  }))
 }
 
 fn Model.frame_reply(self, show: ShowName, number: Int) -> Text {
@@ -427,7 +436,7 @@ fn Model.check_reports(edit self) {
       expect @farm.artist("FRAME {show.name} {number}") == @frame_reply(show, number)
     }
 
-    @check_playback(show, up_to(length), 1, "")
+    @check_part(show, up_to(length), 1, "")
   }
 }
 
@@ -496,7 +505,7 @@ fn Model.take_step(edit self, step: Step) {
     }
     :report(show, one, other, shortest) => {
       (first, last) = (min(one, other), max(one, other))
-      @check_playback(show, up_to(last + 1)[first..], shortest, "{first} {last}")
+      @check_part(show, up_to(last + 1)[first..], shortest, "{first} {last}")
     }
     :wait(seconds) => @wait(Duration.from_seconds(seconds))
     :wait_five_minutes => @wait(5m)

@@ -13,6 +13,7 @@ pub type Query =
   | frame(show: Name, number: FrameNumber)
   | preview(show: Name, part: Span?)
   | stretches(show: Name, shortest: ShowLength, part: Span?)
+  | failed(show: Name, part: Span?)
 
 pub type ArtistCommand =
   | add_show(name: Name, show: Show)
@@ -65,6 +66,8 @@ pub fn parse(line: [u8]) -> Request {
       :query(:stretches(parse_name(show), parse_length(shortest), none))
     ["STRETCHES", show, shortest, first, last] =>
       :query(:stretches(parse_name(show), parse_length(shortest), parse_span(first, last)))
+    ["FAILED", show] => :query(:failed(parse_name(show), none))
+    ["FAILED", show, first, last] => :query(:failed(parse_name(show), parse_span(first, last)))
     [word, ..] if is_command(word) => fail Rejection.args
     else => fail Rejection.unknown
   }
@@ -72,7 +75,7 @@ pub fn parse(line: [u8]) -> Request {
 
 fn is_command(word: Str) -> Bool {
   word is "SHOW" | "SHOT" | "EDIT" | "DROP" | "RECALL" | "NEXT" | "DONE" | "BEAT" | "LEAVE" | "RUNS"
-    | "SHOWS" | "SHOTS" | "FRAME" | "PREVIEW" | "STRETCHES"
+    | "SHOWS" | "SHOTS" | "FRAME" | "PREVIEW" | "STRETCHES" | "FAILED"
 }
 
 fn parse_name(word: Str) -> Name { Name.of(word) else fail Rejection.bad }

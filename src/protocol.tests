@@ -21,6 +21,8 @@ test "a malformed request is told why" {
     ("DONE 1 0 -1", :bad),
     ("PREVIEW orion 9 8", :bad),
     ("STRETCHES orion 0", :bad),
+    ("FAILED orion 0", :args),
+    ("FAILED orion 9 8", :bad),
   ] {
     expect rejection_of(line) == reason
   }

@@ -10,7 +10,7 @@ import ./runs
 import ./state { FrameKey, Shot, State }
 import ./terms { FrameNumber, Name, ShotId, Span }
 
-const max_stretches = 1_000  // in one reply
+const max_lines = 1_000  // in a reply to STRETCHES or FAILED
 
 pub fn answer(state: State, query: Query) -> Text {
   // A report on a part that the show has is never refused, and is true of that show's own frames.
@@ -28,6 +28,16 @@ pub fn answer(state: State, query: Query) -> Text {
     if part_meant(state, show, asked) is some(part) {
       succeeds and any listed: List<Span> {
         result == stretches_text(listed) and are_stretches(state, show, part, shortest, listed)
+      }
+    } else {
+      fails
+    }
+  }
+
+  claim if query is :failed(show, asked) and state.has_valid_shots() {
+    if part_meant(state, show, asked) is some(part) {
+      succeeds and any listed: List<FailedFrame> {
+        result == failed_text(listed) and are_failed_frames(state, show, part, listed)
       }
     } else {
       fails
@@ -59,6 +69,7 @@ pub fn answer(state: State, query: Query) -> Text {
     :preview(show, part) => preview_text(finest_preview(state, show, part_of(state, show, part)))
     :stretches(show, shortest, part) =>
       stretches_text(find_stretches(state, show, shortest, part_of(state, show, part)))
+    :failed(show, part) => failed_text(find_failed(state, show, part_of(state, show, part)))
   }
 }
 
@@ -163,11 +174,35 @@ fn find_stretches(state: State, show: Name, shortest: Int, part: Span) -> List<S
   }
 
   long = all.filter(stretch => stretch.length() >= shortest)
-  long.first_items(max_stretches)
+  long.first_items(max_lines)
 }
 
 fn stretches_text(stretches: [Span]) -> Text {
   listing(stretches.map(stretch => "{stretch.first} {stretch.last}"))
+}
+
+data FailedFrame { key: FrameKey, shot: Name, machines: List<Text> }
+
+fn find_failed(state: State, show: Name, part: Span) -> List<FailedFrame> {
+  claim if state.has_valid_shots() { are_failed_frames(state, show, part, result) }
+
+  var found = List<FailedFrame>()
+  for (id, shot) in state.shots_of(show) {
+    failed = state.frames.all_with_key(it => it.failed, id)
+    rows =
+      failed.from((id, part.first)).through((id, part.last)).limit(max_lines - found.size).to_list()
+    found.append(rows.map(((key, frame)) => FailedFrame {
+      key,
+      shot: shot.name,
+      machines: frame.failures,
+    }))
+  }
+
+  found
+}
+
+fn failed_text(failed: [FailedFrame]) -> Text {
+  listing(failed.map(each => "{each.key.1} {each.shot} {each.machines.join(",")}"))
 }
 
 // A report is on the whole show unless it's asked for a part.

@@ -59,6 +59,29 @@ spec fn is_stretch(state: State, show: Name, part: Span, stretch: Span) -> Bool 
     and (stretch.last == part.last or not is_ready(state, show, stretch.last + 1))
 }
 
+spec fn are_failed_frames(state: State, show: Name, part: Span, listed: [FailedFrame]) -> Bool {
+  // Each has its own shot's name and its own failures, and they're in order.
+  (every each in listed {
+    has_failed(state, show, part, each.key)
+      and state.shots.row(each.key.0)?.name == each.shot
+      and state.frames.row(each.key)?.failures == each.machines
+  })
+    and (every i in 1..listed.size { listed[i - 1].key.1 < listed[i].key.1 })
+    // None is left out, except after the last of a full list.
+    and listed.size <= 1_000
+    and every key: FrameKey {
+      if has_failed(state, show, part, key) {
+        (any each in listed { each.key == key })
+          or (listed.size == 1_000 and listed[999].key.1 < key.1)
+      }
+    }
+}
+
+// Whether the frame is in that part of the show, and has a failure.
+spec fn has_failed(state: State, show: Name, part: Span, key: FrameKey) -> Bool {
+  state.shots.row(key.0)?.show == show and part.has(key.1) and state.has_failure(key)
+}
+
 // Whether these are just the show's shots, each with its number of ready frames.
 spec fn is_progress(state: State, show: Name, listed: [Progress]) -> Bool {
   (every each in listed {

@@ -26,12 +26,13 @@ pub ShotIndexes is store.Indexes<ShotId, Shot> {
 // A frame's number counts from the start of its show, and not of its shot.
 pub type FrameKey = (ShotId, FrameNumber)
 
-// This index is the queue. It's worked out from the rows, so no change can leave a frame out of it.
-pub data FrameIndexes { waiting: store.Index<(Pass, ShotId)> }
+// `waiting` is the queue. It's worked out from the rows, so no change can leave a frame out of it.
+pub data FrameIndexes { waiting: store.Index<(Pass, ShotId)>, failed: store.Index<ShotId> }
 
 pub FrameIndexes is store.Indexes<FrameKey, Frame> {
   fn add_keys(edit self, key: FrameKey, frame: Frame) {
     if frame.is_waiting() { @waiting.add((passes.pass_of(key.1), key.0)) }
+    if not frame.failures.is_empty() { @failed.add(key.0) }
   }
 }
 
