@@ -35,6 +35,7 @@ A request is one line of words, and a connection's first is `ARTIST token` or `M
 | `EDIT show shot first last revision` | requeue that range at a newer revision | `OK frames-requeued` |
 | `DROP show shot`, `DROP show` | remove a shot, or a show that has none | `OK` |
 | `RECALL machine` | take a run back from a machine that's stuck | `OK` |
+| `RETRY show shot` | clear the failures of a shot's frames | `OK frames-that-had-any` |
 
 | A machine sends | To | Reply |
 |-|-|-|

@@ -4,7 +4,7 @@ import ./rejection { Rejection }
 import ./runs
 import ./shows
 import ./state { FrameKey, Run, State }
-import ./terms { View }
+import ./terms { ShotId, View }
 
 pub fn run_for_artist(edit state: State, command: ArtistCommand) -> Text {
   claim if succeeds and (old state).is_valid() { state.is_valid() }
@@ -30,6 +30,11 @@ pub fn run_for_artist(edit state: State, command: ArtistCommand) -> Text {
 
   claim if succeeds and command is :recall(machine) { runs.is_given_up(old state, state, machine) }
 
+  claim if command is :retry(show, shot) and (old state).is_valid() {
+    succeeds == (any id: ShotId { (old state).is_named(id, show, shot) })
+      and (fails or shows.is_retried(old state, state, show, shot))
+  }
+
   match command {
     :add_show(name, show) => {
       shows.add_show(edit state, name, show)
@@ -54,6 +59,7 @@ pub fn run_for_artist(edit state: State, command: ArtistCommand) -> Text {
       _ = runs.give_up(edit state, machine)
       "OK"
     }
+    :retry(show, shot) => "OK {shows.retry_shot(edit state, show, shot)}"
   }
 }
 

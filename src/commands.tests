@@ -488,3 +488,15 @@ test "failed frames are listed in the order in which they play, and go with a dr
   for line in ["DROP a early", "SHOT a early 0 1 x 1"] { expect farm.artist(line) == "OK" }
   expect farm.artist("FAILED a") == "OK 1\n2 late m1,m1"
 }
+
+test "a retry clears one shot's failures, and leaves its views and its runs" {
+  var farm = farm_after(["SHOW a 2 2", "SHOT a s 0 0 x 1", "SHOT a t 1 1 x 1"])
+  for line in ["NEXT", "DONE 1 0 0"] { _ = farm.send("m1", line) }
+  _ = farm.repeat("m1", "NEXT", 5)
+  expect farm.send("m2", "NEXT") == "RUN 4 a s x 1 0:1"
+
+  expect farm.artist("RETRY a s") == "OK 1"
+  expect farm.artist("FAILED a") == "OK 1\n1 t m1"
+  expect farm.send("m2", "BEAT 4") == "RUN 4 a s x 1 0:1"
+  for line in ["RETRY b s", "RETRY a u"] { expect farm.artist(line) == "ERR missing" }
+}

@@ -100,6 +100,8 @@ pub fn Frame.release(edit self, run: RunId) {
 
 pub fn Frame.add_failure(edit self, machine: Str) { @failures.push(machine) }
 
+pub fn Frame.clear_failures(edit self) { @failures = [] }
+
 // Records a view that a run rendered at a revision, and returns whether it counts.
 pub fn Frame.confirm(edit self, run: RunId, revision: Revision, view: View) -> Bool {
   // A view counts exactly when it's of the current revision, and from the run that has the frame.
@@ -118,7 +120,7 @@ pub fn Frame.confirm(edit self, run: RunId, revision: Revision, view: View) -> B
   }
 
   if @run != run or @revision != revision { return false }
-  if @lacks(view) { @failures.clear() }
+  if @lacks(view) { @clear_failures() }
   @missing &= ~(u64(1) << view)
   true
 }

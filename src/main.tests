@@ -11,10 +11,10 @@ fn token_of(name: Str) -> Text { "0123456789abcdef-{name}" }
 
 fn roster_of(names: [Str]) -> Text { names.map(name => "{name}:{token_of(name)}").join(",") }
 
-// Ann is an artist, and m0, m1 and m2 are machines.
+// Ann is an artist, and m0 to m3 are machines.
 fn with_server(scenario: fn()) {
   artists = "ARTISTS={roster_of(["ann"])}"
-  machines = "MACHINES={roster_of(["m0", "m1", "m2"])}"
+  machines = "MACHINES={roster_of(["m0", "m1", "m2", "m3"])}"
   scenarios.run(main, settings: ["--listen", "127.0.0.1:8090", artists, machines], scenario)
 }
 
@@ -120,6 +120,7 @@ test "each command is refused to the other kind of caller, and changes nothing" 
       "DROP orion a",
       "DROP empty",
       "RECALL m0",
+      "RETRY orion a",
     ] {
       expect call("m1", line) == "ERR denied"
     }
@@ -464,5 +465,67 @@ test "a drop that races a view and a NEXT leaves no run behind" {
     expect confirmed is "OK 0" | "ERR gone" and dropped == "OK"
     expect given is "RUN 3 orion a sky 1 1:0,1" | "WAIT 5"
     expect progress() == ["ERR missing", "ERR missing", "ERR missing", "OK 0"]
+  })
+}
+
+// ## Failures
+
+fn ask_for_work(machine: Str, times: Size) -> List<Text> {
+  List.filled_by(times, _ => call(machine, "NEXT"))
+}
+
+test "a broken frame is set aside, stays so through a restart, and goes out again after a retry" {
+  with_server(() => {
+    for line in ["SHOW a 1 1", "SHOT a s 0 0 broken 1", "SHOW b 4 1", "SHOT b s 0 3 good 1"] {
+      expect call("ann", line) == "OK"
+    }
+
+    expect ask_for_work("m1", 5)[4] == "RUN 3 b s good 1 0:0"
+    expect ask_for_work("m2", 4)
+      == ["RUN 4 a s broken 1 0:0", "WAIT 5", "RUN 5 a s broken 1 0:0", "WAIT 5"]
+    expect call("m3", "NEXT") == "RUN 6 a s broken 1 0:0"
+    expect call("ann", "RECALL m3") == "OK"
+    expect call("ann", "FRAME a 0") == "OK s 1 aside 0"
+    expect call("ann", "PREVIEW a") == "OK none"
+    expect call("m3", "NEXT") == "RUN 7 b s good 1 2:0"
+
+    power_loss()
+    start([])
+    expect call(each("ann", "m1"), "FAILED a") == "OK 1\n0 s m1,m1,m2,m2,m3"
+    expect call("ann", "FAILED b") == "OK 0"
+    expect call("ann", "FAILED a 0 1") == "ERR outside"
+    expect call("m2", "RETRY a s") == "ERR denied"
+    expect call("ann", "RETRY a s") == "OK 1"
+    expect call("ann", "RETRY a s") == "OK 0"
+    expect call("m2", "NEXT") == "RUN 8 a s broken 1 0:0"
+  })
+}
+
+test "silence isn't a failure" {
+  with_work_begun(() => {
+    wait(130s)
+    expect call("m0", "NEXT") == "RUN 3 orion a sky 1 2:1"
+    expect call("ann", "FAILED orion") == "OK 0"
+  })
+}
+
+test "a RECALL that races its machine's NEXT makes one failure" {
+  with_work_begun(() => {
+    replies =
+      simulate(only: [], () => tasks.all(() => call("m0", "NEXT"), () => call("ann", "RECALL m0")))
+    expect replies is ("WAIT 5", "ERR missing") | ("RUN 3 orion a sky 1 2:1", "OK")
+    expect call("ann", "FAILED orion") == "OK 1\n2 a m0"
+  })
+}
+
+test "whatever fails, a failure is saved with the end of its run, and counts once" {
+  with_work_begun(() => {
+    reply = simulate(() => call("m0", "NEXT"))
+    if reply == "" { wait(10s) }
+    if reply != "WAIT 5" { _ = call("m0", "NEXT") }
+
+    power_loss()
+    start([])
+    expect call("ann", "FAILED orion") == "OK 1\n2 a m0"
   })
 }

@@ -26,6 +26,7 @@ type Step =
   | fill_gap(pick: u8, size: Number, Scene, Revision)  // This shot fits, if there's room for any.
   | drop_shot(ShowName, ShotName)
   | drop_show(ShowName)
+  | retry(ShowName, ShotName)
   | clear_show(ShowName)  // It drops each shot, and then the show.
   | revise(ShowName, ShotName, Number, Number, revision: Revision)
   | revise_inside(pick: u8, u8, u8)  // This edit is always accepted.
@@ -342,6 +343,18 @@ fn Model.revise(edit self, show: ShowName, name: ShotName, first: Int, last: Int
   }
 }
 
+fn Model.retry(edit self, show: ShowName, name: ShotName) {
+  reply = @farm.artist("RETRY {show.name} {name.name}")
+  shot = @find_shot(show, name) else {
+    expect reply == "ERR missing"
+    return
+  }
+
+  failed = @frames.filter(frame => frame.shot == shot and not frame.failures.is_empty())
+  expect reply == "OK {failed.size}"
+  for frame in failed { @frame(shot, frame.number).failures.clear() }
+}
+
 // ## Reports
 
 fn listing(lines: [Text]) -> Text { "OK {lines.size}{lines.map(line => "\n{line}").join("")}" }
@@ -490,6 +503,7 @@ fn Model.take_step(edit self, step: Step) {
     :fill_gap(pick, size, scene, revision) => @fill_gap(pick, size, scene, revision)
     :drop_shot(show, name) => @drop_shot(show, name)
     :drop_show(show) => @drop_show(show)
+    :retry(show, name) => @retry(show, name)
     :clear_show(show) => {
       for name in ShotName.all { @drop_shot(show, name) }
       @drop_show(show)

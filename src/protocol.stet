@@ -22,6 +22,7 @@ pub type ArtistCommand =
   | drop_shot(show: Name, shot: Name)
   | drop_show(name: Name)
   | recall(machine: Name)
+  | retry(show: Name, shot: Name)
 
 pub type MachineCommand =
   | next(loaded_scene: Name?)
@@ -50,6 +51,7 @@ pub fn parse(line: [u8]) -> Request {
     ["DROP", show, shot] => :artist(:drop_shot(parse_name(show), parse_name(shot)))
     ["DROP", show] => :artist(:drop_show(parse_name(show)))
     ["RECALL", machine] => :artist(:recall(parse_name(machine)))
+    ["RETRY", show, shot] => :artist(:retry(parse_name(show), parse_name(shot)))
     ["NEXT"] => :machine(:next(none))
     ["NEXT", scene] => :machine(:next(parse_name(scene)))
     ["DONE", run, number, view] =>
@@ -75,7 +77,7 @@ pub fn parse(line: [u8]) -> Request {
 
 fn is_command(word: Str) -> Bool {
   word is "SHOW" | "SHOT" | "EDIT" | "DROP" | "RECALL" | "NEXT" | "DONE" | "BEAT" | "LEAVE" | "RUNS"
-    | "SHOWS" | "SHOTS" | "FRAME" | "PREVIEW" | "STRETCHES" | "FAILED"
+    | "SHOWS" | "SHOTS" | "FRAME" | "PREVIEW" | "STRETCHES" | "FAILED" | "RETRY"
 }
 
 fn parse_name(word: Str) -> Name { Name.of(word) else fail Rejection.bad }

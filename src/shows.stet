@@ -147,6 +147,39 @@ fn revise_frames(edit state: State, shot: ShotId, span: Span, revision: Revision
   requeued
 }
 
+// Clears the failures of a shot's frames, and returns how many frames had any.
+pub fn retry_shot(edit state: State, show: Name, name: Name) -> Size {
+  claim if succeeds and (old state).is_valid() { state.is_valid() }
+
+  (id, _) = state.find_shot(show, name) else fail Rejection.missing
+  clear_failures(edit state, id)
+}
+
+// Whether that shot's frames have no failures, and nothing else has changed.
+pub spec fn is_retried(before: State, after: State, show: Name, name: Name) -> Bool {
+  identical(after, State { ..before, frames: after.frames }) and every key: FrameKey {
+    if before.is_named(key.0, show, name) and before.frames.row(key) is some(frame) {
+      after.frames.row(key) == frame.without_failures()
+    } else {
+      after.frames.row(key) == before.frames.row(key)
+    }
+  }
+}
+
+fn clear_failures(edit state: State, shot: ShotId) -> Size {
+  claim every key: FrameKey {
+    if key.0 == shot and (old state).frames.row(key) is some(frame) {
+      state.frames.row(key) == frame.without_failures()
+    } else {
+      state.frames.row(key) == (old state).frames.row(key)
+    }
+  }
+
+  failed = state.frames.all_with_key(it => it.failed, shot).keys()
+  for key in failed { state.edit_frame(key, frame => frame.clear_failures()) }
+  failed.size
+}
+
 // Removes a shot, with its frames and the runs that are rendering it.
 pub fn drop_shot(edit state: State, show: Name, name: Name) {
   claim if succeeds and (old state).is_valid() { state.is_valid() }
