@@ -500,3 +500,34 @@ test "a retry clears one shot's failures, and leaves its views and its runs" {
   expect farm.send("m2", "BEAT 4") == "RUN 4 a s x 1 0:1"
   for line in ["RETRY b s", "RETRY a u"] { expect farm.artist(line) == "ERR missing" }
 }
+
+test "a run passes over the frames that its machine can't be given, and has the rest in order" {
+  var farm = farm_after(["SHOW a 12 1", "SHOT a s 0 11 x 1"])
+  while farm.artist("PREVIEW a") != "OK 2" { _ = farm.render("m0") }
+
+  // Frame 3's revision would end a run that it was waiting for.
+  expect farm.artist("EDIT a s 3 3 2") == "OK 1"
+  _ = farm.send("m3", "NEXT")
+  _ = farm.repeat("m1", "NEXT", 4)
+  _ = farm.repeat("m2", "NEXT", 8)
+  expect farm.send("m3", "LEAVE") == "OK"
+  expect farm.artist("FAILED a") == "OK 2\n3 s m1,m1,m2,m2\n5 s m2,m2"
+
+  expect farm.artist("EDIT a s 0 0 2") == "OK 1"
+  expect farm.render("m1", 100s) == [0]
+  expect farm.render("m1") == [1, 5, 7]
+  expect farm.render("m3") == [3]
+}
+
+test "an idle machine's hold depends on the first frame that the caller would get" {
+  var farm = farm_after(["SHOW a 6 1", "SHOT a s 0 5 x 1"])
+  _ = farm.render_all()
+  expect farm.artist("EDIT a s 1 1 2") == "OK 1"
+  _ = farm.repeat("barred", "NEXT", 4)
+  _ = farm.repeat("warm", "NEXT x", 5)
+  expect farm.artist("EDIT a s 3 3 2") == "OK 1"
+
+  expect farm.send("barred", "NEXT") == "WAIT 5"
+  expect farm.render("cold") == [1]
+  expect farm.send("cold", "NEXT") == "WAIT 5"
+}

@@ -69,6 +69,26 @@ pub fn Frame.bars(self, machine: Str) -> Bool {
   @failures.count(name => name == machine) >= failures_to_bar
 }
 
+// Waiting frames that bar the same machines share a lane of the queue, so a machine can pass over
+// all of them at once. A frame can't bar more than two machines before it's set aside.
+pub data Lane { has_bars: Bool = false, first: Text = "", last: Text = "" }
+
+pub Lane is Ordered
+
+pub fn Lane.bars(self, machine: Str) -> Bool {
+  @has_bars and (machine == @first or machine == @last)
+}
+
+pub fn Frame.lane(self) -> Lane {
+  claim if @is_waiting() {
+    every machine: Text { result.bars(machine) == @bars(machine) }
+  }
+
+  barred = @failures.filter(name => @bars(name))
+  (some(first), some(last)) = (barred.min(), barred.max()) else return Lane {}
+  Lane { has_bars: true, first, last }
+}
+
 pub spec fn Frame.with_run(self, run: RunId?) -> Frame { Frame { ..self, run } }
 
 pub spec fn Frame.without_failures(self) -> Frame { Frame { ..self, failures: [] } }

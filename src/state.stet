@@ -3,7 +3,7 @@ part claim_terms, validity
 
 import server/saved_state
 import server/store
-import ./frames { Frame }
+import ./frames { Frame, Lane }
 import ./pace { Stopwatch }
 import ./passes { Pass }
 import ./rejection { Rejection }
@@ -27,11 +27,11 @@ pub ShotIndexes is store.Indexes<ShotId, Shot> {
 pub type FrameKey = (ShotId, FrameNumber)
 
 // `waiting` is the queue. It's worked out from the rows, so no change can leave a frame out of it.
-pub data FrameIndexes { waiting: store.Index<(Pass, ShotId)>, failed: store.Index<ShotId> }
+pub data FrameIndexes { waiting: store.Index<(Lane, Pass, ShotId)>, failed: store.Index<ShotId> }
 
 pub FrameIndexes is store.Indexes<FrameKey, Frame> {
   fn add_keys(edit self, key: FrameKey, frame: Frame) {
-    if frame.is_waiting() { @waiting.add((passes.pass_of(key.1), key.0)) }
+    if frame.is_waiting() { @waiting.add((frame.lane(), passes.pass_of(key.1), key.0)) }
     if not frame.failures.is_empty() { @failed.add(key.0) }
   }
 }
@@ -228,6 +228,17 @@ pub fn State.edit_frame(edit self, key: FrameKey, make_edit: fn(edit Frame)) {
   @frames.put(key, frame)
 }
 
+// Returns the lanes whose frames the machine may be given.
+fn State.lanes_for(self, machine: Str) -> List<Lane> {
+  var lanes = List<Lane>(), rest = @frames.all_by(it => it.waiting)
+  loop {
+    first = rest.limit(1).keys().first() else return lanes
+    lane = @frame(first).lane()
+    rest = @frames.all_by(it => it.waiting).after(lane)
+    if not lane.bars(machine) { lanes.push(lane) }
+  }
+}
+
 // Returns the coarsest pass that has a frame waiting for the machine.
 pub fn State.coarsest_waiting_pass(self, machine: Str) -> Pass? {
   // No such frame is overlooked, or is more widely spaced than that pass.
@@ -240,7 +251,11 @@ pub fn State.coarsest_waiting_pass(self, machine: Str) -> Pass? {
     any key: FrameKey { @may_give_in(pass, machine, key) }
   }
 
-  first = try @first_waiting(machine, 0, ShotId(Int.min_value()))
+  @lanes_for(machine).filter_map(lane => @coarsest_pass_in(lane)).min()
+}
+
+fn State.coarsest_pass_in(self, lane: Lane) -> Pass? {
+  first = try @frames.all_by(it => it.waiting).under(lane).limit(1).keys().first()
   passes.pass_of(first.1)
 }
 
@@ -254,22 +269,28 @@ pub fn State.waiting_shots(self, machine: Str, pass: Pass) -> List<FrameKey> {
 
   claim every first in result { @may_give_in(pass, machine, first) }
 
+  var firsts = @lanes_for(machine).flat_map(lane => @waiting_shots_in(lane, pass)).sorted()
+  firsts.dedup_by(first => first.0)
+  firsts
+}
+
+fn State.waiting_shots_in(self, lane: Lane, pass: Pass) -> List<FrameKey> {
   var firsts = List<FrameKey>(), next = 1
   loop {
-    first = @first_waiting(machine, pass, ShotId(next)) else return firsts
-    if passes.pass_of(first.1) != pass { return firsts }
+    first = @first_waiting(lane, pass, ShotId(next)) else return firsts
     firsts.push(first)
     next = Int(first.0) + 1  // This skips the rest of its frames.
   }
 }
 
-// Returns the first frame that the machine may be given, from that place in the queue on.
-fn State.first_waiting(self, machine: Str, pass: Pass, lowest: ShotId) -> FrameKey? {
-  for row in @frames.all_by(it => it.waiting).from((pass, lowest)) {
-    if not row.value().bars(machine) { return row.key() }
-  }
-
-  none
+fn State.first_waiting(self, lane: Lane, pass: Pass, lowest: ShotId) -> FrameKey? {
+  @frames
+    .all_by(it => it.waiting)
+    .under((lane, pass))
+    .from((lane, pass, lowest))
+    .limit(1)
+    .keys()
+    .first()
 }
 
 // Returns the first of a shot's frames that are waiting for the machine in a pass, up to any change
@@ -286,12 +307,11 @@ pub fn State.waiting_frames(
       and @frames.row((shot, number))?.revision == @frames.row((shot, result[0]))?.revision
   }
 
-  var rows = List<(FrameKey, Frame)>()
-  for row in @frames.all_with_key(it => it.waiting, (pass, shot)) {
-    if rows.size == limit { break }
-    if not row.value().bars(machine) { rows.push((row.key(), row.value())) }
-  }
+  found = @lanes_for(machine).flat_map(lane => {
+    @frames.all_with_key(it => it.waiting, (lane, pass, shot)).limit(limit).to_list()
+  })
 
+  rows = found.sorted_by(((key, _)) => key.1).first_items(limit)
   end = rows.find_where(((_, frame)) => frame.revision != rows[0].1.revision) else rows.size
   rows[..end].map(((key, _)) => key.1)
 }
