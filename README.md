@@ -72,7 +72,7 @@ The proofs start from a parsed request and end at the saved data, or at the fact
 
 **The queue stays consistent (4).** This is true of an empty queue, and every change keeps it true. Nothing checks it of the data that's read at startup, and most of the proofs below rely on it.
 - Each shot is inside its show, shares no name or frame number with another there, and has just the frames of its range, each with the show's number of views.
-- Each frame is ready, waiting, or out with exactly one machine, whose run lists it at its current revision.
+- Each frame is ready, waiting, set aside, or out with exactly one machine, whose run lists it at its current revision.
 
 **Views (1, 2, 7).**
 - A frame is ready exactly when it lacks no view. Each revision starts with none confirmed, and a revision is never lowered, short of dropping the shot.
@@ -82,11 +82,18 @@ The proofs start from a parsed request and end at the saved data, or at the fact
 
 **Edits (3).** An `EDIT` is accepted exactly when its shot has all of the range and no frame there is newer. It starts each older frame in the range again, and changes nothing else.
 
-**Order (5).** A frame is only handed out if it was waiting, and never while a more widely spaced one waits. `NEXT` gives a frame unless the machine is giving one up, nothing is waiting, or an idle machine has a waiting frame's scene loaded.
+**Order (5).** A machine is only handed a frame that was waiting and that it may be given, and never while a more widely spaced one waits that it may be given. `NEXT` gives a frame unless the machine is giving one up, no such frame is waiting, or an idle machine has the scene of one loaded and may itself be given it.
+
+**Failures (8).**
+- A `NEXT` or a `RECALL` that ends a run gives just its first unfinished frame a failure, under that machine's name. No other request adds one, and nor does the watchdog.
+- A frame's failures are cleared just by a newly confirmed view, an `EDIT` that requeues it or a `RETRY` of its shot. A `RETRY` is accepted for any shot that exists, and changes nothing else. The number in its reply is only tested.
+- No frame is out with a machine that has two failures on it, or with any once it has five. The failures of two machines alone never set a frame aside.
+- That the other frames all get rendered in the end is only tested.
 
 **Reports (1, 6).** These are about the named show's own frames, and aren't refused for a part or a frame that it has.
 - The `PREVIEW` is complete, and no finer pass's is.
 - `STRETCHES` lists just the unbroken ranges of ready frames that are long enough, in order, or the first 1,000 of them.
+- `FAILED` lists only frames that have a failure, each with its shot and its machines, and leaves none out except after a list of 1,000. That they come in order, once each, is only tested.
 - `SHOTS` has each shot, with its number of ready frames, and `FRAME` describes the right frame.
 
 **Callers (7).** Nothing runs before a sign-in. Only an artist's connection runs an artist's command, and a machine acts only under the name that it signed in with. Nothing that it sends changes a show, a shot, a revision, or another machine's run or frames. Checking the token is only tested.
@@ -101,4 +108,4 @@ Every change is also checked as it's made. It isn't saved if it would lose a con
 The rest is only tested:
 - Parsing a request, wording its reply, sizing a run, and accepting a valid `SHOW`, `SHOT`, `DROP` or `RECALL`, against examples and a plain model of two shows that draws every command.
 - Sign-in, lost machines, races, crashes, freezes and disk faults, in simulation. That includes that what's acknowledged is on disk, and that no token turns up in a refusal, the log or the saved data.
-- The built server, with 20 machines and at its limits.
+- The built server, with 20 machines, with thousands of failed frames and at its limits.

@@ -26,6 +26,10 @@ pub spec fn State.is_waiting(self, key: FrameKey) -> Bool {
   @frames.row(key) is some(frame) and frame.is_waiting()
 }
 
+spec fn State.is_in_lane(self, lane: Lane, key: FrameKey) -> Bool {
+  @frames.row(key) is some(frame) and frame.is_waiting() and frame.lane() == lane
+}
+
 // Whether the frame is waiting, and that machine may be given it.
 pub spec fn State.may_give(self, machine: Str, key: FrameKey) -> Bool {
   @frames.row(key) is some(frame) and frame.is_waiting() and not frame.bars(machine)
@@ -63,6 +67,10 @@ pub spec fn State.has_views_of(self, before: State) -> Bool {
   every key: FrameKey {
     every view in 0..terms.max_views { @lacks(key, view) == before.lacks(key, view) }
   }
+}
+
+pub spec fn State.has_failures_of(self, before: State, key: FrameKey) -> Bool {
+  @frames.row(key)?.failures == before.frames.row(key)?.failures
 }
 
 // Whether every other machine has the same run as before, and its frames are untouched.

@@ -10,10 +10,13 @@ pub fn run_for_artist(edit state: State, command: ArtistCommand) -> Text {
   claim if succeeds and (old state).is_valid() { state.is_valid() }
 
   // Only an EDIT that covers a frame, or a DROP of its shot, changes its revision or its views.
+  // Besides those, only a RECALL or a RETRY changes its failures.
   claim if succeeds {
     every key: FrameKey {
       if (old state).frames.row(key) is some(was) and not is_aimed_at(command, old state, key) {
-        state.frames.row(key) is some(now) and now.has_work_of(was)
+        state.frames.row(key) is some(now)
+          and now.has_work_of(was)
+          and (command is :recall(_) | :retry(_, _) or now.failures == was.failures)
       }
     }
   }
@@ -113,6 +116,21 @@ pub fn run_for_machine(
   }
 
   claim if command is :leave { succeeds and runs.is_ended(old state, state, machine) }
+
+  // Only a NEXT adds a failure. A frame's failures are cleared just when it gets a new view.
+  claim if command is :next(_) {
+    runs.counts_failure_of_next(old state, state, machine)
+  } else {
+    every key: FrameKey {
+      if any view in 0..terms.max_views {
+        (old state).lacks(key, view) and not state.lacks(key, view)
+      } {
+        not state.has_failure(key)
+      } else {
+        state.has_failures_of(old state, key)
+      }
+    }
+  }
 
   // Another machine's run and frames are left alone.
   claim if (old state).is_valid() { state.spares_others(old state, machine) }

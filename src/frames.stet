@@ -62,31 +62,37 @@ pub fn Frame.is_set_aside(self) -> Bool {
 
 pub fn Frame.is_waiting(self) -> Bool { @run is none and not @is_ready() and not @is_set_aside() }
 
+pub spec fn Frame.failures_by(self, machine: Str) -> Int {
+  @failures.count(name => name == machine)
+}
+
 // Whether the machine has failed the frame too often to be given it again.
 pub fn Frame.bars(self, machine: Str) -> Bool {
-  claim result == (@failures.count(name => name == machine) >= 2)
+  claim result == (@failures_by(machine) >= 2)
 
   @failures.count(name => name == machine) >= failures_to_bar
 }
 
 // Waiting frames that bar the same machines share a lane of the queue, so a machine can pass over
-// all of them at once. A frame can't bar more than two machines before it's set aside.
-pub data Lane { has_bars: Bool = false, first: Text = "", last: Text = "" }
+// all of them at once. A lane says whether it bars any, and then has the first and last of their
+// names. A frame can't bar more than two before it's set aside.
+pub type Lane = (Bool, Text, Text)
 
-pub Lane is Ordered
+pub const open_lane: Lane = (false, "", "")
 
-pub fn Lane.bars(self, machine: Str) -> Bool {
-  @has_bars and (machine == @first or machine == @last)
+pub fn is_barred_from(lane: Lane, machine: Str) -> Bool {
+  (has_bars, first, last) = lane
+  has_bars and (machine == first or machine == last)
 }
 
 pub fn Frame.lane(self) -> Lane {
   claim if @is_waiting() {
-    every machine: Text { result.bars(machine) == @bars(machine) }
+    every machine: Text { is_barred_from(result, machine) == @bars(machine) }
   }
 
   barred = @failures.filter(name => @bars(name))
-  (some(first), some(last)) = (barred.min(), barred.max()) else return Lane {}
-  Lane { has_bars: true, first, last }
+  (some(first), some(last)) = (barred.min(), barred.max()) else return open_lane
+  (true, first, last)
 }
 
 pub spec fn Frame.with_run(self, run: RunId?) -> Frame { Frame { ..self, run } }

@@ -187,17 +187,68 @@ fn find_failed(state: State, show: Name, part: Span) -> List<FailedFrame> {
   claim if state.has_valid_shots() { are_failed_frames(state, show, part, result) }
 
   var found = List<FailedFrame>()
-  for (id, shot) in state.shots_of(show) {
-    failed = state.frames.all_with_key(it => it.failed, id)
-    rows =
-      failed.from((id, part.first)).through((id, part.last)).limit(max_lines - found.size).to_list()
-    found.append(rows.map(((key, frame)) => FailedFrame {
-      key,
-      shot: shot.name,
-      machines: frame.failures,
-    }))
+  shots = state.shots_of(show)
+  for at, (id, _) in shots {
+    invariant found.size <= 1_000
+      and every each in found { is_failed_frame(state, show, part, each) }
+    invariant if state.has_valid_shots() {
+      every each in found {
+        every i in at..shots.size {
+          each.key.0 == shots[i].0 or each.key.1 < shots[i].1.span.first
+        }
+      }
+    }
+
+    invariant if state.has_valid_shots() {
+      every i in 0..at {
+        every key: FrameKey {
+          if key.0 == shots[i].0 and has_failed(state, show, part, key) { accounts_for(found, key) }
+        }
+      }
+    }
+
+    invariant every each in found {
+      any i in 0..at { each.key.0 == shots[i].0 }
+    }
+
+    found.append(failed_frames_of(state, id, part, max_lines - found.size))
   }
 
+  found
+}
+
+// Returns the first of a shot's frames in the part that have a failure.
+fn failed_frames_of(state: State, id: ShotId, part: Span, limit: Size) -> List<FailedFrame> {
+  claim result.size <= limit
+  claim every each in result {
+    each.key.0 == id
+      and state.shots.row(id) is some(shot)
+      and is_failed_frame(state, shot.show, part, each)
+  }
+
+  claim every key: FrameKey {
+    if key.0 == id and part.has(key.1) and state.has_failure(key) {
+      (any each in result { each.key == key })
+        or (result.size == limit and every each in result { each.key.1 < key.1 })
+    }
+  }
+
+  shot = state.shot(id).name
+  failed = state.failed_frames(id).filter(key => part.has(key.1))
+  prove every key: FrameKey {
+    failed.has(key) == (key.0 == id and part.has(key.1) and state.has_failure(key))
+  }
+
+  prove every i in 0..failed.size {
+    every j in 0..i { failed[j].1 < failed[i].1 }
+  }
+
+  found = failed.first_items(limit)
+    .map(key => FailedFrame { key, shot, machines: state.frame(key).failures })
+  prove found.size == min(limit, failed.size)
+  prove every i in 0..found.size { found[i].key == failed[i] }
+  prove every i in 0..found.size { found[i].shot == shot }
+  prove every i in 0..found.size { state.frames.row(failed[i])?.failures == found[i].machines }
   found
 }
 

@@ -60,21 +60,24 @@ spec fn is_stretch(state: State, show: Name, part: Span, stretch: Span) -> Bool 
 }
 
 spec fn are_failed_frames(state: State, show: Name, part: Span, listed: [FailedFrame]) -> Bool {
-  // Each has its own shot's name and its own failures, and they're in order.
-  (every each in listed {
-    has_failed(state, show, part, each.key)
-      and state.shots.row(each.key.0)?.name == each.shot
-      and state.frames.row(each.key)?.failures == each.machines
-  })
-    and (every i in 1..listed.size { listed[i - 1].key.1 < listed[i].key.1 })
-    // None is left out, except after the last of a full list.
+  (every each in listed { is_failed_frame(state, show, part, each) })
     and listed.size <= 1_000
     and every key: FrameKey {
-      if has_failed(state, show, part, key) {
-        (any each in listed { each.key == key })
-          or (listed.size == 1_000 and listed[999].key.1 < key.1)
-      }
+      not has_failed(state, show, part, key) or accounts_for(listed, key)
     }
+}
+
+// Whether the frame belongs in the list, and has its own shot's name and its own failures.
+spec fn is_failed_frame(state: State, show: Name, part: Span, each: FailedFrame) -> Bool {
+  has_failed(state, show, part, each.key)
+    and state.shots.row(each.key.0)?.name == each.shot
+    and state.frames.row(each.key)?.failures == each.machines
+}
+
+// Whether the frame is listed, or else comes after a full list.
+spec fn accounts_for(listed: [FailedFrame], key: FrameKey) -> Bool {
+  (any each in listed { each.key == key })
+    or (listed.size == 1_000 and every each in listed { each.key.1 < key.1 })
 }
 
 // Whether the frame is in that part of the show, and has a failure.

@@ -21,6 +21,8 @@ pub fn start_next(edit state: State, machine: Str, loaded: Name?, now: Monotonic
     succeeds and (result is not none or may_go_without(old state, machine, now))
   }
 
+  claim counts_failure_of_next(old state, state, machine)
+
   // Give the others a chance at a frame that it has failed, before it tries again.
   if give_up(edit state, machine) { return none }
 
@@ -34,6 +36,15 @@ pub fn start_next(edit state: State, machine: Str, loaded: Name?, now: Monotonic
   length = pace.run_length(last_run, shot.scene, state.show(shot.show).view_count)
   state.machine(machine).stopwatch = Stopwatch { scene: shot.scene, started: now }
   assign(edit state, machine, shot_id, state.waiting_frames(machine, pass, shot_id, length))
+}
+
+// A NEXT gives up a run that has an unfinished frame, and otherwise changes no frame's failures.
+pub spec fn counts_failure_of_next(before: State, after: State, machine: Str) -> Bool {
+  if any key: FrameKey { before.is_out_with(machine, key) } {
+    is_given_up(before, after, machine)
+  } else {
+    every key: FrameKey { after.has_failures_of(before, key) }
+  }
 }
 
 // A machine is only told to wait if it's giving up a frame, or if there's no work to be had.
@@ -110,6 +121,7 @@ fn idle_machines(state: State, now: MonotonicTime) -> Map<Name, List<Text>> {
 fn assign(edit state: State, machine: Str, shot: ShotId, numbers: List<FrameNumber>) -> Run {
   proved require every number in numbers {
     state.frames.row((shot, number))?.revision == state.frames.row((shot, numbers[0]))?.revision
+      and state.may_give(machine, (shot, number))
   }
 
   claim state.keeps_work_of(old state) and state.has_views_of(old state)
@@ -150,6 +162,12 @@ fn mark(edit state: State, shot: ShotId, numbers: [FrameNumber], id: RunId) {
 // Ends the machine's run, and gives its first unfinished frame a failure. Returns whether there was
 // such a frame.
 pub fn give_up(edit state: State, machine: Str) -> Bool {
+  claim state.keeps_work_of(old state) and state.has_views_of(old state)
+  claim if (old state).is_valid() { state.is_valid() }
+
+  claim is_given_up(old state, state, machine)
+  claim result == any key: FrameKey { (old state).is_out_with(machine, key) }
+
   run = state.runs.get(machine) else return false
   unfinished = frames_left(state, run)
   end(edit state, machine)

@@ -175,8 +175,23 @@ fn clear_failures(edit state: State, shot: ShotId) -> Size {
     }
   }
 
-  failed = state.frames.all_with_key(it => it.failed, shot).keys()
-  for key in failed { state.edit_frame(key, frame => frame.clear_failures()) }
+  failed = state.failed_frames(shot)
+  prove every key: FrameKey {
+    failed.has(key) == (key.0 == shot and state.has_failure(key))
+  }
+
+  for at, key in failed {
+    invariant every other: FrameKey {
+      if failed[..at].has(other) and (old state).frames.row(other) is some(frame) {
+        state.frames.row(other) == frame.without_failures()
+      } else {
+        state.frames.row(other) == (old state).frames.row(other)
+      }
+    }
+
+    state.edit_frame(key, frame => frame.clear_failures())
+  }
+
   failed.size
 }
 

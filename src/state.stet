@@ -26,12 +26,27 @@ pub ShotIndexes is store.Indexes<ShotId, Shot> {
 // A frame's number counts from the start of its show, and not of its shot.
 pub type FrameKey = (ShotId, FrameNumber)
 
+// Where a frame waits, which is its Lane, its pass and its shot.
+pub type Place = (Bool, Text, Text, Pass, ShotId)
+
+fn place(lane: Lane, pass: Pass, shot: ShotId) -> Place { (lane.0, lane.1, lane.2, pass, shot) }
+
 // `waiting` is the queue. It's worked out from the rows, so no change can leave a frame out of it.
-pub data FrameIndexes { waiting: store.Index<(Lane, Pass, ShotId)>, failed: store.Index<ShotId> }
+pub data FrameIndexes {
+  waiting: store.Index<Place>,
+  // The waiting frames that bar a machine, by their lane's names.
+  barring: store.Index<(Text, Text)>,
+  failed: store.Index<ShotId>,
+}
 
 pub FrameIndexes is store.Indexes<FrameKey, Frame> {
   fn add_keys(edit self, key: FrameKey, frame: Frame) {
-    if frame.is_waiting() { @waiting.add((frame.lane(), passes.pass_of(key.1), key.0)) }
+    if frame.is_waiting() {
+      (has_bars, first, last) = frame.lane()
+      @waiting.add((has_bars, first, last, passes.pass_of(key.1), key.0))
+      if has_bars { @barring.add((first, last)) }
+    }
+
     if not frame.failures.is_empty() { @failed.add(key.0) }
   }
 }
@@ -214,6 +229,10 @@ pub fn State.shots_of(self, show: Name) -> List<(ShotId, Shot)> {
     }
   }
 
+  claim every i in 0..result.size {
+    every j in 0..i { result[j].1.span.first <= result[i].1.span.first }
+  }
+
   @shots.all_by(it => it.start).under(show).to_list()
 }
 
@@ -228,15 +247,70 @@ pub fn State.edit_frame(edit self, key: FrameKey, make_edit: fn(edit Frame)) {
   @frames.put(key, frame)
 }
 
+// Returns a shot's frames that have a failure, in order.
+pub fn State.failed_frames(self, shot: ShotId) -> List<FrameKey> {
+  claim every key: FrameKey { result.has(key) == (key.0 == shot and @has_failure(key)) }
+  claim every i in 0..result.size {
+    every j in 0..i { result[j].1 < result[i].1 }
+  }
+
+  @frames.all_with_key(it => it.failed, shot).keys()
+}
+
 // Returns the lanes whose frames the machine may be given.
 fn State.lanes_for(self, machine: Str) -> List<Lane> {
-  var lanes = List<Lane>(), rest = @frames.all_by(it => it.waiting)
-  loop {
-    first = rest.limit(1).keys().first() else return lanes
-    lane = @frame(first).lane()
-    rest = @frames.all_by(it => it.waiting).after(lane)
-    if not lane.bars(machine) { lanes.push(lane) }
+  claim every lane in result { not frames.is_barred_from(lane, machine) }
+  claim every key: FrameKey {
+    if @may_give(machine, key) {
+      any lane in result { @is_in_lane(lane, key) }
+    }
   }
+
+  var lanes = List<Lane>(), lane = frames.open_lane
+  loop {
+    invariant every each in lanes { not frames.is_barred_from(each, machine) }
+    invariant every key: FrameKey {
+      if @may_give(machine, key) {
+        (any each in lanes { @is_in_lane(each, key) })
+          or @is_in_lane(lane, key)
+          or any later: Lane { @is_in_lane(later, key) and comes_before(lane, later) }
+      }
+    }
+
+    if not frames.is_barred_from(lane, machine) { lanes.push(lane) }
+    lane = @lane_after(lane) else return lanes
+  }
+}
+
+spec fn comes_before(lane: Lane, later: Lane) -> Bool {
+  later.0 and (not lane.0 or (lane.1, lane.2) < (later.1, later.2))
+}
+
+// Returns the next lane that has a frame.
+fn State.lane_after(self, lane: Lane) -> Lane? {
+  claim every each: (Lane, FrameKey) {
+    if @is_in_lane(each.0, each.1) and comes_before(lane, each.0) {
+      result is some(next) and (next == each.0 or comes_before(next, each.0))
+    }
+  }
+
+  var rest = @frames.all_by(it => it.barring)
+  if lane.0 { rest = rest.after((lane.1, lane.2)) }
+  spec in_range = rest.plan.rows
+  found = rest.limit(1).keys().first()
+  prove if found is some(first) { @frames.row(first) is some(frame) and frame.lane().0 }
+  prove every each: (Lane, FrameKey) {
+    if @is_in_lane(each.0, each.1) and comes_before(lane, each.0) {
+      found is some(first)
+        and @frames.row(first) is some(frame)
+        and (frame.lane().1, frame.lane().2) <= (each.0.1, each.0.2)
+    }
+  } by {
+    prove @frames.rows_with(it => it.barring, (each.0.1, each.0.2)).get(each.1) is not none
+    prove in_range.get(each.1) is not none
+  }
+
+  @frame(try found).lane()
 }
 
 // Returns the coarsest pass that has a frame waiting for the machine.
@@ -255,8 +329,31 @@ pub fn State.coarsest_waiting_pass(self, machine: Str) -> Pass? {
 }
 
 fn State.coarsest_pass_in(self, lane: Lane) -> Pass? {
-  first = try @frames.all_by(it => it.waiting).under(lane).limit(1).keys().first()
-  passes.pass_of(first.1)
+  claim every key: FrameKey {
+    if @is_in_lane(lane, key) { result is some(pass) and pass <= passes.pass_of(key.1) }
+  }
+
+  claim if result is some(pass) {
+    any key: FrameKey { @is_in_lane(lane, key) and passes.pass_of(key.1) == pass }
+  }
+
+  prefix: store.Prefix<Place> = lane
+  prove every at: Place { prefix.covers(at) == ((at.0, at.1, at.2) == lane) }
+  queued = @frames.all_by(it => it.waiting).under(prefix)
+  spec in_range = queued.plan.rows
+  found = queued.limit(1).keys().first()
+  prove if found is some(first) { @is_in_lane(lane, first) }
+  prove every key: FrameKey {
+    if @is_in_lane(lane, key) {
+      found is some(first) and passes.pass_of(first.1) <= passes.pass_of(key.1)
+    }
+  } by {
+    prove @frames.rows_with(it => it.waiting, place(lane, passes.pass_of(key.1), key.0)).get(key)
+      is not none
+    prove in_range.get(key) is not none
+  }
+
+  passes.pass_of((try found).1)
 }
 
 // Returns each shot's first frame that's waiting for the machine in a pass, oldest shot first.
@@ -275,8 +372,22 @@ pub fn State.waiting_shots(self, machine: Str, pass: Pass) -> List<FrameKey> {
 }
 
 fn State.waiting_shots_in(self, lane: Lane, pass: Pass) -> List<FrameKey> {
+  claim every key: FrameKey {
+    if @is_in_lane(lane, key) and passes.pass_of(key.1) == pass and Int(key.0) > 0 {
+      any first in result { first.0 == key.0 }
+    }
+  }
+
+  claim every first in result { @is_in_lane(lane, first) and passes.pass_of(first.1) == pass }
+
   var firsts = List<FrameKey>(), next = 1
   loop {
+    invariant every key: FrameKey {
+      if @is_in_lane(lane, key) and passes.pass_of(key.1) == pass and 0 < Int(key.0) < next {
+        any found in firsts { found.0 == key.0 }
+      }
+    }
+
     first = @first_waiting(lane, pass, ShotId(next)) else return firsts
     firsts.push(first)
     next = Int(first.0) + 1  // This skips the rest of its frames.
@@ -284,13 +395,35 @@ fn State.waiting_shots_in(self, lane: Lane, pass: Pass) -> List<FrameKey> {
 }
 
 fn State.first_waiting(self, lane: Lane, pass: Pass, lowest: ShotId) -> FrameKey? {
-  @frames
-    .all_by(it => it.waiting)
-    .under((lane, pass))
-    .from((lane, pass, lowest))
-    .limit(1)
-    .keys()
-    .first()
+  claim if result is some(first) { @is_in_lane(lane, first) and passes.pass_of(first.1) == pass }
+  claim every key: FrameKey {
+    if @is_in_lane(lane, key) and passes.pass_of(key.1) == pass and Int(key.0) >= Int(lowest) {
+      result is some(first) and Int(first.0) <= Int(key.0)
+    }
+  }
+
+  start: store.Prefix<Place> = place(lane, pass, lowest)
+  prefix: store.Prefix<Place> = (lane.0, lane.1, lane.2, pass)
+  prove every at: Place { prefix.covers(at) == (at == place(lane, pass, at.4)) }
+  rest = @frames.all_by(it => it.waiting).under(prefix).from(start)
+  spec in_range = rest.plan.rows
+  found = rest.limit(1).keys().first()
+  prove if found is some(first) { @is_waiting(first) }
+  prove if found is some(first) { @is_in_lane(lane, first) }
+  prove if found is some(first) { passes.pass_of(first.1) == pass }
+  prove every key: FrameKey {
+    if @is_in_lane(lane, key) and passes.pass_of(key.1) == pass and Int(key.0) >= Int(lowest) {
+      found is some(first) and Int(first.0) <= Int(key.0)
+    }
+  } by {
+    prove not start.follows(place(lane, pass, key.0))
+    prove @frames.rows_with(it => it.waiting, place(lane, pass, key.0)).get(key) is not none
+    prove in_range.get(key) is not none
+    prove found is not none
+    prove if found is some(first) { place(lane, pass, first.0) <= place(lane, pass, key.0) }
+  }
+
+  found
 }
 
 // Returns the first of a shot's frames that are waiting for the machine in a pass, up to any change
@@ -307,13 +440,25 @@ pub fn State.waiting_frames(
       and @frames.row((shot, number))?.revision == @frames.row((shot, result[0]))?.revision
   }
 
-  found = @lanes_for(machine).flat_map(lane => {
-    @frames.all_with_key(it => it.waiting, (lane, pass, shot)).limit(limit).to_list()
-  })
+  found = @lanes_for(machine).flat_map(lane => @frames_at(lane, pass, shot, limit))
+  prove every number in found { @may_give_in(pass, machine, (shot, number)) }
+  numbers = found.sorted().first_items(limit)
+  prove every number in numbers { @may_give_in(pass, machine, (shot, number)) }
+  revisions = numbers.map(number => @frame((shot, number)).revision)
+  numbers[..revisions.find_where(revision => revision != revisions[0]) else numbers.size]
+}
 
-  rows = found.sorted_by(((key, _)) => key.1).first_items(limit)
-  end = rows.find_where(((_, frame)) => frame.revision != rows[0].1.revision) else rows.size
-  rows[..end].map(((key, _)) => key.1)
+fn State.frames_at(self, lane: Lane, pass: Pass, shot: ShotId, limit: Size) -> List<FrameNumber> {
+  claim every number in result {
+    @is_in_lane(lane, (shot, number)) and passes.pass_of(number) == pass
+  }
+
+  keys = @frames.all_with_key(it => it.waiting, place(lane, pass, shot)).limit(limit).keys()
+  prove every key in keys {
+    @is_in_lane(lane, key) and key.0 == shot and passes.pass_of(key.1) == pass
+  }
+
+  keys.map(key => key.1)
 }
 
 pub fn State.hear_from(edit self, name: Str, now: MonotonicTime) {

@@ -2,7 +2,9 @@
 // has every change prove that it stays true. None of this runs.
 part of state
 
-pub spec fn State.is_valid(self) -> Bool { @has_valid_shots() and @has_valid_runs() }
+pub spec fn State.is_valid(self) -> Bool {
+  @has_valid_shots() and @has_valid_runs() and @has_valid_failures()
+}
 
 pub proof fn empty_queue_is_valid() { claim State {}.is_valid() }
 
@@ -77,4 +79,40 @@ spec fn State.no_frame_is_forgotten(self) -> Bool {
       any machine: Text { @runs.row(machine) is some(run) and run.lists(key, frame) }
     }
   }
+}
+
+// ## Failures
+
+// No frame has more than five failures, or more than two from one machine. One that's out with a
+// machine has room for another from it.
+spec fn State.has_valid_failures(self) -> Bool {
+  every key: FrameKey {
+    if @frames.row(key) is some(frame) {
+      frame.failures.size <= 5 and every machine: Text {
+        frame.failures_by(machine) <= 2
+          and not (@is_out_with(machine, key) and (frame.is_set_aside() or frame.bars(machine)))
+      }
+    }
+  }
+}
+
+pub proof fn two_machines_never_set_a_frame_aside(
+  state: State,
+  key: FrameKey,
+  one: Str,
+  other: Str,
+) {
+  claim if state.is_valid() and state.frames.row(key) is some(frame) and frame.is_set_aside() {
+    any name in frame.failures { name != one and name != other }
+  }
+
+  if state.frames.row(key) is some(frame) { counts_of_two_names(frame.failures, one, other) }
+}
+
+proof fn counts_of_two_names(names: [Text], one: Str, other: Str) {
+  claim if every name in names { name == one or name == other } {
+    names.size <= names.count(name => name == one) + names.count(name => name == other)
+  }
+
+  if not names.is_empty() { counts_of_two_names(names[..names.size - 1], one, other) }
 }
