@@ -1,14 +1,7 @@
 # Notes
 
 ## Open questions
-SPEC.md is a short brief, so these were decided here. The owner may want another answer.
-- **Does a preview cover frames that no shot has yet?** Here it does. A show has a declared length, and a frame without a shot isn't ready, so a show with a gap has no complete preview. A report can be asked for a part of the show.
-- **Whose revision is "current"?** Here each frame has its own. It's the artist's version number of the scene, given with the shot or with the latest edit that covered the frame.
-- **Which comes first, spacing or a loaded scene?** Here it's spacing. A loaded scene only decides among frames of the same spacing.
-- **When is a machine lost?** Here it's after two minutes of silence, and not when its connection drops. One whose renderer hangs while its heartbeats go on keeps its current frame until an artist recalls it, and may then be given that frame again. A time limit for a view would free it, but would also cut off a slow one.
-- **May a machine finish its frames out of order?** Here only in a run's first ten minutes. After that, a view of any frame but the first unfinished one is `STALE`. It could count instead, if nobody else has the frame.
-- **May a dropped shot come back at a revision that it has had before?** Here it may. A late machine's `DONE` is refused, but its picture can still overwrite the new one, unless the artist chose a new revision. To refuse such a shot, the queue would have to remember dropped ones.
-- **Who may do what?** Here artists and machines each have a token, and any artist may change any show.
+- **Should a scene that takes its whole machine down be set aside too?** Silence isn't a failure. So if a frame keeps each machine silent for over two minutes, or makes it send `LEAVE`, it's still offered again and again, and `FAILED` doesn't list it.
 
 ## Rules that must always hold
 1. A frame is called ready only when every one of its views has been confirmed for its current revision.
@@ -21,6 +14,15 @@ SPEC.md is a short brief, so these were decided here. The owner may want another
 8. A frame that keeps failing never stops the other frames, and the failures of two machines alone never set a frame aside.
 
 ## Other rules
+- A preview covers frames that no shot has yet. They aren't ready, so a preview that needs one isn't complete.
+- Each frame has its own current revision, given with its shot or with the latest edit that covered it.
+- Spacing comes before a loaded scene, which only decides among frames of the same spacing.
+- A machine is lost after two minutes of silence, and not when its connection drops. A view has no time limit, so a machine whose renderer hangs while its heartbeats go on keeps its current frame until an artist recalls it.
+- A machine may finish its frames out of order only in a run's first ten minutes. After that, a view of any frame but the first unfinished one is `STALE`.
+- A dropped shot may come back at a revision that it has had before.
+- Artists and machines each have a token, and any artist may change any show.
+- When an idle machine holds a shot, the frame that "would go out first" is the first that the calling machine would get from it.
+- A frame that every machine has failed twice stays `waiting` if there are fewer than three machines. It holds up none of them.
 - An edit stays within one shot. It leaves alone the frames that already have its revision, and is refused whole if any has a newer one.
 - Frames outside an edit keep their old revision, and are handed out with it if they're still to be rendered. So a scene's older revisions have to stay available.
 - A scene counts as loaded by its name, whatever the revision or the show.

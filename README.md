@@ -54,7 +54,9 @@ A request is one line of words, and a connection's first is `ARTIST token` or `M
 | `SHOTS show` | | a list of `shot first last scene frames-ready` |
 | `RUNS` | | a list of `machine id show shot frames-left` |
 
-A list is `OK n` and then n lines. A refusal is `ERR word`, and changes nothing. src/rejection.stet explains each word but `down`, which means that the server is full of connections or couldn't save. After `ERR down` or no reply, the request may or may not have taken effect, and it's safe to send again.
+A list is `OK n` and then n lines. A refusal is `ERR word`, and changes nothing. src/rejection.stet explains each word but `down`, which means that the server is full of connections or couldn't save. After `ERR down` or no reply, the request may or may not have taken effect, and it's safe to send again. But if a `NEXT` did start a run, repeating it ends that run, and counts as a failure.
+
+**An artist** should use a new revision when submitting a dropped shot again, or a late machine's picture could overwrite a new one. When a show has frames with no shot, ask for the preview of a part, since those frames are never ready. In the morning, ask `FAILED` what went wrong. `EDIT` a scene that you've mended, or `RETRY` the shot if the machines were at fault.
 
 **A machine** should render its frames in order, confirm each view as soon as its picture is stored, and send `BEAT` every 30 seconds or so. It asks for the `NEXT` run when no frames are left, or on `ERR gone`. Put the revision in each picture's path, so that a late machine can't overwrite a newer one.
 
