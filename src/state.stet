@@ -366,7 +366,14 @@ pub fn State.waiting_shots(self, machine: Str, pass: Pass) -> List<FrameKey> {
 
   claim every first in result { @may_give_in(pass, machine, first) }
 
-  var firsts = @lanes_for(machine).flat_map(lane => @waiting_shots_in(lane, pass)).sorted()
+  found = @lanes_for(machine).flat_map(lane => @waiting_shots_in(lane, pass))
+  prove every key: FrameKey {
+    if @may_give_in(pass, machine, key) and Int(key.0) > 0 {
+      any first in found { first.0 == key.0 }
+    }
+  }
+
+  var firsts = found.sorted()
   firsts.dedup_by(first => first.0)
   firsts
 }
