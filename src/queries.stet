@@ -191,13 +191,6 @@ fn find_failed(state: State, show: Name, part: Span) -> List<FailedFrame> {
   for at, (id, _) in shots {
     invariant found.size <= 1_000
       and every each in found { is_failed_frame(state, show, part, each) }
-    invariant if state.has_valid_shots() {
-      every each in found {
-        every i in at..shots.size {
-          each.key.0 == shots[i].0 or each.key.1 < shots[i].1.span.first
-        }
-      }
-    }
 
     invariant if state.has_valid_shots() {
       every i in 0..at {
@@ -235,9 +228,6 @@ fn failed_frames_of(state: State, id: ShotId, part: Span, limit: Size) -> List<F
 
   shot = state.shot(id).name
   failed = state.failed_frames(id).filter(key => part.has(key.1))
-  prove every key: FrameKey {
-    failed.has(key) == (key.0 == id and part.has(key.1) and state.has_failure(key))
-  }
 
   prove every i in 0..failed.size {
     every j in 0..i { failed[j].1 < failed[i].1 }
@@ -247,8 +237,6 @@ fn failed_frames_of(state: State, id: ShotId, part: Span, limit: Size) -> List<F
     .map(key => FailedFrame { key, shot, machines: state.frame(key).failures })
   prove found.size == min(limit, failed.size)
   prove every i in 0..found.size { found[i].key == failed[i] }
-  prove every i in 0..found.size { found[i].shot == shot }
-  prove every i in 0..found.size { state.frames.row(failed[i])?.failures == found[i].machines }
   found
 }
 

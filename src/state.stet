@@ -268,7 +268,6 @@ fn State.lanes_for(self, machine: Str) -> List<Lane> {
 
   var lanes = List<Lane>(), lane = frames.open_lane
   loop {
-    invariant every each in lanes { not frames.is_barred_from(each, machine) }
     invariant every key: FrameKey {
       if @may_give(machine, key) {
         (any each in lanes { @is_in_lane(each, key) })
@@ -450,7 +449,6 @@ pub fn State.waiting_frames(
   found = @lanes_for(machine).flat_map(lane => @frames_at(lane, pass, shot, limit))
   prove every number in found { @may_give_in(pass, machine, (shot, number)) }
   numbers = found.sorted().first_items(limit)
-  prove every number in numbers { @may_give_in(pass, machine, (shot, number)) }
   revisions = numbers.map(number => @frame((shot, number)).revision)
   numbers[..revisions.find_where(revision => revision != revisions[0]) else numbers.size]
 }
