@@ -52,11 +52,16 @@ try:
     check(ann, "FRAME huge 999999", "OK s9998 1 waiting 0")
     check(ann, "EDIT huge long 0 49999 2", "OK 50000")
 
+    # The machine gives up a frame of the long shot twice, and its failures outlast the restart.
+    timed("4 NEXTs", lambda: [m0.ask("NEXT") for _ in range(4)])
+
     server.kill()
     server.wait()
     server = timed("a restart", lambda: start_server(["m0"]))
     ann = Client("ann")
     check(ann, "PREVIEW huge 50000 999999", "OK 1024")
+    assert timed("FAILED", lambda: ann.list("FAILED huge")) == ["0 long m0,m0"]
+    check(ann, "RETRY huge long", "OK 1")
     check(ann, "DROP huge long", "OK")
     check(ann, "SHOT s0 extra 0 49999 sky 1", "OK")
 finally:
