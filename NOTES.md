@@ -21,7 +21,7 @@
 - A machine may finish its frames out of order only in a run's first ten minutes. After that, a view of any frame but the first unfinished one is `STALE`.
 - A dropped shot may come back at a revision that it has had before.
 - Artists and machines each have a token, and any artist may change any show.
-- When an idle machine holds a shot, the frame that "would go out first" is the first that the calling machine would get from it.
+- An idle machine holds a shot against a caller only if it may itself be given the first frame that this caller would get from the shot.
 - A frame that every machine has failed twice stays `waiting` if there are fewer than three machines. It holds up none of them.
 - An edit stays within one shot. It leaves alone the frames that already have its revision, and is refused whole if any has a newer one.
 - Frames outside an edit keep their old revision, and are handed out with it if they're still to be rendered. So a scene's older revisions have to stay available.

@@ -65,9 +65,9 @@ A list is `OK n` and then n lines. A refusal is `ERR word`, and changes nothing.
 - **Scenes.** Within a pass, a machine gets the scene that it has loaded. Failing that, it gets the one that the fewest machines are on. If an idle machine has a scene loaded, a shot of that scene waits up to ten seconds for it, so long as it may be given the frame that would go out first.
 - **Size.** A machine that's new to a scene gets one frame. After that it gets five minutes' work at the speed of its last run, up to 256 frames. A run that's still going after ten minutes keeps only the frame that it has reached.
 - **Loss.** After two minutes of silence, a machine's unconfirmed views are requeued. Hanging up doesn't count, and nor does time that the server spent down or frozen.
-- **Failures.** When a `NEXT` or a `RECALL` ends a run with unfinished frames, the first of them gets a failure under the machine's name. Nothing else counts as one. A machine with two failures on a frame is given work as if that frame weren't waiting. A frame with five in all is set aside: it keeps its views, goes to nobody and holds up nothing. A frame's failures are cleared when one of its views is newly confirmed, or an `EDIT` requeues it.
+- **Failures.** When a `NEXT` or a `RECALL` ends a run with unfinished frames, the first of them gets a failure under the machine's name. Nothing else counts as one. A machine with two failures on a frame is given work as if that frame weren't waiting. A frame with five in all is set aside: it keeps its views, goes to nobody and holds up nothing. A frame's failures are cleared when one of its views is newly confirmed, when an `EDIT` requeues it, or by a `RETRY`. They survive a restart, and go with a dropped shot.
 
-The queue holds 1,000 shows, 10,000 shots and 1,000,000 frames in all, with up to 50,000 frames in a shot and 32 views in a frame. Full, it takes about 75 MB and starts in a second. The slowest requests then are a largest shot's `SHOT`, `EDIT` and `DROP`, at about 0.2 s.
+The queue holds 1,000 shows, 10,000 shots and 1,000,000 frames in all, with up to 50,000 frames in a shot and 32 views in a frame. Full, and with no failures, it takes about 75 MB and starts in a second or two. The slowest requests are a largest shot's `SHOT`, `EDIT`, `DROP` and `RETRY`, at 0.2 to 0.5 s. `NEXT` isn't slowed by the number of failed frames, but it does look at each machine or pair of machines that a waiting frame is kept from, which takes about 7 ms for a thousand pairs.
 
 ## What's proved
 The proofs start from a parsed request and end at the saved data, or at the facts that go into a report. They take the storage library's word for how its tables behave, and say nothing of a request that panics, which saves nothing. The numbers are those of the rules in NOTES.md.
@@ -80,7 +80,7 @@ The proofs start from a parsed request and end at the saved data, or at the fact
 - A frame is ready exactly when it lacks no view. Each revision starts with none confirmed, and a revision is never lowered, short of dropping the shot.
 - A view is only confirmed by a `DONE` that names it, from the machine that has the frame at its current revision. Such a `DONE` is accepted, and counts unless its run is ten minutes old and has an earlier frame unfinished. Timing the run, and that it then gives up its later frames, are only tested.
 - A confirmed view is only lost to an `EDIT` that covers its frame, or a `DROP` of its shot. That `DROP` leaves every other shot, frame and run as it was.
-- The watchdog only ends a run two minutes after its machine was last heard from. That, `LEAVE` and `RECALL` put just the run's unfinished frames back in the queue, with the views that they have. Noting when a machine is heard from, leaving out the server's own outages, and that the watchdog gets round to each, are only tested.
+- The watchdog only ends a run two minutes after its machine was last heard from. That, `LEAVE` and `RECALL` take back just the run's unfinished frames, with the views that they have. Noting when a machine is heard from, leaving out the server's own outages, and that the watchdog gets round to each, are only tested.
 
 **Edits (3).** An `EDIT` is accepted exactly when its shot has all of the range and no frame there is newer. It starts each older frame in the range again, and changes nothing else.
 
