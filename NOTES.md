@@ -1,22 +1,26 @@
 # Notes
 
 ## Open questions
-- **Should a scene that takes its whole machine down be set aside too?** Silence isn't a failure. So if a frame keeps each machine silent for over two minutes, or makes it send `LEAVE`, it's still offered again and again, and `FAILED` doesn't list it.
+None.
 
 ## Rules that must always hold
 1. A frame is called ready only when every one of its views has been confirmed for its current revision.
 2. A confirmed view is kept until its frame is edited or its shot is dropped. Losing a machine, or the server, requeues only the views that weren't confirmed.
 3. An edit never touches a frame outside its range.
-4. No frame is out with two machines at once, and none is forgotten: each is ready, out with one machine, waiting, or set aside and listed by `FAILED`.
-5. No machine is handed a frame while a more widely spaced one waits that it may be given.
+4. No frame is out with two machines at once, and none is forgotten: each is ready, out with one machine, waiting, paused, or set aside and listed by `FAILED`.
+5. No machine is handed a frame while one that it may be given waits at a higher level, or at the same level and more widely spaced.
 6. The reports can be trusted. The preview is complete and no finer pass's is, and a stretch has no frame that isn't ready.
 7. Only an artist changes a show, and only the machine that holds a frame confirms its views.
 8. A frame that keeps failing never stops the other frames, and the failures of two machines alone never set a frame aside.
+9. A paused frame is never handed out, and never forgotten: it waits again once its level is raised.
+10. Changing a level changes no view, revision, failure or run, and no level outside its part.
 
 ## Other rules
 - A preview covers frames that no shot has yet. They aren't ready, so a preview that needs one isn't complete.
 - Each frame has its own current revision, given with its shot or with the latest edit that covered it.
-- Spacing comes before a loaded scene, which only decides among frames of the same spacing.
+- Level comes before spacing, and spacing before a loaded scene, which only decides among frames that are equal in both.
+- If the only frames whose turn has come are held for an idle machine, the caller is told to wait, even though frames of a lower level are waiting.
+- A frame at level 0 that's out with a machine is `rendering`, and one that's set aside is `aside`. `ETA` counts both as stuck. The first can still get a failure.
 - A machine is lost after two minutes of silence, and not when its connection drops. A view has no time limit, so a machine whose renderer hangs while its heartbeats go on keeps its current frame until an artist recalls it.
 - A machine may finish its frames out of order only in a run's first ten minutes. After that, a view of any frame but the first unfinished one is `STALE`.
 - A dropped shot may come back at a revision that it has had before.
@@ -30,8 +34,9 @@
 - A machine that sends `NEXT` with frames unfinished is told to wait, so that another can take them.
 - A view from a machine that was given up on is refused, even if nobody else has the frame yet.
 - A machine breaks its silence with a `NEXT`, `DONE`, `BEAT` or `LEAVE` that's accepted or gets `ERR down`. A report or any other refusal doesn't count.
-- A restart gives each machine a fresh two minutes. A freeze of the server counts as five seconds of silence at most.
+- A restart gives each machine a fresh two minutes, and one that stays silent for those gets a failure like any other. A freeze of the server counts as five seconds of silence at most.
 - Speeds aren't saved, so after a restart each machine's first new run is one frame. A run that was already out has ten minutes from its machine's next call.
+- `ETA` goes by whole seconds. A view counts for 1,800 of them, even if its frame is then edited or dropped. If all the views came in the current second, `seconds` is 0.
 - A name may have several tokens. Whoever signs in with any of them is the same machine, with one run.
 - Repeating a `SHOW` or a `SHOT` gives `ERR exists`, and repeating a `DROP` gives `ERR missing`.
 - A name has 1 to 64 letters, digits, underscores, hyphens and dots, and doesn't begin with a hyphen or a dot.
