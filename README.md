@@ -65,7 +65,7 @@ A list is `OK n` and then n lines. A refusal is `ERR word`, and changes nothing.
 - **Scenes.** Within a pass, a machine gets the scene that it has loaded. Failing that, it gets the one that the fewest machines are on. If an idle machine has a scene loaded, a shot of that scene waits up to ten seconds for it, so long as it may be given the frame that would go out first.
 - **Size.** A machine that's new to a scene gets one frame. After that it gets five minutes' work at the speed of its last run, up to 256 frames. A run that's still going after ten minutes keeps only the frame that it has reached.
 - **Loss.** After two minutes of silence, a machine's unconfirmed views are requeued. Hanging up doesn't count, and nor does time that the server spent down or frozen.
-- **Failures.** When a `NEXT` or a `RECALL` ends a run with unfinished frames, the first of them gets a failure under the machine's name. Nothing else counts as one. A machine with two failures on a frame is given work as if that frame weren't waiting. A frame with five in all is set aside: it keeps its views, goes to nobody and holds up nothing. A frame's failures are cleared when one of its views is newly confirmed, when an `EDIT` requeues it, or by a `RETRY`. They survive a restart, and go with a dropped shot.
+- **Failures.** When a `NEXT`, a `RECALL` or two minutes of silence ends a run with unfinished frames, the first of them gets a failure under the machine's name. Nothing else counts as one. A machine with two failures on a frame is given work as if that frame weren't waiting. A frame with five in all is set aside: it keeps its views, goes to nobody and holds up nothing. A frame's failures are cleared when one of its views is newly confirmed, when an `EDIT` requeues it, or by a `RETRY`. They survive a restart, and go with a dropped shot.
 
 The queue holds 1,000 shows, 10,000 shots and 1,000,000 frames in all, with up to 50,000 frames in a shot and 32 views in a frame. Full, and with no failures, it takes about 75 MB and starts in a second or two. The slowest requests are a largest shot's `SHOT`, `EDIT`, `DROP` and `RETRY`, at 0.2 to 0.5 s. `NEXT` isn't slowed by the number of failed frames, but it does look at each machine or pair of machines that a waiting frame is kept from, which takes about 7 ms for a thousand pairs.
 
@@ -87,7 +87,7 @@ The proofs start from a parsed request and end at the saved data, or at the fact
 **Order (5).** A machine is only handed a frame that was waiting and that it may be given, and never while a more widely spaced one waits that it may be given. `NEXT` gives a frame unless the machine is giving one up, no such frame is waiting, or an idle machine has the scene of one loaded and may itself be given it.
 
 **Failures (8).**
-- A `NEXT` or a `RECALL` that ends a run gives just its first unfinished frame a failure, under that machine's name. No other request adds one, and nor does the watchdog.
+- When a `NEXT`, a `RECALL` or the watchdog ends a run, just its first unfinished frame gets a failure, under that machine's name. No other request adds one.
 - A frame's failures are cleared just by a newly confirmed view, an `EDIT` that requeues it or a `RETRY` of its shot. A `RETRY` is accepted for any shot that exists, and changes nothing else. The number in its reply is only tested.
 - No frame is out with a machine that has two failures on it, or with any once it has five. The failures of two machines alone never set a frame aside.
 - That the other frames all get rendered in the end is only tested.

@@ -501,10 +501,44 @@ test "a broken frame is set aside, stays so through a restart, and goes out agai
   })
 }
 
-test "silence isn't a failure" {
+test "silence is a failure" {
+  with_shot(1, 2, () => {
+    for line in ["NEXT", "DONE 1 0 0"] { _ = call("m1", line) }
+    wait(130s)
+    expect call("ann", "FAILED orion") == "OK 1\n0 a m1"
+    expect call("m2", "NEXT") == "RUN 2 orion a sky 1 0:1"
+  })
+}
+
+test "a machine that comes back from silence may try its frame again, with one failure" {
   with_work_begun(() => {
     wait(130s)
     expect call("m0", "NEXT") == "RUN 3 orion a sky 1 2:1"
+    expect call("ann", "FAILED orion") == "OK 1\n2 a m0"
+  })
+}
+
+test "a frame that takes its machines down is set aside" {
+  with_shot(2, 1, () => {
+    for machine in ["m0", "m1", "m2", "m0", "m1"] {
+      expect call(machine, "NEXT").ends_with(" 0:0")
+      wait(130s)
+    }
+
+    expect call("ann", "FRAME orion 0") == "OK a 1 aside 0"
+    expect call("m2", "NEXT") == "RUN 6 orion a sky 1 1:0"
+  })
+}
+
+test "a restart, the ten-minute rule and silence after a finished run aren't failures" {
+  with_overdue_run(() => {
+    expect call("m0", "BEAT 3") == "RUN 3 orion a sky 1 1:0"
+    go_through(:killed, 5m)
+    expect call("ann", "FAILED orion") == "OK 0"
+
+    expect call("m0", "DONE 3 1 0") == "OK 0"
+    wait(130s)
+    expect call("ann", "RUNS") == "OK 0"
     expect call("ann", "FAILED orion") == "OK 0"
   })
 }

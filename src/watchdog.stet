@@ -1,4 +1,5 @@
-// Takes runs back from machines that have gone silent.
+// Takes runs back from machines that have gone silent. That counts as a failure, since the scene
+// may be what took the machine down.
 import tasks
 import server/rules
 import ./runs
@@ -63,11 +64,16 @@ fn end_if_lost(
 ) -> Bool {
   spec silence = now - ((old state).machines.row(machine)?.heard else started)
   claim result == ((old state).runs.row(machine) is not none and silence >= 2m)
-  claim if result { runs.is_ended(old state, state, machine) } else { identical(state, old state) }
+  claim if result {
+    runs.is_given_up(old state, state, machine)
+  } else {
+    identical(state, old state)
+  }
+
   claim state.keeps_work_of(old state)
 
   if not state.runs.has(machine) { return false }
   if now - last_heard(state, machine, started) < max_silence { return false }
-  runs.end(edit state, machine)
+  _ = runs.give_up(edit state, machine)
   true
 }
