@@ -63,6 +63,10 @@ pub fn run_for_artist(edit state: State, command: ArtistCommand) -> Text {
       "OK"
     }
     :retry(show, shot) => "OK {shows.retry_shot(edit state, show, shot)}"
+    :set_level(show, level, part) => {
+      shows.set_level(edit state, show, level, part)
+      "OK"
+    }
   }
 }
 

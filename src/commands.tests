@@ -531,3 +531,38 @@ test "an idle machine's hold depends on the first frame that the caller would ge
   expect farm.render("cold") == [1]
   expect farm.send("cold", "NEXT") == "WAIT 5"
 }
+
+// ## Levels
+
+test "levels are listed as the longest ranges, without those at level 5" {
+  var farm = farm_after(["SHOW a 10 1", "SHOW b 10 1"])
+  for (line, listed) in [
+    ("PRIORITY a 7", "OK 1\n0 9 7"),
+    ("PRIORITY a 0 3 4", "OK 3\n0 2 7\n3 4 0\n5 9 7"),
+    ("PRIORITY a 5 4 6", "OK 3\n0 2 7\n3 3 0\n7 9 7"),
+    ("PRIORITY a 7 3 6", "OK 1\n0 9 7"),
+    ("PRIORITY a 5", "OK 0"),
+  ] {
+    expect farm.artist(line) == "OK"
+    expect farm.artist("PRIORITIES a") == listed
+    expect farm.artist("PRIORITIES b") == "OK 0"
+  }
+}
+
+test "a level needs a part that its show has, and a show holds 1,000 ranges" {
+  var farm = farm_after(["SHOW a 3000 1"])
+  expect farm.artist("PRIORITY a 10") == "ERR bad"
+  expect farm.artist("PRIORITY z 9") == "ERR missing"
+  expect farm.artist("PRIORITIES z") == "ERR missing"
+  expect farm.artist("PRIORITY a 9 0 3000") == "ERR outside"
+  expect farm.artist("PRIORITY a 9 1") == "ERR args"
+
+  for number in 0..2000 by 2 { expect farm.artist("PRIORITY a 9 {number} {number}") == "OK" }
+  expect farm.artist("PRIORITY a 9 2000 2000") == "ERR full"
+  expect farm.artist("PRIORITY a 9 1999 2000") == "OK"
+
+  // Splitting a range makes one more too.
+  expect farm.artist("PRIORITY a 5 1999 1999") == "ERR full"
+  listed = farm.artist("PRIORITIES a")
+  expect listed.starts_with("OK 1000\n0 0 9\n") and listed.ends_with("\n1998 2000 9")
+}

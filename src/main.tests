@@ -121,6 +121,7 @@ test "each command is refused to the other kind of caller, and changes nothing" 
       "DROP empty",
       "RECALL m0",
       "RETRY orion a",
+      "PRIORITY orion 9",
     ] {
       expect call("m1", line) == "ERR denied"
     }

@@ -27,6 +27,8 @@ type Step =
   | drop_shot(ShowName, ShotName)
   | drop_show(ShowName)
   | retry(ShowName, ShotName)
+  | set_level(ShowName, Level, Number, Number)
+  | set_show_level(ShowName, Level)
   | clear_show(ShowName)  // It drops each shot, and then the show.
   | revise(ShowName, ShotName, Number, Number, revision: Revision)
   | revise_inside(pick: u8, u8, u8)  // This edit is always accepted.
@@ -35,12 +37,21 @@ type Step =
   | wait_five_minutes
   | restart
 
+// Each of the levels that mean something special is drawn often.
+table Level | number: Int {
+  paused    | 0
+  low       | 1
+  usual     | 5
+  high      | 6
+  top       | 9
+}
+
 type Revision = Int where 1 <= it <= 4
 type ViewCount = Int where 1 <= it <= 3
 type Shortest = Int where 1 <= it <= 4
 type Seconds = Int where 10 <= it <= 200  // No scene is held for an idle machine for this long.
 
-data ModelShow { length: Int, view_count: Int }
+data ModelShow { length: Int, view_count: Int, levels: List<Int> = List.filled(max_length, 5) }
 data ModelShot { show: ShowName, name: ShotName, first: Int, last: Int, scene: Scene }
 
 data ModelFrame {
@@ -355,6 +366,21 @@ fn Model.retry(edit self, show: ShowName, name: ShotName) {
   for frame in failed { @frame(shot, frame.number).failures.clear() }
 }
 
+// `words` is how the request names the part.
+fn Model.set_level(edit self, name: ShowName, level: Level, part: [Int], words: Str) {
+  reply = @farm.artist("PRIORITY {name.name} {level.number} {words}")
+  edit show = @shows.get(name) else {
+    expect reply == "ERR missing"
+    return
+  }
+
+  fits = part.all(number => number < show.length)
+  expect reply == if fits { "OK" } else { "ERR outside" }
+  if fits {
+    for number in part { show.levels[number] = level.number }
+  }
+}
+
 // ## Reports
 
 fn listing(lines: [Text]) -> Text { "OK {lines.size}{lines.map(line => "\n{line}").join("")}" }
@@ -427,6 +453,14 @@ fn Model.shots_reply(self, show: ShowName) -> Text {
   }))
 }
 
+fn Model.priorities_reply(self, name: ShowName) -> Text {
+  levels = @shows.get(name)?.levels else return "ERR missing"
+  unusual = up_to(levels.size).filter(number => levels[number] != 5)
+  firsts = unusual.filter(number => levels.get(number - 1) != levels[number])
+  lasts = unusual.filter(number => levels.get(number + 1) != levels[number])
+  listing(up_to(firsts.size).map(i => "{firsts[i]} {lasts[i]} {levels[firsts[i]]}"))
+}
+
 fn Model.runs_reply(self) -> Text {
   listing(Machine.all.filter_map(machine => {
     run = try @run_of(machine)
@@ -445,6 +479,7 @@ fn Model.check_reports(edit self) {
   for show in ShowName.all {
     length = @shows.get(show)?.length else 0
     expect @farm.artist("SHOTS {show.name}") == @shots_reply(show)
+    expect @farm.artist("PRIORITIES {show.name}") == @priorities_reply(show)
     for number in 0..=length {
       expect @farm.artist("FRAME {show.name} {number}") == @frame_reply(show, number)
     }
@@ -504,6 +539,12 @@ fn Model.take_step(edit self, step: Step) {
     :drop_shot(show, name) => @drop_shot(show, name)
     :drop_show(show) => @drop_show(show)
     :retry(show, name) => @retry(show, name)
+    :set_level(show, level, one, other) => {
+      (first, last) = (min(one, other), max(one, other))
+      @set_level(show, level, up_to(last + 1)[first..], "{first} {last}")
+    }
+    :set_show_level(show, level) =>
+      @set_level(show, level, up_to(@shows.get(show)?.length else 0), "")
     :clear_show(show) => {
       for name in ShotName.all { @drop_shot(show, name) }
       @drop_show(show)

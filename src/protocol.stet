@@ -2,7 +2,7 @@
 // commands.
 import ./rejection { Rejection }
 import ./state { Shot, Show }
-import ./terms { FrameNumber, Name, Revision, RunId, ShowLength, Span, View, ViewCount }
+import ./terms { FrameNumber, Level, Name, Revision, RunId, ShowLength, Span, View, ViewCount }
 
 pub type Request = query(Query) | artist(ArtistCommand) | machine(MachineCommand)
 
@@ -14,6 +14,7 @@ pub type Query =
   | preview(show: Name, part: Span?)
   | stretches(show: Name, shortest: ShowLength, part: Span?)
   | failed(show: Name, part: Span?)
+  | priorities(show: Name)
 
 pub type ArtistCommand =
   | add_show(name: Name, show: Show)
@@ -23,6 +24,7 @@ pub type ArtistCommand =
   | drop_show(name: Name)
   | recall(machine: Name)
   | retry(show: Name, shot: Name)
+  | set_level(show: Name, level: Level, part: Span?)
 
 pub type MachineCommand =
   | next(loaded_scene: Name?)
@@ -52,6 +54,9 @@ pub fn parse(line: [u8]) -> Request {
     ["DROP", show] => :artist(:drop_show(parse_name(show)))
     ["RECALL", machine] => :artist(:recall(parse_name(machine)))
     ["RETRY", show, shot] => :artist(:retry(parse_name(show), parse_name(shot)))
+    ["PRIORITY", show, level] => :artist(:set_level(parse_name(show), parse_level(level), none))
+    ["PRIORITY", show, level, first, last] =>
+      :artist(:set_level(parse_name(show), parse_level(level), parse_span(first, last)))
     ["NEXT"] => :machine(:next(none))
     ["NEXT", scene] => :machine(:next(parse_name(scene)))
     ["DONE", run, number, view] =>
@@ -70,6 +75,7 @@ pub fn parse(line: [u8]) -> Request {
       :query(:stretches(parse_name(show), parse_length(shortest), parse_span(first, last)))
     ["FAILED", show] => :query(:failed(parse_name(show), none))
     ["FAILED", show, first, last] => :query(:failed(parse_name(show), parse_span(first, last)))
+    ["PRIORITIES", show] => :query(:priorities(parse_name(show)))
     [word, ..] if is_command(word) => fail Rejection.args
     else => fail Rejection.unknown
   }
@@ -77,7 +83,8 @@ pub fn parse(line: [u8]) -> Request {
 
 fn is_command(word: Str) -> Bool {
   word is "SHOW" | "SHOT" | "EDIT" | "DROP" | "RECALL" | "NEXT" | "DONE" | "BEAT" | "LEAVE" | "RUNS"
-    | "SHOWS" | "SHOTS" | "FRAME" | "PREVIEW" | "STRETCHES" | "FAILED" | "RETRY"
+    | "SHOWS" | "SHOTS" | "FRAME" | "PREVIEW" | "STRETCHES" | "FAILED" | "RETRY" | "PRIORITY"
+    | "PRIORITIES"
 }
 
 fn parse_name(word: Str) -> Name { Name.of(word) else fail Rejection.bad }
@@ -93,6 +100,8 @@ fn parse_length(word: Str) -> ShowLength {
 }
 
 fn parse_view(word: Str) -> View { View.of(parse_number(word)) else fail Rejection.bad }
+
+fn parse_level(word: Str) -> Level { Level.of(parse_number(word)) else fail Rejection.bad }
 
 fn parse_run(word: Str) -> RunId { RunId(parse_number(word)) }
 

@@ -24,6 +24,12 @@ test "a malformed request is told why" {
     ("STRETCHES orion 0", :bad),
     ("FAILED orion 0", :args),
     ("FAILED orion 9 8", :bad),
+    ("PRIORITY orion", :args),
+    ("PRIORITY orion 9 1", :args),
+    ("PRIORITY orion 10", :bad),
+    ("PRIORITY orion -1", :bad),
+    ("PRIORITY orion 9 9 8", :bad),
+    ("PRIORITIES orion 0 9", :args),
   ] {
     expect rejection_of(line) == reason
   }

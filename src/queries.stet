@@ -2,6 +2,7 @@
 part report_rules
 
 import ./frames { Frame }
+import ./levels { Levels }
 import ./passes { Pass }
 import ./playback
 import ./protocol { listing, Query, views_text }
@@ -66,10 +67,11 @@ pub fn answer(state: State, query: Query) -> Text {
     :runs => list_runs(state)
     :shots(show) => shots_text(progress_of(state, show))
     :frame(show, number) => describe_frame(state, show, number)
-    :preview(show, part) => preview_text(finest_preview(state, show, part_of(state, show, part)))
+    :preview(show, part) => preview_text(finest_preview(state, show, state.part_of(show, part)))
     :stretches(show, shortest, part) =>
-      stretches_text(find_stretches(state, show, shortest, part_of(state, show, part)))
-    :failed(show, part) => failed_text(find_failed(state, show, part_of(state, show, part)))
+      stretches_text(find_stretches(state, show, shortest, state.part_of(show, part)))
+    :failed(show, part) => failed_text(find_failed(state, show, state.part_of(show, part)))
+    :priorities(show) => list_priorities(state, show)
   }
 }
 
@@ -244,12 +246,13 @@ fn failed_text(failed: [FailedFrame]) -> Text {
   listing(failed.map(each => "{each.key.1} {each.shot} {each.machines.join(",")}"))
 }
 
-// A report is on the whole show unless it's asked for a part.
-fn part_of(state: State, show: Name, asked: Span?) -> Span {
-  length = state.show(show).length
-  part = asked else Span { first: 0, last: length - 1 }
-  if part.last >= length { fail Rejection.outside }
-  part
+fn list_priorities(state: State, show: Name) -> Text {
+  _ = state.show(show)
+  priorities_text(state.levels_of(show))
+}
+
+fn priorities_text(levels: Levels) -> Text {
+  listing(levels.ranges.map(range => "{range.span.first} {range.span.last} {range.level}"))
 }
 
 // Says, by number, whether each frame in the part is ready. One that no shot has isn't.

@@ -3,11 +3,12 @@
 import ./frames { Frame }
 import ./rejection { Rejection }
 import ./state { FrameKey, Shot, Show, State }
-import ./terms { Name, Revision, ShotId, Span }
+import ./terms { Level, Name, Revision, ShotId, Span }
 
 const max_shows = 1_000
 const max_shots = 10_000
 const max_frames = 1_000_000
+const max_ranges = 1_000  // in one show's levels
 
 // A shot is written in one change, which other writers wait for. A longer take can be submitted as
 // several shots of one scene.
@@ -195,6 +196,13 @@ fn clear_failures(edit state: State, shot: ShotId) -> Size {
   failed.size
 }
 
+pub fn set_level(edit state: State, show: Name, level: Level, asked: Span?) {
+  part = state.part_of(show, asked)
+  levels = state.levels_of(show).with_level(part, level)
+  if levels.ranges.size > max_ranges { fail Rejection.full }
+  state.levels.put(show, levels)
+}
+
 // Removes a shot, with its frames and the runs that are rendering it.
 pub fn drop_shot(edit state: State, show: Name, name: Name) {
   claim if succeeds and (old state).is_valid() { state.is_valid() }
@@ -242,4 +250,5 @@ pub fn drop_show(edit state: State, name: Name) {
   if not state.shows.has(name) { fail Rejection.missing }
   if not state.shots_of(name).is_empty() { fail Rejection.used }
   state.shows.remove(name)
+  state.levels.remove(name)
 }

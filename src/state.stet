@@ -4,6 +4,7 @@ part claim_terms, validity
 import server/saved_state
 import server/store
 import ./frames { Frame, Lane }
+import ./levels { Levels }
 import ./pace { Stopwatch }
 import ./passes { Pass }
 import ./rejection { Rejection }
@@ -68,6 +69,7 @@ pub data Machine {
 
 pub data State {
   shows: store.Table<Name, Show> = store.Table(),
+  levels: store.Table<Name, Levels> = store.Table(),  // of each show that has had a PRIORITY
   shots: store.Table<ShotId, Shot, store.InMemory, ShotIndexes> = store.Table(),
   frames: store.Table<FrameKey, Frame, store.InMemory, FrameIndexes> = store.Table(),
   runs: store.Table<Text, Run> = store.Table(),  // by the name of the machine
@@ -162,6 +164,16 @@ fn State.was_free(self, run: Run, last_run: RunId?) -> Bool {
 }
 
 pub fn State.show(self, name: Name) -> Show { @shows.get(name) else fail Rejection.missing }
+
+// A request is about the whole show unless it names a part.
+pub fn State.part_of(self, show: Name, asked: Span?) -> Span {
+  length = @show(show).length
+  part = asked else Span { first: 0, last: length - 1 }
+  if part.last >= length { fail Rejection.outside }
+  part
+}
+
+pub fn State.levels_of(self, show: Name) -> Levels { @levels.get(show) else Levels() }
 
 pub fn State.shot(self, id: ShotId) -> Shot {
   @shots.get(id) else panic("a frame or a run never outlives its shot")

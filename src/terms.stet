@@ -14,6 +14,12 @@ pub type View = Int where 0 <= it < max_views
 // An artist's version number for a scene. A higher one is newer.
 pub type Revision = Int where it >= 1
 
+// Frames of a higher level go out first.
+pub type Level = Int where 0 <= it <= top_level
+
+pub const top_level = 9
+pub const usual_level = 5
+
 // Shots are numbered from 1, in the order in which they were submitted.
 pub type ShotId = distinct Int
 
