@@ -1,4 +1,4 @@
-// Chooses which shot a machine works on, among those with frames waiting in the coarsest pass.
+// Chooses which shot a machine works on, among those with frames waiting in the earliest turn.
 must not panic
 
 import ./terms { Name, ShotId }

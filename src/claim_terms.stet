@@ -35,8 +35,18 @@ pub spec fn State.may_give(self, machine: Str, key: FrameKey) -> Bool {
   @frames.row(key) is some(frame) and frame.is_waiting() and not frame.bars(machine)
 }
 
-pub spec fn State.may_give_in(self, pass: Pass, machine: Str, key: FrameKey) -> Bool {
-  @may_give(machine, key) and passes.pass_of(key.1) == pass
+pub spec fn State.may_give_in(self, turn: Turn, machine: Str, key: FrameKey) -> Bool {
+  @may_give(machine, key) and @turn_of(key) == turn
+}
+
+pub spec fn State.level_of(self, key: FrameKey) -> Level { @frames.row(key)?.level else 0 }
+
+pub spec fn State.turn_of(self, key: FrameKey) -> Turn { passes.turn_of(@level_of(key), key.1) }
+
+// Whether the frame has a higher level than the other, or the same level and a wider spacing.
+spec fn State.outranks(self, key: FrameKey, other: FrameKey) -> Bool {
+  @level_of(key) > @level_of(other)
+    or (@level_of(key) == @level_of(other) and passes.pass_of(key.1) < passes.pass_of(other.1))
 }
 
 pub spec fn State.has_failure(self, key: FrameKey) -> Bool {
@@ -50,14 +60,14 @@ pub spec fn State.lacks(self, key: FrameKey, view: View) -> Bool {
 // ## Changes
 
 // Whether each frame that has gone to a run since `before` could be given to its machine, and no
-// frame that could still be given to that machine is more widely spaced.
+// frame that could still be given to that machine outranks it.
 pub spec fn State.hands_out_in_order(self, before: State) -> Bool {
   every key: FrameKey {
     if @frames.row(key)?.run is some(id) and before.frames.row(key)?.run != id {
       any machine: Text {
-        @is_out_with(machine, key) and before.may_give(machine, key) and every other: FrameKey {
-          not @may_give(machine, other) or passes.pass_of(key.1) <= passes.pass_of(other.1)
-        }
+        @is_out_with(machine, key)
+          and before.may_give(machine, key)
+          and every other: FrameKey { not @may_give(machine, other) or not @outranks(other, key) }
       }
     }
   }

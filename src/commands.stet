@@ -109,7 +109,7 @@ pub fn run_for_machine(
     }
   }
 
-  // No machine is handed a frame while a more widely spaced one waits that it may be given.
+  // No machine is handed a frame while one that outranks it waits, and may be given to it.
   claim state.hands_out_in_order(old state)
 
   // A machine that asks for a frame gets one, unless there's a reason for it to wait.

@@ -566,3 +566,71 @@ test "a level needs a part that its show has, and a show holds 1,000 ranges" {
   listed = farm.artist("PRIORITIES a")
   expect listed.starts_with("OK 1000\n0 0 9\n") and listed.ends_with("\n1998 2000 9")
 }
+
+test "the highest level goes first, in any show" {
+  var farm = farm_with_urgent_part()
+  expect ["m1", "m2", "m3", "m4"].map(machine => farm.send(machine, "NEXT x"))
+    == ["RUN 1 b s y 1 4:0,1", "RUN 2 b s y 1 3:0,1", "RUN 3 b s y 1 5:0,1", "RUN 4 a s x 1 0:0"]
+}
+
+fn farm_with_urgent_part() -> Farm {
+  farm_after([
+    "SHOW a 8 1", "SHOT a s 0 7 x 1", "SHOW b 8 2", "SHOT b s 0 7 y 1", "PRIORITY b 9 3 5",
+  ])
+}
+
+test "a level belongs to its frame numbers, outlasts edits and shots, and goes with its show" {
+  var farm = farm_after(["SHOW a 10 1", "PRIORITY a 0", "SHOT a s 0 3 x 1"])
+  expect farm.send("m1", "NEXT") == "WAIT 5"
+  expect farm.artist("EDIT a s 0 3 2") == "OK 4"
+  expect farm.artist("FRAME a 0") == "OK s 2 paused 0"
+
+  for line in ["DROP a s", "PRIORITY a 5 2 8"] { expect farm.artist(line) == "OK" }
+  expect farm.artist("PRIORITIES a") == "OK 2\n0 1 0\n9 9 0"
+
+  for line in ["DROP a", "SHOW a 10 1"] { expect farm.artist(line) == "OK" }
+  expect farm.artist("PRIORITIES a") == "OK 0"
+}
+
+test "a run has one level, and passes over frames of others" {
+  var farm =
+    farm_after(["SHOW a 16 1", "SHOT a s 0 15 x 1", "PRIORITY a 7 1 3", "PRIORITY a 7 9 9"])
+  expect farm.render("m1") == [2]
+  expect farm.send("m1", "NEXT x") == "RUN 2 a s x 1 1:0 3:0 9:0"
+  expect farm.send("m2", "NEXT") == "RUN 3 a s x 1 0:0"
+}
+
+test "a machine that can't be given the higher level gets the lower" {
+  var farm = farm_after(["SHOW a 2 1", "SHOT a s 0 1 x 1", "PRIORITY a 9 1 1"])
+  expect farm.repeat("m1", "NEXT", 5)
+    == ["RUN 1 a s x 1 1:0", "WAIT 5", "RUN 2 a s x 1 1:0", "WAIT 5", "RUN 3 a s x 1 0:0"]
+  expect farm.send("m2", "NEXT") == "RUN 4 a s x 1 1:0"
+}
+
+test "a machine waits for a held frame, and isn't given one of a lower level" {
+  var farm = farm_with_idle_machine()
+  for line in ["SHOW b 1 1", "PRIORITY b 4", "SHOT b s 0 0 sea 1"] {
+    expect farm.artist(line) == "OK"
+  }
+
+  expect farm.shot_for("cold", "NEXT sea") == "wait"
+  expect farm.artist("PRIORITY orion 0") == "OK"
+  expect farm.shot_for("cold", "NEXT sea") == "s"
+}
+
+test "pausing leaves a frame's run, its views and its failures" {
+  var farm = farm_after(["SHOW a 2 2", "SHOT a s 0 1 x 1"])
+  for machine in ["m1", "m2"] { _ = farm.repeat(machine, "NEXT", 4) }
+  _ = farm.repeat("m3", "NEXT", 3)
+  expect farm.artist("PRIORITY a 0") == "OK"
+  expect farm.artist("FRAME a 0") == "OK s 1 aside 0,1"
+  expect farm.send("m3", "DONE 6 1 0") == "OK 1"
+  expect farm.send("m3", "NEXT") == "WAIT 5"
+  expect farm.artist("FAILED a") == "OK 2\n0 s m1,m1,m2,m2,m3\n1 s m3"
+
+  expect farm.artist("RETRY a s") == "OK 2"
+  expect farm.artist("FRAME a 0") == "OK s 1 paused 0,1"
+  expect farm.send("m3", "NEXT") == "WAIT 5"
+  expect farm.artist("PRIORITY a 1 1 1") == "OK"
+  expect farm.send("m3", "NEXT") == "RUN 7 a s x 1 1:1"
+}

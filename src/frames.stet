@@ -2,7 +2,7 @@
 must not panic
 
 import server/store
-import ./terms { Revision, RunId, View, ViewCount }
+import ./terms { Level, Revision, RunId, View, ViewCount }
 
 // A machine isn't given a frame that it has failed this many times.
 const failures_to_bar = 2
@@ -16,16 +16,18 @@ pub type Frame {
   pub readonly run: RunId? = none,  // The run that has it, or that finished it.
   missing: u64,  // It has a bit for each view that hasn't been confirmed for this revision.
   pub readonly failures: List<Text> = [],  // The machine's name for each one, oldest first.
+  // A copy of the level that its show gives its number, since an index can only read the row.
+  pub readonly level: Level = terms.usual_level,
 } where missing < u64(1) << view_count
 
 pub Frame is store.Row, Equal
 
-pub fn Frame.new(revision: Revision, view_count: ViewCount) -> Frame {
+pub fn Frame.new(revision: Revision, view_count: ViewCount, level: Level) -> Frame {
   claim result.revision == revision and result.view_count == view_count and result.run is none
   claim every view in 0..terms.max_views { result.lacks(view) == (view < view_count) }
-  claim result.failures.is_empty()
+  claim result.failures.is_empty() and result.level == level
 
-  Frame { revision, view_count, missing: (u64(1) << view_count) - 1 }
+  Frame { revision, view_count, missing: (u64(1) << view_count) - 1, level }
 }
 
 // Whether the frame is at that revision, in no run, with no view confirmed and no failure.
@@ -60,7 +62,11 @@ pub fn Frame.is_set_aside(self) -> Bool {
   @failures.size >= failures_to_set_aside
 }
 
-pub fn Frame.is_waiting(self) -> Bool { @run is none and not @is_ready() and not @is_set_aside() }
+pub fn Frame.is_waiting(self) -> Bool { @needs_a_run() and @level > 0 }
+
+pub fn Frame.is_paused(self) -> Bool { @needs_a_run() and @level == 0 }
+
+fn Frame.needs_a_run(self) -> Bool { @run is none and not @is_ready() and not @is_set_aside() }
 
 pub spec fn Frame.failures_by(self, machine: Str) -> Int {
   @failures.count(name => name == machine)
@@ -128,6 +134,8 @@ pub fn Frame.add_failure(edit self, machine: Str) { @failures.push(machine) }
 
 pub fn Frame.clear_failures(edit self) { @failures = [] }
 
+pub fn Frame.set_level(edit self, level: Level) { @level = level }
+
 // Records a view that a run rendered at a revision, and returns whether it counts.
 pub fn Frame.confirm(edit self, run: RunId, revision: Revision, view: View) -> Bool {
   // A view counts exactly when it's of the current revision, and from the run that has the frame.
@@ -137,6 +145,7 @@ pub fn Frame.confirm(edit self, run: RunId, revision: Revision, view: View) -> B
   }
 
   claim @run == old @run and @revision == old @revision and @view_count == old @view_count
+  claim @level == old @level
 
   // Only a view that's newly confirmed clears the failures.
   claim if result and (old self).lacks(view) {
@@ -158,7 +167,7 @@ pub fn Frame.revise(edit self, revision: Revision) {
   // No view of the old revision is kept, and the run that was rendering it loses the frame.
   claim @revision == revision and @view_count == old @view_count and @run is none
   claim every view in 0..terms.max_views { @lacks(view) == (view < @view_count) }
-  claim @failures.is_empty()
+  claim @failures.is_empty() and @level == old @level
 
-  self = Frame(revision, @view_count)
+  self = Frame(revision, @view_count, @level)
 }

@@ -564,3 +564,56 @@ test "whatever fails, a failure is saved with the end of its run, and counts onc
     expect call("ann", "FAILED orion") == "OK 1\n2 a m0"
   })
 }
+
+// ## Levels
+
+test "a paused frame's run carries on, and levels survive a restart" {
+  with_server(() => {
+    for line in [
+      "SHOW a 8 1", "SHOT a s 0 7 x 1", "SHOW b 8 2", "SHOT b s 0 7 y 1", "PRIORITY b 9 3 5",
+    ] {
+      expect call("ann", line) == "OK"
+    }
+
+    for machine in ["m1", "m2", "m3", "m0"] { _ = call(machine, "NEXT x") }
+    expect call("ann", "PRIORITY b 0 4 7") == "OK"
+    expect call("m1", "DONE 1 4 0") == "OK 1"
+    expect call("ann", "FRAME b 4") == "OK s 1 rendering 1"
+    expect call("m1", "LEAVE") == "OK"
+    expect call("ann", "FRAME b 4") == "OK s 1 paused 1"
+
+    power_loss()
+    start([])
+    expect call(each("ann", "m1"), "PRIORITIES b") == "OK 2\n3 3 9\n4 7 0"
+    expect call("ann", "PRIORITY b 9 4 4") == "OK"
+    expect call("ann", "PRIORITIES b") == "OK 2\n3 4 9\n5 7 0"
+    expect call("m1", "NEXT") == "RUN 5 b s y 1 4:1"
+  })
+}
+
+test "a pause that races a NEXT leaves the frame with that machine, or else paused" {
+  with_shot(1, 1, () => {
+    (given, paused) = simulate(only: [], () => {
+      tasks.all(() => call("m0", "NEXT"), () => call("ann", "PRIORITY orion 0"))
+    })
+
+    expect paused == "OK"
+    expect (given, call("ann", "FRAME orion 0")) is (
+      "RUN 1 orion a sky 1 0:0",
+      "OK a 1 rendering 0",
+    ) | ("WAIT 5", "OK a 1 paused 0")
+  })
+}
+
+test "whatever fails, a level is saved for both the show and its frames, or for neither" {
+  with_work_begun(() => {
+    reply = simulate(() => call("ann", "PRIORITY orion 0"))
+    if reply == "" { wait(10s) }
+    power_loss()
+    start([])
+
+    after = (call("ann", "PRIORITIES orion"), call("ann", "FRAME orion 1"))
+    expect after == ("OK 1\n0 2 0", "OK a 1 paused 0,1")
+      or (after == ("OK 0", "OK a 1 waiting 0,1") and reply is "" | "ERR down")
+  })
+}

@@ -112,6 +112,10 @@ fn Model.frame(edit self, shot: ModelShot, number: Int) -> edit ModelFrame {
   @frames[at else panic("the shot has that frame")]
 }
 
+fn Model.level_of(self, frame: ModelFrame) -> Int {
+  (@shows.get(frame.shot.show) else panic("a shot has a show")).levels[frame.number]
+}
+
 fn Model.find_shot(self, show: ShowName, name: ShotName) -> ModelShot? {
   @shots.first_where(shot => shot.show == show and shot.name == name)
 }
@@ -143,7 +147,8 @@ fn Model.give_up(edit self, machine: Machine) {
 
 // Returns the frames that a machine's next run may have, in the order in which it gets them.
 fn Model.on_offer(self, asker: Machine, loaded: Scene) -> List<ModelFrame> {
-  waiting = @unfinished(none).filter(frame => frame.may_go_to(asker))
+  open = @unfinished(none).filter(frame => frame.may_go_to(asker) and @level_of(frame) != 0)
+  waiting = open.filter(frame => open.all(other => @level_of(other) <= @level_of(frame)))
   widest = waiting.filter(frame => waiting.all(other => other.spacing() <= frame.spacing()))
   warm = widest.filter(frame => frame.shot.scene == loaded)
   allowed = if warm.is_empty() {
@@ -436,7 +441,7 @@ fn Model.frame_reply(self, show: ShowName, number: Int) -> Text {
   stage = if frame.failures.size == 5 {
     "aside"
   } else if frame.holder is none {
-    "waiting"
+    if @level_of(frame) == 0 { "paused" } else { "waiting" }
   } else {
     "rendering"
   }
@@ -588,7 +593,7 @@ type HeadStart = Int where 0 <= it <= 12  // Runs grow longer once the first few
 type Steps = List<Step> where it.size <= 60
 
 // It also checks that each machine can finish all that it may be given, and that together they
-// leave only what's set aside.
+// leave only what's set aside, once the paused frames have been given a level.
 fn check_against_model(head_start: HeadStart, steps: [Step]) {
   var model = model_with_two_shows()
   for _ in 0..head_start {
@@ -602,6 +607,10 @@ fn check_against_model(head_start: HeadStart, steps: [Step]) {
   }
 
   for machine in Machine.all { model.take_step(:lose(machine)) }
+  for frame in model.frames.filter(frame => model.level_of(frame) == 0) {
+    model.take_step(:set_level(frame.shot.show, :low, frame.number, frame.number))
+  }
+
   for machine in Machine.all {
     for _ in model.unfinished(none) {
       model.next(machine, :sky)

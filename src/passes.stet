@@ -3,7 +3,7 @@
 // once a pass is done, so is every frame whose number is a multiple of its spacing.
 must not panic
 
-import ./terms { FrameNumber }
+import ./terms { FrameNumber, Level, top_level }
 
 pub const last_pass = 20
 
@@ -19,6 +19,13 @@ pub fn pass_of(number: FrameNumber) -> Pass {
   claim every pass in 0..=last_pass { (result <= pass) == (number % spacing_of(pass) == 0) }
 
   if number == 0 { 0 } else { last_pass - number.trailing_zeros() }
+}
+
+// Frames take turns by level, highest first, and then by pass. A lower Turn comes first.
+pub type Turn = Int where 0 <= it < (top_level + 1) * (last_pass + 1)
+
+pub fn turn_of(level: Level, number: FrameNumber) -> Turn {
+  (top_level - level) * (last_pass + 1) + pass_of(number)
 }
 
 test pass_of {

@@ -150,6 +150,8 @@ fn frame_text(shot: Name, frame: Frame) -> Text {
     "aside"
   } else if frame.is_waiting() {
     "waiting"
+  } else if frame.is_paused() {
+    "paused"
   } else {
     "rendering"
   }

@@ -1,7 +1,7 @@
 // Hands frames out to machines, and takes their views in. A machine has at most one run.
 import ./affinity { Offer }
 import ./pace { Stopwatch }
-import ./passes { Pass }
+import ./passes { Turn }
 import ./rejection { Rejection }
 import ./state { FrameKey, Run, State }
 import ./terms { FrameNumber, Name, RunId, ShotId, View }
@@ -26,7 +26,7 @@ pub fn start_next(edit state: State, machine: Str, loaded: Name?, now: Monotonic
   // Give the others a chance at a frame that it has failed, before it tries again.
   if give_up(edit state, machine) { return none }
 
-  (pass, shot_id) = choose_work(state, machine, loaded, now) else {
+  (turn, shot_id) = choose_work(state, machine, loaded, now) else {
     state.machine(machine).idle_with = loaded
     return none
   }
@@ -35,7 +35,7 @@ pub fn start_next(edit state: State, machine: Str, loaded: Name?, now: Monotonic
   last_run = state.machine(machine).stopwatch
   length = pace.run_length(last_run, shot.scene, state.show(shot.show).view_count)
   state.machine(machine).stopwatch = Stopwatch { scene: shot.scene, started: now }
-  assign(edit state, machine, shot_id, state.waiting_frames(machine, pass, shot_id, length))
+  assign(edit state, machine, shot_id, state.waiting_frames(machine, turn, shot_id, length))
 }
 
 // A NEXT gives up a run that has an unfinished frame, and otherwise changes no frame's failures.
@@ -70,23 +70,23 @@ spec fn is_idle_with(state: State, machine: Str, scene: Name, now: MonotonicTime
   state.machines.row(machine) is some(idle) and idle.idle_with == scene and now - idle.heard < 10s
 }
 
-fn choose_work(state: State, machine: Str, loaded: Name?, now: MonotonicTime) -> (Pass, ShotId)? {
-  claim if result is some((pass, shot)) {
-    (any number: FrameNumber { state.may_give_in(pass, machine, (shot, number)) })
+fn choose_work(state: State, machine: Str, loaded: Name?, now: MonotonicTime) -> (Turn, ShotId)? {
+  claim if result is some((turn, shot)) {
+    (any number: FrameNumber { state.may_give_in(turn, machine, (shot, number)) })
       and every key: FrameKey {
-        not state.may_give(machine, key) or pass <= passes.pass_of(key.1)
+        not state.may_give(machine, key) or turn <= state.turn_of(key)
       }
   }
 
   claim if result is none and state.is_valid() { has_no_work(state, machine, now) }
 
-  pass = try state.coarsest_waiting_pass(machine)
+  turn = try state.earliest_waiting_turn(machine)
 
   var rendering = Map<Name, Int>()
   for row in state.runs.all() { rendering.increment(state.shot(row.value().shot).scene) }
 
   idle = idle_machines(state, now)
-  offers = state.waiting_shots(machine, pass).map(first => {
+  offers = state.waiting_shots(machine, turn).map(first => {
     scene = state.shot(first.0).scene
     Offer {
       shot: first.0,
@@ -97,7 +97,7 @@ fn choose_work(state: State, machine: Str, loaded: Name?, now: MonotonicTime) ->
     }
   })
 
-  (pass, offers[try affinity.choose(offers, loaded)].shot)
+  (turn, offers[try affinity.choose(offers, loaded)].shot)
 }
 
 // Returns the names of the idle machines, by the scene that they have loaded.

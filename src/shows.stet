@@ -1,9 +1,10 @@
 // What artists do to the queue. Each function edits a draft of the State, which is discarded if it
 // fails.
 import ./frames { Frame }
+import ./levels { Levels }
 import ./rejection { Rejection }
 import ./state { FrameKey, Shot, Show, State }
-import ./terms { Level, Name, Revision, ShotId, Span }
+import ./terms { Level, Name, Revision, ShotId, Span, ViewCount }
 
 const max_shows = 1_000
 const max_shots = 10_000
@@ -46,20 +47,30 @@ pub fn add_shot(edit state: State, shot: Shot, revision: Revision) {
   id = state.next_shot
   state.next_shot = ShotId(Int(id) + 1)
   state.shots.insert(id, shot)
-  add_frames(edit state, id, shot.span, Frame(revision, show.view_count))
+  add_frames(edit state, id, shot.span, revision, show.view_count, state.levels_of(shot.show))
 }
 
-fn add_frames(edit state: State, shot: ShotId, span: Span, frame: Frame) {
+fn add_frames(
+  edit state: State,
+  shot: ShotId,
+  span: Span,
+  revision: Revision,
+  view_count: ViewCount,
+  levels: Levels,
+) {
   // It fills the span, and replaces nothing.
   claim every key: FrameKey {
     if key.0 == shot and span.first <= key.1 <= span.last {
-      (old state).frames.row(key) is none and state.frames.row(key) == frame
+      (old state).frames.row(key) is none
+        and state.frames.row(key) == Frame(revision, view_count, levels.at(key.1))
     } else {
       state.frames.row(key) == (old state).frames.row(key)
     }
   }
 
-  for number in span.first..span.last + 1 { state.frames.insert((shot, number), frame) }
+  for number in span.first..span.last + 1 {
+    state.frames.insert((shot, number), Frame(revision, view_count, levels.at(number)))
+  }
 }
 
 // Moves a range of a shot's frames to a revision, and returns how many that requeued. Frames that
@@ -201,6 +212,18 @@ pub fn set_level(edit state: State, show: Name, level: Level, asked: Span?) {
   levels = state.levels_of(show).with_level(part, level)
   if levels.ranges.size > max_ranges { fail Rejection.full }
   state.levels.put(show, levels)
+  for (id, shot) in state.shots_of(show) {
+    if shot.span.overlap(part) is some(span) { set_frame_levels(edit state, id, span, level) }
+  }
+}
+
+fn set_frame_levels(edit state: State, shot: ShotId, span: Span, level: Level) {
+  for number in span.first..span.last + 1 {
+    var frame = state.frame((shot, number))
+    if frame.level == level { continue }
+    frame.set_level(level)
+    state.frames.put((shot, number), frame)
+  }
 }
 
 // Removes a shot, with its frames and the runs that are rendering it.

@@ -6,9 +6,11 @@ import server/store
 import ./frames { Frame, Lane }
 import ./levels { Levels }
 import ./pace { Stopwatch }
-import ./passes { Pass }
+import ./passes { Turn }
 import ./rejection { Rejection }
-import ./terms { FrameNumber, Name, Revision, RunId, ShotId, ShowLength, Span, View, ViewCount }
+import ./terms {
+  FrameNumber, Level, Name, Revision, RunId, ShotId, ShowLength, Span, View, ViewCount,
+}
 
 pub data Show { length: ShowLength, view_count: ViewCount }
 
@@ -27,10 +29,10 @@ pub ShotIndexes is store.Indexes<ShotId, Shot> {
 // A frame's number counts from the start of its show, and not of its shot.
 pub type FrameKey = (ShotId, FrameNumber)
 
-// Where a frame waits, which is its Lane, its pass and its shot.
-pub type Place = (Bool, Text, Text, Pass, ShotId)
+// Where a frame waits, which is its Lane, its turn and its shot.
+pub type Place = (Bool, Text, Text, Turn, ShotId)
 
-fn place(lane: Lane, pass: Pass, shot: ShotId) -> Place { (lane.0, lane.1, lane.2, pass, shot) }
+fn place(lane: Lane, turn: Turn, shot: ShotId) -> Place { (lane.0, lane.1, lane.2, turn, shot) }
 
 // `waiting` is the queue. It's worked out from the rows, so no change can leave a frame out of it.
 pub data FrameIndexes {
@@ -44,7 +46,7 @@ pub FrameIndexes is store.Indexes<FrameKey, Frame> {
   fn add_keys(edit self, key: FrameKey, frame: Frame) {
     if frame.is_waiting() {
       (has_bars, first, last) = frame.lane()
-      @waiting.add((has_bars, first, last, passes.pass_of(key.1), key.0))
+      @waiting.add((has_bars, first, last, passes.turn_of(frame.level, key.1), key.0))
       if has_bars { @barring.add((first, last)) }
     }
 
@@ -52,7 +54,7 @@ pub FrameIndexes is store.Indexes<FrameKey, Frame> {
   }
 }
 
-// The frames that a machine was given. They're all of one shot, one pass and one revision.
+// The frames that a machine was given. They were all of one shot, one turn and one revision.
 pub data Run { id: RunId, shot: ShotId, revision: Revision, frames: List<FrameNumber> }
 
 // Whether this is the run that the frame is marked with, and it was given that frame.
@@ -324,28 +326,28 @@ fn State.lane_after(self, lane: Lane) -> Lane? {
   @frame(try found).lane()
 }
 
-// Returns the coarsest pass that has a frame waiting for the machine.
-pub fn State.coarsest_waiting_pass(self, machine: Str) -> Pass? {
-  // No such frame is overlooked, or is more widely spaced than that pass.
+// Returns the earliest turn that has a frame waiting for the machine.
+pub fn State.earliest_waiting_turn(self, machine: Str) -> Turn? {
+  // No such frame is overlooked, or has an earlier turn than that.
   claim every key: FrameKey {
-    if @may_give(machine, key) { result is some(pass) and pass <= passes.pass_of(key.1) }
+    if @may_give(machine, key) { result is some(turn) and turn <= @turn_of(key) }
   }
 
   // A frame is waiting in it.
-  claim if result is some(pass) {
-    any key: FrameKey { @may_give_in(pass, machine, key) }
+  claim if result is some(turn) {
+    any key: FrameKey { @may_give_in(turn, machine, key) }
   }
 
-  @lanes_for(machine).filter_map(lane => @coarsest_pass_in(lane)).min()
+  @lanes_for(machine).filter_map(lane => @earliest_turn_in(lane)).min()
 }
 
-fn State.coarsest_pass_in(self, lane: Lane) -> Pass? {
+fn State.earliest_turn_in(self, lane: Lane) -> Turn? {
   claim every key: FrameKey {
-    if @is_in_lane(lane, key) { result is some(pass) and pass <= passes.pass_of(key.1) }
+    if @is_in_lane(lane, key) { result is some(turn) and turn <= @turn_of(key) }
   }
 
-  claim if result is some(pass) {
-    any key: FrameKey { @is_in_lane(lane, key) and passes.pass_of(key.1) == pass }
+  claim if result is some(turn) {
+    any key: FrameKey { @is_in_lane(lane, key) and @turn_of(key) == turn }
   }
 
   prefix: store.Prefix<Place> = lane
@@ -355,31 +357,30 @@ fn State.coarsest_pass_in(self, lane: Lane) -> Pass? {
   found = queued.limit(1).keys().first()
   prove if found is some(first) { @is_in_lane(lane, first) }
   prove every key: FrameKey {
-    if @is_in_lane(lane, key) {
-      found is some(first) and passes.pass_of(first.1) <= passes.pass_of(key.1)
-    }
+    if @is_in_lane(lane, key) { found is some(first) and @turn_of(first) <= @turn_of(key) }
   } by {
-    prove @frames.rows_with(it => it.waiting, place(lane, passes.pass_of(key.1), key.0)).get(key)
+    prove @frames.rows_with(it => it.waiting, place(lane, @turn_of(key), key.0)).get(key)
       is not none
     prove in_range.get(key) is not none
   }
 
-  passes.pass_of((try found).1)
+  first = try found
+  passes.turn_of(@frame(first).level, first.1)
 }
 
-// Returns each shot's first frame that's waiting for the machine in a pass, oldest shot first.
-pub fn State.waiting_shots(self, machine: Str, pass: Pass) -> List<FrameKey> {
+// Returns each shot's first frame that's waiting for the machine in a turn, oldest shot first.
+pub fn State.waiting_shots(self, machine: Str, turn: Turn) -> List<FrameKey> {
   claim every key: FrameKey {
-    if @may_give_in(pass, machine, key) and Int(key.0) > 0 {
+    if @may_give_in(turn, machine, key) and Int(key.0) > 0 {
       any first in result { first.0 == key.0 }
     }
   }
 
-  claim every first in result { @may_give_in(pass, machine, first) }
+  claim every first in result { @may_give_in(turn, machine, first) }
 
-  found = @lanes_for(machine).flat_map(lane => @waiting_shots_in(lane, pass))
+  found = @lanes_for(machine).flat_map(lane => @waiting_shots_in(lane, turn))
   prove every key: FrameKey {
-    if @may_give_in(pass, machine, key) and Int(key.0) > 0 {
+    if @may_give_in(turn, machine, key) and Int(key.0) > 0 {
       any first in found { first.0 == key.0 }
     }
   }
@@ -389,90 +390,90 @@ pub fn State.waiting_shots(self, machine: Str, pass: Pass) -> List<FrameKey> {
   firsts
 }
 
-fn State.waiting_shots_in(self, lane: Lane, pass: Pass) -> List<FrameKey> {
+fn State.waiting_shots_in(self, lane: Lane, turn: Turn) -> List<FrameKey> {
   claim every key: FrameKey {
-    if @is_in_lane(lane, key) and passes.pass_of(key.1) == pass and Int(key.0) > 0 {
+    if @is_in_lane(lane, key) and @turn_of(key) == turn and Int(key.0) > 0 {
       any first in result { first.0 == key.0 }
     }
   }
 
-  claim every first in result { @is_in_lane(lane, first) and passes.pass_of(first.1) == pass }
+  claim every first in result { @is_in_lane(lane, first) and @turn_of(first) == turn }
 
   var firsts = List<FrameKey>(), next = 1
   loop {
     invariant every key: FrameKey {
-      if @is_in_lane(lane, key) and passes.pass_of(key.1) == pass and 0 < Int(key.0) < next {
+      if @is_in_lane(lane, key) and @turn_of(key) == turn and 0 < Int(key.0) < next {
         any found in firsts { found.0 == key.0 }
       }
     }
 
-    first = @first_waiting(lane, pass, ShotId(next)) else return firsts
+    first = @first_waiting(lane, turn, ShotId(next)) else return firsts
     firsts.push(first)
     next = Int(first.0) + 1  // This skips the rest of its frames.
   }
 }
 
-fn State.first_waiting(self, lane: Lane, pass: Pass, lowest: ShotId) -> FrameKey? {
-  claim if result is some(first) { @is_in_lane(lane, first) and passes.pass_of(first.1) == pass }
+fn State.first_waiting(self, lane: Lane, turn: Turn, lowest: ShotId) -> FrameKey? {
+  claim if result is some(first) { @is_in_lane(lane, first) and @turn_of(first) == turn }
   claim every key: FrameKey {
-    if @is_in_lane(lane, key) and passes.pass_of(key.1) == pass and Int(key.0) >= Int(lowest) {
+    if @is_in_lane(lane, key) and @turn_of(key) == turn and Int(key.0) >= Int(lowest) {
       result is some(first) and Int(first.0) <= Int(key.0)
     }
   }
 
-  start: store.Prefix<Place> = place(lane, pass, lowest)
-  prefix: store.Prefix<Place> = (lane.0, lane.1, lane.2, pass)
-  prove every at: Place { prefix.covers(at) == (at == place(lane, pass, at.4)) }
+  start: store.Prefix<Place> = place(lane, turn, lowest)
+  prefix: store.Prefix<Place> = (lane.0, lane.1, lane.2, turn)
+  prove every at: Place { prefix.covers(at) == (at == place(lane, turn, at.4)) }
   rest = @frames.all_by(it => it.waiting).under(prefix).from(start)
   spec in_range = rest.plan.rows
   found = rest.limit(1).keys().first()
   prove if found is some(first) { @is_waiting(first) }
   prove if found is some(first) { @is_in_lane(lane, first) }
-  prove if found is some(first) { passes.pass_of(first.1) == pass }
+  prove if found is some(first) { @turn_of(first) == turn }
   prove every key: FrameKey {
-    if @is_in_lane(lane, key) and passes.pass_of(key.1) == pass and Int(key.0) >= Int(lowest) {
+    if @is_in_lane(lane, key) and @turn_of(key) == turn and Int(key.0) >= Int(lowest) {
       found is some(first) and Int(first.0) <= Int(key.0)
     }
   } by {
-    prove not start.follows(place(lane, pass, key.0))
-    prove @frames.rows_with(it => it.waiting, place(lane, pass, key.0)).get(key) is not none
+    prove not start.follows(place(lane, turn, key.0))
+    prove @frames.rows_with(it => it.waiting, place(lane, turn, key.0)).get(key) is not none
     prove in_range.get(key) is not none
     prove found is not none
-    prove if found is some(first) { place(lane, pass, first.0) <= place(lane, pass, key.0) }
+    prove if found is some(first) { place(lane, turn, first.0) <= place(lane, turn, key.0) }
   }
 
   found
 }
 
-// Returns the first of a shot's frames that are waiting for the machine in a pass, up to any change
+// Returns the first of a shot's frames that are waiting for the machine in a turn, up to any change
 // of revision.
 pub fn State.waiting_frames(
   self,
   machine: Str,
-  pass: Pass,
+  turn: Turn,
   shot: ShotId,
   limit: Size,
 ) -> List<FrameNumber> {
   claim every number in result {
-    @may_give_in(pass, machine, (shot, number))
+    @may_give_in(turn, machine, (shot, number))
       and @frames.row((shot, number))?.revision == @frames.row((shot, result[0]))?.revision
   }
 
-  found = @lanes_for(machine).flat_map(lane => @frames_at(lane, pass, shot, limit))
-  prove every number in found { @may_give_in(pass, machine, (shot, number)) }
+  found = @lanes_for(machine).flat_map(lane => @frames_at(lane, turn, shot, limit))
+  prove every number in found { @may_give_in(turn, machine, (shot, number)) }
   numbers = found.sorted().first_items(limit)
   revisions = numbers.map(number => @frame((shot, number)).revision)
   numbers[..revisions.find_where(revision => revision != revisions[0]) else numbers.size]
 }
 
-fn State.frames_at(self, lane: Lane, pass: Pass, shot: ShotId, limit: Size) -> List<FrameNumber> {
+fn State.frames_at(self, lane: Lane, turn: Turn, shot: ShotId, limit: Size) -> List<FrameNumber> {
   claim every number in result {
-    @is_in_lane(lane, (shot, number)) and passes.pass_of(number) == pass
+    @is_in_lane(lane, (shot, number)) and @turn_of((shot, number)) == turn
   }
 
-  keys = @frames.all_with_key(it => it.waiting, place(lane, pass, shot)).limit(limit).keys()
+  keys = @frames.all_with_key(it => it.waiting, place(lane, turn, shot)).limit(limit).keys()
   prove every key in keys {
-    @is_in_lane(lane, key) and key.0 == shot and passes.pass_of(key.1) == pass
+    @is_in_lane(lane, key) and key.0 == shot and @turn_of(key) == turn
   }
 
   keys.map(key => key.1)

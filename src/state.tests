@@ -23,13 +23,13 @@ fn is_allowed(make_edit: fn(edit State)) -> Bool {
 }
 
 test "a frame starts again only at a newer revision" {
-  expect is_allowed(state => state.frames.put(key, Frame(6, 2)))
-  expect not is_allowed(state => state.frames.put(key, Frame(5, 2)))
-  expect not is_allowed(state => state.frames.put(key, Frame(4, 2)))
+  expect is_allowed(state => state.frames.put(key, Frame(6, 2, level: 5)))
+  expect not is_allowed(state => state.frames.put(key, Frame(5, 2, level: 5)))
+  expect not is_allowed(state => state.frames.put(key, Frame(4, 2, level: 5)))
 }
 
 test "a new revision can't arrive with a view" {
-  var frame = Frame(6, 2)
+  var frame = Frame(6, 2, level: 5)
   frame.assign(RunId(9))
   expect frame.confirm(RunId(9), 6, 0)
   frame.release(RunId(9))
@@ -69,7 +69,7 @@ test "a new run has to list every frame that's marked with it" {
 }
 
 test "a revised frame can't stay with its run" {
-  var frame = Frame(6, 2)
+  var frame = Frame(6, 2, level: 5)
   frame.assign(RunId(1))
   expect not is_allowed(state => state.frames.put(key, frame))
 }

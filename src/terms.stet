@@ -14,7 +14,7 @@ pub type View = Int where 0 <= it < max_views
 // An artist's version number for a scene. A higher one is newer.
 pub type Revision = Int where it >= 1
 
-// Frames of a higher level go out first.
+// Frames of a higher level go out first, and those at level 0 are paused.
 pub type Level = Int where 0 <= it <= top_level
 
 pub const top_level = 9
@@ -30,6 +30,11 @@ pub data Span { first: FrameNumber, last: FrameNumber } where first <= last
 
 pub fn Span.length(self) -> Size { @last - @first + 1 }
 pub fn Span.has(self, number: Int) -> Bool { @first <= number <= @last }
+
+pub fn Span.overlap(self, other: Span) -> Span? {
+  (first, last) = (max(@first, other.first), min(@last, other.last))
+  if first <= last { Span { first, last } } else { none }
+}
 
 // The name of a show, a shot or a scene. It has no slash and can't begin with a dot or a hyphen, so
 // a machine can safely use it in a path or a command.
