@@ -634,3 +634,49 @@ test "pausing leaves a frame's run, its views and its failures" {
   expect farm.artist("PRIORITY a 1 1 1") == "OK"
   expect farm.send("m3", "NEXT") == "RUN 7 a s x 1 1:1"
 }
+
+// ## The time to finish
+
+test "a part's work is all that has a turn no later than its own, in any show" {
+  var farm = farm_with_urgent_part()
+  for machine in ["m1", "m2", "m3", "m4"] { _ = farm.send(machine, "NEXT x") }
+  expect farm.artist("ETA b 3 5") == "OK 3 0 6 unknown"
+  expect farm.artist("ETA a 0 0") == "OK 1 0 9 unknown"
+  expect farm.artist("ETA a") == "OK 8 0 24 unknown"
+  expect farm.artist("ETA z") == "ERR missing"
+  expect farm.artist("ETA a 0 8") == "ERR outside"
+}
+
+test "the time comes from the views of the last 30 minutes, once there are ten" {
+  var farm = farm_after(["SHOW a 20 10", "SHOT a s 0 9 x 1"])
+  began = farm.now
+  _ = farm.send("m1", "NEXT")
+  for view in 0..9 {
+    farm.now += 10s
+    for _ in 0..2 { expect farm.send("m1", "DONE 1 0 {view}") == "OK 1" }  // A repeat isn't new.
+  }
+
+  farm.now = began + 95s
+  expect farm.artist("ETA a") == "OK 10 10 91 unknown"
+  farm.now = began + 100s
+  expect farm.send("m1", "DONE 1 0 9") == "OK 0"
+
+  farm.now = began + 110s
+  expect farm.artist("ETA a") == "OK 9 10 90 900"
+  expect farm.artist("ETA a 4 4") == "OK 1 0 20 200"
+  expect farm.artist("ETA a 0 0") == "OK 0 0 0 0"
+
+  for (second, time) in [(1_809, "16191"), (1_810, "unknown"), (1_815, "unknown")] {
+    farm.now = began + Duration.from_seconds(second)
+    expect farm.artist("ETA a") == "OK 9 10 90 {time}"
+  }
+}
+
+test "the time is rounded up, and views that are too old to count aren't kept" {
+  var farm = farm_after(["SHOW a 2 32", "SHOT a s 0 1 x 1"])
+  expect farm.render("m1", 100s) == [0]
+
+  // There are 18 views in the last 30 minutes, and the oldest came 1,700 seconds ago.
+  expect farm.artist("ETA a") == "OK 1 0 32 3023"
+  expect farm.state.views_by_second.size() == 18
+}

@@ -50,6 +50,8 @@ pub fn Frame.missing_views(self) -> List<View> {
   views
 }
 
+pub fn Frame.missing_count(self) -> Size { @missing.count_ones() }
+
 pub fn Frame.is_ready(self) -> Bool {
   claim result == every view in 0..terms.max_views { not @lacks(view) }
 
@@ -65,6 +67,9 @@ pub fn Frame.is_set_aside(self) -> Bool {
 pub fn Frame.is_waiting(self) -> Bool { @needs_a_run() and @level > 0 }
 
 pub fn Frame.is_paused(self) -> Bool { @needs_a_run() and @level == 0 }
+
+// Whether it's on its way to being ready, with no help from an artist.
+pub fn Frame.is_live(self) -> Bool { not @is_ready() and not @is_set_aside() and @level > 0 }
 
 fn Frame.needs_a_run(self) -> Bool { @run is none and not @is_ready() and not @is_set_aside() }
 

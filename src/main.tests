@@ -581,6 +581,7 @@ test "a paused frame's run carries on, and levels survive a restart" {
     expect call("ann", "FRAME b 4") == "OK s 1 rendering 1"
     expect call("m1", "LEAVE") == "OK"
     expect call("ann", "FRAME b 4") == "OK s 1 paused 1"
+    expect call("ann", "ETA b 4 7") == "OK 0 4 0 0"
 
     power_loss()
     start([])
@@ -615,5 +616,25 @@ test "whatever fails, a level is saved for both the show and its frames, or for 
     after = (call("ann", "PRIORITIES orion"), call("ann", "FRAME orion 1"))
     expect after == ("OK 1\n0 2 0", "OK a 1 paused 0,1")
       or (after == ("OK 0", "OK a 1 waiting 0,1") and reply is "" | "ERR down")
+  })
+}
+
+test "the time to finish counts every machine's views, and a restart forgets them" {
+  with_shot(3, 5, () => {
+    for machine in ["m0", "m1"] { _ = call(machine, "NEXT") }
+    simulate(only: [], () => {
+      _ = tasks.map([("m0", "1 0"), ("m1", "2 2")], ((machine, frame)) => {
+        for view in 0..5 {
+          expect call(machine, "DONE {frame} {view}").starts_with("OK")
+        }
+      })
+    })
+
+    // Ten views in ten minutes leave five minutes for five more. The calls take up to a second.
+    wait(10m)
+    expect call(each("ann", "m1"), "ETA orion") is "OK 1 0 5 300" | "OK 1 0 5 301"
+
+    go_through(:killed, 1s)
+    expect call("ann", "ETA orion") == "OK 1 0 5 unknown"
   })
 }

@@ -99,6 +99,7 @@ type Model {
   orders: Map<Machine, Order> = Map(),
   idle: Map<Machine, Scene> = Map(),
   timings: Map<Machine, Timing> = Map(),  // of the runs that were given since the last restart
+  confirmed: List<MonotonicTime> = [],    // when each view was, since then
 }
 
 fn up_to(end: Int) -> List<Int> { List.filled_by(end, number => number) }
@@ -248,6 +249,7 @@ fn Model.confirm(edit self, machine: Machine, order: Order, number: Int, view: I
   if counts and frame.sources[view] != order.revision {
     frame.sources[view] = order.revision
     frame.failures.clear()
+    @confirmed.push(@farm.now)
     if edit @timings.get(machine) is some(timing) { timing.confirmed.push(@farm.now) }
   }
 
@@ -396,15 +398,16 @@ fn Model.check_part(edit self, show: ShowName, part: [Int], shortest: Int, words
     @farm.artist("PREVIEW {show.name} {words}"),
     @farm.artist("STRETCHES {show.name} {shortest} {words}"),
     @farm.artist("FAILED {show.name} {words}"),
+    @farm.artist("ETA {show.name} {words}"),
   )
 
   length = @shows.get(show)?.length else {
-    expect replies == ("ERR missing", "ERR missing", "ERR missing")
+    expect replies == ("ERR missing", "ERR missing", "ERR missing", "ERR missing")
     return
   }
 
   if part.any(number => number >= length) {
-    expect replies == ("ERR outside", "ERR outside", "ERR outside")
+    expect replies == ("ERR outside", "ERR outside", "ERR outside", "ERR outside")
     return
   }
 
@@ -431,6 +434,32 @@ fn Model.check_part(edit self, show: ShowName, part: [Int], shortest: Int, words
   expect replies.2 == listing(failed.sorted_by(frame => frame.number).map(frame => {
     "{frame.number} {frame.shot.name.name} {frame.failures.map(each => each.name).join(",")}"
   }))
+
+  expect replies.3 == @eta_reply(show, part, ready.size)
+}
+
+fn Model.eta_reply(self, show: ShowName, part: [Int], ready: Int) -> Text {
+  all_live = @frames.filter(frame => {
+    not frame.is_ready() and frame.failures.size < 5 and @level_of(frame) != 0
+  })
+
+  live = all_live.filter(frame => frame.shot.show == show and part.has(frame.number))
+  work = all_live
+    .filter(frame => {
+      live.any(own => (@level_of(frame), frame.spacing()) >= (@level_of(own), own.spacing()))
+    })
+    .sum(frame => frame.missing().size)
+
+  ages = @confirmed.map(time => (@farm.now - time).seconds()).filter(age => age < 1_800)
+  seconds: Text = if work == 0 {
+    "0"
+  } else if ages.size < 10 {
+    "unknown"
+  } else {
+    "{(work * ages[0] + ages.size - 1) / ages.size}"
+  }
+
+  "OK {live.size} {part.size - ready - live.size} {work} {seconds}"
 }
 
 fn Model.frame_reply(self, show: ShowName, number: Int) -> Text {
@@ -571,8 +600,10 @@ fn Model.take_step(edit self, step: Step) {
     :wait_five_minutes => @wait(5m)
     :restart => {
       @farm.state.machines.clear()
+      @farm.state.views_by_second.clear()
       @idle.clear()
       @timings.clear()
+      @confirmed.clear()
       for _, edit order in @orders { order.timed_from = none }
     }
   }

@@ -15,6 +15,7 @@ pub type Query =
   | stretches(show: Name, shortest: ShowLength, part: Span?)
   | failed(show: Name, part: Span?)
   | priorities(show: Name)
+  | eta(show: Name, part: Span?)
 
 pub type ArtistCommand =
   | add_show(name: Name, show: Show)
@@ -76,6 +77,8 @@ pub fn parse(line: [u8]) -> Request {
     ["FAILED", show] => :query(:failed(parse_name(show), none))
     ["FAILED", show, first, last] => :query(:failed(parse_name(show), parse_span(first, last)))
     ["PRIORITIES", show] => :query(:priorities(parse_name(show)))
+    ["ETA", show] => :query(:eta(parse_name(show), none))
+    ["ETA", show, first, last] => :query(:eta(parse_name(show), parse_span(first, last)))
     [word, ..] if is_command(word) => fail Rejection.args
     else => fail Rejection.unknown
   }
@@ -84,7 +87,7 @@ pub fn parse(line: [u8]) -> Request {
 fn is_command(word: Str) -> Bool {
   word is "SHOW" | "SHOT" | "EDIT" | "DROP" | "RECALL" | "NEXT" | "DONE" | "BEAT" | "LEAVE" | "RUNS"
     | "SHOWS" | "SHOTS" | "FRAME" | "PREVIEW" | "STRETCHES" | "FAILED" | "RETRY" | "PRIORITY"
-    | "PRIORITIES"
+    | "PRIORITIES" | "ETA"
 }
 
 fn parse_name(word: Str) -> Name { Name.of(word) else fail Rejection.bad }

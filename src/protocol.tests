@@ -30,6 +30,8 @@ test "a malformed request is told why" {
     ("PRIORITY orion -1", :bad),
     ("PRIORITY orion 9 9 8", :bad),
     ("PRIORITIES orion 0 9", :args),
+    ("ETA orion 0", :args),
+    ("ETA orion 9 8", :bad),
   ] {
     expect rejection_of(line) == reason
   }

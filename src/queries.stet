@@ -1,6 +1,7 @@
 // Answers the requests that only read.
 part report_rules
 
+import ./eta { Estimate }
 import ./frames { Frame }
 import ./levels { Levels }
 import ./passes { Pass }
@@ -13,7 +14,7 @@ import ./terms { FrameNumber, Name, ShotId, Span }
 
 const max_lines = 1_000  // in a reply to STRETCHES or FAILED
 
-pub fn answer(state: State, query: Query) -> Text {
+pub fn answer(state: State, query: Query, now: MonotonicTime) -> Text {
   // A report on a part that the show has is never refused, and is true of that show's own frames.
   claim if query is :preview(show, asked) {
     if part_meant(state, show, asked) is some(part) {
@@ -72,6 +73,7 @@ pub fn answer(state: State, query: Query) -> Text {
       stretches_text(find_stretches(state, show, shortest, state.part_of(show, part)))
     :failed(show, part) => failed_text(find_failed(state, show, state.part_of(show, part)))
     :priorities(show) => list_priorities(state, show)
+    :eta(show, part) => eta_text(eta.estimate(state, show, state.part_of(show, part), now))
   }
 }
 
@@ -255,6 +257,11 @@ fn list_priorities(state: State, show: Name) -> Text {
 
 fn priorities_text(levels: Levels) -> Text {
   listing(levels.ranges.map(range => "{range.span.first} {range.span.last} {range.level}"))
+}
+
+fn eta_text(estimate: Estimate) -> Text {
+  seconds = estimate.seconds.map(known => "{known}") else "unknown"
+  "OK {estimate.live} {estimate.stuck} {estimate.work} {seconds}"
 }
 
 // Says, by number, whether each frame in the part is ready. One that no shot has isn't.

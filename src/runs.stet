@@ -1,5 +1,6 @@
 // Hands frames out to machines, and takes their views in. A machine has at most one run.
 import ./affinity { Offer }
+import ./eta
 import ./pace { Stopwatch }
 import ./passes { Turn }
 import ./rejection { Rejection }
@@ -297,8 +298,9 @@ pub fn confirm(
   is_new = frame.lacks(view)
   if not frame.confirm(run.id, run.revision, view) { return false }
   state.frames.put((run.shot, number), frame)
-  if is_new and edit state.machine(machine).stopwatch is some(stopwatch) {
-    stopwatch.count_view(now)
+  if is_new {
+    if edit state.machine(machine).stopwatch is some(stopwatch) { stopwatch.count_view(now) }
+    eta.count_view(edit state, now)
   }
 
   true

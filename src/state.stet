@@ -76,6 +76,8 @@ pub data State {
   frames: store.Table<FrameKey, Frame, store.InMemory, FrameIndexes> = store.Table(),
   runs: store.Table<Text, Run> = store.Table(),  // by the name of the machine
   machines: store.Table<Text, Machine, store.Unsaved> = store.Table(),
+  // How many views were newly confirmed in each recent second. eta.stet keeps it.
+  views_by_second: store.Table<Int, Size, store.Unsaved> = store.Table(),
   next_shot: ShotId = ShotId(1),
   next_run: RunId = RunId(1),
 }

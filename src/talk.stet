@@ -69,7 +69,8 @@ fn respond(edit connection: listener.Connection, caller: Caller, line: [u8]) -> 
 
       // A report may read a whole show, so other connections take turns with it.
       state = database.state()
-      cores.compute(() => queries.answer(state, query)) else fail listener.EndReason.aborted
+      now = Clock.monotonic()
+      cores.compute(() => queries.answer(state, query, now)) else fail listener.EndReason.aborted
     }
     :artist(command) => {
       if caller is not :artist(_) { fail Rejection.denied }
