@@ -37,7 +37,10 @@ fn main() {
   system.private_file_modes()  // so that this machine's other users can't read what it saves
   options = cli.read<Options>("domequeue")
   roster = sign_in.read_roster()
-  with saved_state.Store = database.open() {
+
+  // A PRIORITY saves each frame that it changes. With their failures, that can be hundreds of MB.
+  saving = saved_state.Options { max_change_bytes: system.no_limit }
+  with saved_state.Store = database.open(saving) {
     database.upkeep().run(() => serve(options.listen, roster))
   }
 }

@@ -1,12 +1,10 @@
 #!/usr/bin/env python3
 """Has two machines fail thousands of frames, and checks that NEXT is as quick as it was."""
 import os
-import statistics
 import sys
-import time
 
 sys.path.insert(0, os.path.dirname(os.path.abspath(__file__)))
-from harness import Client, start_server
+from harness import Client, check_speed, start_server
 
 LENGTH = 4000
 
@@ -16,20 +14,6 @@ def fail_everything(machine):
     for _ in range(LENGTH * 2):
         assert machine.ask("NEXT").startswith("RUN")
         machine.expect("NEXT", "WAIT 5")
-
-
-def time_of(client, request, expected):
-    began = time.monotonic()
-    client.expect(request, expected)
-    return time.monotonic() - began
-
-
-def check_speed(machine):
-    """Compares NEXT with LEAVE, in turns. Neither has anything to save, and LEAVE reads no frame."""
-    pairs = [(time_of(machine, "NEXT", "WAIT 5"), time_of(machine, "LEAVE", "OK")) for _ in range(500)]
-    next_time, leave_time = (statistics.median(times) for times in zip(*pairs))
-    print(f"NEXT takes {next_time * 1000:.3f} ms, and LEAVE {leave_time * 1000:.3f} ms", flush=True)
-    assert next_time < leave_time * 3
 
 
 server = start_server(["m1", "m2", "m3"])

@@ -1,7 +1,9 @@
 """What the scripts share: starting the built server, and talking to it."""
 import os
 import socket
+import statistics
 import subprocess
+import time
 
 PORT = int(os.environ["PORT"])
 
@@ -51,3 +53,28 @@ def views_in(run):
     """Returns the (frame, view) pairs in the words of a RUN reply."""
     items = (item.split(":") for item in run[6:])
     return [(int(frame), int(view)) for frame, views in items for view in views.split(",")]
+
+
+def time_of(client, request, expected):
+    began = time.monotonic()
+    client.expect(request, expected)
+    return time.monotonic() - began
+
+
+def check_speed(machine):
+    """Compares NEXT with LEAVE, in turns. Neither has anything to save, and LEAVE reads no frame."""
+    pairs = [(time_of(machine, "NEXT", "WAIT 5"), time_of(machine, "LEAVE", "OK")) for _ in range(500)]
+    next_time, leave_time = (statistics.median(times) for times in zip(*pairs))
+    print(f"NEXT takes {next_time * 1000:.3f} ms, and LEAVE {leave_time * 1000:.3f} ms", flush=True)
+    assert next_time < leave_time * 3
+
+
+def timed(label, action):
+    began = time.monotonic()
+    result = action()
+    print(f"{time.monotonic() - began:7.3f} s  {label}", flush=True)
+    return result
+
+
+def check(client, request, expected):
+    timed(request, lambda: client.expect(request, expected))

@@ -2,21 +2,9 @@
 """Fills the queue to its limits, runs each command there, and prints how long each took."""
 import os
 import sys
-import time
 
 sys.path.insert(0, os.path.dirname(os.path.abspath(__file__)))
-from harness import Client, start_server, views_in
-
-
-def timed(label, action):
-    began = time.monotonic()
-    result = action()
-    print(f"{time.monotonic() - began:7.3f} s  {label}", flush=True)
-    return result
-
-
-def check(client, request, expected):
-    timed(request, lambda: client.expect(request, expected))
+from harness import Client, check, start_server, timed, views_in
 
 
 def submit_all(requests):
@@ -61,6 +49,9 @@ try:
     ann = Client("ann")
     check(ann, "PREVIEW huge 50000 999999", "OK 1024")
     assert timed("FAILED", lambda: ann.list("FAILED huge")) == ["0 long m0,m0"]
+    left = 1_000_000 - sum(int(line.split()[-1]) for line in ann.list("SHOTS huge"))
+    check(ann, "ETA huge", f"OK {left} 0 {left} unknown")
+    check(ann, "PRIORITY huge 9 0 49999", "OK")
     check(ann, "RETRY huge long", "OK 1")
     check(ann, "DROP huge long", "OK")
     check(ann, "SHOT s0 extra 0 49999 sky 1", "OK")
