@@ -7,6 +7,22 @@ pub spec fn State.is_named(self, id: ShotId, show: Name, name: Name) -> Bool {
   @shots.row(id) is some(shot) and shot.show == show and shot.name == name
 }
 
+// The part that a request means, if the show has it.
+pub spec fn State.part_meant(self, show: Name, asked: Span?) -> Span? {
+  length = (try @shows.row(show)).length
+  part = asked else return Span { first: 0, last: length - 1 }
+  if part.last < length { part } else { none }
+}
+
+// The level that a show gives a frame number, whether or not a shot has it.
+pub spec fn State.level_in(self, show: Name, number: FrameNumber) -> Level {
+  if @levels.row(show) is some(levels) { levels.level_of(number) } else { 5 }
+}
+
+pub spec fn State.is_in_part(self, key: FrameKey, show: Name, part: Span) -> Bool {
+  @shots.row(key.0)?.show == show and part.has(key.1)
+}
+
 spec fn Shot.has_any(self, show: Name, span: Span) -> Bool {
   @show == show and @span.first <= span.last and span.first <= @span.last
 }
@@ -24,6 +40,10 @@ pub spec fn State.has_earlier_frame(self, machine: Str, key: FrameKey) -> Bool {
 
 pub spec fn State.is_waiting(self, key: FrameKey) -> Bool {
   @frames.row(key) is some(frame) and frame.is_waiting()
+}
+
+pub spec fn State.is_paused(self, key: FrameKey) -> Bool {
+  @frames.row(key) is some(frame) and frame.is_paused()
 }
 
 spec fn State.is_in_lane(self, lane: Lane, key: FrameKey) -> Bool {
@@ -59,12 +79,12 @@ pub spec fn State.lacks(self, key: FrameKey, view: View) -> Bool {
 
 // ## Changes
 
-// Whether each frame that has gone to a run since `before` could be given to its machine, and no
-// frame that could still be given to that machine outranks it.
+// Whether each frame that has gone to a run since `before` wasn't paused and could be given to its
+// machine, and no frame that could still be given to that machine outranks it.
 pub spec fn State.hands_out_in_order(self, before: State) -> Bool {
   every key: FrameKey {
     if @frames.row(key)?.run is some(id) and before.frames.row(key)?.run != id {
-      any machine: Text {
+      before.level_of(key) != 0 and any machine: Text {
         @is_out_with(machine, key)
           and before.may_give(machine, key)
           and every other: FrameKey { not @may_give(machine, other) or not @outranks(other, key) }
@@ -93,12 +113,16 @@ pub spec fn State.spares_others(self, before: State, machine: Str) -> Bool {
   }
 }
 
-// Whether the same shows, shots and frames exist as before, and each frame is at the same revision
-// and has every view that it had.
+// Whether the same shows, levels, shots and frames exist as before, and each frame is at the same
+// revision and level, and has every view that it had.
 pub spec fn State.keeps_work_of(self, before: State) -> Bool {
-  identical(@shows, before.shows) and identical(@shots, before.shots) and every key: FrameKey {
-    @frames.row(key)?.revision == before.frames.row(key)?.revision
-      and @frames.row(key)?.view_count == before.frames.row(key)?.view_count
-      and keeps_views(before.frames.row(key), @frames.row(key))
-  }
+  identical(@shows, before.shows)
+    and identical(@levels, before.levels)
+    and identical(@shots, before.shots)
+    and every key: FrameKey {
+      @frames.row(key)?.revision == before.frames.row(key)?.revision
+        and @frames.row(key)?.view_count == before.frames.row(key)?.view_count
+        and @frames.row(key)?.level == before.frames.row(key)?.level
+        and keeps_views(before.frames.row(key), @frames.row(key))
+    }
 }

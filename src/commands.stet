@@ -8,6 +8,7 @@ import ./terms { ShotId, View }
 
 pub fn run_for_artist(edit state: State, command: ArtistCommand) -> Text {
   claim if succeeds and (old state).is_valid() { state.is_valid() }
+  claim if succeeds { state.hands_out_in_order(old state) }
 
   // Only an EDIT that covers a frame, or a DROP of its shot, changes its revision or its views.
   // Besides those, only a RECALL or a RETRY changes its failures.
@@ -36,6 +37,33 @@ pub fn run_for_artist(edit state: State, command: ArtistCommand) -> Text {
   claim if command is :retry(show, shot) and (old state).is_valid() {
     succeeds == (any id: ShotId { (old state).is_named(id, show, shot) })
       and (fails or shows.is_retried(old state, state, show, shot))
+  }
+
+  // A PRIORITY changes the levels in its part, and no view, revision, failure or run.
+  claim if succeeds and command is :set_level(show, level, asked) and (old state).is_valid() {
+    (old state).part_meant(show, asked) is some(part)
+      and shows.is_level_set(old state, state, show, level, part)
+  }
+
+  // A paused frame waits again once its level is raised.
+  claim if succeeds and command is :set_level(show, _, _) and (old state).is_valid() {
+    every key: FrameKey {
+      if (old state).is_paused(key)
+          and state.level_in(show, key.1) > 0
+          and state.shots.row(key.0)?.show == show {
+        state.is_waiting(key)
+      }
+    }
+  }
+
+  // Besides that, only the DROP of a show changes its levels.
+  claim if succeeds {
+    match command {
+      :set_level(_, _, _) => true
+      :drop_show(show) =>
+        state.levels.row(show) is none and state.levels.differs_only_at((old state).levels, show)
+      else => identical(state.levels, (old state).levels)
+    }
   }
 
   match command {
@@ -84,7 +112,8 @@ pub fn run_for_machine(
   command: MachineCommand,
   now: MonotonicTime,
 ) -> Text {
-  // Nothing that a machine sends changes a show, a shot or a revision, or loses a confirmed view.
+  // Nothing that a machine sends changes a show, a level, a shot or a revision, or loses a
+  // confirmed view.
   claim state.keeps_work_of(old state)
   claim if (old state).is_valid() { state.is_valid() }
 

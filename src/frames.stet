@@ -108,6 +108,8 @@ pub fn Frame.lane(self) -> Lane {
 
 pub spec fn Frame.with_run(self, run: RunId?) -> Frame { Frame { ..self, run } }
 
+pub spec fn Frame.with_level(self, level: Level) -> Frame { Frame { ..self, level } }
+
 pub spec fn Frame.without_failures(self) -> Frame { Frame { ..self, failures: [] } }
 
 // Whether the two have the same revision and the same views.

@@ -17,7 +17,7 @@ const max_lines = 1_000  // in a reply to STRETCHES or FAILED
 pub fn answer(state: State, query: Query, now: MonotonicTime) -> Text {
   // A report on a part that the show has is never refused, and is true of that show's own frames.
   claim if query is :preview(show, asked) {
-    if part_meant(state, show, asked) is some(part) {
+    if state.part_meant(show, asked) is some(part) {
       succeeds and any finest: Pass? {
         result == preview_text(finest) and is_finest_preview(state, show, part, finest)
       }
@@ -27,7 +27,7 @@ pub fn answer(state: State, query: Query, now: MonotonicTime) -> Text {
   }
 
   claim if query is :stretches(show, shortest, asked) {
-    if part_meant(state, show, asked) is some(part) {
+    if state.part_meant(show, asked) is some(part) {
       succeeds and any listed: List<Span> {
         result == stretches_text(listed) and are_stretches(state, show, part, shortest, listed)
       }
@@ -37,7 +37,7 @@ pub fn answer(state: State, query: Query, now: MonotonicTime) -> Text {
   }
 
   claim if query is :failed(show, asked) and state.has_valid_shots() {
-    if part_meant(state, show, asked) is some(part) {
+    if state.part_meant(show, asked) is some(part) {
       succeeds and any listed: List<FailedFrame> {
         result == failed_text(listed) and are_failed_frames(state, show, part, listed)
       }
@@ -49,6 +49,13 @@ pub fn answer(state: State, query: Query, now: MonotonicTime) -> Text {
   claim if query is :shots(show) and state.shows.row(show) is not none and state.has_valid_shots() {
     succeeds and any listed: List<Progress> {
       result == shots_text(listed) and is_progress(state, show, listed)
+    }
+  }
+
+  claim if query is :priorities(show) and state.shows.row(show) is not none {
+    succeeds and any levels: Levels {
+      result == priorities_text(levels)
+        and every number: FrameNumber { levels.level_of(number) == state.level_in(show, number) }
     }
   }
 

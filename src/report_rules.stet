@@ -1,13 +1,6 @@
 // What a report has to say, in terms of the saved rows. Only claims use this.
 part of queries
 
-// The part that a report is asked for, if the show has it.
-spec fn part_meant(state: State, show: Name, asked: Span?) -> Span? {
-  length = (try state.shows.row(show)).length
-  part = asked else return Span { first: 0, last: length - 1 }
-  if part.last < length { part } else { none }
-}
-
 // Whether one of that show's shots has the frame, with every view confirmed.
 spec fn is_ready(state: State, show: Name, number: FrameNumber) -> Bool {
   any id: ShotId {

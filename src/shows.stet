@@ -4,7 +4,7 @@ import ./frames { Frame }
 import ./levels { Levels }
 import ./rejection { Rejection }
 import ./state { FrameKey, Shot, Show, State }
-import ./terms { Level, Name, Revision, ShotId, Span, ViewCount }
+import ./terms { FrameNumber, Level, Name, Revision, ShotId, Span, ViewCount }
 
 const max_shows = 1_000
 const max_shots = 10_000
@@ -62,7 +62,10 @@ fn add_frames(
   claim every key: FrameKey {
     if key.0 == shot and span.first <= key.1 <= span.last {
       (old state).frames.row(key) is none
-        and state.frames.row(key) == Frame(revision, view_count, levels.at(key.1))
+        and state.frames.row(key) is some(frame)
+        and frame.is_new_at(revision)
+        and frame.view_count == view_count
+        and frame.level == levels.level_of(key.1)
     } else {
       state.frames.row(key) == (old state).frames.row(key)
     }
@@ -122,6 +125,7 @@ spec fn is_revised(was: Frame?, now: Frame?, revision: Revision) -> Bool {
   earlier.revision < revision
     and later.is_new_at(revision)
     and later.view_count == earlier.view_count
+    and later.level == earlier.level
 }
 
 fn revise_frames(edit state: State, shot: ShotId, span: Span, revision: Revision) -> Size {
@@ -208,16 +212,79 @@ fn clear_failures(edit state: State, shot: ShotId) -> Size {
 }
 
 pub fn set_level(edit state: State, show: Name, level: Level, asked: Span?) {
+  claim if succeeds and (old state).is_valid() { state.is_valid() }
+  claim if succeeds and (old state).is_valid() {
+    (old state).part_meant(show, asked) is some(part)
+      and is_level_set(old state, state, show, level, part)
+  }
+
   part = state.part_of(show, asked)
   levels = state.levels_of(show).with_level(part, level)
   if levels.ranges.size > max_ranges { fail Rejection.full }
   state.levels.put(show, levels)
-  for (id, shot) in state.shots_of(show) {
-    if shot.span.overlap(part) is some(span) { set_frame_levels(edit state, id, span, level) }
+  set_levels_in_show(edit state, show, part, level)
+}
+
+// Whether that part of the show has the level, as do its frames, and nothing else has changed.
+pub spec fn is_level_set(
+  before: State,
+  after: State,
+  show: Name,
+  level: Level,
+  part: Span,
+) -> Bool {
+  identical(after, State { ..before, levels: after.levels, frames: after.frames })
+    and after.levels.differs_only_at(before.levels, show)
+    and (every number: FrameNumber {
+      after.level_in(show, number)
+        == if part.has(number) { level } else { before.level_in(show, number) }
+    })
+    and are_frames_set(before, after, show, level, part)
+}
+
+spec fn are_frames_set(before: State, after: State, show: Name, level: Level, part: Span) -> Bool {
+  every key: FrameKey {
+    if before.is_in_part(key, show, part) and before.frames.row(key) is some(frame) {
+      after.frames.row(key) == frame.with_level(level)
+    } else {
+      after.frames.row(key) == before.frames.row(key)
+    }
   }
 }
 
-fn set_frame_levels(edit state: State, shot: ShotId, span: Span, level: Level) {
+fn set_levels_in_show(edit state: State, show: Name, part: Span, level: Level) {
+  claim if (old state).has_valid_shots() { are_frames_set(old state, state, show, level, part) }
+  claim every key: FrameKey {
+    state.frames.row(key)?.run == (old state).frames.row(key)?.run
+  }
+
+  shots = state.shots_of(show)
+  for at, (id, shot) in shots {
+    invariant if (old state).has_valid_shots() {
+      every key: FrameKey {
+        if (any i in 0..at { shots[i].0 == key.0 })
+            and part.has(key.1)
+            and (old state).frames.row(key) is some(frame) {
+          state.frames.row(key) == frame.with_level(level)
+        } else {
+          state.frames.row(key) == (old state).frames.row(key)
+        }
+      }
+    }
+
+    if shot.span.overlap(part) is some(span) { set_levels_in_shot(edit state, id, span, level) }
+  }
+}
+
+fn set_levels_in_shot(edit state: State, shot: ShotId, span: Span, level: Level) {
+  claim every key: FrameKey {
+    if key.0 == shot and span.has(key.1) and (old state).frames.row(key) is some(frame) {
+      state.frames.row(key) == frame.with_level(level)
+    } else {
+      state.frames.row(key) == (old state).frames.row(key)
+    }
+  }
+
   for number in span.first..span.last + 1 {
     var frame = state.frame((shot, number))
     if frame.level == level { continue }

@@ -177,7 +177,11 @@ pub fn State.part_of(self, show: Name, asked: Span?) -> Span {
   part
 }
 
-pub fn State.levels_of(self, show: Name) -> Levels { @levels.get(show) else Levels() }
+pub fn State.levels_of(self, show: Name) -> Levels {
+  claim every number: FrameNumber { result.level_of(number) == @level_in(show, number) }
+
+  @levels.get(show) else Levels()
+}
 
 pub fn State.shot(self, id: ShotId) -> Shot {
   @shots.get(id) else panic("a frame or a run never outlives its shot")
@@ -364,6 +368,10 @@ fn State.earliest_turn_in(self, lane: Lane) -> Turn? {
     prove @frames.rows_with(it => it.waiting, place(lane, @turn_of(key), key.0)).get(key)
       is not none
     prove in_range.get(key) is not none
+    prove found is not none
+    prove if found is some(first) {
+      place(lane, @turn_of(first), first.0) <= place(lane, @turn_of(key), key.0)
+    }
   }
 
   first = try found

@@ -3,7 +3,7 @@
 part of state
 
 pub spec fn State.is_valid(self) -> Bool {
-  @has_valid_shots() and @has_valid_runs() and @has_valid_failures()
+  @has_valid_shots() and @has_valid_runs() and @has_valid_failures() and @has_valid_levels()
 }
 
 pub proof fn empty_queue_is_valid() { claim State {}.is_valid() }
@@ -72,13 +72,26 @@ spec fn State.run_ids_are_unique(self) -> Bool {
   }
 }
 
-// A frame that isn't ready, waiting or set aside is in a machine's run, at its current revision.
+// A frame that isn't ready, waiting, paused or set aside is in a machine's run, at its current
+// revision.
 spec fn State.no_frame_is_forgotten(self) -> Bool {
   every key: FrameKey {
     if @frames.row(key) is some(frame) and not frame.is_ready() and frame.run is not none {
       any machine: Text { @runs.row(machine) is some(run) and run.lists(key, frame) }
     }
   }
+}
+
+// ## Levels
+
+// Only a show that exists has levels, and each frame has the one that its show gives its number.
+pub spec fn State.has_valid_levels(self) -> Bool {
+  (every show: Name { @levels.row(show) is none or @shows.row(show) is not none })
+    and every key: FrameKey {
+      if @shots.row(key.0) is some(shot) and @frames.row(key) is some(frame) {
+        frame.level == @level_in(shot.show, key.1)
+      }
+    }
 }
 
 // ## Failures
