@@ -51,7 +51,7 @@ pub proof fn no_range_could_be_longer(levels: Levels) {
 pub fn Levels.at(self, number: FrameNumber) -> Level {
   claim result == @level_of(number)
 
-  proof ranges_are_in_order(self)
+  proof ranges_are_in_order(self)  // That is why a binary search works.
   next = @ranges.partition_point(range => range.span.last < number)
   if @ranges.get(next) is some(range) and range.span.has(number) { return range.level }
   usual_level
