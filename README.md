@@ -1,6 +1,6 @@
 # Dome Frame Render Queue
 
-A TCP render queue for planetarium shows, where each frame needs several projector views. Artists submit shots, and render machines call in for runs of frames and confirm each view. Widely spaced frames go out first, so a rough preview of the whole show exists early. An edit requeues only its own range.
+A TCP render queue for planetarium shows, where each frame needs several projector views. Artists submit shots, and render machines call in for runs of frames and confirm each view. Widely spaced frames go out first, so a rough preview of the whole show exists early. An edit requeues only its own range. Artists can put a part first or pause it, and ask when it will be ready.
 
 ## Running it
 
@@ -36,6 +36,7 @@ A request is one line of words, and a connection's first is `ARTIST token` or `M
 | `DROP show shot`, `DROP show` | remove a shot, or a show that has none | `OK` |
 | `RECALL machine` | take a run back from a machine that's stuck | `OK` |
 | `RETRY show shot` | clear the failures of a shot's frames | `OK frames-that-had-any` |
+| `PRIORITY show level [first last]` | give that part, or the whole show, a level from 0 (paused) to 9 (first) | `OK`, or `ERR full` if that would leave the show more than 1,000 ranges in `PRIORITIES` |
 
 | A machine sends | To | Reply |
 |-|-|-|
@@ -49,7 +50,9 @@ A request is one line of words, and a connection's first is `ARTIST token` or `M
 | `PREVIEW show [first last]` | the finest complete preview whose spacing is a power of two | `OK spacing`, if every frame whose number is a multiple of that is ready, or `OK none` |
 | `STRETCHES show shortest [first last]` | the unbroken stretches of at least that many ready frames | a list of `first last`. It stops at 1,000, so then ask for the part after them |
 | `FAILED show [first last]` | the frames that have a failure, in order | a list of `frame shot machine,machine`, with a name for each failure, oldest first. It stops at 1,000 too |
-| `FRAME show frame` | one frame's state | `OK shot revision` and `ready`, or `waiting`, `rendering` or `aside` and the missing views |
+| `PRIORITIES show` | the longest unbroken ranges of one level other than 5, in order | a list of `first last level` |
+| `ETA show [first last]` | when that part will be finished | `OK live stuck work seconds`, as explained below |
+| `FRAME show frame` | one frame's state | `OK shot revision` and `ready`, or `waiting`, `paused`, `rendering` or `aside` and the missing views |
 | `SHOWS` | | a list of `show length views` |
 | `SHOTS show` | | a list of `shot first last scene frames-ready` |
 | `RUNS` | | a list of `machine id show shot frames-left` |
@@ -61,20 +64,41 @@ A list is `OK n` and then n lines. A refusal is `ERR word`, and changes nothing.
 **A machine** should render its frames in order, confirm each view as soon as its picture is stored, and send `BEAT` every 30 seconds or so. It asks for the `NEXT` run when no frames are left, or on `ERR gone`. Put the revision in each picture's path, so that a late machine can't overwrite a newer one.
 
 ## How work is shared out
-- **Order.** Frames go out in passes: …, every 8th frame, then the rest of every 4th, of every 2nd, and last the odd ones. All shows share the passes, so each gets a rough preview before any gets a fine one.
+- **Levels.** Of the frames that a machine may be given, in all shows, those of the highest level go first, and the rest of this list applies as if no lower frame were waiting. A new run's frames all have one level, and runs that are already out carry on. A frame at level 0 is paused: it goes to nobody and holds up nothing. A level starts at 5, and belongs to the show's frame number, whether or not a shot has it. So it outlasts edits, dropped shots and restarts, and goes with a dropped show.
+- **Order.** Within a level, frames go out in passes: …, every 8th frame, then the rest of every 4th, of every 2nd, and last the odd ones. All shows share the passes, so at one level, each gets a rough preview before any gets a fine one.
 - **Scenes.** Within a pass, a machine gets the scene that it has loaded. Failing that, it gets the one that the fewest machines are on. If an idle machine has a scene loaded, a shot of that scene waits up to ten seconds for it, so long as it may be given the frame that would go out first.
 - **Size.** A machine that's new to a scene gets one frame. After that it gets five minutes' work at the speed of its last run, up to 256 frames. A run that's still going after ten minutes keeps only the frame that it has reached.
 - **Loss.** After two minutes of silence, a machine's unconfirmed views are requeued. Hanging up doesn't count, and nor does time that the server spent down or frozen.
 - **Failures.** When a `NEXT`, a `RECALL` or two minutes of silence ends a run with unfinished frames, the first of them gets a failure under the machine's name. Nothing else counts as one. A machine with two failures on a frame is given work as if that frame weren't waiting. A frame with five in all is set aside: it keeps its views, goes to nobody and holds up nothing. A frame's failures are cleared when one of its views is newly confirmed, when an `EDIT` requeues it, or by a `RETRY`. They survive a restart, and go with a dropped shot.
 
-The queue holds 1,000 shows, 10,000 shots and 1,000,000 frames in all, with up to 50,000 frames in a shot and 32 views in a frame. Full, and with no failures, it takes about 75 MB and starts in a second or two. The slowest requests are a largest shot's `SHOT`, `EDIT`, `DROP` and `RETRY`, at 0.2 to 0.5 s. `NEXT` isn't slowed by the number of failed frames, but it does look at each machine or pair of machines that a waiting frame is kept from, which takes about 7 ms for a thousand pairs.
+## The time to finish
+A frame is *live* if a shot has it, it's neither ready nor set aside, and its level isn't 0. In the reply to `ETA`:
+- `live` counts the part's live frames, and `stuck` its other frames that aren't ready.
+- `work` is the missing views of every live frame, in any show, whose turn is no later than that of the part's last live frame. Turns go by level and then spacing, and frames that are equal in both count. It's 0 if `live` is.
+- `seconds` is work × t / n, rounded up, where all the machines have newly confirmed n views in the last 30 minutes, the oldest of them t seconds ago. It's 0 if `work` is, and otherwise `unknown` if n is under 10. A restart forgets those views.
+
+**The estimate misleads** in these cases:
+- `stuck` isn't 0. Those frames are left out, so even at 0 seconds the part may not be ready to play.
+- The views to come are slower or quicker than the recent ones, as when another scene has just been put first. Every view counts the same.
+- Machines have lately joined or left, or the farm was idle for some of the time since the oldest view. If they've all stopped, it only grows, until it's `unknown`.
+- The few views so far came in a burst, as after a restart or a quiet spell. It's then too low, and may be 0.
+- Little work is left. It supposes that all the machines share it, but each frame is rendered by one, which may first have a run of a lower level to finish and a scene to load.
+- Other shows have frames of the same turn as the part's last. They all count, though the part's may go out first.
+- A live frame keeps failing. One that each of only two machines has failed twice stays live, and is never rendered.
+- Shots, edits or levels that come later add work ahead of the part.
+
+## Limits
+The queue holds 1,000 shows, 10,000 shots and 1,000,000 frames in all, with up to 50,000 frames in a shot and 32 views in a frame. Full, and with no failures, it takes about 75 MB and starts in a second or two. A largest shot's `SHOT`, `EDIT`, `DROP` and `RETRY` take 0.2 to 0.5 s. `NEXT` isn't slowed by the number of paused or failed frames, but it does look at each machine or pair of machines that a waiting frame is kept from, which takes about 7 ms for a thousand pairs.
+
+The largest `ETA`, with a million live frames, takes about 0.2 s, and holds up nobody. `PRIORITY` saves each frame whose level it changes, which takes about 0.4 s for 50,000. **The largest `PRIORITY`, of a million frames, takes 7 to 11 s,** and brings the server to about 660 MB. If every one of them has four failures under the longest names, that's up to 28 s and 2.3 GB. Reports are answered meanwhile, but other changes wait, including `NEXT` and `DONE`. So give machines a minute to wait for a reply, or change a very long show in parts.
 
 ## What's proved
 The proofs start from a parsed request and end at the saved data, or at the facts that go into a report. They take the storage library's word for how its tables behave, and say nothing of a request that panics, which saves nothing. The numbers are those of the rules in NOTES.md.
 
 **The queue stays consistent (4).** This is true of an empty queue, and every change keeps it true. Nothing checks it of the data that's read at startup, and most of the proofs below rely on it.
 - Each shot is inside its show, shares no name or frame number with another there, and has just the frames of its range, each with the show's number of views.
-- Each frame is ready, waiting, set aside, or out with exactly one machine, whose run lists it at its current revision.
+- Each frame has the level that its show gives its number.
+- Each frame is ready, waiting, paused, set aside, or out with exactly one machine, whose run lists it at its current revision.
 
 **Views (1, 2, 7).**
 - A frame is ready exactly when it lacks no view. Each revision starts with none confirmed, and a revision is never lowered, short of dropping the shot.
@@ -84,7 +108,12 @@ The proofs start from a parsed request and end at the saved data, or at the fact
 
 **Edits (3).** An `EDIT` is accepted exactly when its shot has all of the range and no frame there is newer. It starts each older frame in the range again, and changes nothing else.
 
-**Order (5).** A machine is only handed a frame that was waiting and that it may be given, and never while a more widely spaced one waits that it may be given. `NEXT` gives a frame unless the machine is giving one up, no such frame is waiting, or an idle machine has the scene of one loaded and may itself be given it.
+**Order (5).** A machine is only handed a frame that was waiting and that it may be given, and never while one that it may be given waits at a higher level, or at the same level and more widely spaced. `NEXT` gives a frame unless the machine is giving one up, no such frame is waiting, or an idle machine has the scene of one loaded and may itself be given it.
+
+**Levels (9, 10).**
+- A frame at level 0 is never handed out. A paused frame waits again once a `PRIORITY` raises its level.
+- A `PRIORITY` that's accepted gives its level to each frame number in its part, and changes nothing else: no view, revision, failure or run, and no other level. When it's accepted is only tested.
+- No other request changes a level, except that a show's levels go when it's dropped.
 
 **Failures (8).**
 - When a `NEXT`, a `RECALL` or the watchdog ends a run, just its first unfinished frame gets a failure, under that machine's name. No other request adds one.
@@ -96,9 +125,12 @@ The proofs start from a parsed request and end at the saved data, or at the fact
 - The `PREVIEW` is complete, and no finer pass's is.
 - `STRETCHES` lists just the unbroken ranges of ready frames that are long enough, in order, or the first 1,000 of them.
 - `FAILED` lists only frames that have a failure, each with its shot and its machines, and leaves none out except after a list of 1,000. That they come in order, once each, is only tested.
+- `PRIORITIES` lists just the longest unbroken ranges of one level other than 5, in order.
 - `SHOTS` has each shot, with its number of ready frames, and `FRAME` describes the right frame.
 
-**Callers (7).** Nothing runs before a sign-in. Only an artist's connection runs an artist's command, and a machine acts only under the name that it signed in with. Nothing that it sends changes a show, a shot, a revision, or another machine's run or frames. Checking the token is only tested.
+Of `ETA`, only the last step is proved: given the work, n and t, `seconds` is rounded up, 0 or `unknown` as it should be. Counting the frames, the work and the recent views is only tested.
+
+**Callers (7).** Nothing runs before a sign-in. Only an artist's connection runs an artist's command, and a machine acts only under the name that it signed in with. Nothing that it sends changes a show, a level, a shot, a revision, or another machine's run or frames. Checking the token is only tested.
 
 **Scenes and speeds.**
 - Among the shots on offer, a machine gets its loaded scene if that's there, and is never sent to load one that's held for an idle machine. Working out the offers is only tested.
@@ -108,6 +140,6 @@ The proofs start from a parsed request and end at the saved data, or at the fact
 Every change is also checked as it's made. It isn't saved if it would lose a confirmed view within a revision, lower a revision, start one with a view, remove a frame but not its shot, mark a frame with a run that doesn't list it, leave an unfinished frame with an ended run, or give a run a frame that another machine has.
 
 The rest is only tested:
-- Parsing a request, wording its reply, sizing a run, and accepting a valid `SHOW`, `SHOT`, `DROP` or `RECALL`, against examples and a plain model of two shows that draws every command.
+- Parsing a request, wording its reply, sizing a run and keeping it to one level, and accepting a valid `SHOW`, `SHOT`, `DROP` or `RECALL`, against examples and a plain model of two shows that draws every command.
 - Sign-in, lost machines, races, crashes, freezes and disk faults, in simulation. That includes that what's acknowledged is on disk, and that no token turns up in a refusal, the log or the saved data.
-- The built server, with 20 machines, with thousands of failed frames and at its limits.
+- The built server, with 20 machines, with thousands of failed frames, with a million paused ones and at its limits.
