@@ -1,7 +1,7 @@
 # Notes
 
 ## Open questions
-None.
+- Should a `FAIL` give two failures to a frame that its machine has already failed once? The ticket says two, but with three under one name, a second machine's two would set the frame aside, against rule 8. So today it gives one, which is enough to keep the frame from that machine. It does give two if two other machines have failed the frame as well, since rule 8 is safe then.
 
 ## Rules that must always hold
 1. A frame is called ready only when every one of its views has been confirmed for its current revision.
@@ -10,10 +10,11 @@ None.
 4. No frame is out with two machines at once, and none is forgotten: each is ready, out with one machine, waiting, paused, or set aside and listed by `FAILED`.
 5. No machine is handed a frame while one that it may be given waits at a higher level, or at the same level and more widely spaced.
 6. The reports can be trusted. The preview is complete and no finer pass's is, and a stretch has no frame that isn't ready.
-7. Only an artist changes a show, and only the machine that holds a frame confirms its views.
+7. Only an artist changes a show, and only the machine that holds a frame confirms its views or can `FAIL` it.
 8. A frame that keeps failing never stops the other frames, and the failures of two machines alone never set a frame aside.
 9. A paused frame is never handed out, and never forgotten: it waits again once its level is raised.
 10. Changing a level changes no view, revision, failure or run, and no level outside its part.
+11. A `FAIL` loses no confirmed view, and gives a failure to no frame but the one that it names.
 
 ## Other rules
 - A preview covers frames that no shot has yet. They aren't ready, so a preview that needs one isn't complete.
@@ -22,7 +23,7 @@ None.
 - If the only frames whose turn has come are held for an idle machine, the caller is told to wait, even though frames of a lower level are waiting.
 - A frame at level 0 that's out with a machine is `rendering`, and one that's set aside is `aside`. `ETA` counts both as stuck. The first can still get a failure.
 - A machine is lost after two minutes of silence, and not when its connection drops. A view has no time limit, so a machine whose renderer hangs while its heartbeats go on keeps its current frame until an artist recalls it.
-- A machine may finish its frames out of order only in a run's first ten minutes. After that, a view of any frame but the first unfinished one is `STALE`.
+- A machine may finish its frames out of order only in a run's first ten minutes. After that, a `DONE` or a `FAIL` of any frame but the first unfinished one is `STALE`.
 - A dropped shot may come back at a revision that it has had before.
 - Artists and machines each have a token, and any artist may change any show.
 - An idle machine holds a shot against a caller only if it may itself be given the first frame that this caller would get from the shot.
@@ -32,8 +33,9 @@ None.
 - A scene counts as loaded by its name, whatever the revision or the show.
 - Ties between shots go to the one that was submitted first.
 - A machine that sends `NEXT` with frames unfinished is told to wait, so that another can take them.
+- A run outlasts the `FAIL` of its last frame, as it does the `DONE`, so repeating that `FAIL` gives `STALE 0`. Its `WAIT 5` isn't enforced, and doesn't make the machine an idle one that holds a scene.
 - A view from a machine that was given up on is refused, even if nobody else has the frame yet.
-- A machine breaks its silence with a `NEXT`, `DONE`, `BEAT` or `LEAVE` that's accepted or gets `ERR down`. A report or any other refusal doesn't count.
+- A machine breaks its silence with a `NEXT`, `DONE`, `FAIL`, `BEAT` or `LEAVE` that's accepted or gets `ERR down`. A report or any other refusal doesn't count.
 - A restart gives each machine a fresh two minutes, and one that stays silent for those gets a failure like any other. A freeze of the server counts as five seconds of silence at most.
 - Speeds aren't saved, so after a restart each machine's first new run is one frame. A run that was already out has ten minutes from its machine's next call.
 - `ETA` goes by whole seconds. A view counts for 1,800 of them, even if its frame is then edited or dropped. If all the views came in the current second, `seconds` is 0.
