@@ -171,8 +171,7 @@ pub fn run_for_machine(
   state.hear_from(machine, now)
   match command {
     :next(loaded) => {
-      run = runs.start_next(edit state, machine, loaded, now)
-        else return "WAIT {runs.poll_interval.seconds()}"
+      run = runs.start_next(edit state, machine, loaded, now) else return wait_reply()
       describe_run(state, run)
     }
     :confirm(id, number, view) => {
@@ -184,6 +183,15 @@ pub fn run_for_machine(
       }
 
       "{verdict} {runs.frames_left(state, run).size}"
+    }
+    :fail_frame(id, number) => {
+      run = runs.check_in(edit state, machine, id, now)
+      was_taken = runs.fail_frame(edit state, machine, run, number)
+      left = runs.frames_left(state, run).size
+      if not was_taken { return "STALE {left}" }
+
+      // The wait keeps a broken machine from racing through a show.
+      if left == 0 { wait_reply() } else { "OK {left}" }
     }
     :heartbeat(id) => {
       run = runs.check_in(edit state, machine, id, now)
@@ -210,6 +218,8 @@ spec fn confirms(
     and run.id == id
     and run.revision == state.frames.row(key)?.revision
 }
+
+fn wait_reply() -> Text { "WAIT {runs.poll_interval.seconds()}" }
 
 // Lists the views that the run has yet to confirm.
 fn describe_run(state: State, run: Run) -> Text {

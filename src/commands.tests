@@ -532,6 +532,105 @@ test "an idle machine's hold depends on the first frame that the caller would ge
   expect farm.send("cold", "NEXT") == "WAIT 5"
 }
 
+// ## FAIL
+
+test "a FAIL takes one frame from its run, and the rest carry on" {
+  var farm = farm_with_four_frames_out()
+  expect farm.send("m1", "FAIL 3 3") == "OK 3"
+  expect farm.send("m1", "BEAT 3") == "RUN 3 a s x 1 1:0 5:0 7:0"
+  for line in ["FAIL 3 3", "DONE 3 3 0"] { expect farm.send("m1", line) == "STALE 3" }
+
+  // A frame that's ready or edited gets no failure.
+  expect farm.send("m1", "DONE 3 1 0") == "OK 2"
+  expect farm.send("m1", "FAIL 3 1") == "STALE 2"
+  expect farm.artist("EDIT a s 5 5 2") == "OK 1"
+  expect farm.send("m1", "FAIL 3 5") == "STALE 1"
+  expect farm.artist("FAILED a") == "OK 1\n3 s m1,m1"
+
+  for (machine, line, reply) in [
+    ("m1", "FAIL 3 2", "ERR outside"),
+    ("m1", "FAIL 2 2", "ERR gone"),
+    ("m1", "FAIL 3 x", "ERR bad"),
+    ("m1", "FAIL 3", "ERR args"),
+    ("m2", "FAIL 3 7", "ERR gone"),
+  ] {
+    expect farm.send(machine, line) == reply
+  }
+
+  expect farm.artist("PRIORITY a 0 7 7") == "OK"
+  expect farm.send("m1", "FAIL 3 7") == "WAIT 5"
+  expect farm.artist("FRAME a 7") == "OK s 1 paused 0"
+  expect farm.send("m1", "NEXT x") == "RUN 4 a s x 2 5:0"
+  expect farm.send("m2", "NEXT") == "RUN 5 a s x 1 3:0"
+  expect farm.send("m2", "DONE 5 3 0") == "OK 0"
+  expect farm.artist("FAILED a") == "OK 1\n7 s m1,m1"
+}
+
+fn farm_with_four_frames_out() -> Farm {
+  var farm = farm_after(["SHOW a 8 1", "SHOT a s 1 7 x 1"])
+  expect farm.render("m1") == [4]
+  expect farm.render("m1") == [2, 6]
+  expect farm.send("m1", "NEXT x") == "RUN 3 a s x 1 1:0 3:0 5:0 7:0"
+  farm
+}
+
+test "a repeated FAIL leaves the frame with the machine that has it now" {
+  var farm = farm_after(["SHOW a 1 1", "SHOT a s 0 0 x 1"])
+  _ = farm.send("m1", "NEXT")
+  expect farm.repeat("m1", "FAIL 1 0", 2) == ["WAIT 5", "STALE 0"]
+  expect farm.send("m2", "NEXT") == "RUN 2 a s x 1 0:0"
+  expect farm.send("m1", "FAIL 1 0") == "STALE 0"
+  expect farm.send("m2", "BEAT 2") == "RUN 2 a s x 1 0:0"
+  expect farm.artist("FAILED a") == "OK 1\n0 s m1,m1"
+}
+
+test "after ten minutes, a machine can only FAIL the frame that it has reached" {
+  var farm = farm_with_four_frames_out()
+  farm.now += 599s
+  expect farm.send("m1", "FAIL 3 7") == "OK 3"
+  farm.now += 1s
+  expect farm.send("m1", "FAIL 3 3") == "STALE 1"
+  expect farm.send("m1", "FAIL 3 1") == "WAIT 5"
+  expect farm.artist("FAILED a") == "OK 2\n1 s m1,m1\n7 s m1,m1"
+}
+
+test "a FAIL isn't a view, for sizing a run or for the time to finish" {
+  var farm = farm_after(["SHOW a 20 1", "SHOT a s 0 19 x 1"])
+  for _ in 0..10 { farm.fail_next_frame("m1") }
+  expect farm.artist("ETA a") == "OK 20 0 20 unknown"
+}
+
+// Takes a run, which has to be of one frame, and sends a FAIL for it.
+fn Farm.fail_next_frame(edit self, machine: Str) {
+  reply = @send(machine, "NEXT")
+  ["RUN", id, _, _, _, _, item] = reply.words().list() else panic("it got {reply}")
+  expect @send(machine, "FAIL {id} {item.cut(':').0}") == "WAIT 5"
+}
+
+test "a FAIL gives just one failure if two would be too many, in all or from two machines" {
+  // Each of the first machines gives up a run, and then each of the second sends a FAIL.
+  for (crashing, failing, failures, stage) in [
+    ("m1", "m1", "m1,m1", "waiting"),
+    ("m1", "m1 m2", "m1,m1,m2,m2", "waiting"),
+    ("m1 m2", "m1 m2", "m1,m2,m1,m2", "waiting"),
+    ("m1 m2 m2", "m1", "m1,m2,m2,m1", "waiting"),
+    ("m1 m2", "m3", "m1,m2,m3,m3", "waiting"),
+    ("m1 m2 m3", "m1", "m1,m2,m3,m1,m1", "aside"),
+    ("m1 m2 m2 m3", "m1", "m1,m2,m2,m3,m1", "aside"),
+    ("m1 m1 m2 m2", "m3", "m1,m1,m2,m2,m3", "aside"),
+  ] {
+    var farm = farm_after(["SHOW a 1 1", "SHOT a s 0 0 x 1"])
+    for machine in crashing.words() { _ = farm.repeat(machine, "NEXT", 2) }
+    for machine in failing.words() {
+      farm.fail_next_frame(machine)
+      expect farm.send(machine, "NEXT") == "WAIT 5"
+    }
+
+    expect farm.artist("FAILED a") == "OK 1\n0 s {failures}"
+    expect farm.artist("FRAME a 0") == "OK s 1 {stage} 0"
+  }
+}
+
 // ## Levels
 
 test "levels are listed as the longest ranges, without those at level 5" {

@@ -139,6 +139,21 @@ pub fn Frame.release(edit self, run: RunId) {
 
 pub fn Frame.add_failure(edit self, machine: Str) { @failures.push(machine) }
 
+// Adds the two failures of a FAIL, or just one if there's no room for both.
+pub fn Frame.add_two_failures(edit self, machine: Str) {
+  @add_failure(machine)
+  if @is_set_aside() { return }
+
+  // With a third under one name, two machines alone could set the frame aside.
+  if @bars(machine) and not @has_failed_two_besides(machine) { return }
+  @add_failure(machine)
+}
+
+// Whether at least two other machines have failed the frame.
+pub fn Frame.has_failed_two_besides(self, machine: Str) -> Bool {
+  @failures.any(one => one != machine and @failures.any(other => other != machine and other != one))
+}
+
 pub fn Frame.clear_failures(edit self) { @failures = [] }
 
 pub fn Frame.set_level(edit self, level: Level) { @level = level }

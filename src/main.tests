@@ -126,11 +126,11 @@ test "each command is refused to the other kind of caller, and changes nothing" 
       expect call("m1", line) == "ERR denied"
     }
 
-    for line in ["NEXT sky", "DONE 1 0 0", "BEAT 1", "LEAVE"] {
+    for line in ["NEXT sky", "DONE 1 0 0", "FAIL 1 0", "BEAT 1", "LEAVE"] {
       expect call("ann", line) == "ERR denied"
     }
 
-    expect call("m1", "DONE 1 0 0") == "ERR gone"
+    for line in ["DONE 1 0 0", "FAIL 1 0"] { expect call("m1", line) == "ERR gone" }
     expect not rows.is_empty() and scenarios.stored_rows() == rows
   })
 }
@@ -562,6 +562,31 @@ test "whatever fails, a failure is saved with the end of its run, and counts onc
     power_loss()
     start([])
     expect call("ann", "FAILED orion") == "OK 1\n2 a m0"
+  })
+}
+
+// ## FAIL
+
+test "a frame that three machines FAIL is set aside with its views, and stays so through a restart" {
+  with_server(() => {
+    for line in ["SHOW a 8 2", "SHOT a s 0 7 x 1"] { expect call("ann", line) == "OK" }
+    expect call("m1", "NEXT") == "RUN 1 a s x 1 0:0,1"
+    expect call("m1", "DONE 1 0 0") == "OK 1"
+    expect call("m1", "FAIL 1 0") == "WAIT 5"
+    expect call("ann", "FAILED a") == "OK 1\n0 s m1,m1"
+    expect call("ann", "FRAME a 0") == "OK s 1 waiting 1"
+    expect call("m1", "NEXT x") == "RUN 2 a s x 1 4:0,1"
+
+    for (machine, id) in [("m2", 3), ("m3", 4)] {
+      expect call(machine, "NEXT") == "RUN {id} a s x 1 0:1"
+      expect call(machine, "FAIL {id} 0") == "WAIT 5"
+    }
+
+    power_loss()
+    start([])
+    expect call("ann", "FAILED a") == "OK 1\n0 s m1,m1,m2,m2,m3"
+    expect call("ann", "FRAME a 0") == "OK s 1 aside 1"
+    expect call("ann", "RETRY a s") == "OK 1"
   })
 }
 

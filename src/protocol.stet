@@ -30,6 +30,7 @@ pub type ArtistCommand =
 pub type MachineCommand =
   | next(loaded_scene: Name?)
   | confirm(run: RunId, number: FrameNumber, view: View)
+  | fail_frame(run: RunId, number: FrameNumber)
   | heartbeat(run: RunId)
   | leave
 
@@ -62,6 +63,7 @@ pub fn parse(line: [u8]) -> Request {
     ["NEXT", scene] => :machine(:next(parse_name(scene)))
     ["DONE", run, number, view] =>
       :machine(:confirm(parse_run(run), parse_frame(number), parse_view(view)))
+    ["FAIL", run, number] => :machine(:fail_frame(parse_run(run), parse_frame(number)))
     ["BEAT", run] => :machine(:heartbeat(parse_run(run)))
     ["LEAVE"] => :machine(:leave)
     ["RUNS"] => :query(:runs)
@@ -87,7 +89,7 @@ pub fn parse(line: [u8]) -> Request {
 fn is_command(word: Str) -> Bool {
   word is "SHOW" | "SHOT" | "EDIT" | "DROP" | "RECALL" | "NEXT" | "DONE" | "BEAT" | "LEAVE" | "RUNS"
     | "SHOWS" | "SHOTS" | "FRAME" | "PREVIEW" | "STRETCHES" | "FAILED" | "RETRY" | "PRIORITY"
-    | "PRIORITIES" | "ETA"
+    | "PRIORITIES" | "ETA" | "FAIL"
 }
 
 fn parse_name(word: Str) -> Name { Name.of(word) else fail Rejection.bad }

@@ -20,6 +20,10 @@ test "a malformed request is told why" {
     ("RETRY orion", :args),
     ("DONE 1 0 32", :bad),
     ("DONE 1 0 -1", :bad),
+    ("FAIL 1", :args),
+    ("FAIL 1 0 0", :args),
+    ("FAIL x 0", :bad),
+    ("FAIL 1 1000000", :bad),
     ("PREVIEW orion 9 8", :bad),
     ("STRETCHES orion 0", :bad),
     ("FAILED orion 0", :args),

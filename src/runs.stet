@@ -306,6 +306,20 @@ pub fn confirm(
   true
 }
 
+// Takes one frame from the run, and counts it as failed. Returns false if it's ready, or has
+// already been taken.
+pub fn fail_frame(edit state: State, machine: Str, run: Run, number: FrameNumber) -> Bool {
+  if not run.frames.has(number) { fail Rejection.outside }
+  if not frames_left(state, run).has(number) { return false }
+
+  state.edit_frame((run.shot, number), frame => {
+    frame.release(run.id)
+    frame.add_two_failures(machine)
+  })
+
+  true
+}
+
 // Returns the frames that the run still has, and that still need a view.
 pub fn frames_left(state: State, run: Run) -> List<FrameNumber> {
   claim every number: FrameNumber {
