@@ -9,22 +9,31 @@ type Number = Int where 0 <= it < length
 type View = Int where 0 <= it < view_count
 type BrokenViews = List<(ShowName, Number, View)> where it.size <= 12
 
-// What a machine does at a broken view. One that hangs is recalled.
-type Trouble = crashes | hangs
+// What a machine does at a broken view. One that hangs is recalled, and one that says so sends
+// FAIL.
+type Trouble = crashes | hangs | says_so | sometimes_says_so
 
 data Machine { trouble: Trouble, loaded: ShowName? }
 type Machines = List<Machine> where 1 <= it.size <= 4
 
-// Asks for a run, and renders it as far as its first broken view. Returns whether there was a run.
+// Asks for a run, and renders it until a broken view stops it. Returns whether there was a run.
 fn take_turn(edit farm: Farm, name: Str, machine: Machine, broken: BrokenViews) -> Bool {
   reply = farm.send(name, "NEXT {machine.loaded?.name else ""}")
   words = reply.words().list()
   ["RUN", id, show, ..] = words else return false
+  sends_fail = machine.trouble is :says_so
+    or (machine.trouble is :sometimes_says_so and id.to_int() is some(n) and n % 2 == 0)
 
   for item in words[6..] {
     (number, views) = item.cut(':')
     for view in (views else panic("no views")).split(',') {
       if broken.any(bad => "{bad.0.name} {bad.1} {bad.2}" == "{show} {number} {view}") {
+        if sends_fail {
+          answer = farm.send(name, "FAIL {id} {number}")
+          expect answer == "WAIT 5" or answer.starts_with("OK")
+          break
+        }
+
         if machine.trouble is :hangs { expect farm.artist("RECALL {name}") == "OK" }
         return true
       }

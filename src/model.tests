@@ -14,8 +14,12 @@ type Number = Int where 0 <= it < max_length
 type Step =
   | next(Machine, Scene)
   | confirm(Machine, pick: u8, view_pick: u8)
-  | finish(Machine)                   // It confirms all of its run, whatever has happened since.
-  | pose_as(Machine, owner: Machine)  // It confirms a view of the owner's run.
+  | finish(Machine)                     // It confirms all of its run, whatever has happened since.
+  | pose_as(Machine, owner: Machine)    // It confirms a view of the owner's run.
+  | fail_frame(Machine, pick: u8)       // It names a frame that its run was given.
+  | fail_any(Machine, Machine, Number)  // It names the second machine's run, and any frame.
+  | fail_next(Machine, Scene)           // It sends NEXT, and then fails the first frame.
+  | crash(Machine, Scene)               // It sends NEXT twice.
   | beat(Machine)
   | lose(Machine)
   | recall(Machine)
@@ -254,6 +258,34 @@ fn Model.confirm(edit self, machine: Machine, order: Order, number: Int, view: I
   }
 
   expect reply == "{if counts { "OK" } else { "STALE" }} {@unfinished(machine).size}"
+}
+
+fn Model.fail_frame(edit self, machine: Machine, order: Order, number: Int) {
+  reply = @farm.send(machine.name, "FAIL {order.id} {number}")
+  is_own = @run_of(machine)?.id == order.id
+  if not is_own or not order.numbers.has(number) {
+    expect reply == if is_own { "ERR outside" } else { "ERR gone" }
+    return
+  }
+
+  @check_in(machine)
+  edit frame = @frame(order.shot, number)
+  if frame.holder != machine or frame.is_ready() {
+    expect reply == "STALE {@unfinished(machine).size}"
+    return
+  }
+
+  frame.holder = none
+  frame.failures.extend([machine, machine])
+  frame.failures.truncate(5)
+
+  // Rule 8 outranks the second failure.
+  if Set.of(frame.failures).size < 3 and frame.failures.count(each => each == machine) == 3 {
+    _ = frame.failures.pop()
+  }
+
+  left = @unfinished(machine).size
+  expect reply == if left == 0 { "WAIT 5" } else { "OK {left}" }
 }
 
 fn Model.beat(edit self, machine: Machine) {
@@ -547,6 +579,21 @@ fn Model.take_step(edit self, step: Step) {
       order = @orders.get(owner) else return
       @confirm(machine, order, order.numbers[0], 0)
     }
+    :fail_frame(machine, pick) => {
+      order = @orders.get(machine) else return
+      @fail_frame(machine, order, order.numbers[pick % order.numbers.size])
+    }
+    :fail_any(machine, owner, number) => {
+      order = @orders.get(owner) else return
+      @fail_frame(machine, order, number)
+    }
+    :fail_next(machine, loaded) => {
+      @next(machine, loaded)
+      @take_step(:fail_frame(machine, 0))
+    }
+    :crash(machine, loaded) => {
+      for _ in 0..2 { @next(machine, loaded) }
+    }
     :beat(machine) => @beat(machine)
     :lose(machine) => {
       expect @farm.send(machine.name, "LEAVE") == "OK"
@@ -668,6 +715,15 @@ test "the queue agrees with the model when nothing is dropped" (
     head_start,
     steps.filter(step => step is not :drop_shot(_, _) | :clear_show(_)),
   )
+}
+
+type Troubles = List<(Machine, Bool)> where it.size <= 12
+
+// Steps of every kind seldom meet on one frame, so here the machines only crash and send FAIL.
+test "the queue agrees with the model on any mix of crashes and FAILs" (troubles: Troubles) {
+  check_against_model(0, troubles.map(((machine, says_so)) => {
+    if says_so { Step.fail_next(machine, :sky) } else { Step.crash(machine, :sky) }
+  }))
 }
 
 type Rounds = List<(Seconds, Step, Seconds)> where it.size <= 10
