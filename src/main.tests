@@ -435,7 +435,7 @@ fn with_overdue_run(scenario: fn()) {
 
 test "any call that can't be saved gives its machine two more minutes, whoever else is calling" {
   with_overdue_run(() => {
-    request = each("NEXT", "DONE 3 1 0", "BEAT 3", "LEAVE")
+    request = each("NEXT", "DONE 3 1 0", "FAIL 3 1", "BEAT 3", "LEAVE")
     for i in 1..5 { expect send("desk{i}", greeting_of("ann")) == "OK" }
 
     set_disk_fault(:full)
@@ -587,6 +587,62 @@ test "a frame that three machines FAIL is set aside with its views, and stays so
     expect call("ann", "FAILED a") == "OK 1\n0 s m1,m1,m2,m2,m3"
     expect call("ann", "FRAME a 0") == "OK s 1 aside 1"
     expect call("ann", "RETRY a s") == "OK 1"
+  })
+}
+
+test "a FAIL breaks its machine's silence, unless it's refused" {
+  with_work_begun(() => {
+    for reply in ["WAIT 5", "STALE 0"] {
+      wait(100s)
+      expect call("m0", "FAIL 2 2") == reply
+    }
+
+    wait(100s)
+    expect call("m0", "FAIL 2 1") == "ERR outside"
+    wait(30s)
+    expect call("ann", "RUNS") == "OK 0"
+    expect call("ann", "FAILED orion") == "OK 1\n2 a m0,m0"
+  })
+}
+
+test "a FAIL that races a RECALL and another machine's FAIL counts just if it still has its frame" {
+  with_work_begun(() => {
+    (own, other, recalled) = simulate(only: [], () => {
+      tasks.all(
+        () => call("m0", "FAIL 2 2"),
+        () => call("m1", "FAIL 2 2"),
+        () => call("ann", "RECALL m0"),
+      )
+    })
+
+    expect other == "ERR gone" and recalled == "OK"
+    outcome = (own, call("ann", "FAILED orion"))
+    expect outcome is ("WAIT 5", "OK 1\n2 a m0,m0") | ("ERR gone", "OK 1\n2 a m0")
+  })
+}
+
+test "an edit that races a FAIL leaves the new revision with no failure" {
+  with_work_begun(() => {
+    (failed, edited) = simulate(only: [], () => {
+      tasks.all(() => call("m0", "FAIL 2 2"), () => call("ann", "EDIT orion a 2 2 2"))
+    })
+
+    expect failed is "WAIT 5" | "STALE 0" and edited == "OK 1"
+    expect call("ann", "FAILED orion") == "OK 0"
+  })
+}
+
+test "whatever fails, an acknowledged FAIL is kept, and repeating it adds nothing" {
+  with_work_begun(() => {
+    reply = simulate(() => call("m0", "FAIL 2 2"))
+    if reply == "" { wait(10s) }
+    power_loss()
+    start([])
+
+    again = call("m0", "FAIL 2 2")
+    expect (reply, again) is ("WAIT 5", "STALE 0") | ("" | "ERR down", "WAIT 5" | "STALE 0")
+    expect call("ann", "FAILED orion") == "OK 1\n2 a m0,m0"
+    expect call("ann", "FRAME orion 2") == "OK a 1 waiting 1"
   })
 }
 

@@ -12,11 +12,13 @@ def submit_all(requests):
         ann.expect(request, "OK")
 
 
-def render(machine):
-    run = machine.ask("NEXT").split()
+def confirm_all(machine, run):
     for frame, view in views_in(run):
         assert machine.ask(f"DONE {run[1]} {frame} {view}").startswith("OK")
-    return run
+
+
+def render(machine):
+    confirm_all(machine, machine.ask("NEXT").split())
 
 
 server = start_server(["m0"])
@@ -53,6 +55,15 @@ try:
     check(ann, "ETA huge", f"OK {left} 0 {left} unknown")
     check(ann, "PRIORITY huge 9 0 49999", "OK")
     check(ann, "RETRY huge long", "OK 1")
+
+    # The machine works up to the longest run, and sends a FAIL for each of its frames.
+    m0 = Client("m0")
+    while len(views_in(run := m0.ask("NEXT").split())) < 256:
+        confirm_all(m0, run)
+    replies = timed("256 FAILs", lambda: [m0.ask(f"FAIL {run[1]} {n}") for n, _ in views_in(run)])
+    assert replies == [f"OK {left}" for left in range(255, 0, -1)] + ["WAIT 5"]
+    assert ann.list("FAILED huge") == [f"{n} long m0,m0" for n, _ in views_in(run)]
+
     check(ann, "DROP huge long", "OK")
     check(ann, "SHOT s0 extra 0 49999 sky 1", "OK")
 finally:
