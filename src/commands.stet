@@ -150,7 +150,27 @@ pub fn run_for_machine(
 
   claim if command is :leave { succeeds and runs.is_ended(old state, state, machine) }
 
-  // Only a NEXT adds a failure. A frame's failures are cleared just when it gets a new view.
+  // A FAIL is accepted just for the machine's own run, and a frame that it was given.
+  claim if command is :fail_frame(id, number) {
+    succeeds
+      == ((old state).runs.row(machine) is some(run) and run.id == id and run.frames.has(number))
+  }
+
+  // It takes the frame that it names from the machine, and changes no run or other frame. But an
+  // overdue run may first lose the frames that it hasn't reached.
+  claim if command is :fail_frame(_, _) {
+    identical(state.runs, (old state).runs) and every key: FrameKey {
+      runs.is_taken_as_overdue(old state, state, machine, key, now)
+        or if fails_own_frame(command, old state, machine, key) {
+          runs.has_fail_added(old state, state, machine, key)
+        } else {
+          state.frames.row(key) == (old state).frames.row(key)
+        }
+    }
+  }
+
+  // Only a NEXT adds a failure, or a FAIL of that frame from the machine that has it. A frame's
+  // failures are cleared just when it gets a new view.
   claim if command is :next(_) {
     runs.counts_failure_of_next(old state, state, machine)
   } else {
@@ -160,7 +180,7 @@ pub fn run_for_machine(
       } {
         not state.has_failure(key)
       } else {
-        state.has_failures_of(old state, key)
+        state.has_failures_of(old state, key) or fails_own_frame(command, old state, machine, key)
       }
     }
   }
@@ -217,6 +237,19 @@ spec fn confirms(
     and state.runs.row(machine) is some(run)
     and run.id == id
     and run.revision == state.frames.row(key)?.revision
+}
+
+// Whether the command is a FAIL of that frame and the machine's run, which has yet to finish it.
+spec fn fails_own_frame(
+  command: MachineCommand,
+  state: State,
+  machine: Str,
+  key: FrameKey,
+) -> Bool {
+  command is :fail_frame(id, number)
+    and number == key.1
+    and state.runs.row(machine)?.id == id
+    and state.is_out_with(machine, key)
 }
 
 fn wait_reply() -> Text { "WAIT {runs.poll_interval.seconds()}" }

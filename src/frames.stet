@@ -122,6 +122,21 @@ pub spec fn Frame.is_failed_once_more(self, earlier: Frame, machine: Str) -> Boo
   @without_failures() == earlier.without_failures() and @failures == earlier.failures + [machine]
 }
 
+// Whether this is the earlier frame, with the failures of that machine's FAIL. That's two, or one
+// if two would make six, or would give three to one of only two machines.
+pub spec fn Frame.has_fail_added(self, earlier: Frame, machine: Str) -> Bool {
+  has_room = earlier.failures.size < 4
+    and (earlier.failures_by(machine) == 0 or earlier.has_failed_two_besides(machine))
+
+  @without_failures() == earlier.without_failures()
+    and @failures
+      == if has_room {
+        earlier.failures + [machine] + [machine]
+      } else {
+        earlier.failures + [machine]
+      }
+}
+
 pub fn Frame.assign(edit self, run: RunId) {
   require @is_waiting()
   claim self == Frame { ..old self, run }
@@ -141,6 +156,9 @@ pub fn Frame.add_failure(edit self, machine: Str) { @failures.push(machine) }
 
 // Adds the two failures of a FAIL, or just one if there's no room for both.
 pub fn Frame.add_two_failures(edit self, machine: Str) {
+  claim @has_fail_added(old self, machine)
+  claim @bars(machine) or @is_set_aside()
+
   @add_failure(machine)
   if @is_set_aside() { return }
 
@@ -151,7 +169,12 @@ pub fn Frame.add_two_failures(edit self, machine: Str) {
 
 // Whether at least two other machines have failed the frame.
 pub fn Frame.has_failed_two_besides(self, machine: Str) -> Bool {
-  @failures.any(one => one != machine and @failures.any(other => other != machine and other != one))
+  claim result == every other: Text {
+    any name in @failures { name != machine and name != other }
+  }
+
+  another = @failures.first_where(name => name != machine) else machine
+  @failures.any(name => name != machine and name != another)
 }
 
 pub fn Frame.clear_failures(edit self) { @failures = [] }

@@ -252,10 +252,7 @@ pub fn check_in(edit state: State, machine: Str, id: RunId, now: MonotonicTime) 
   // It only takes frames back from this machine, and only those that it's too late for.
   claim every key: FrameKey {
     state.frames.row(key) == (old state).frames.row(key)
-      or (is_too_late_for(old state, machine, key, now)
-        and (old state).is_out_with(machine, key)
-        and (old state).frames.row(key) is some(frame)
-        and state.frames.row(key) == frame.with_run(none))
+      or is_taken_as_overdue(old state, state, machine, key, now)
   }
 
   run = state.runs.get(machine) else fail Rejection.gone
@@ -280,6 +277,20 @@ pub spec fn is_too_late_for(state: State, machine: Str, key: FrameKey, now: Mono
   state.machines.row(machine)?.stopwatch is some(stopwatch)
     and now - stopwatch.started >= 10m
     and state.has_earlier_frame(machine, key)
+}
+
+// Whether the machine had the frame but was too late for it, and it has only been taken back.
+pub spec fn is_taken_as_overdue(
+  before: State,
+  after: State,
+  machine: Str,
+  key: FrameKey,
+  now: MonotonicTime,
+) -> Bool {
+  is_too_late_for(before, machine, key, now)
+    and before.is_out_with(machine, key)
+    and before.frames.row(key) is some(frame)
+    and after.frames.row(key) == frame.with_run(none)
 }
 
 // Returns false if the frame has been taken from the run, so that the view doesn't count.
@@ -309,6 +320,23 @@ pub fn confirm(
 // Takes one frame from the run, and counts it as failed. Returns false if it's ready, or has
 // already been taken.
 pub fn fail_frame(edit state: State, machine: Str, run: Run, number: FrameNumber) -> Bool {
+  proved require state.runs.row(machine) == run
+
+  claim state.keeps_work_of(old state) and state.has_views_of(old state)
+  claim if (old state).is_valid() { state.is_valid() }
+  claim succeeds == run.frames.has(number)
+  claim if succeeds {
+    result == (old state).is_out_with(machine, (run.shot, number))
+  }
+
+  claim every key: FrameKey {
+    if key.1 == number and (old state).is_out_with(machine, key) {
+      has_fail_added(old state, state, machine, key)
+    } else {
+      state.frames.row(key) == (old state).frames.row(key)
+    }
+  }
+
   if not run.frames.has(number) { fail Rejection.outside }
   if not frames_left(state, run).has(number) { return false }
 
@@ -318,6 +346,14 @@ pub fn fail_frame(edit state: State, machine: Str, run: Run, number: FrameNumber
   })
 
   true
+}
+
+// Whether the frame has left its run with the failures of a FAIL, and can't go to that machine.
+pub spec fn has_fail_added(before: State, after: State, machine: Str, key: FrameKey) -> Bool {
+  before.frames.row(key) is some(was)
+    and after.frames.row(key) is some(now)
+    and now.has_fail_added(was.with_run(none), machine)
+    and not after.may_give(machine, key)
 }
 
 // Returns the frames that the run still has, and that still need a view.

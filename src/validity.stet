@@ -96,13 +96,15 @@ pub spec fn State.has_valid_levels(self) -> Bool {
 
 // ## Failures
 
-// No frame has more than five failures, or more than two from one machine. One that's out with a
-// machine has room for another from it.
+// No frame has more than five failures. It only has more than two from one machine if it's set
+// aside, and two others have failed it too. One that's out with a machine has room for another
+// from it.
 spec fn State.has_valid_failures(self) -> Bool {
   every key: FrameKey {
     if @frames.row(key) is some(frame) {
       frame.failures.size <= 5 and every machine: Text {
-        frame.failures_by(machine) <= 2
+        (frame.failures_by(machine) <= 2
+            or (frame.is_set_aside() and frame.has_failed_two_besides(machine)))
           and not (@is_out_with(machine, key) and (frame.is_set_aside() or frame.bars(machine)))
       }
     }
