@@ -42,6 +42,7 @@ A request is one line of words, and a connection's first is `ARTIST token` or `M
 |-|-|-|
 | `NEXT [loaded-scene]` | end its run and get another | `RUN id show shot scene revision frame:view,view …`, or `WAIT seconds` |
 | `DONE id frame view` | confirm a view | `OK frames-left`, or `STALE frames-left` if the frame was taken from the run |
+| `FAIL id frame` | say that one frame can't be rendered, and carry on with the rest | `OK frames-left`, or `WAIT 5` if none is left. `STALE frames-left` if the frame is ready or was already taken from the run, and then it gets no failure |
 | `BEAT id` | keep its run, and see what's left of it | `RUN …` |
 | `LEAVE` | give back what's left | `OK` |
 
@@ -63,13 +64,15 @@ A list is `OK n` and then n lines. A refusal is `ERR word`, and changes nothing.
 
 **A machine** should render its frames in order, confirm each view as soon as its picture is stored, and send `BEAT` every 30 seconds or so. It asks for the `NEXT` run when no frames are left, or on `ERR gone`. Put the revision in each picture's path, so that a late machine can't overwrite a newer one.
 
+When it can't render a frame, it should send **`FAIL` for a fault in the frame,** such as a missing texture, and **`LEAVE` for a fault of its own,** such as a full disk. `FAIL` counts against the frame, and `LEAVE` gives back the whole run with no failure. If a `FAIL` gets `WAIT 5`, wait five seconds and then send `NEXT`.
+
 ## How work is shared out
 - **Levels.** Of the frames that a machine may be given, in all shows, those of the highest level go first, and the rest of this list applies as if no lower frame were waiting. A new run's frames all have one level, and runs that are already out carry on. A frame at level 0 is paused: it goes to nobody and holds up nothing. A level starts at 5, and belongs to the show's frame number, whether or not a shot has it. So it outlasts edits, dropped shots and restarts, and goes with a dropped show.
 - **Order.** Within a level, frames go out in passes: …, every 8th frame, then the rest of every 4th, of every 2nd, and last the odd ones. All shows share the passes, so at one level, each gets a rough preview before any gets a fine one.
 - **Scenes.** Within a pass, a machine gets the scene that it has loaded. Failing that, it gets the one that the fewest machines are on. If an idle machine has a scene loaded, a shot of that scene waits up to ten seconds for it, so long as it may be given the frame that would go out first.
 - **Size.** A machine that's new to a scene gets one frame. After that it gets five minutes' work at the speed of its last run, up to 256 frames. A run that's still going after ten minutes keeps only the frame that it has reached.
 - **Loss.** After two minutes of silence, a machine's unconfirmed views are requeued. Hanging up doesn't count, and nor does time that the server spent down or frozen.
-- **Failures.** When a `NEXT`, a `RECALL` or two minutes of silence ends a run with unfinished frames, the first of them gets a failure under the machine's name. Nothing else counts as one. A machine with two failures on a frame is given work as if that frame weren't waiting. A frame with five in all is set aside: it keeps its views, goes to nobody and holds up nothing. A frame's failures are cleared when one of its views is newly confirmed, when an `EDIT` requeues it, or by a `RETRY`. They survive a restart, and go with a dropped shot.
+- **Failures.** When a `NEXT`, a `RECALL` or two minutes of silence ends a run with unfinished frames, the first of them gets a failure under the machine's name. A `FAIL` takes just its frame from the run, with the views that it has, and gives it two. It gives one if the frame has four already, or if the second would be that machine's third and fewer than three machines have failed the frame. Nothing else counts as a failure. A machine with two failures on a frame is given work as if that frame weren't waiting. A frame with five in all is set aside: it keeps its views, goes to nobody and holds up nothing. A frame's failures are cleared when one of its views is newly confirmed, when an `EDIT` requeues it, or by a `RETRY`. They survive a restart, and go with a dropped shot.
 
 ## The time to finish
 A frame is *live* if a shot has it, it's neither ready nor set aside, and its level isn't 0. In the reply to `ETA`:
@@ -88,7 +91,7 @@ A frame is *live* if a shot has it, it's neither ready nor set aside, and its le
 - Shots, edits or levels that come later add work ahead of the part.
 
 ## Limits
-The queue holds 1,000 shows, 10,000 shots and 1,000,000 frames in all, with up to 50,000 frames in a shot and 32 views in a frame. Full, and with no failures, it takes about 75 MB and starts in a second or two. A largest shot's `SHOT`, `EDIT`, `DROP` and `RETRY` take 0.2 to 0.5 s. `NEXT` isn't slowed by the number of paused or failed frames, but it does look at each machine or pair of machines that a waiting frame is kept from, which takes about 7 ms for a thousand pairs.
+The queue holds 1,000 shows, 10,000 shots and 1,000,000 frames in all, with up to 50,000 frames in a shot and 32 views in a frame. Full, and with no failures, it takes about 75 MB and starts in a second or two. A largest shot's `SHOT`, `EDIT`, `DROP` and `RETRY` take 0.2 to 0.5 s. `NEXT` isn't slowed by the number of paused or failed frames, but it does look at each machine or pair of machines that a waiting frame is kept from, which takes about 7 ms for a thousand pairs. A `FAIL` in the longest run takes about a millisecond.
 
 The largest `ETA`, with a million live frames, takes about 0.2 s, and holds up nobody. `PRIORITY` saves each frame whose level it changes, which takes about 0.4 s for 50,000. **The largest `PRIORITY`, of a million frames, takes 7 to 11 s,** and brings the server to about 660 MB. If every one of them has four failures under the longest names, that's up to 28 s and 2.3 GB. Reports are answered meanwhile, but other changes wait, including `NEXT` and `DONE`. So give machines a minute to wait for a reply, or change a very long show in parts.
 
@@ -115,8 +118,10 @@ The proofs start from a parsed request and end at the saved data, or at the fact
 - A `PRIORITY` that's accepted gives its level to each frame number in its part, and changes nothing else: no view, revision, failure or run, and no other level. When it's accepted is only tested.
 - No other request changes a level, except that a show's levels go when it's dropped.
 
-**Failures (8).**
-- When a `NEXT`, a `RECALL` or the watchdog ends a run, just its first unfinished frame gets a failure, under that machine's name. No other request adds one.
+**Failures (7, 8, 11).**
+- When a `NEXT`, a `RECALL` or the watchdog ends a run, just its first unfinished frame gets a failure, under that machine's name. No other request adds one, except a `FAIL`.
+- A `FAIL` is accepted exactly when it names the machine's own run and a frame that the run was given. It loses no view and confirms none, and gives a failure only to the frame that it names, and only if that machine has it unfinished.
+- That frame then leaves the run with its two failures, or its one, and can't be given to that machine until they're cleared. No other frame changes. The exception is a run that's ten minutes old, which may first lose its later frames with no failure. The reply, and that a `FAIL` doesn't count for `ETA` or a run's size, are only tested.
 - A frame's failures are cleared just by a newly confirmed view, an `EDIT` that requeues it or a `RETRY` of its shot. A `RETRY` is accepted for any shot that exists, and changes nothing else. The number in its reply is only tested.
 - No frame is out with a machine that has two failures on it, or with any once it has five. The failures of two machines alone never set a frame aside.
 - That the other frames all get rendered in the end is only tested.
