@@ -96,22 +96,30 @@ The queue holds 1,000 shows, 10,000 shots and 1,000,000 frames in all, with up t
 The largest `ETA`, with a million live frames, takes about 0.2 s, and holds up nobody. `PRIORITY` saves each frame whose level it changes, which takes about 0.4 s for 50,000. **The largest `PRIORITY`, of a million frames, takes 7 to 11 s,** and brings the server to about 660 MB. If every one of them has four failures under the longest names, that's up to 28 s and 2.3 GB. Reports are answered meanwhile, but other changes wait, including `NEXT` and `DONE`. So give machines a minute to wait for a reply, or change a very long show in parts.
 
 ## What's proved
-The proofs start from a parsed request and end at the saved data, or at the facts that go into a report. They take the storage library's word for how its tables behave, and say nothing of a request that panics, which saves nothing. The numbers are those of the rules in NOTES.md.
+The proofs are about what a request does to the saved queue, and the facts that go into a report. They take the storage library's word for how its tables behave, and say nothing of a request that panics, which saves nothing. The numbers in the headings are those of the rules in NOTES.md.
 
-**The queue stays consistent (4).** This is true of an empty queue, and every change keeps it true. Nothing checks it of the data that's read at startup, and most of the proofs below rely on it.
-- Each shot is inside its show, shares no name or frame number with another there, and has just the frames of its range, each with the show's number of views.
+Several rules below depend on these jobs, which are **only tested**:
+- Reading a request, and writing its reply. That includes the choice of `OK`, `STALE` or `WAIT`, the count after it, and what a `RUN` lists.
+- Telling that a frame is waiting: it's unfinished, in no run, and neither paused nor set aside. The proofs use the program's own test for that, so they wouldn't notice a frame that it wrongly left out.
+- Noting when a run began, when a machine was last heard from, and which machines are idle.
+
+**The queue stays consistent (4).** This is true of an empty queue, and every change keeps it true. Most of the proofs below rely on it, but the data that's read at startup isn't checked for it.
+- Each shot is inside its show, and shares no name or frame number with another there. It has just the frames of its range, each with the show's number of views.
 - Each frame has the level that its show gives its number.
 - Each frame is ready, waiting, paused, set aside, or out with exactly one machine, whose run lists it at its current revision.
 
 **Views (1, 2, 7).**
 - A frame is ready exactly when it lacks no view. Each revision starts with none confirmed, and a revision is never lowered, short of dropping the shot.
-- A view is only confirmed by a `DONE` that names it, from the machine that has the frame at its current revision. Such a `DONE` is accepted, and counts unless its run is ten minutes old and has an earlier frame unfinished. Timing the run, and that it then gives up its later frames, are only tested.
+- A view is only confirmed by a `DONE` that names it, from the machine that has the frame at its current revision. Such a `DONE` is accepted, and counts unless its run is ten minutes old and has an earlier frame unfinished. That such a run gives up its later frames is only tested.
 - A confirmed view is only lost to an `EDIT` that covers its frame, or a `DROP` of its shot. That `DROP` leaves every other shot, frame and run as it was.
-- The watchdog only ends a run two minutes after its machine was last heard from. That, `LEAVE` and `RECALL` take back just the run's unfinished frames, with the views that they have. Noting when a machine is heard from, leaving out the server's own outages, and that the watchdog gets round to each, are only tested.
+- A run is never ended for silence until two minutes after its machine was last heard from. That it does end then, and that the server's own outages don't count, are only tested.
+- Silence, `LEAVE` and `RECALL` take back just the run's unfinished frames, which keep their views.
 
 **Edits (3).** An `EDIT` is accepted exactly when its shot has all of the range and no frame there is newer. It starts each older frame in the range again, and changes nothing else.
 
-**Order (5).** A machine is only handed a frame that was waiting and that it may be given, and never while one that it may be given waits at a higher level, or at the same level and more widely spaced. `NEXT` gives a frame unless the machine is giving one up, no such frame is waiting, or an idle machine has the scene of one loaded and may itself be given it.
+**Order (5).** A frame is *open* to a machine if it's waiting, and has fewer than two failures under that machine's name.
+- A machine is only handed a frame that's open to it. It never gets one while another that's open to it has a higher level, or the same level and a wider spacing.
+- `NEXT` gives a frame, unless the machine is giving one up, none is open to it, or one of those is held for an idle machine that has its scene and may be given it. That a hold only counts for the frames whose turn has come is only tested.
 
 **Levels (9, 10).**
 - A frame at level 0 is never handed out. A paused frame waits again once a `PRIORITY` raises its level.
@@ -119,32 +127,33 @@ The proofs start from a parsed request and end at the saved data, or at the fact
 - No other request changes a level, except that a show's levels go when it's dropped.
 
 **Failures (7, 8, 11).**
-- When a `NEXT`, a `RECALL` or the watchdog ends a run, just its first unfinished frame gets a failure, under that machine's name. No other request adds one, except a `FAIL`.
+- When a `NEXT`, a `RECALL` or silence ends a run, just its first unfinished frame gets a failure, under that machine's name. No other request adds one, except a `FAIL`.
 - A `FAIL` is accepted exactly when it names the machine's own run and a frame that the run was given. It loses no view and confirms none, and gives a failure only to the frame that it names, and only if that machine has it unfinished.
-- That frame then leaves the run with its two failures, or its one, and can't be given to that machine until they're cleared. No other frame changes. The exception is a run that's ten minutes old, which may first lose its later frames with no failure. The reply, and that a `FAIL` doesn't count for `ETA` or a run's size, are only tested.
-- A frame's failures are cleared just by a newly confirmed view, an `EDIT` that requeues it or a `RETRY` of its shot. A `RETRY` is accepted for any shot that exists, and changes nothing else. The number in its reply is only tested.
+- That frame leaves the run, gets one or two failures as described above, and can't be given to that machine until they're cleared. No other frame changes, except that a run that's ten minutes old may first lose its later frames, with no failure. That a `FAIL` doesn't count for `ETA` or a run's size is only tested.
+- A frame's failures are cleared just by a newly confirmed view, an `EDIT` that requeues it or a `RETRY` of its shot. A `RETRY` is accepted for any shot that exists, and changes nothing else.
 - No frame is out with a machine that has two failures on it, or with any once it has five. The failures of two machines alone never set a frame aside.
 - That the other frames all get rendered in the end is only tested.
 
-**Reports (1, 6).** These are about the named show's own frames, and aren't refused for a part or a frame that it has.
+**Reports (1, 6).** These are about the named show's own frames, and aren't refused for a part that it has.
 - The `PREVIEW` is complete, and no finer pass's is.
 - `STRETCHES` lists just the unbroken ranges of ready frames that are long enough, in order, or the first 1,000 of them.
 - `FAILED` lists only frames that have a failure, each with its shot and its machines, and leaves none out except after a list of 1,000. That they come in order, once each, is only tested.
 - `PRIORITIES` lists just the longest unbroken ranges of one level other than 5, in order.
-- `SHOTS` has each shot, with its number of ready frames, and `FRAME` describes the right frame.
+- `SHOTS` has each shot, with its number of ready frames.
+- `FRAME` finds the right frame, if a shot has it. What it then says, even `ready`, is only tested, as are `SHOWS` and `RUNS`.
 
 Of `ETA`, only the last step is proved: given the work, n and t, `seconds` is rounded up, 0 or `unknown` as it should be. Counting the frames, the work and the recent views is only tested.
 
-**Callers (7).** Nothing runs before a sign-in. Only an artist's connection runs an artist's command, and a machine acts only under the name that it signed in with. Nothing that it sends changes a show, a level, a shot, a revision, or another machine's run or frames. Checking the token is only tested.
+**Callers (7).** Nothing runs before a sign-in. Only an artist's connection runs an artist's command, and a machine acts only under the name that it signed in with. Nothing that a machine sends changes a show, a level, a shot, a revision, or another machine's run or frames. Checking the token is only tested.
 
 **Scenes and speeds.**
-- Among the shots on offer, a machine gets its loaded scene if that's there, and is never sent to load one that's held for an idle machine. Working out the offers is only tested.
+- Given a list of shots and a loaded scene, the choice among them is that scene if it's there, and never another that's held for an idle machine. That `NEXT` makes the right list, passes on the machine's scene and follows the choice is only tested.
 - Given a time per frame, a run's limit is the most frames that fit in five minutes, from 1 to 256. Measuring that time, and keeping a run to its limit, are only tested.
 
 ## What's checked or tested
 Every change is also checked as it's made. It isn't saved if it would lose a confirmed view within a revision, lower a revision, start one with a view, remove a frame but not its shot, mark a frame with a run that doesn't list it, leave an unfinished frame with an ended run, or give a run a frame that another machine has.
 
 The rest is only tested:
-- Parsing a request, wording its reply, sizing a run and keeping it to one level, and accepting a valid `SHOW`, `SHOT`, `DROP` or `RECALL`, against examples and a plain model of two shows that draws every command.
+- Against examples and a plain model of two shows that draws every command: requests and replies, sizing a run and keeping it to one level, accepting a valid `SHOW`, `SHOT`, `DROP` or `RECALL`, and that a `SHOW` or `SHOT` saves what it was given.
 - Sign-in, lost machines, races, crashes, freezes and disk faults, in simulation. That includes that what's acknowledged is on disk, and that no token turns up in a refusal, the log or the saved data.
 - The built server, with 20 machines, with thousands of failed frames, with a million paused ones and at its limits.
