@@ -33,3 +33,34 @@ These five slips were made together in a scratch copy, and `stet prove` still pr
 - A `DONE` that doesn't count gets `OK` in place of `STALE`.
 - `SHOT` saves another revision than the one that it was given.
 - `NEXT` ignores the loaded scene in all but the first turn.
+
+## 2027-01-07, again, where that review didn't look
+**One bug found.** It takes a backlog of about a minute and a half, so it should be rare.
+
+### The bug: a machine that calls on time is given up as silent, if its call waits behind other changes
+**Input.** It happened in all three tries. Two had 12 and 24 connections, and this is the third.
+1. An artist sends `SHOW a 1000000 1`, and fills it with 20 shots, from `SHOT a s0 0 49999 x 1` on.
+2. At second 0, m1's `NEXT` gets `RUN 1 a s0 x 1 0:0`, and m2's gets `RUN 2 a s10 x 1 524288:0`.
+3. From second 15, the artist sends `PRIORITY a 0` and `PRIORITY a 9` in turn, six of each, with README.md's `ask`. That sends one a second, each on a new connection, and each takes about ten seconds to carry out.
+4. At second 30, m1 sends `BEAT 1` and m2 sends `DONE 2 524288 0`. Both stay connected, and wait for their replies.
+
+**The right answer,** however late, is `RUN 1 a s0 x 1 0:0` for m1 and `OK 0` for m2, with frame 524288 ready and `FAILED a` giving `OK 0`. Each was silent for just 30 seconds. README.md says that a run is lost after two minutes of silence, that other changes only wait for a `PRIORITY`, and that nothing but a `NEXT`, a `RECALL`, silence or a `FAIL` counts as a failure.
+
+**What the program did.** At second 135, both got `ERR gone`, and the log said of each that it "went silent, so its run has ended". m2's finished view was refused, and `FRAME a 524288` gave `OK s10 1 waiting 0`. `FAILED a` listed `0 s0 m1` and `524288 s10 m2`, even after a restart. In each try, every machine that had a run lost it and got a failure, including those that timed out and sent their `BEAT` again.
+
+It didn't happen when 16 such `PRIORITY`s came on one connection, or when the disk stalled for 130 s.
+
+### What else was tried
+All of it was on the built server, over TCP, and was right except as listed below.
+- Six machines for 34 minutes of real time, at 0.4 to 170 s a view, one of which slowed down 30-fold during a run. That covered the size of each run, 291 `ETA`s against the clock, and both sides of `ETA`'s 30 minutes.
+- A million frames rendered to the end by 48 machines, with a kill halfway. There, with 500,000 stretches, 200 callers asked for `STRETCHES` at once.
+- 1,000 machines that asked at once, on 10,000 shots. No frame went to two, and the slowest round of runs took 18 s.
+- Memory limits from 50 MB to 1 GB, and a data folder that was removed, replaced or reached through a link.
+- Odd tokens and lists of machines, CRLF, a caller that closes its sending side, and README.md's example.
+
+### For the owner to decide
+The worst is first.
+
+1. **What should a machine do after `LEAVE`?** README.md says to send it for a fault such as a full disk, but not to stay away. After `SHOW a 1000 1` and `SHOT a s 0 999 x 1`, m1 sent `NEXT`, took two seconds to fail, sent `LEAVE` and asked again at once. It did that 45 times, and kept frame 0 from three healthy machines, which rendered the other 999 and then waited. After 90 s, `PREVIEW` gave `OK none`, `FAILED` listed nothing, and `ETA` gave `OK 1 0 1 1`, which is one second to go. So one bad machine can keep a show from having any preview, and no report shows a fault.
+2. **Should a `PRIORITY` that runs out of memory get a reply?** With `STET_MEMORY` at 512 MB, `PRIORITY a 9` on a million frames ran for ten seconds, and then its connection was reset with no reply. Nothing was changed, and the server carried on. README.md does say that it takes 660 MB, but also that a request with no reply may be sent again, and this one has no more room the next time.
+3. **Is it all right that a change is acknowledged just after the data folder is replaced?** With a copy moved into the running server's place, `SHOW b 1 1` got `OK`, and b was gone after a restart. Twelve seconds later, changes got `ERR down`. This is the storage library's way, so stop the server before restoring a backup.
