@@ -631,6 +631,29 @@ test "a FAIL gives just one failure if two would be too many, in all or from two
   }
 }
 
+// ## Resting after LEAVE
+
+test "a machine that gives back a frame rests for a minute, and the others carry on" {
+  var farm = farm_after(["SHOW a 8 1", "SHOT a s 0 7 x 1"])
+  farm.check([
+    ("m1", "NEXT", "RUN 1 a s x 1 0:0"),
+    ("m1", "LEAVE", "OK"),
+    ("m1", "NEXT x", "WAIT 5"),
+    ("m2", "NEXT", "RUN 2 a s x 1 0:0"),
+    ("m2", "DONE 2 0 0", "OK 0"),
+    ("m2", "LEAVE", "OK"),
+    ("m2", "NEXT", "RUN 3 a s x 1 4:0"),
+    ("ann", "FAILED a", "OK 0"),
+  ])
+
+  farm.now += 55s
+  farm.check([("m1", "NEXT x", "WAIT 5"), ("m1", "LEAVE", "OK")])
+  farm.now += 4_999ms
+  expect farm.send("m1", "NEXT x") == "WAIT 5"
+  farm.now += each(1ms, 5_001ms)
+  expect farm.send("m1", "NEXT x") == "RUN 4 a s x 1 2:0"
+}
+
 // ## Levels
 
 test "levels are listed as the longest ranges, without those at level 5" {

@@ -30,6 +30,11 @@ fn respond(edit state: State, caller: Str, line: Str, now: MonotonicTime) -> Tex
   }
 }
 
+// Sends each caller's line in turn, and expects the reply that's beside it.
+pub fn Farm.check(edit self, calls: [(Str, Str, Str)]) {
+  for (caller, line, reply) in calls { expect (line, @send(caller, line)) == (line, reply) }
+}
+
 pub fn farm_after(lines: [Str]) -> Farm {
   var farm = Farm {}
   for line in lines { expect farm.artist(line) == "OK" }
