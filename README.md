@@ -64,7 +64,7 @@ A list is `OK n` and then n lines. A refusal is `ERR word`, and changes nothing.
 
 **A machine** should render its frames in order, confirm each view as soon as its picture is stored, and send `BEAT` every 30 seconds or so. It asks for the `NEXT` run when no frames are left, or on `ERR gone`. Put the revision in each picture's path, so that a late machine can't overwrite a newer one.
 
-When it can't render a frame, it should send **`FAIL` for a fault in the frame,** such as a missing texture, and **`LEAVE` for a fault of its own,** such as a full disk. `FAIL` counts against the frame, and `LEAVE` gives back the whole run with no failure. If a `FAIL` gets `WAIT 5`, wait five seconds and then send `NEXT`.
+When it can't render a frame, it should send **`FAIL` for a fault in the frame,** such as a missing texture, and **`LEAVE` for a fault of its own,** such as a full disk. `FAIL` counts against the frame, and `LEAVE` gives back the whole run with no failure, and rests the machine for a minute. If a `FAIL` gets `WAIT 5`, wait five seconds and then send `NEXT`.
 
 ## How work is shared out
 - **Levels.** Of the frames that a machine may be given, in all shows, those of the highest level go first, and the rest of this list applies as if no lower frame were waiting. A new run's frames all have one level, and runs that are already out carry on. A frame at level 0 is paused: it goes to nobody and holds up nothing. A level starts at 5, and belongs to the show's frame number, whether or not a shot has it. So it outlasts edits, dropped shots and restarts, and goes with a dropped show.
@@ -72,6 +72,7 @@ When it can't render a frame, it should send **`FAIL` for a fault in the frame,*
 - **Scenes.** Within a pass, a machine gets the scene that it has loaded. Failing that, it gets the one that the fewest machines are on. If an idle machine has a scene loaded, a shot of that scene waits up to ten seconds for it, so long as it may be given the frame that would go out first.
 - **Size.** A machine that's new to a scene gets one frame. After that it gets five minutes' work at the speed of its last run, up to 256 frames. A run that's still going after ten minutes keeps only the frame that it has reached.
 - **Loss.** After two minutes of silence, a machine's unconfirmed views are requeued. Hanging up doesn't count, and nor does time that the server spent down or frozen.
+- **Rest.** For 60 seconds after a `LEAVE` that gives back an unfinished frame, that machine's `NEXT` gets `WAIT 5`, and it holds no scene. So a sick machine can't keep a frame from the healthy ones. No other `LEAVE` starts or changes a rest, and a restart forgets it.
 - **Failures.** When a `NEXT`, a `RECALL` or two minutes of silence ends a run with unfinished frames, the first of them gets a failure under the machine's name. A `FAIL` takes just its frame from the run, with the views that it has, and gives it two. It gives one if the frame has four already, or if the second would be that machine's third and fewer than three machines have failed the frame. Nothing else counts as a failure. A machine with two failures on a frame is given work as if that frame weren't waiting. A frame with five in all is set aside: it keeps its views, goes to nobody and holds up nothing. A frame's failures are cleared when one of its views is newly confirmed, when an `EDIT` requeues it, or by a `RETRY`. They survive a restart, and go with a dropped shot.
 
 ## The time to finish

@@ -218,7 +218,7 @@ pub fn run_for_machine(
       describe_run(state, run)
     }
     :leave => {
-      runs.end(edit state, machine)
+      runs.leave(edit state, machine, now)
       "OK"
     }
   }

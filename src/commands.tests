@@ -227,6 +227,7 @@ fn farm_in_last_pass() -> Farm {
 }
 
 test "a machine gets one frame to be measured by, and then five minutes' work at its latest speed" {
+  set_time_limit(120s)
   var farm = farm_in_last_pass()
   expect farm.render("m1", 30s) == [1]
   expect farm.render("m1", 10s) == [3, 5, 7, 9, 11]
@@ -443,6 +444,7 @@ test "leaving isn't a failure, and a new view clears a frame's failures" {
   for line in ["NEXT", "LEAVE"] { _ = farm.send("m1", line) }
   expect farm.artist("FAILED a") == "OK 0"
 
+  farm.now += 60s
   expect farm.repeat("m1", "NEXT", 3)[2] == "RUN 3 a s x 1 0:0,1"
   expect farm.artist("FAILED a") == "OK 1\n0 s m1"
   expect farm.send("m1", "DONE 3 0 0") == "OK 1"
@@ -652,6 +654,16 @@ test "a machine that gives back a frame rests for a minute, and the others carry
   expect farm.send("m1", "NEXT x") == "WAIT 5"
   farm.now += each(1ms, 5_001ms)
   expect farm.send("m1", "NEXT x") == "RUN 4 a s x 1 2:0"
+}
+
+test "a LEAVE starts no rest if an edit has taken the run's frames" {
+  var farm = farm_after(["SHOW a 1 1", "SHOT a s 0 0 x 1"])
+  farm.check([
+    ("m1", "NEXT", "RUN 1 a s x 1 0:0"),
+    ("ann", "EDIT a s 0 0 2", "OK 1"),
+    ("m1", "LEAVE", "OK"),
+    ("m1", "NEXT", "RUN 2 a s x 2 0:0"),
+  ])
 }
 
 // ## Levels

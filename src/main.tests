@@ -373,6 +373,15 @@ test "whatever fails, a run that's given back requeues only its unconfirmed view
   ])
 }
 
+test "a restart forgets a machine's rest" {
+  with_work_begun(() => {
+    expect call("m0", "LEAVE") == "OK"
+    expect call("m0", "NEXT") == "WAIT 5"
+    go_through(:killed, 1s)
+    expect call("m0", "NEXT") == "RUN 3 orion a sky 1 2:1"
+  })
+}
+
 test "whatever fails, the frame of a NEXT that got no reply isn't forgotten" {
   with_shot(1, 1, () => {
     _ = simulate(() => call("m0", "NEXT"))

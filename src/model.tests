@@ -102,8 +102,9 @@ type Model {
   frames: List<ModelFrame> = [],  // in that order too
   orders: Map<Machine, Order> = Map(),
   idle: Map<Machine, Scene> = Map(),
-  timings: Map<Machine, Timing> = Map(),  // of the runs that were given since the last restart
-  confirmed: List<MonotonicTime> = [],    // when each view was, since then
+  rests: Map<Machine, MonotonicTime> = Map(),  // when each one ends
+  timings: Map<Machine, Timing> = Map(),       // of the runs that were given since the last restart
+  confirmed: List<MonotonicTime> = [],         // when each view was, since then
 }
 
 fn up_to(end: Int) -> List<Int> { List.filled_by(end, number => number) }
@@ -203,9 +204,10 @@ fn Model.next(edit self, machine: Machine, loaded: Scene) {
   offered = @on_offer(machine, loaded)
 
   reply = @farm.send(machine.name, "NEXT {loaded.name}")
-  if has_given_up or offered.is_empty() {
+  must_wait = has_given_up or (@rests.get(machine) is some(end) and @farm.now < end)
+  if must_wait or offered.is_empty() {
     expect reply == "WAIT 5"
-    if not has_given_up { @idle[machine] = loaded }
+    if not must_wait { @idle[machine] = loaded }
     return
   }
 
@@ -597,6 +599,7 @@ fn Model.take_step(edit self, step: Step) {
     :beat(machine) => @beat(machine)
     :lose(machine) => {
       expect @farm.send(machine.name, "LEAVE") == "OK"
+      if not @unfinished(machine).is_empty() { @rests[machine] = @farm.now + 60s }
       @release(machine)
       @idle.swap_remove(machine)
     }
@@ -649,6 +652,7 @@ fn Model.take_step(edit self, step: Step) {
       @farm.state.machines.clear()
       @farm.state.views_by_second.clear()
       @idle.clear()
+      @rests.clear()
       @timings.clear()
       @confirmed.clear()
       for _, edit order in @orders { order.timed_from = none }
@@ -685,6 +689,7 @@ fn check_against_model(head_start: HeadStart, steps: [Step]) {
   }
 
   for machine in Machine.all { model.take_step(:lose(machine)) }
+  model.wait(60s)
   for frame in model.frames.filter(frame => model.level_of(frame) == 0) {
     model.take_step(:set_level(frame.shot.show, :low, frame.number, frame.number))
   }

@@ -8,6 +8,7 @@ import ./state { FrameKey, Run, State }
 import ./terms { FrameNumber, Name, RunId, ShotId, View }
 
 pub const poll_interval = 5s  // How soon a machine with nothing to do should ask again.
+const rest = 60s              // How long a machine gets no work after its LEAVE gives some back.
 
 // Ends the machine's last run, and starts another unless the machine has to wait.
 pub fn start_next(edit state: State, machine: Str, loaded: Name?, now: MonotonicTime) -> Run? {
@@ -26,6 +27,7 @@ pub fn start_next(edit state: State, machine: Str, loaded: Name?, now: Monotonic
 
   // Give the others a chance at a frame that it has failed, before it tries again.
   if give_up(edit state, machine) { return none }
+  if state.machine(machine).left_work is some(left) and now - left < rest { return none }
 
   (turn, shot_id) = choose_work(state, machine, loaded, now) else {
     state.machine(machine).idle_with = loaded
@@ -195,6 +197,15 @@ pub spec fn is_given_up(before: State, after: State, machine: Str) -> Bool {
         after.frames.row(key) == before.frames.row(key)
       }
     }
+}
+
+// A machine that gives back work may be sick, so it rests while the others take that work.
+pub fn leave(edit state: State, machine: Str, now: MonotonicTime) {
+  if state.runs.get(machine) is some(run) and not frames_left(state, run).is_empty() {
+    state.machine(machine).left_work = now
+  }
+
+  end(edit state, machine)
 }
 
 // Puts what the machine hasn't confirmed back in the queue.

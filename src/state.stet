@@ -66,7 +66,8 @@ fn Run.lists(self, key: FrameKey, frame: Frame) -> Bool {
 pub data Machine {
   heard: MonotonicTime,
   stopwatch: Stopwatch? = none,  // for its run, or its last one
-  idle_with: Name? = none,       // The scene that it has loaded, if its last call found no work.
+  idle_with: Name? = none,  // The scene that it has loaded, if its last call found no work.
+  left_work: MonotonicTime? = none,  // When its LEAVE last gave back an unfinished frame.
 }
 
 pub data State {
