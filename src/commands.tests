@@ -666,6 +666,65 @@ test "a LEAVE starts no rest if an edit has taken the run's frames" {
   ])
 }
 
+// ## Putting a shot off
+
+// m1 has sent a FAIL for five of show a's frames, which makes ten failures.
+fn farm_with_shot_put_off() -> Farm {
+  var farm = farm_after(["SHOW a 64 1", "SHOT a s 0 63 bad 1", "SHOW b 4 1", "SHOT b t 1 3 good 1"])
+  for at, number in [0, 32, 16, 48, 8] {
+    expect farm.send("m1", "NEXT") == "RUN {at + 1} a s bad 1 {number}:0"
+    expect farm.send("m1", "FAIL {at + 1} {number}") == "WAIT 5"
+  }
+
+  farm
+}
+
+test "a shot with ten failures goes last, until its machine confirms a view there" {
+  var farm = farm_with_shot_put_off()
+  farm.check([
+    ("m1", "NEXT bad", "RUN 6 b t good 1 2:0"),
+    ("m1", "DONE 6 2 0", "OK 0"),
+    ("m1", "NEXT", "RUN 7 b t good 1 1:0 3:0"),
+    ("m1", "DONE 7 1 0", "OK 1"),
+    ("m1", "DONE 7 3 0", "OK 0"),
+    ("m1", "NEXT", "RUN 8 a s bad 1 24:0"),
+    ("m1", "DONE 8 24 0", "OK 0"),
+    ("ann", "EDIT b t 2 2 2", "OK 1"),
+    ("m1", "NEXT", "RUN 9 a s bad 1 40:0 56:0"),
+  ])
+}
+
+test "a shot is put off for one machine alone, and only within a level" {
+  var farm = farm_with_shot_put_off()
+  farm.check([
+    ("m2", "NEXT", "RUN 6 a s bad 1 0:0"),
+    ("ann", "PRIORITY a 6 63 63", "OK"),
+    ("m1", "NEXT", "RUN 7 a s bad 1 63:0"),
+  ])
+}
+
+test "a retry or an edit of the shot clears the count" {
+  var farm = farm_with_shot_put_off()
+  (line, reply, run) = each(
+    ("RETRY a s", "OK 5", "RUN 6 a s bad 1 0:0"),
+    ("EDIT a s 63 63 2", "OK 1", "RUN 6 a s bad 1 24:0"),
+    ("EDIT a s 0 63 1", "OK 0", "RUN 6 b t good 1 2:0"),
+    ("EDIT b t 1 1 2", "OK 1", "RUN 6 b t good 1 2:0"),
+    ("RETRY b t", "OK 0", "RUN 6 b t good 1 2:0"),
+  )
+
+  expect farm.artist(line) == reply
+  expect farm.send("m1", "NEXT") == run
+}
+
+test "a shot is put off until 30 minutes after the latest failure, and the count outlasts that" {
+  var farm = farm_with_shot_put_off()
+  farm.now += each(30m, 31m)
+  farm.check([("m1", "NEXT", "RUN 6 a s bad 1 24:0"), ("m1", "FAIL 6 24", "WAIT 5")])
+  farm.now += each(0s, 30m - 1ms)
+  expect farm.send("m1", "NEXT") == "RUN 7 b t good 1 2:0"
+}
+
 // ## Levels
 
 test "levels are listed as the longest ranges, without those at level 5" {

@@ -655,6 +655,42 @@ test "whatever fails, an acknowledged FAIL is kept, and repeating it adds nothin
   })
 }
 
+// ## Putting a shot off
+
+// m1 has sent a FAIL for four of show a's frames, which makes eight failures.
+fn with_broken_shot(scenario: fn()) {
+  with_server(() => {
+    for line in ["SHOW a 64 1", "SHOT a s 0 63 bad 1", "SHOW b 4 1", "SHOT b t 1 3 good 1"] {
+      expect call("ann", line) == "OK"
+    }
+
+    for at, number in [0, 32, 16, 48] {
+      _ = call("m1", "NEXT")
+      expect call("m1", "FAIL {at + 1} {number}") == "WAIT 5"
+    }
+
+    scenario()
+  })
+}
+
+test "a restart forgets that a shot was put off" {
+  with_broken_shot(() => {
+    for line in ["NEXT", "FAIL 5 8"] { _ = call("m1", line) }
+    go_through(:killed, 1s)
+    expect call("m1", "NEXT") == "RUN 6 a s bad 1 24:0"
+  })
+}
+
+test "silence and a RECALL count toward putting a shot off" {
+  with_broken_shot(() => {
+    expect call("m1", "NEXT") == "RUN 5 a s bad 1 8:0"
+    expect call("ann", "RECALL m1") == "OK"
+    expect call("m1", "NEXT") == "RUN 6 a s bad 1 8:0"
+    wait(130s)
+    expect call("m1", "NEXT") == "RUN 7 b t good 1 2:0"
+  })
+}
+
 // ## Levels
 
 test "a paused frame's run carries on, and levels survive a restart" {
