@@ -16,18 +16,24 @@ type Trouble = crashes | hangs | says_so | sometimes_says_so
 data Machine { trouble: Trouble, loaded: ShowName? }
 type Machines = List<Machine> where 1 <= it.size <= 4
 
-// Asks for a run, and renders it until a broken view stops it. Returns whether there was a run.
-fn take_turn(edit farm: Farm, name: Str, machine: Machine, broken: BrokenViews) -> Bool {
+// Asks for a run, and renders it until a broken view stops it. Returns the run's show, if there was
+// a run. `is_broken` is given a show, a frame and a view, with spaces between.
+fn take_turn(
+  edit farm: Farm,
+  name: Str,
+  machine: Machine,
+  is_broken: fn(Str) -> Bool,
+) -> ShowName? {
   reply = farm.send(name, "NEXT {machine.loaded?.name else ""}")
   words = reply.words().list()
-  ["RUN", id, show, ..] = words else return false
+  ["RUN", id, show, ..] = words else return none
   sends_fail = machine.trouble is :says_so
     or (machine.trouble is :sometimes_says_so and id.to_int() is some(n) and n % 2 == 0)
 
   for item in words[6..] {
     (number, views) = item.cut(':')
     for view in (views else panic("no views")).split(',') {
-      if broken.any(bad => "{bad.0.name} {bad.1} {bad.2}" == "{show} {number} {view}") {
+      if is_broken("{show} {number} {view}") {
         if sends_fail {
           answer = farm.send(name, "FAIL {id} {number}")
           expect answer == "WAIT 5" or answer.starts_with("OK")
@@ -35,14 +41,14 @@ fn take_turn(edit farm: Farm, name: Str, machine: Machine, broken: BrokenViews) 
         }
 
         if machine.trouble is :hangs { expect farm.artist("RECALL {name}") == "OK" }
-        return true
+        return ShowName.from_name(show)
       }
 
       expect farm.send(name, "DONE {id} {number} {view}").starts_with("OK")
     }
   }
 
-  true
+  ShowName.from_name(show)
 }
 
 test "whichever frames are broken, the rest are rendered and the machines come to rest" (
@@ -60,7 +66,11 @@ test "whichever frames are broken, the rest are rendered and the machines come t
   morning = farm.now + 1h
   while farm.now - last_run < 20s and farm.now < morning {
     for i, machine in machines {
-      if take_turn(edit farm, "m{i}", machine, broken) { last_run = farm.now }
+      show = take_turn(edit farm, "m{i}", machine, view => {
+        broken.any(bad => "{bad.0.name} {bad.1} {bad.2}" == view)
+      })
+
+      if show is not none { last_run = farm.now }
     }
 
     farm.now += 5s
@@ -79,4 +89,40 @@ test "whichever frames are broken, the rest are rendered and the machines come t
   }
 
   expect farm.now < morning
+}
+
+type BrokenLength = Int where 1 <= it <= 24
+
+// The machines' loaded scenes never change, so they also hold shots against each other.
+test "a shot that's broken throughout costs a healthy show ten runs a machine, and is still tried" (
+  machines: Machines,
+  broken_length: BrokenLength,
+  first_healthy: Number,
+) {
+  var farm = farm_after([
+    "SHOW orion {broken_length} 1",
+    "SHOT orion a 0 {broken_length - 1} orion 1",
+    "SHOW lyra {length} 1",
+    "SHOT lyra a {first_healthy} {length - 1} lyra 1",
+  ])
+
+  var wasted = List.filled(machines.size, 0), last_run = farm.now
+  while farm.now - last_run < 20s {
+    for i, machine in machines {
+      is_healthy_done = farm.artist("PREVIEW lyra {first_healthy} {length - 1}") == "OK 1"
+      show = take_turn(edit farm, "m{i}", machine, view => view.starts_with("orion")) else continue
+      last_run = farm.now
+      if show is :orion and not is_healthy_done { wasted[i] += 1 }
+      expect wasted[i] <= 10
+    }
+
+    farm.now += 5s
+  }
+
+  expect farm.artist("PREVIEW lyra {first_healthy} {length - 1}") == "OK 1"
+  for line in farm.artist("FAILED orion").lines()[1..] {
+    expect line.split(',').count() == min(machines.size * 2, 5)
+  }
+
+  expect farm.artist("FAILED orion").lines()[0] == "OK {broken_length}"
 }
