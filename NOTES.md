@@ -8,7 +8,7 @@
 2. A confirmed view is kept until its frame is edited or its shot is dropped. Losing a machine, or the server, requeues only the views that weren't confirmed.
 3. An edit never touches a frame outside its range.
 4. No frame is out with two machines at once, and none is forgotten: each is ready, out with one machine, waiting, paused, or set aside and listed by `FAILED`.
-5. No machine is handed a frame while one that it may be given waits at a higher level, or at the same level and more widely spaced.
+5. No machine is handed a frame while one that it may be given waits at a higher level, or at the same level and more widely spaced. The one exception is that within a level, the shots that a machine puts off go after all the others, and then in that same order. No frame is forgotten for being put off.
 6. The reports can be trusted. The preview is complete and no finer pass's is, and a stretch has no frame that isn't ready.
 7. Only an artist changes a show, and only the machine that holds a frame confirms its views or can `FAIL` it.
 8. A frame that keeps failing never stops the other frames, and the failures of two machines alone never set a frame aside.
@@ -20,7 +20,8 @@
 - A preview covers frames that no shot has yet. They aren't ready, so a preview that needs one isn't complete.
 - Each frame has its own current revision, given with its shot or with the latest edit that covered it.
 - Level comes before spacing, and spacing before a loaded scene, which only decides among frames that are equal in both.
-- If the only frames whose turn has come are held for an idle machine, the caller is told to wait, even though frames of a lower level are waiting.
+- If the only frames whose turn has come are held for an idle machine, the caller is told to wait, even though frames of a lower level, or of a shot that it puts off, are waiting.
+- A machine that's told to wait while it's passing over a shot that it puts off holds no scene, or two machines could each wait for the other. Otherwise it holds a shot that it puts off like any other.
 - A frame at level 0 that's out with a machine is `rendering`, and one that's set aside is `aside`. `ETA` counts both as stuck. The first can still get a failure.
 - A machine is lost after two minutes of silence, and not when its connection drops. A view has no time limit, so a machine whose renderer hangs while its heartbeats go on keeps its current frame until an artist recalls it.
 - A machine may finish its frames out of order only in a run's first ten minutes. After that, a `DONE` or a `FAIL` of any frame but the first unfinished one is `STALE`.

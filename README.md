@@ -69,6 +69,7 @@ When it can't render a frame, it should send **`FAIL` for a fault in the frame,*
 ## How work is shared out
 - **Levels.** Of the frames that a machine may be given, in all shows, those of the highest level go first, and the rest of this list applies as if no lower frame were waiting. A new run's frames all have one level, and runs that are already out carry on. A frame at level 0 is paused: it goes to nobody and holds up nothing. A level starts at 5, and belongs to the show's frame number, whether or not a shot has it. So it outlasts edits, dropped shots and restarts, and goes with a dropped show.
 - **Order.** Within a level, frames go out in passes: …, every 8th frame, then the rest of every 4th, of every 2nd, and last the odd ones. All shows share the passes, so at one level, each gets a rough preview before any gets a fine one.
+- **Putting off.** The server counts each machine's failures in each shot, of any kind. At ten or more, that machine puts the shot off until 30 minutes after its latest failure there. For that machine alone, the shot's frames then go after all others of their level, whatever their spacing or scene. They're still given when nothing else of that level is open to it, in the usual order. A machine's count returns to 0 when it newly confirms a view in the shot, so **a shot that's only partly broken may still slow the others.** Every machine's does on an `EDIT` that requeues any of the shot, its `RETRY` or `DROP`, or a restart.
 - **Scenes.** Within a pass, a machine gets the scene that it has loaded. Failing that, it gets the one that the fewest machines are on. If an idle machine has a scene loaded, a shot of that scene waits up to ten seconds for it, so long as it may be given the frame that would go out first.
 - **Size.** A machine that's new to a scene gets one frame. After that it gets five minutes' work at the speed of its last run, up to 256 frames. A run that's still going after ten minutes keeps only the frame that it has reached.
 - **Loss.** After two minutes of silence, a machine's unconfirmed views are requeued. Hanging up doesn't count, and nor does time that the server spent down or frozen.

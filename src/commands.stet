@@ -6,7 +6,7 @@ import ./shows
 import ./state { FrameKey, Run, State }
 import ./terms { ShotId, View }
 
-pub fn run_for_artist(edit state: State, command: ArtistCommand) -> Text {
+pub fn run_for_artist(edit state: State, command: ArtistCommand, now: MonotonicTime) -> Text {
   claim if succeeds and (old state).is_valid() { state.is_valid() }
   claim if succeeds { state.hands_out_in_order(old state) }
 
@@ -15,9 +15,9 @@ pub fn run_for_artist(edit state: State, command: ArtistCommand) -> Text {
   claim if succeeds {
     every key: FrameKey {
       if (old state).frames.row(key) is some(was) and not is_aimed_at(command, old state, key) {
-        state.frames.row(key) is some(now)
-          and now.has_work_of(was)
-          and (command is :recall(_) | :retry(_, _) or now.failures == was.failures)
+        state.frames.row(key) is some(frame)
+          and frame.has_work_of(was)
+          and (command is :recall(_) | :retry(_, _) or frame.failures == was.failures)
       }
     }
   }
@@ -87,7 +87,7 @@ pub fn run_for_artist(edit state: State, command: ArtistCommand) -> Text {
     }
     :recall(machine) => {
       if not state.runs.has(machine) { fail Rejection.missing }
-      _ = runs.give_up(edit state, machine)
+      _ = runs.give_up(edit state, machine, now)
       "OK"
     }
     :retry(show, shot) => "OK {shows.retry_shot(edit state, show, shot)}"
@@ -206,7 +206,7 @@ pub fn run_for_machine(
     }
     :fail_frame(id, number) => {
       run = runs.check_in(edit state, machine, id, now)
-      was_taken = runs.fail_frame(edit state, machine, run, number)
+      was_taken = runs.fail_frame(edit state, machine, run, number, now)
       left = runs.frames_left(state, run).size
       if not was_taken { return "STALE {left}" }
 

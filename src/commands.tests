@@ -725,6 +725,36 @@ test "a shot is put off until 30 minutes after the latest failure, and the count
   expect farm.send("m1", "NEXT") == "RUN 7 b t good 1 2:0"
 }
 
+test "a FAIL that adds one failure counts as one" {
+  var farm = farm_after(["SHOW a 64 1", "SHOT a s 0 63 bad 1", "SHOW b 2 1", "SHOT b t 1 1 good 1"])
+  _ = farm.repeat("m1", "NEXT", 2)
+  for _ in 0..4 { farm.fail_next_frame("m1") }
+  expect farm.repeat("m1", "NEXT", 5)
+    == ["RUN 6 a s bad 1 8:0", "WAIT 5", "RUN 7 a s bad 1 8:0", "WAIT 5", "RUN 8 b t good 1 1:0"]
+}
+
+test "a dropped shot's counts go with it" {
+  var farm = farm_with_shot_put_off()
+  for line in ["DROP a s", "SHOT a s 0 63 bad 2"] { expect farm.artist(line) == "OK" }
+  expect farm.state.tallies.size() == 0
+  expect farm.send("m1", "NEXT") == "RUN 6 a s bad 2 0:0"
+}
+
+test "two machines don't wait for each other when one puts off the shot that it has loaded" {
+  var farm = farm_with_shot_put_off()
+  for show in ["a", "b"] { expect farm.artist("PRIORITY {show} 0") == "OK" }
+  farm.check([
+    ("m1", "NEXT bad", "WAIT 5"),
+    ("m2", "NEXT good", "WAIT 5"),
+    ("ann", "PRIORITY a 5 1 7", "OK"),
+    ("m2", "NEXT good", "WAIT 5"),  // m1 would take a's frames, so they're held for it.
+    ("ann", "PRIORITY b 5", "OK"),
+    ("m1", "NEXT bad", "WAIT 5"),  // It now passes them over for b's, which are held for m2.
+    ("m2", "NEXT good", "RUN 6 a s bad 1 4:0"),
+    ("m1", "NEXT bad", "RUN 7 b t good 1 2:0"),
+  ])
+}
+
 // ## Levels
 
 test "levels are listed as the longest ranges, without those at level 5" {

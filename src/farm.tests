@@ -25,7 +25,7 @@ pub fn Farm.send(edit self, caller: Str, line: Str) -> Text {
 fn respond(edit state: State, caller: Str, line: Str, now: MonotonicTime) -> Text {
   match protocol.parse(line) {
     :query(query) => queries.answer(state, query, now)
-    :artist(command) => commands.run_for_artist(edit state, command)
+    :artist(command) => commands.run_for_artist(edit state, command, now)
     :machine(command) => commands.run_for_machine(edit state, caller, command, now)
   }
 }

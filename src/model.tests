@@ -24,6 +24,7 @@ type Step =
   | lose(Machine)
   | recall(Machine)
   | keep_crashing(Machine, Scene)  // It sends NEXT four times.
+  | keep_failing(Machine, Scene)   // It takes five runs, and fails the first frame of each.
   | all_crash(Scene)               // Each machine in turn keeps crashing.
   | add_show(ShowName, last: Number, ViewCount)
   | add_shot(ShowName, ShotName, Number, Number, Scene, Revision)
@@ -39,6 +40,7 @@ type Step =
   | report(ShowName, Number, Number, shortest: Shortest)
   | wait(Seconds)
   | wait_five_minutes
+  | wait_most_of_half_an_hour
   | restart
 
 // Each of the levels that mean something special is drawn often.
@@ -95,6 +97,9 @@ data Order {
 // When a machine was given its latest run, and when it confirmed each view of it.
 data Timing { scene: Scene, given: MonotonicTime, confirmed: List<MonotonicTime> = [] }
 
+// One failure that counts toward putting a shot off.
+data Setback { machine: Machine, shot: ModelShot, time: MonotonicTime }
+
 type Model {
   farm: Farm = Farm {},
   shows: Map<ShowName, ModelShow> = Map(),
@@ -103,8 +108,9 @@ type Model {
   orders: Map<Machine, Order> = Map(),
   idle: Map<Machine, Scene> = Map(),
   rests: Map<Machine, MonotonicTime> = Map(),  // when each one ends
-  timings: Map<Machine, Timing> = Map(),       // of the runs that were given since the last restart
-  confirmed: List<MonotonicTime> = [],         // when each view was, since then
+  setbacks: List<Setback> = [],
+  timings: Map<Machine, Timing> = Map(),  // of the runs that were given since the last restart
+  confirmed: List<MonotonicTime> = [],    // when each view was, since then
 }
 
 fn up_to(end: Int) -> List<Int> { List.filled_by(end, number => number) }
@@ -144,6 +150,7 @@ fn Model.release(edit self, machine: Machine) {
 fn Model.give_up(edit self, machine: Machine) {
   if @unfinished(machine).first() is some(first) {
     @frame(first.shot, first.number).failures.push(machine)
+    @setbacks.push(Setback { machine, shot: first.shot, time: @farm.now })
   }
 
   @release(machine)
@@ -151,10 +158,31 @@ fn Model.give_up(edit self, machine: Machine) {
 
 // ## Machines
 
+fn Model.puts_off(self, machine: Machine, shot: ModelShot) -> Bool {
+  own = @setbacks.filter(each => each.machine == machine and each.shot == shot)
+  own.size >= 10 and own.any(each => @farm.now < each.time + 30m)
+}
+
+// Returns the frames of the highest level that a machine may be given.
+fn Model.top_level(self, asker: Machine) -> List<ModelFrame> {
+  open = @unfinished(none).filter(frame => frame.may_go_to(asker) and @level_of(frame) != 0)
+  open.filter(frame => open.all(other => @level_of(other) <= @level_of(frame)))
+}
+
+// Whether a frame has to wait for others only because the machine puts its shot off.
+fn Model.passes_over(self, asker: Machine) -> Bool {
+  top = @top_level(asker)
+  others = top.filter(frame => not @puts_off(asker, frame.shot))
+  not others.is_empty() and top.any(frame => {
+    @puts_off(asker, frame.shot) and others.all(other => other.spacing() <= frame.spacing())
+  })
+}
+
 // Returns the frames that a machine's next run may have, in the order in which it gets them.
 fn Model.on_offer(self, asker: Machine, loaded: Scene) -> List<ModelFrame> {
-  open = @unfinished(none).filter(frame => frame.may_go_to(asker) and @level_of(frame) != 0)
-  waiting = open.filter(frame => open.all(other => @level_of(other) <= @level_of(frame)))
+  top = @top_level(asker)
+  others = top.filter(frame => not @puts_off(asker, frame.shot))
+  waiting = if others.is_empty() { top } else { others }
   widest = waiting.filter(frame => waiting.all(other => other.spacing() <= frame.spacing()))
   warm = widest.filter(frame => frame.shot.scene == loaded)
   allowed = if warm.is_empty() {
@@ -207,7 +235,7 @@ fn Model.next(edit self, machine: Machine, loaded: Scene) {
   must_wait = has_given_up or (@rests.get(machine) is some(end) and @farm.now < end)
   if must_wait or offered.is_empty() {
     expect reply == "WAIT 5"
-    if not must_wait { @idle[machine] = loaded }
+    if not must_wait and not @passes_over(machine) { @idle[machine] = loaded }
     return
   }
 
@@ -256,6 +284,7 @@ fn Model.confirm(edit self, machine: Machine, order: Order, number: Int, view: I
     frame.sources[view] = order.revision
     frame.failures.clear()
     @confirmed.push(@farm.now)
+    @setbacks.retain(each => each.machine != machine or each.shot != order.shot)
     if edit @timings.get(machine) is some(timing) { timing.confirmed.push(@farm.now) }
   }
 
@@ -278,12 +307,17 @@ fn Model.fail_frame(edit self, machine: Machine, order: Order, number: Int) {
   }
 
   frame.holder = none
+  earlier = frame.failures.size
   frame.failures.extend([machine, machine])
   frame.failures.truncate(5)
 
   // Rule 8 outranks the second failure.
   if Set.of(frame.failures).size < 3 and frame.failures.count(each => each == machine) == 3 {
     _ = frame.failures.pop()
+  }
+
+  for _ in earlier..frame.failures.size {
+    @setbacks.push(Setback { machine, shot: order.shot, time: @farm.now })
   }
 
   left = @unfinished(machine).size
@@ -359,6 +393,7 @@ fn Model.drop_shot(edit self, show: ShowName, name: ShotName) {
   expect reply == "OK"
   @shots.retain(other => other != shot)
   @frames.retain(frame => frame.shot != shot)
+  @setbacks.retain(each => each.shot != shot)
   for machine in Machine.all {
     if @run_of(machine)?.shot == shot { @release(machine) }
   }
@@ -391,6 +426,7 @@ fn Model.revise(edit self, show: ShowName, name: ShotName, first: Int, last: Int
     expect reply == "OK {older.size}"
     for frame in older {
       @frame(shot, frame.number) = ModelFrame { ..frame, revision, holder: none, failures: [] }
+      @setbacks.retain(each => each.shot != shot)
     }
   }
 }
@@ -405,6 +441,7 @@ fn Model.retry(edit self, show: ShowName, name: ShotName) {
   failed = @frames.filter(frame => frame.shot == shot and not frame.failures.is_empty())
   expect reply == "OK {failed.size}"
   for frame in failed { @frame(shot, frame.number).failures.clear() }
+  @setbacks.retain(each => each.shot != shot)
 }
 
 // `words` is how the request names the part.
@@ -611,6 +648,9 @@ fn Model.take_step(edit self, step: Step) {
     :keep_crashing(machine, loaded) => {
       for _ in 0..4 { @next(machine, loaded) }
     }
+    :keep_failing(machine, loaded) => {
+      for _ in 0..5 { @take_step(:fail_next(machine, loaded)) }
+    }
     :all_crash(loaded) => {
       for machine in Machine.all { @take_step(:keep_crashing(machine, loaded)) }
     }
@@ -648,7 +688,10 @@ fn Model.take_step(edit self, step: Step) {
     }
     :wait(seconds) => @wait(Duration.from_seconds(seconds))
     :wait_five_minutes => @wait(5m)
+    :wait_most_of_half_an_hour => @wait(28m)
     :restart => {
+      @farm.state.tallies.clear()
+      @setbacks.clear()
       @farm.state.machines.clear()
       @farm.state.views_by_second.clear()
       @idle.clear()
@@ -724,11 +767,28 @@ test "the queue agrees with the model when nothing is dropped" (
 
 type Troubles = List<(Machine, Bool)> where it.size <= 12
 
+fn trouble_steps(troubles: Troubles) -> List<Step> {
+  troubles.map(((machine, says_so)) => {
+    if says_so { Step.fail_next(machine, :sky) } else { Step.crash(machine, :sky) }
+  })
+}
+
 // Steps of every kind seldom meet on one frame, so here the machines only crash and send FAIL.
 test "the queue agrees with the model on any mix of crashes and FAILs" (troubles: Troubles) {
-  check_against_model(0, troubles.map(((machine, says_so)) => {
-    if says_so { Step.fail_next(machine, :sky) } else { Step.crash(machine, :sky) }
-  }))
+  check_against_model(0, trouble_steps(troubles))
+}
+
+// Few steps reach ten failures in one shot, so here m0 and m1 begin with about that many.
+test "the queue agrees with the model when shots are put off" (extra: Troubles, steps: Steps) {
+  var start: List<Step> = [
+    :drop_shot(:orion, :a),
+    :drop_shot(:orion, :b),
+    :add_shot(:orion, :a, 0, 11, :sky, 1),
+    :keep_failing(:m0, :sky),
+    :keep_failing(:m1, :sky),
+  ]
+
+  check_against_model(0, start + trouble_steps(extra) + steps)
 }
 
 type Rounds = List<(Seconds, Step, Seconds)> where it.size <= 10

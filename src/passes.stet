@@ -28,6 +28,9 @@ pub fn turn_of(level: Level, number: FrameNumber) -> Turn {
   (top_level - level) * (last_pass + 1) + pass_of(number)
 }
 
+// Returns the last turn that has the same level as this one.
+pub fn last_turn_of_level(turn: Turn) -> Turn { turn - turn % (last_pass + 1) + last_pass }
+
 test pass_of {
   0       => 0
   524_288 => 1

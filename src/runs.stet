@@ -26,11 +26,17 @@ pub fn start_next(edit state: State, machine: Str, loaded: Name?, now: Monotonic
   claim counts_failure_of_next(old state, state, machine)
 
   // Give the others a chance at a frame that it has failed, before it tries again.
-  if give_up(edit state, machine) { return none }
+  if give_up(edit state, machine, now) { return none }
   if state.machine(machine).left_work is some(left) and now - left < rest { return none }
 
-  (turn, shot_id) = choose_work(state, machine, loaded, now) else {
+  front = front_of_queue(state, machine, now) else {
     state.machine(machine).idle_with = loaded
+    return none
+  }
+
+  shot_id = choose_shot(state, front.firsts, loaded, now) else {
+    // If it held a shot that it's passing over, two machines could wait for each other.
+    if not front.has_passed_over { state.machine(machine).idle_with = loaded }
     return none
   }
 
@@ -38,7 +44,7 @@ pub fn start_next(edit state: State, machine: Str, loaded: Name?, now: Monotonic
   last_run = state.machine(machine).stopwatch
   length = pace.run_length(last_run, shot.scene, state.show(shot.show).view_count)
   state.machine(machine).stopwatch = Stopwatch { scene: shot.scene, started: now }
-  assign(edit state, machine, shot_id, state.waiting_frames(machine, turn, shot_id, length))
+  assign(edit state, machine, shot_id, state.waiting_frames(machine, front.turn, shot_id, length))
 }
 
 // A NEXT gives up a run that has an unfinished frame, and otherwise changes no frame's failures.
@@ -73,23 +79,33 @@ spec fn is_idle_with(state: State, machine: Str, scene: Name, now: MonotonicTime
   state.machines.row(machine) is some(idle) and idle.idle_with == scene and now - idle.heard < 10s
 }
 
-fn choose_work(state: State, machine: Str, loaded: Name?, now: MonotonicTime) -> (Turn, ShotId)? {
-  claim if result is some((turn, shot)) {
-    (any number: FrameNumber { state.may_give_in(turn, machine, (shot, number)) })
-      and every key: FrameKey {
-        not state.may_give(machine, key) or turn <= state.turn_of(key)
-      }
+// The shots whose turn has come for a machine.
+data Front {
+  turn: Turn,
+  firsts: List<FrameKey>,  // The first frame that each would give it, oldest shot first.
+  has_passed_over: Bool,   // A shot that it puts off has a frame of this turn or an earlier one.
+}
+
+fn front_of_queue(state: State, machine: Str, now: MonotonicTime) -> Front? {
+  earliest = try state.earliest_waiting_turn(machine)
+  var has_passed_over = false
+  for turn in earliest..passes.last_turn_of_level(earliest) + 1 {
+    waiting = state.waiting_shots(machine, turn)
+    firsts = waiting.filter(first => not state.puts_off(machine, first.0, now))
+    if firsts.size < waiting.size { has_passed_over = true }
+    if not firsts.is_empty() { return Front { turn, firsts, has_passed_over } }
   }
 
-  claim if result is none and state.is_valid() { has_no_work(state, machine, now) }
+  // It puts off every shot of this level, so they go in the usual order.
+  Front { turn: earliest, firsts: state.waiting_shots(machine, earliest), has_passed_over: false }
+}
 
-  turn = try state.earliest_waiting_turn(machine)
-
+fn choose_shot(state: State, firsts: [FrameKey], loaded: Name?, now: MonotonicTime) -> ShotId? {
   var rendering = Map<Name, Int>()
   for row in state.runs.all() { rendering.increment(state.shot(row.value().shot).scene) }
 
   idle = idle_machines(state, now)
-  offers = state.waiting_shots(machine, turn).map(first => {
+  offers = firsts.map(first => {
     scene = state.shot(first.0).scene
     Offer {
       shot: first.0,
@@ -100,7 +116,7 @@ fn choose_work(state: State, machine: Str, loaded: Name?, now: MonotonicTime) ->
     }
   })
 
-  (turn, offers[try affinity.choose(offers, loaded)].shot)
+  offers[try affinity.choose(offers, loaded)].shot
 }
 
 // Returns the names of the idle machines, by the scene that they have loaded.
@@ -164,7 +180,7 @@ fn mark(edit state: State, shot: ShotId, numbers: [FrameNumber], id: RunId) {
 
 // Ends the machine's run, and gives its first unfinished frame a failure. Returns whether there was
 // such a frame.
-pub fn give_up(edit state: State, machine: Str) -> Bool {
+pub fn give_up(edit state: State, machine: Str, now: MonotonicTime) -> Bool {
   claim state.keeps_work_of(old state) and state.has_views_of(old state)
   claim if (old state).is_valid() { state.is_valid() }
 
@@ -177,6 +193,7 @@ pub fn give_up(edit state: State, machine: Str) -> Bool {
 
   first = unfinished.min() else return false
   state.edit_frame((run.shot, first), frame => frame.add_failure(machine))
+  state.count_failures(machine, run.shot, 1, now)
   true
 }
 
@@ -323,6 +340,7 @@ pub fn confirm(
   if is_new {
     if edit state.machine(machine).stopwatch is some(stopwatch) { stopwatch.count_view(now) }
     eta.count_view(edit state, now)
+    state.tallies.remove((run.shot, machine))
   }
 
   true
@@ -330,7 +348,13 @@ pub fn confirm(
 
 // Takes one frame from the run, and counts it as failed. Returns false if it's ready, or has
 // already been taken.
-pub fn fail_frame(edit state: State, machine: Str, run: Run, number: FrameNumber) -> Bool {
+pub fn fail_frame(
+  edit state: State,
+  machine: Str,
+  run: Run,
+  number: FrameNumber,
+  now: MonotonicTime,
+) -> Bool {
   proved require state.runs.row(machine) == run
 
   claim state.keeps_work_of(old state) and state.has_views_of(old state)
@@ -351,11 +375,12 @@ pub fn fail_frame(edit state: State, machine: Str, run: Run, number: FrameNumber
   if not run.frames.has(number) { fail Rejection.outside }
   if not frames_left(state, run).has(number) { return false }
 
-  state.edit_frame((run.shot, number), frame => {
-    frame.release(run.id)
-    frame.add_two_failures(machine)
-  })
-
+  var frame = state.frame((run.shot, number))
+  earlier = frame.failures.size
+  frame.release(run.id)
+  frame.add_two_failures(machine)
+  state.count_failures(machine, run.shot, frame.failures.size - earlier, now)
+  state.frames.put((run.shot, number), frame)
   true
 }
 

@@ -90,7 +90,9 @@ pub fn edit_shot(
 
   (id, shot) = state.find_shot(show, name) else fail Rejection.missing
   if not shot.span.has(span.first) or not shot.span.has(span.last) { fail Rejection.outside }
-  revise_frames(edit state, id, span, revision)
+  requeued = revise_frames(edit state, id, span, revision)
+  if requeued > 0 { state.clear_tallies(id) }
+  requeued
 }
 
 // Whether the shot has all of those frames, and none has a newer revision.
@@ -168,6 +170,7 @@ pub fn retry_shot(edit state: State, show: Name, name: Name) -> Size {
   claim if succeeds and (old state).is_valid() { state.is_valid() }
 
   (id, _) = state.find_shot(show, name) else fail Rejection.missing
+  state.clear_tallies(id)
   clear_failures(edit state, id)
 }
 
@@ -300,6 +303,7 @@ pub fn drop_shot(edit state: State, show: Name, name: Name) {
   (id, _) = state.find_shot(show, name) else fail Rejection.missing
   drop_runs(edit state, id)
   _ = state.frames.remove_range(:under(id))
+  state.clear_tallies(id)
   state.shots.remove(id)
 }
 

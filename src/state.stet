@@ -1,5 +1,5 @@
 // The queue's tables, and the rules that every change to them has to follow.
-part claim_terms, validity
+part claim_terms, tallies, validity
 
 import server/saved_state
 import server/store
@@ -77,6 +77,8 @@ pub data State {
   frames: store.Table<FrameKey, Frame, store.InMemory, FrameIndexes> = store.Table(),
   runs: store.Table<Text, Run> = store.Table(),  // by the name of the machine
   machines: store.Table<Text, Machine, store.Unsaved> = store.Table(),
+  // by shot and machine
+  tallies: store.Table<(ShotId, Text), Tally, store.Unsaved> = store.Table(),
   // How many views were newly confirmed in each recent second. eta.stet keeps it.
   views_by_second: store.Table<Int, Size, store.Unsaved> = store.Table(),
   next_shot: ShotId = ShotId(1),

@@ -60,7 +60,7 @@ pub fn handle_connection(edit connection: listener.Connection, roster: Roster) {
 
 fn respond(edit connection: listener.Connection, caller: Caller, line: [u8]) -> Text {
   // Only an artist's commands run as an artist's, and a machine only acts under its own name.
-  claim before commands.run_for_artist(_, _) { caller is :artist(_) }
+  claim before commands.run_for_artist(_, _, _) { caller is :artist(_) }
   claim before commands.run_for_machine(_, name, _, _) { caller is :machine(own) and own == name }
 
   match protocol.parse(line) {
@@ -74,7 +74,10 @@ fn respond(edit connection: listener.Connection, caller: Caller, line: [u8]) -> 
     }
     :artist(command) => {
       if caller is not :artist(_) { fail Rejection.denied }
-      database.change(rules.no_caller(), (state, _) => commands.run_for_artist(edit state, command))
+      database.change(
+        rules.no_caller(),
+        (state, _) => commands.run_for_artist(edit state, command, Clock.monotonic()),
+      )
     }
     :machine(command) => {
       :machine(name) = caller else fail Rejection.denied

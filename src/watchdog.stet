@@ -74,6 +74,6 @@ fn end_if_lost(
 
   if not state.runs.has(machine) { return false }
   if now - last_heard(state, machine, started) < max_silence { return false }
-  _ = runs.give_up(edit state, machine)
+  _ = runs.give_up(edit state, machine, now)
   true
 }
