@@ -3,20 +3,24 @@ import sim
 import tasks
 import server/scenarios {
   checkpoint, close, kill, move_clock, power_loss, set_disk_fault, start, wait, write_bytes,
+  write_bytes_until,
 }
+import ./stalling_disk { Stall, StallEnd, StallingDisk }
 
-with scenarios
+with scenarios, Stall = StallEnd {}
 
 fn token_of(name: Str) -> Text { "0123456789abcdef-{name}" }
 
 fn roster_of(names: [Str]) -> Text { names.map(name => "{name}:{token_of(name)}").join(",") }
 
 // Ann is an artist, and m0 to m3 are machines.
-fn with_server(scenario: fn()) {
+fn server_settings() -> List<Text> {
   artists = "ARTISTS={roster_of(["ann"])}"
   machines = "MACHINES={roster_of(["m0", "m1", "m2", "m3"])}"
-  scenarios.run(main, settings: ["--listen", "127.0.0.1:8090", artists, machines], scenario)
+  ["--listen", "127.0.0.1:8090", artists, machines]
 }
+
+fn with_server(scenario: fn()) { scenarios.run(main, settings: server_settings(), scenario) }
 
 fn greeting_of(name: Str) -> Text {
   "{if name == "ann" { "ARTIST" } else { "MACHINE" }} {token_of(name)}"
@@ -475,6 +479,57 @@ test "a drop that races a view and a NEXT leaves no run behind" {
     expect confirmed is "OK 0" | "ERR gone" and dropped == "OK"
     expect given is "RUN 3 orion a sky 1 1:0,1" | "WAIT 5"
     expect progress() == ["ERR missing", "ERR missing", "ERR missing", "OK 0"]
+  })
+}
+
+// ## Waiting on the server
+
+fn main_on_stalling_disk() -> u8 {
+  with Disk = StallingDisk {} { main() }
+}
+
+// m1 has frame 0, m2 has frame 4 and m3 has frame 2.
+fn with_three_runs(scenario: fn()) {
+  scenarios.run(main_on_stalling_disk, settings: server_settings(), () => {
+    for line in ["SHOW a 8 1", "SHOT a s 0 7 x 1"] { expect call("ann", line) == "OK" }
+    for machine in ["m1", "m2", "m3"] { _ = call(machine, "NEXT") }
+    scenario()
+  })
+}
+
+// Keeps every change waiting for that long, behind one of the artist's.
+fn begin_backlog(length: Duration) {
+  Stall.begin(length)
+  _ = write_bytes("backlog", "{greeting_of("ann")}\nSHOW b 1 1\n", 100ms)
+}
+
+// Signs in, sends these lines together, and returns their replies however long they take.
+fn call_patiently(name: Str, lines: [Str]) -> List<Text> {
+  expect send(name, greeting_of(name)) == "OK"
+  replies = write_bytes_until(name, "{lines.join("\n")}\n", 1h, reply => {
+    reply.bytes().count(byte => byte == '\n') == lines.size
+  })
+
+  close(name)
+  replies.bytes().utf8_lossy().lines().map(line => "{line}")
+}
+
+test "machines that wait minutes for their replies keep their runs, and a silent one doesn't" {
+  with_three_runs(() => {
+    wait(15s)
+    begin_backlog(145s)
+    wait(15s)
+    callers = [("m1", "BEAT 1", "RUN 1 a s x 1 0:0"), ("m2", "DONE 2 4 0", "OK 0")]
+    end = Clock.monotonic() + 4m
+    _ = tasks.map(callers, ((machine, request, reply)) => {
+      while Clock.monotonic() < end {
+        expect call_patiently(machine, [request]) == [reply]
+        wait(60s)
+      }
+    })
+
+    expect call("ann", "FRAME a 4") == "OK s 1 ready"
+    expect call("ann", "FAILED a") == "OK 1\n2 s m3"
   })
 }
 
