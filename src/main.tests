@@ -533,6 +533,46 @@ test "machines that wait minutes for their replies keep their runs, and a silent
   })
 }
 
+// Each of these breaks m1's silence, and leaves it with a run.
+table Request | lines: List<Text>          | run: Int {
+  beat        | ["BEAT 1"]                 | 1
+  done        | ["DONE 1 0 0"]             | 1
+  fail_frame  | ["FAIL 1 0"]               | 1
+  next        | ["FAIL 1 0", "NEXT"]       | 4
+  after_error | ["FAIL 1 7", "DONE 1 0 0"] | 1
+}
+
+type QuietSeconds = Int where 0 <= it <= 110
+type BacklogSeconds = Int where 1 <= it <= 300
+
+test "a machine has two minutes from each reply, however long it waited for it" (
+  request: Request,
+  before: QuietSeconds,
+  backlog: BacklogSeconds,
+  after: QuietSeconds,
+) {
+  with_three_runs(() => {
+    wait(Duration.from_seconds(before))
+    begin_backlog(Duration.from_seconds(backlog))
+    expect not call_patiently("m1", request.lines).has("ERR gone")
+    wait(Duration.from_seconds(after))
+    expect call("ann", "RUNS").contains("\nm1 {request.run} ")
+
+    wait(Stall.time_left() + 130s)
+    expect call("ann", "RUNS") == "OK 0"
+  })
+}
+
+test "a refusal doesn't break a machine's silence, even after a long wait" {
+  with_three_runs(() => {
+    wait(110s)
+    begin_backlog(25s)
+    expect call_patiently("m1", ["FAIL 1 7"]) == ["ERR outside"]
+    wait(15s)
+    expect call("ann", "FAILED a") == "OK 3\n0 s m1\n2 s m3\n4 s m2"
+  })
+}
+
 // ## Failures
 
 fn ask_for_work(machine: Str, times: Size) -> List<Text> {

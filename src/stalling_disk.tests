@@ -9,7 +9,7 @@ pub data StallEnd { time: MonotonicTime = MonotonicTime.distant_past() }
 
 fn StallEnd.begin(edit self, length: Duration) { @time = Clock.monotonic() + length }
 
-fn StallEnd.time_left(self) -> Duration { @time - Clock.monotonic() }
+fn StallEnd.time_left(self) -> Duration { max(@time - Clock.monotonic(), 0s) }
 
 pub data StallingDisk {}
 
