@@ -1,6 +1,7 @@
 # Notes
 
 ## Open questions
+- Should the wait for a request that's then refused, such as a `FAIL` that gets `ERR outside`, count as silence? Rule 12 could be read either way, but the ticket only excuses a request that breaks the silence. So today the machine keeps its run while it waits, and if its two minutes are up by then, it has only five or ten seconds more in which to call again.
 - Should a `FAIL` give two failures to a frame that its machine has already failed once? The ticket says two, but with three under one name, a second machine's two would set the frame aside, against rule 8. So today it gives one, which is enough to keep the frame from that machine. It does give two if two other machines have failed the frame as well, since rule 8 is safe then.
 
 ## Rules that must always hold
@@ -15,6 +16,7 @@
 9. A paused frame is never handed out, and never forgotten: it waits again once its level is raised.
 10. Changing a level changes no view, revision, failure or run, and no level outside its part.
 11. A `FAIL` loses no confirmed view, and gives a failure to no frame but the one that it names.
+12. A machine never loses its run for time that it spent waiting on the server.
 
 ## Other rules
 - A preview covers frames that no shot has yet. They aren't ready, so a preview that needs one isn't complete.
@@ -36,7 +38,7 @@
 - A machine that sends `NEXT` with frames unfinished is told to wait, so that another can take them.
 - A run outlasts the `FAIL` of its last frame, as it does the `DONE`, so repeating that `FAIL` gives `STALE 0`. Its `WAIT 5` isn't enforced, and doesn't make the machine an idle one that holds a scene.
 - A view from a machine that was given up on is refused, even if nobody else has the frame yet.
-- A machine breaks its silence with a `NEXT`, `DONE`, `FAIL`, `BEAT` or `LEAVE` that's accepted or gets `ERR down`. A report or any other refusal doesn't count.
+- A machine breaks its silence with a `NEXT`, `DONE`, `FAIL`, `BEAT` or `LEAVE` that's accepted or gets `ERR down`, and its two minutes start from the reply. A report or any other refusal doesn't count.
 - A restart gives each machine a fresh two minutes, and one that stays silent for those gets a failure like any other. A freeze of the server counts as five seconds of silence at most.
 - Speeds aren't saved, so after a restart each machine's first new run is one frame. A run that was already out has ten minutes from its machine's next call.
 - `ETA` goes by whole seconds. A view counts for 1,800 of them, even if its frame is then edited or dropped. If all the views came in the current second, `seconds` is 0.

@@ -72,7 +72,7 @@ When it can't render a frame, it should send **`FAIL` for a fault in the frame,*
 - **Putting off.** The server counts each machine's failures in each shot, of any kind. At ten or more, that machine puts the shot off until 30 minutes after its latest failure there. For that machine alone, the shot's frames then go after all others of their level, whatever their spacing or scene. They're still given when nothing else of that level is open to it, in the usual order. A machine's count returns to 0 when it newly confirms a view in the shot, so **a shot that's only partly broken may still slow the others.** Every machine's does on an `EDIT` that requeues any of the shot, its `RETRY` or `DROP`, or a restart.
 - **Scenes.** Within a pass, a machine gets the scene that it has loaded. Failing that, it gets the one that the fewest machines are on. If an idle machine has a scene loaded, a shot of that scene waits up to ten seconds for it, so long as it may be given the frame that would go out first.
 - **Size.** A machine that's new to a scene gets one frame. After that it gets five minutes' work at the speed of its last run, up to 256 frames. A run that's still going after ten minutes keeps only the frame that it has reached.
-- **Loss.** After two minutes of silence, a machine's unconfirmed views are requeued. Hanging up doesn't count, and nor does time that the server spent down or frozen.
+- **Loss.** After two minutes of silence, a machine's unconfirmed views are requeued. Hanging up doesn't count, and nor does time that the server spent down or frozen, or that the machine spent waiting for the reply to a request that breaks its silence.
 - **Rest.** For 60 seconds after a `LEAVE` that gives back an unfinished frame, that machine's `NEXT` gets `WAIT 5`, and it holds no scene. So a sick machine can't keep a frame from the healthy ones. No other `LEAVE` starts or changes a rest, and a restart forgets it.
 - **Failures.** When a `NEXT`, a `RECALL` or two minutes of silence ends a run with unfinished frames, the first of them gets a failure under the machine's name. A `FAIL` takes just its frame from the run, with the views that it has, and gives it two. It gives one if the frame has four already, or if the second would be that machine's third and fewer than three machines have failed the frame. Nothing else counts as a failure. A machine with two failures on a frame is given work as if that frame weren't waiting. A frame with five in all is set aside: it keeps its views, goes to nobody and holds up nothing. A frame's failures are cleared when one of its views is newly confirmed, when an `EDIT` requeues it, or by a `RETRY`. They survive a restart, and go with a dropped shot.
 
@@ -95,7 +95,7 @@ A frame is *live* if a shot has it, it's neither ready nor set aside, and its le
 ## Limits
 The queue holds 1,000 shows, 10,000 shots and 1,000,000 frames in all, with up to 50,000 frames in a shot and 32 views in a frame. Full, and with no failures, it takes about 75 MB and starts in a second or two. A largest shot's `SHOT`, `EDIT`, `DROP` and `RETRY` take 0.2 to 0.5 s. `NEXT` isn't slowed by the number of paused or failed frames, but it does look at each machine or pair of machines that a waiting frame is kept from, which takes about 7 ms for a thousand pairs. A `FAIL` in the longest run takes about a millisecond.
 
-The largest `ETA`, with a million live frames, takes about 0.2 s, and holds up nobody. `PRIORITY` saves each frame whose level it changes, which takes about 0.4 s for 50,000. **The largest `PRIORITY`, of a million frames, takes 7 to 11 s,** and brings the server to about 660 MB. If every one of them has four failures under the longest names, that's up to 28 s and 2.3 GB. Reports are answered meanwhile, but other changes wait, including `NEXT` and `DONE`. So give machines a minute to wait for a reply, or change a very long show in parts.
+The largest `ETA`, with a million live frames, takes about 0.2 s, and holds up nobody. `PRIORITY` saves each frame whose level it changes, which takes about 0.4 s for 50,000. **The largest `PRIORITY`, of a million frames, takes 7 to 11 s,** and brings the server to about 660 MB. If every one of them has four failures under the longest names, that's up to 28 s and 2.3 GB. Reports are answered meanwhile, but other changes wait, including `NEXT` and `DONE`. Several such changes add up. A machine keeps its run however long it waits, so have it wait for its reply, since a repeated `NEXT` can count as a failure. Or change a very long show in parts.
 
 ## What's proved
 The proofs are about what a request does to the saved queue, and the facts that go into a report. They take the storage library's word for how its tables behave, and say nothing of a request that panics, which saves nothing. The numbers in the headings are those of the rules in NOTES.md.

@@ -534,12 +534,13 @@ test "machines that wait minutes for their replies keep their runs, and a silent
 }
 
 // Each of these breaks m1's silence, and leaves it with a run.
-table Request | lines: List<Text>          | run: Int {
-  beat        | ["BEAT 1"]                 | 1
-  done        | ["DONE 1 0 0"]             | 1
-  fail_frame  | ["FAIL 1 0"]               | 1
-  next        | ["FAIL 1 0", "NEXT"]       | 4
-  after_error | ["FAIL 1 7", "DONE 1 0 0"] | 1
+table Request  | lines: List<Text>          | run: Int {
+  beat         | ["BEAT 1"]                 | 1
+  done         | ["DONE 1 0 0"]             | 1
+  fail_frame   | ["FAIL 1 0"]               | 1
+  next         | ["FAIL 1 0", "NEXT"]       | 4
+  before_error | ["BEAT 1", "FAIL 1 7"]     | 1
+  after_error  | ["FAIL 1 7", "DONE 1 0 0"] | 1
 }
 
 type QuietSeconds = Int where 0 <= it <= 110
@@ -559,6 +560,19 @@ test "a machine has two minutes from each reply, however long it waited for it" 
     expect call("ann", "RUNS").contains("\nm1 {request.run} ")
 
     wait(Stall.time_left() + 130s)
+    expect call("ann", "RUNS") == "OK 0"
+  })
+}
+
+test "refusals on the same connection don't prolong an earlier reply's two minutes" {
+  with_three_runs(() => {
+    expect send("m1", greeting_of("m1")) == "OK"
+    expect send("m1", "BEAT 1\nBEAT 9") == "RUN 1 a s x 1 0:0\nERR gone"
+    for _ in 0..13 {
+      wait(10s)
+      expect send("m1", "BEAT 9") == "ERR gone"
+    }
+
     expect call("ann", "RUNS") == "OK 0"
   })
 }

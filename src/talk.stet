@@ -5,13 +5,13 @@ import error
 import net
 import server/listener
 import server/rules
+import ./calls { Calls }
 import ./commands
 import ./protocol
 import ./queries
 import ./rejection { Rejection }
 import ./sign_in { Caller, Roster }
 import ./state { database }
-import ./watchdog { FailedCalls }
 
 const max_line_size = 1_024
 
@@ -28,7 +28,7 @@ pub const options: listener.Options = listener.Options {
 
 pub fn handle_connection(edit connection: listener.Connection, roster: Roster) {
   // Nothing runs before a sign-in, or for anyone but the caller who signed in.
-  claim before respond(_, asker, _) {
+  claim before respond(_, asker, _, _) {
     last Roster.identify(_, _, _) returned found and found == asker
   }
 
@@ -38,10 +38,11 @@ pub fn handle_connection(edit connection: listener.Connection, roster: Roster) {
     roster.identify(connection.socket, first_line) else return connection.send("ERR denied\n")
   connection.send("OK\n")
 
+  var owes_reply = false  // A request has broken a machine's silence, and its reply isn't sent yet.
   loop {
     connection.mark_idle()  // A shutdown doesn't wait for a connection that is between requests.
     line = connection.read_line(max_line_size)
-    reply = respond(edit connection, caller, line) catch e {
+    reply = respond(edit connection, caller, line, edit owes_reply) catch e {
       match e {
         // The client may be speaking another protocol, so its later lines mustn't run as commands.
         Rejection(:unknown) => return connection.send("ERR unknown\n")
@@ -55,10 +56,19 @@ pub fn handle_connection(edit connection: listener.Connection, roster: Roster) {
     }
 
     connection.send("{reply}\n")
+
+    // `send` holds a reply back for the requests behind it, and that wait isn't silence either.
+    if owes_reply and caller is :machine(name) { Calls.break_silence(name, Clock.monotonic()) }
+    if not connection.buffered().has('\n') { owes_reply = false }
   }
 }
 
-fn respond(edit connection: listener.Connection, caller: Caller, line: [u8]) -> Text {
+fn respond(
+  edit connection: listener.Connection,
+  caller: Caller,
+  line: [u8],
+  edit owes_reply: Bool,
+) -> Text {
   // Only an artist's commands run as an artist's, and a machine only acts under its own name.
   claim before commands.run_for_artist(_, _, _) { caller is :artist(_) }
   claim before commands.run_for_machine(_, name, _, _) { caller is :machine(own) and own == name }
@@ -81,13 +91,18 @@ fn respond(edit connection: listener.Connection, caller: Caller, line: [u8]) -> 
     }
     :machine(command) => {
       :machine(name) = caller else fail Rejection.denied
-      database.change(
+      call = Calls.begin(name, Clock.monotonic())
+      reply = database.change(
         rules.no_caller(),
         (state, _) => commands.run_for_machine(edit state, name, command, Clock.monotonic()),
       ) catch error.Error(failure) {
-        FailedCalls.note(name, Clock.monotonic())
+        call.break_silence()
         fail failure
       }
+
+      call.break_silence()
+      owes_reply = true
+      reply
     }
   }
 }
