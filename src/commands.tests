@@ -110,6 +110,22 @@ test "a heartbeat lists what's left, and a run that's left or recalled goes back
   expect farm.artist("FRAME orion 0") == "OK a 1 waiting 1,2"
 }
 
+test "a RECALL that names a run takes only that run, however often it's repeated" {
+  var farm = farm_after(["SHOW a 8 1", "SHOT a s 0 7 x 1"])
+  farm.check([
+    ("m1", "NEXT", "RUN 1 a s x 1 0:0"),
+    ("ann", "RECALL m1 1", "OK"),
+    ("ann", "RECALL m1 1", "ERR gone"),
+    ("m1", "NEXT", "RUN 2 a s x 1 0:0"),
+    ("ann", "RECALL m1 1", "ERR gone"),
+    ("m1", "BEAT 2", "RUN 2 a s x 1 0:0"),
+    ("ann", "FAILED a", "OK 1\n0 s m1"),
+    ("ann", "RECALL m2 2", "ERR gone"),
+    ("ann", "RECALL m1 x", "ERR bad"),
+    ("ann", "RECALL m1 2 2", "ERR args"),
+  ])
+}
+
 // ## Edits
 
 test "an edit requeues its range and nothing else, widest frames first" {

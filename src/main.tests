@@ -124,6 +124,7 @@ test "each command is refused to the other kind of caller, and changes nothing" 
       "DROP orion a",
       "DROP empty",
       "RECALL m0",
+      "RECALL m0 1",
       "RETRY orion a",
       "PRIORITY orion 9",
     ] {
