@@ -672,6 +672,22 @@ test "a RECALL that races its machine's NEXT makes one failure" {
   })
 }
 
+test "whatever fails, a named RECALL that's repeated as its machine carries on makes one failure" {
+  with_work_begun(() => {
+    reply = simulate(() => call("ann", "RECALL m0 2"))
+    if reply == "" { wait(10s) }
+    if reply != "OK" { expect call("ann", "RECALL m0 2") is "OK" | "ERR gone" }
+
+    replies = simulate(only: [], () => {
+      tasks.all(() => call("m0", "NEXT"), () => call("ann", "RECALL m0 2"))
+    })
+
+    expect replies == ("RUN 3 orion a sky 1 2:1", "ERR gone")
+    expect call("m0", "BEAT 3") == "RUN 3 orion a sky 1 2:1"
+    expect call("ann", "FAILED orion") == "OK 1\n2 a m0"
+  })
+}
+
 test "whatever fails, a failure is saved with the end of its run, and counts once" {
   with_work_begun(() => {
     reply = simulate(() => call("m0", "NEXT"))

@@ -23,9 +23,10 @@ type Step =
   | beat(Machine)
   | lose(Machine)
   | recall(Machine)
-  | keep_crashing(Machine, Scene)  // It sends NEXT four times.
-  | keep_failing(Machine, Scene)   // It takes five runs, and fails the first frame of each.
-  | all_crash(Scene)               // Each machine in turn keeps crashing.
+  | recall_run(Machine, runs_ago: Age)  // It names one of the latest runs, whoever had it.
+  | keep_crashing(Machine, Scene)       // It sends NEXT four times.
+  | keep_failing(Machine, Scene)        // It takes five runs, and fails the first frame of each.
+  | all_crash(Scene)                    // Each machine in turn keeps crashing.
   | add_show(ShowName, last: Number, ViewCount)
   | add_shot(ShowName, ShotName, Number, Number, Scene, Revision)
   | fill_gap(pick: u8, size: Number, Scene, Revision)  // This shot fits, if there's room for any.
@@ -54,6 +55,7 @@ table Level | number: Int {
 
 type Revision = Int where 1 <= it <= 4
 type ViewCount = Int where 1 <= it <= 3
+type Age = Int where 0 <= it <= 3
 type Shortest = Int where 1 <= it <= 4
 type Seconds = Int where 10 <= it <= 200  // No scene is held for an idle machine for this long.
 
@@ -644,6 +646,13 @@ fn Model.take_step(edit self, step: Step) {
       expect @farm.artist("RECALL {machine.name}")
         == if @run_of(machine) is none { "ERR missing" } else { "OK" }
       @give_up(machine)
+    }
+    :recall_run(machine, runs_ago) => {
+      id = "{max(Int(@farm.state.next_run) - 1 - runs_ago, 0)}"
+      is_current = @run_of(machine)?.id == id
+      expect @farm.artist("RECALL {machine.name} {id}")
+        == if is_current { "OK" } else { "ERR gone" }
+      if is_current { @give_up(machine) }
     }
     :keep_crashing(machine, loaded) => {
       for _ in 0..4 { @next(machine, loaded) }
