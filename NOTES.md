@@ -17,6 +17,7 @@
 10. Changing a level changes no view, revision, failure or run, and no level outside its part.
 11. A `FAIL` loses no confirmed view, and gives a failure to no frame but the one that it names.
 12. A machine never loses its run for time that it spent waiting on the server.
+13. A `RECALL` that names a run touches no other run.
 
 ## Other rules
 - A preview covers frames that no shot has yet. They aren't ready, so a preview that needs one isn't complete.

@@ -34,7 +34,8 @@ A request is one line of words, and a connection's first is `ARTIST token` or `M
 | `SHOT show shot first last scene revision` | queue a free range of the show | `OK` |
 | `EDIT show shot first last revision` | requeue that range at a newer revision | `OK frames-requeued` |
 | `DROP show shot`, `DROP show` | remove a shot, or a show that has none | `OK` |
-| `RECALL machine` | take a run back from a machine that's stuck | `OK` |
+| `RECALL machine id` | take that run back from a machine that's stuck | `OK`, or `ERR gone` if it isn't the machine's current run |
+| `RECALL machine` | take back whichever run it has. **This isn't safe to repeat** | `OK` |
 | `RETRY show shot` | clear the failures of a shot's frames | `OK frames-that-had-any` |
 | `PRIORITY show level [first last]` | give that part, or the whole show, a level from 0 (paused) to 9 (first) | `OK`, or `ERR full` if that would leave the show more than 1,000 ranges in `PRIORITIES` |
 
@@ -58,7 +59,7 @@ A request is one line of words, and a connection's first is `ARTIST token` or `M
 | `SHOTS show` | | a list of `shot first last scene frames-ready` |
 | `RUNS` | | a list of `machine id show shot frames-left` |
 
-A list is `OK n` and then n lines. A refusal is `ERR word`, and changes nothing. src/rejection.stet explains each word but `down`, which means that the server is full of connections or couldn't save. After `ERR down` or no reply, the request may or may not have taken effect, and it's safe to send again. But if a `NEXT` did start a run, repeating it ends that run, and counts as a failure.
+A list is `OK n` and then n lines. A refusal is `ERR word`, and changes nothing. src/rejection.stet explains each word but `down`, which means that the server is full of connections or couldn't save. After `ERR down` or no reply, the request may or may not have taken effect, and it's safe to send again, with two exceptions. If a `NEXT` did start a run, repeating it ends that run, and counts as a failure. And a `RECALL` with no id may take the machine's next run as well, with another failure, so give it the id that `RUNS` shows.
 
 **An artist** should use a new revision when submitting a dropped shot again, or a late machine's picture could overwrite a new one. When a show has frames with no shot, ask for the preview of a part, since those frames are never ready. In the morning, ask `FAILED` what went wrong. `EDIT` a scene that you've mended, or `RETRY` the shot if the machines were at fault.
 

@@ -17,7 +17,7 @@ pub fn run_for_artist(edit state: State, command: ArtistCommand, now: MonotonicT
       if (old state).frames.row(key) is some(was) and not is_aimed_at(command, old state, key) {
         state.frames.row(key) is some(frame)
           and frame.has_work_of(was)
-          and (command is :recall(_) | :retry(_, _) or frame.failures == was.failures)
+          and (command is :recall(_, _) | :retry(_, _) or frame.failures == was.failures)
       }
     }
   }
@@ -32,7 +32,11 @@ pub fn run_for_artist(edit state: State, command: ArtistCommand, now: MonotonicT
     shows.is_dropped(old state, state, show, shot)
   }
 
-  claim if succeeds and command is :recall(machine) { runs.is_given_up(old state, state, machine) }
+  // A RECALL ends just that machine's run, and one that names a run is refused for any other.
+  claim if command is :recall(machine, named) {
+    succeeds == ((old state).runs.row(machine) is some(run) and (named is none or named == run.id))
+      and (fails or runs.is_given_up(old state, state, machine))
+  }
 
   claim if command is :retry(show, shot) and (old state).is_valid() {
     succeeds == (any id: ShotId { (old state).is_named(id, show, shot) })
@@ -85,7 +89,8 @@ pub fn run_for_artist(edit state: State, command: ArtistCommand, now: MonotonicT
       shows.drop_show(edit state, name)
       "OK"
     }
-    :recall(machine) => {
+    :recall(machine, named) => {
+      if named is some(id) and state.runs.get(machine)?.id != id { fail Rejection.gone }
       if not state.runs.has(machine) { fail Rejection.missing }
       _ = runs.give_up(edit state, machine, now)
       "OK"

@@ -23,7 +23,7 @@ pub type ArtistCommand =
   | edit_shot(show: Name, shot: Name, span: Span, revision: Revision)
   | drop_shot(show: Name, shot: Name)
   | drop_show(name: Name)
-  | recall(machine: Name)
+  | recall(machine: Name, run: RunId?)
   | retry(show: Name, shot: Name)
   | set_level(show: Name, level: Level, part: Span?)
 
@@ -54,7 +54,8 @@ pub fn parse(line: [u8]) -> Request {
     }
     ["DROP", show, shot] => :artist(:drop_shot(parse_name(show), parse_name(shot)))
     ["DROP", show] => :artist(:drop_show(parse_name(show)))
-    ["RECALL", machine] => :artist(:recall(parse_name(machine)))
+    ["RECALL", machine] => :artist(:recall(parse_name(machine), none))
+    ["RECALL", machine, run] => :artist(:recall(parse_name(machine), parse_run(run)))
     ["RETRY", show, shot] => :artist(:retry(parse_name(show), parse_name(shot)))
     ["PRIORITY", show, level] => :artist(:set_level(parse_name(show), parse_level(level), none))
     ["PRIORITY", show, level, first, last] =>
