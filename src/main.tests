@@ -61,6 +61,18 @@ test "a show survives a power failure" {
   })
 }
 
+test "a date or the largest number is a revision like any other, even after a restart" {
+  with_server(() => {
+    for line in ["SHOW a 2 1", "SHOT a s 0 1 x 20270107"] { expect call("ann", line) == "OK" }
+    expect call("ann", "EDIT a s 1 1 9223372036854775807") == "OK 1"
+    power_loss()
+    start([])
+    expect call("ann", "FRAME a 0") == "OK s 20270107 waiting 0"
+    expect call("m1", "NEXT") == "RUN 1 a s x 20270107 0:0"
+    expect call("m2", "NEXT") == "RUN 2 a s x 9223372036854775807 1:0"
+  })
+}
+
 test "a line that isn't a command closes the connection, and the lines after it aren't run" {
   with_server(() => {
     reply = write_bytes("script", "{greeting_of("ann")}\nHELLO\nSHOW orion 100 6\n", 1s)

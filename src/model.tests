@@ -54,6 +54,16 @@ table Level | number: Int {
 }
 
 type Revision = Int where 1 <= it <= 4
+
+// A run of the model adds one of these to each revision that it draws, so that they still meet.
+table Era      | offset: Int {
+  small        | 0
+  near_100     | 98
+  dates        | 20_270_100
+  near_32_bits | 4_294_967_294
+  huge         | 9_223_372_036_854_775_000
+}
+
 type ViewCount = Int where 1 <= it <= 3
 type Age = Int where 0 <= it <= 3
 type Shortest = Int where 1 <= it <= 4
@@ -104,6 +114,7 @@ data Setback { machine: Machine, shot: ModelShot, time: MonotonicTime }
 
 type Model {
   farm: Farm = Farm {},
+  era: Era,
   shows: Map<ShowName, ModelShow> = Map(),
   shots: List<ModelShot> = [],    // in the order in which they were submitted
   frames: List<ModelFrame> = [],  // in that order too
@@ -666,9 +677,9 @@ fn Model.take_step(edit self, step: Step) {
     :add_show(name, last, view_count) => @add_show(name, ModelShow { length: last + 1, view_count })
     :add_shot(show, name, one, other, scene, revision) => {
       (first, last) = (min(one, other), max(one, other))
-      @add_shot(ModelShot { show, name, first, last, scene }, revision)
+      @add_shot(ModelShot { show, name, first, last, scene }, @era.offset + revision)
     }
-    :fill_gap(pick, size, scene, revision) => @fill_gap(pick, size, scene, revision)
+    :fill_gap(pick, size, scene, revision) => @fill_gap(pick, size, scene, @era.offset + revision)
     :drop_shot(show, name) => @drop_shot(show, name)
     :drop_show(show) => @drop_show(show)
     :retry(show, name) => @retry(show, name)
@@ -683,7 +694,7 @@ fn Model.take_step(edit self, step: Step) {
       @drop_show(show)
     }
     :revise(show, name, one, other, revision) =>
-      @revise(show, name, min(one, other), max(one, other), revision)
+      @revise(show, name, min(one, other), max(one, other), @era.offset + revision)
     :revise_inside(pick, one, other) => {
       if @shots.is_empty() { return }
       shot = @shots[pick % @shots.size]
@@ -713,13 +724,22 @@ fn Model.take_step(edit self, step: Step) {
 }
 
 // The shows share frame numbers, a scene and a shot's name, and the second has gaps.
-fn model_with_two_shows() -> Model {
-  var model = Model {}
+fn model_with_two_shows(era: Era) -> Model {
+  var model = Model { era }
   model.add_show(:orion, ModelShow { length: 12, view_count: 2 })
   model.add_show(:orion2, ModelShow { length: 8, view_count: 3 })
-  model.add_shot(ModelShot { show: :orion, name: :a, first: 0, last: 4, scene: :sky }, 1)
-  model.add_shot(ModelShot { show: :orion2, name: :a, first: 2, last: 5, scene: :sea }, 2)
-  model.add_shot(ModelShot { show: :orion, name: :b, first: 5, last: 11, scene: :sea }, 1)
+  model.add_shot(
+    ModelShot { show: :orion, name: :a, first: 0, last: 4, scene: :sky },
+    era.offset + 1,
+  )
+  model.add_shot(
+    ModelShot { show: :orion2, name: :a, first: 2, last: 5, scene: :sea },
+    era.offset + 2,
+  )
+  model.add_shot(
+    ModelShot { show: :orion, name: :b, first: 5, last: 11, scene: :sea },
+    era.offset + 1,
+  )
   model
 }
 
@@ -728,8 +748,8 @@ type Steps = List<Step> where it.size <= 60
 
 // It also checks that each machine can finish all that it may be given, and that together they
 // leave only what's set aside, once the paused frames have been given a level.
-fn check_against_model(head_start: HeadStart, steps: [Step]) {
-  var model = model_with_two_shows()
+fn check_against_model(head_start: HeadStart, steps: [Step], era: Era = :small) {
+  var model = model_with_two_shows(era)
   for _ in 0..head_start {
     model.next(:m0, :sea)
     model.take_step(:finish(:m0))
@@ -761,6 +781,14 @@ fn check_against_model(head_start: HeadStart, steps: [Step]) {
 
 test "the queue agrees with the model" (head_start: HeadStart, steps: Steps) {
   check_against_model(head_start, steps)
+}
+
+test "the queue agrees with the model at revisions of any size" (
+  era: Era,
+  head_start: HeadStart,
+  steps: Steps,
+) {
+  check_against_model(head_start, steps, era)
 }
 
 // Drops soon empty the queue, so this test leaves them out, to reach the later passes.

@@ -16,6 +16,7 @@ test "a malformed request is told why" {
     ("SHOT orion intro -1 8 sky 1", :bad),
     ("SHOT orion intro 0 1000000 sky 1", :bad),
     ("SHOT orion intro 0 9 sky 0", :bad),
+    ("SHOT orion intro 0 9 sky 9223372036854775808", :bad),
     ("EDIT orion intro 9 8 2", :bad),
     ("RETRY orion", :args),
     ("DONE 1 0 32", :bad),
