@@ -63,10 +63,25 @@ pub spec fn State.level_of(self, key: FrameKey) -> Level { @frames.row(key)?.lev
 
 pub spec fn State.turn_of(self, key: FrameKey) -> Turn { passes.turn_of(@level_of(key), key.1) }
 
-// Whether the frame has a higher level than the other, or the same level and a wider spacing.
-spec fn State.outranks(self, key: FrameKey, other: FrameKey) -> Bool {
-  @level_of(key) > @level_of(other)
-    or (@level_of(key) == @level_of(other) and passes.pass_of(key.1) < passes.pass_of(other.1))
+// Whether the frame should go to that machine before the other. That goes by level, then by whether
+// it puts off their shots, and then by spacing.
+pub spec fn State.outranks(
+  self,
+  key: FrameKey,
+  other: FrameKey,
+  machine: Str,
+  now: MonotonicTime,
+) -> Bool {
+  if @level_of(key) != @level_of(other) { return @level_of(key) > @level_of(other) }
+  if @is_put_off(machine, key.0, now) != @is_put_off(machine, other.0, now) {
+    return @is_put_off(machine, other.0, now)
+  }
+
+  passes.pass_of(key.1) < passes.pass_of(other.1)
+}
+
+pub spec fn State.is_put_off(self, machine: Str, shot: ShotId, now: MonotonicTime) -> Bool {
+  @tallies.row((shot, machine)) is some(tally) and tally.failures >= 10 and now - tally.latest < 30m
 }
 
 pub spec fn State.has_failure(self, key: FrameKey) -> Bool {
@@ -80,14 +95,18 @@ pub spec fn State.lacks(self, key: FrameKey, view: View) -> Bool {
 // ## Changes
 
 // Whether each frame that has gone to a run since `before` wasn't paused and could be given to its
-// machine, and no frame that could still be given to that machine outranks it.
+// machine, and no frame that could still be given to that machine outranked it at the time of its
+// call.
 pub spec fn State.hands_out_in_order(self, before: State) -> Bool {
   every key: FrameKey {
     if @frames.row(key)?.run is some(id) and before.frames.row(key)?.run != id {
       before.level_of(key) != 0 and any machine: Text {
         @is_out_with(machine, key)
           and before.may_give(machine, key)
-          and every other: FrameKey { not @may_give(machine, other) or not @outranks(other, key) }
+          and @machines.row(machine) is some(caller)
+          and every other: FrameKey {
+            not @may_give(machine, other) or not @outranks(other, key, machine, caller.heard)
+          }
       }
     }
   }
@@ -101,6 +120,13 @@ pub spec fn State.has_views_of(self, before: State) -> Bool {
 
 pub spec fn State.has_failures_of(self, before: State, key: FrameKey) -> Bool {
   @frames.row(key)?.failures == before.frames.row(key)?.failures
+}
+
+// Whether nothing that's known of any machine has changed, but this one's stopwatch and idleness.
+pub spec fn State.keeps_times_of(self, before: State, machine: Str) -> Bool {
+  @machines.differs_only_at(before.machines, machine)
+    and @machines.row(machine)?.heard == before.machines.row(machine)?.heard
+    and @machines.row(machine)?.left_work == before.machines.row(machine)?.left_work
 }
 
 // Whether every other machine has the same run as before, and its frames are untouched.

@@ -144,7 +144,7 @@ pub fn run_for_machine(
   }
 
   // No machine is handed a frame while one that outranks it waits, and may be given to it.
-  claim state.hands_out_in_order(old state)
+  claim state.hands_out_in_order(old state) and state.machines.row(machine)?.heard == now
 
   // A machine that asks for a frame gets one, unless there's a reason for it to wait.
   claim if command is :next(_) and (old state).is_valid() {
@@ -154,6 +154,20 @@ pub fn run_for_machine(
   }
 
   claim if command is :leave { succeeds and runs.is_ended(old state, state, machine) }
+
+  // A resting machine gets no frame, and holds no scene.
+  claim if command is :next(_) and runs.is_resting(old state, machine, now) {
+    state.runs.row(machine) is none and state.machines.row(machine)?.idle_with is none
+  }
+
+  // Just a LEAVE that gives back an unfinished frame starts a rest, and nothing else changes one.
+  claim state.machines.differs_only_at((old state).machines, machine)
+  claim state.machines.row(machine)?.left_work
+    == if command is :leave and any key: FrameKey { (old state).is_out_with(machine, key) } {
+      some(now)
+    } else {
+      (old state).machines.row(machine)?.left_work
+    }
 
   // A FAIL is accepted just for the machine's own run, and a frame that it was given.
   claim if command is :fail_frame(id, number) {

@@ -12,6 +12,8 @@ const rest = 60s              // How long a machine gets no work after its LEAVE
 
 // Ends the machine's last run, and starts another unless the machine has to wait.
 pub fn start_next(edit state: State, machine: Str, loaded: Name?, now: MonotonicTime) -> Run? {
+  proved require state.machines.row(machine)?.heard == now
+
   claim state.keeps_work_of(old state) and state.has_views_of(old state)
   claim if (old state).is_valid() { state.is_valid() and state.spares_others(old state, machine) }
   claim state.hands_out_in_order(old state)
@@ -24,26 +26,31 @@ pub fn start_next(edit state: State, machine: Str, loaded: Name?, now: Monotonic
   }
 
   claim counts_failure_of_next(old state, state, machine)
+  claim state.keeps_times_of(old state, machine)
+  claim if is_resting(old state, machine, now) {
+    state.runs.row(machine) is none and identical(state.machines, (old state).machines)
+  }
 
   // Give the others a chance at a frame that it has failed, before it tries again.
   if give_up(edit state, machine, now) { return none }
   if state.machine(machine).left_work is some(left) and now - left < rest { return none }
 
   front = front_of_queue(state, machine, now) else {
-    state.machine(machine).idle_with = loaded
+    state.edit_machine(machine, idle => idle.idle_with = loaded)
     return none
   }
 
   shot_id = choose_shot(state, front.firsts, loaded, now) else {
     // If it held a shot that it's passing over, two machines could wait for each other.
-    if not front.has_passed_over { state.machine(machine).idle_with = loaded }
+    if not front.has_passed_over { state.edit_machine(machine, idle => idle.idle_with = loaded) }
     return none
   }
 
   shot = state.shot(shot_id)
   last_run = state.machine(machine).stopwatch
   length = pace.run_length(last_run, shot.scene, state.show(shot.show).view_count)
-  state.machine(machine).stopwatch = Stopwatch { scene: shot.scene, started: now }
+  stopwatch = Stopwatch { scene: shot.scene, started: now }
+  state.edit_machine(machine, known => known.stopwatch = stopwatch)
   assign(edit state, machine, shot_id, state.waiting_frames(machine, front.turn, shot_id, length))
 }
 
@@ -56,9 +63,16 @@ pub spec fn counts_failure_of_next(before: State, after: State, machine: Str) ->
   }
 }
 
-// A machine is only told to wait if it's giving up a frame, or if there's no work to be had.
+// A machine is only told to wait if it's giving up a frame or resting, or if there's no work to be
+// had.
 pub spec fn may_go_without(state: State, machine: Str, now: MonotonicTime) -> Bool {
-  (any key: FrameKey { state.is_out_with(machine, key) }) or has_no_work(state, machine, now)
+  (any key: FrameKey { state.is_out_with(machine, key) })
+    or is_resting(state, machine, now)
+    or has_no_work(state, machine, now)
+}
+
+pub spec fn is_resting(state: State, machine: Str, now: MonotonicTime) -> Bool {
+  state.machines.row(machine)?.left_work is some(left) and now - left < 60s
 }
 
 // Whether nothing is waiting that the machine may be given, or else such a frame is held for an
@@ -87,9 +101,25 @@ data Front {
 }
 
 fn front_of_queue(state: State, machine: Str, now: MonotonicTime) -> Front? {
+  claim if result is some(front) {
+    not front.firsts.is_empty() and every first in front.firsts {
+      state.may_give_in(front.turn, machine, first) and every other: FrameKey {
+        not state.may_give(machine, other) or not state.outranks(other, first, machine, now)
+      }
+    }
+  } else {
+    every key: FrameKey { not state.may_give(machine, key) }
+  }
+
   earliest = try state.earliest_waiting_turn(machine)
   var has_passed_over = false
   for turn in earliest..passes.last_turn_of_level(earliest) + 1 {
+    invariant every key: FrameKey {
+      if state.may_give(machine, key) and state.turn_of(key) < turn {
+        state.is_put_off(machine, key.0, now)
+      }
+    }
+
     waiting = state.waiting_shots(machine, turn)
     firsts = waiting.filter(first => not state.puts_off(machine, first.0, now))
     if firsts.size < waiting.size { has_passed_over = true }
@@ -101,6 +131,14 @@ fn front_of_queue(state: State, machine: Str, now: MonotonicTime) -> Front? {
 }
 
 fn choose_shot(state: State, firsts: [FrameKey], loaded: Name?, now: MonotonicTime) -> ShotId? {
+  proved require every first in firsts { state.is_waiting(first) }
+
+  claim if result is some(shot) {
+    any first in firsts { first.0 == shot }
+  } else {
+    every first in firsts { is_held(state, first, now) }
+  }
+
   var rendering = Map<Name, Int>()
   for row in state.runs.all() { rendering.increment(state.shot(row.value().shot).scene) }
 
@@ -218,8 +256,12 @@ pub spec fn is_given_up(before: State, after: State, machine: Str) -> Bool {
 
 // A machine that gives back work may be sick, so it rests while the others take that work.
 pub fn leave(edit state: State, machine: Str, now: MonotonicTime) {
+  claim state.keeps_work_of(old state)
+  claim if (old state).is_valid() { state.is_valid() }
+  claim is_ended(old state, state, machine)
+
   if state.runs.get(machine) is some(run) and not frames_left(state, run).is_empty() {
-    state.machine(machine).left_work = now
+    state.edit_machine(machine, known => known.left_work = now)
   }
 
   end(edit state, machine)
@@ -274,6 +316,7 @@ fn release(edit state: State, run: Run, numbers: [FrameNumber]) {
 pub fn check_in(edit state: State, machine: Str, id: RunId, now: MonotonicTime) -> Run {
   claim state.keeps_work_of(old state)
   claim if (old state).is_valid() { state.is_valid() }
+  claim state.keeps_times_of(old state, machine)
   claim succeeds == ((old state).runs.row(machine)?.id == id)
   claim if succeeds { (old state).runs.row(machine) == result }
 
@@ -288,7 +331,7 @@ pub fn check_in(edit state: State, machine: Str, id: RunId, now: MonotonicTime) 
 
   // A run that began before the server did has its ten minutes from here.
   stopwatch = state.machine(machine).stopwatch else Stopwatch { scene: none, started: now }
-  state.machine(machine).stopwatch = stopwatch
+  state.edit_machine(machine, known => known.stopwatch = stopwatch)
 
   if stopwatch.is_overdue(now) {
     left = frames_left(state, run)
@@ -338,7 +381,10 @@ pub fn confirm(
   if not frame.confirm(run.id, run.revision, view) { return false }
   state.frames.put((run.shot, number), frame)
   if is_new {
-    if edit state.machine(machine).stopwatch is some(stopwatch) { stopwatch.count_view(now) }
+    state.edit_machine(machine, known => {
+      if edit known.stopwatch is some(stopwatch) { stopwatch.count_view(now) }
+    })
+
     eta.count_view(edit state, now)
     state.tallies.remove((run.shot, machine))
   }

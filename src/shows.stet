@@ -112,13 +112,14 @@ pub spec fn is_edited(
   span: Span,
   revision: Revision,
 ) -> Bool {
-  identical(after, State { ..before, frames: after.frames }) and every key: FrameKey {
-    if before.is_named(key.0, show, name) and span.has(key.1) {
-      is_revised(before.frames.row(key), after.frames.row(key), revision)
-    } else {
-      after.frames.row(key) == before.frames.row(key)
+  identical(after, State { ..before, frames: after.frames, tallies: after.tallies })
+    and every key: FrameKey {
+      if before.is_named(key.0, show, name) and span.has(key.1) {
+        is_revised(before.frames.row(key), after.frames.row(key), revision)
+      } else {
+        after.frames.row(key) == before.frames.row(key)
+      }
     }
-  }
 }
 
 spec fn is_revised(was: Frame?, now: Frame?, revision: Revision) -> Bool {
@@ -174,15 +175,16 @@ pub fn retry_shot(edit state: State, show: Name, name: Name) -> Size {
   clear_failures(edit state, id)
 }
 
-// Whether that shot's frames have no failures, and nothing else has changed.
+// Whether that shot's frames have no failures, and nothing else has changed but the tallies.
 pub spec fn is_retried(before: State, after: State, show: Name, name: Name) -> Bool {
-  identical(after, State { ..before, frames: after.frames }) and every key: FrameKey {
-    if before.is_named(key.0, show, name) and before.frames.row(key) is some(frame) {
-      after.frames.row(key) == frame.without_failures()
-    } else {
-      after.frames.row(key) == before.frames.row(key)
+  identical(after, State { ..before, frames: after.frames, tallies: after.tallies })
+    and every key: FrameKey {
+      if before.is_named(key.0, show, name) and before.frames.row(key) is some(frame) {
+        after.frames.row(key) == frame.without_failures()
+      } else {
+        after.frames.row(key) == before.frames.row(key)
+      }
     }
-  }
 }
 
 fn clear_failures(edit state: State, shot: ShotId) -> Size {

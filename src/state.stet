@@ -384,7 +384,7 @@ fn State.earliest_turn_in(self, lane: Lane) -> Turn? {
 // Returns each shot's first frame that's waiting for the machine in a turn, oldest shot first.
 pub fn State.waiting_shots(self, machine: Str, turn: Turn) -> List<FrameKey> {
   claim every key: FrameKey {
-    if @may_give_in(turn, machine, key) and Int(key.0) > 0 {
+    if @may_give_in(turn, machine, key) {
       any first in result { first.0 == key.0 }
     }
   }
@@ -393,7 +393,7 @@ pub fn State.waiting_shots(self, machine: Str, turn: Turn) -> List<FrameKey> {
 
   found = @lanes_for(machine).flat_map(lane => @waiting_shots_in(lane, turn))
   prove every key: FrameKey {
-    if @may_give_in(turn, machine, key) and Int(key.0) > 0 {
+    if @may_give_in(turn, machine, key) {
       any first in found { first.0 == key.0 }
     }
   }
@@ -405,17 +405,17 @@ pub fn State.waiting_shots(self, machine: Str, turn: Turn) -> List<FrameKey> {
 
 fn State.waiting_shots_in(self, lane: Lane, turn: Turn) -> List<FrameKey> {
   claim every key: FrameKey {
-    if @is_in_lane(lane, key) and @turn_of(key) == turn and Int(key.0) > 0 {
+    if @is_in_lane(lane, key) and @turn_of(key) == turn {
       any first in result { first.0 == key.0 }
     }
   }
 
   claim every first in result { @is_in_lane(lane, first) and @turn_of(first) == turn }
 
-  var firsts = List<FrameKey>(), next = 1
+  var firsts = List<FrameKey>(), next = Int.min_value()
   loop {
     invariant every key: FrameKey {
-      if @is_in_lane(lane, key) and @turn_of(key) == turn and 0 < Int(key.0) < next {
+      if @is_in_lane(lane, key) and @turn_of(key) == turn and Int(key.0) < next {
         any found in firsts { found.0 == key.0 }
       }
     }
@@ -497,7 +497,12 @@ pub fn State.hear_from(edit self, name: Str, now: MonotonicTime) {
   @machines.put(name, Machine { ..known, heard: now, idle_with: none })
 }
 
-pub fn State.machine(edit self, name: Str) -> edit Machine {
-  edit machine = @machines.get_to_edit(name) else panic("each call begins with `hear_from`")
-  machine
+pub fn State.machine(self, name: Str) -> Machine {
+  @machines.get(name) else panic("each call begins with `hear_from`")
+}
+
+pub fn State.edit_machine(edit self, name: Str, make_edit: fn(edit Machine)) {
+  var machine = @machine(name)
+  make_edit(edit machine)
+  @machines.put(name, machine)
 }

@@ -8,6 +8,8 @@ pub data Tally { failures: Size, latest: MonotonicTime }
 
 // Whether, for this machine, the shot's frames go after all the others of their level.
 pub fn State.puts_off(self, machine: Str, shot: ShotId, now: MonotonicTime) -> Bool {
+  claim result == @is_put_off(machine, shot, now)
+
   @tallies.get((shot, machine)) is some(tally)
     and tally.failures >= failures_to_put_off
     and now - tally.latest < put_off_time
