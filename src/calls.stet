@@ -40,6 +40,14 @@ fn Callers.break_silence(edit self, machine: Str, now: MonotonicTime) {
 
 // Whether a machine keeps its run at this check, though no call has been saved since the cutoff.
 fn Callers.excuses(edit self, machine: Str, cutoff: MonotonicTime, now: MonotonicTime) -> Bool {
+  // A recent reply always excuses it, and so does a call that the server is holding up.
+  claim if (old @by_name).get(machine) is some(caller) {
+    if (caller.answered is some(time) and time > cutoff)
+        or any began in caller.waiting { now - began >= 5s } {
+      result
+    }
+  }
+
   edit caller = @by_name.get(machine) else return false
   if caller.answered is some(time) and time > cutoff { return true }
 

@@ -122,6 +122,41 @@ pub spec fn State.has_failures_of(self, before: State, key: FrameKey) -> Bool {
   @frames.row(key)?.failures == before.frames.row(key)?.failures
 }
 
+spec fn State.failures_since(self, before: State, key: FrameKey) -> Int {
+  (@frames.row(key)?.failures.size else 0) - (before.frames.row(key)?.failures.size else 0)
+}
+
+// Whether the failures that a frame has gained are added to the machine's tally for its shot, as of
+// now, and no other tally has changed.
+pub spec fn State.tallies_new_failures(
+  self,
+  before: State,
+  machine: Str,
+  now: MonotonicTime,
+) -> Bool {
+  (every key: FrameKey {
+    if @failures_since(before, key) > 0 {
+      earlier = before.tallies.row((key.0, machine))?.failures else 0
+      @tallies.row((key.0, machine)) is some(tally)
+        and tally.failures == earlier + @failures_since(before, key)
+        and tally.latest == now
+    }
+  })
+    and every at: (ShotId, Text) {
+      @tallies.row(at) == before.tallies.row(at)
+        or (at.1 == machine
+          and any key: FrameKey { key.0 == at.0 and @failures_since(before, key) > 0 })
+    }
+}
+
+// Whether that shot's tallies are gone, and the others are as they were.
+pub spec fn State.clears_tallies_of(self, before: State, show: Name, name: Name) -> Bool {
+  every at: (ShotId, Text) {
+    @tallies.row(at)
+      == if before.is_named(at.0, show, name) { none } else { before.tallies.row(at) }
+  }
+}
+
 // Whether nothing that's known of any machine has changed, but this one's stopwatch and idleness.
 pub spec fn State.keeps_times_of(self, before: State, machine: Str) -> Bool {
   @machines.differs_only_at(before.machines, machine)

@@ -70,6 +70,17 @@ pub fn run_for_artist(edit state: State, command: ArtistCommand, now: MonotonicT
     }
   }
 
+  // A RECALL's failure is tallied. A shot's tallies are cleared just by its RETRY or DROP, or by an
+  // EDIT that requeues a frame.
+  claim if succeeds and (old state).is_valid() {
+    match command {
+      :recall(machine, _) => state.tallies_new_failures(old state, machine, now)
+      :retry(show, shot) | :drop_shot(show, shot) => state.clears_tallies_of(old state, show, shot)
+      :edit_shot(show, shot, _, _) => shows.has_tallies_of_edit(old state, state, show, shot)
+      else => identical(state.tallies, (old state).tallies)
+    }
+  }
+
   match command {
     :add_show(name, show) => {
       shows.add_show(edit state, name, show)
@@ -204,6 +215,20 @@ pub fn run_for_machine(
     }
   }
 
+  // Its new failures are tallied. A new view clears its own tally for that shot, and no other.
+  claim if command is :confirm(_, _, _) {
+    every at: (ShotId, Text) {
+      state.tallies.row(at)
+        == if at.1 == machine and gains_view(old state, state, at.0) {
+          none
+        } else {
+          (old state).tallies.row(at)
+        }
+    }
+  } else {
+    state.tallies_new_failures(old state, machine, now)
+  }
+
   // Another machine's run and frames are left alone.
   claim if (old state).is_valid() { state.spares_others(old state, machine) }
 
@@ -240,6 +265,13 @@ pub fn run_for_machine(
       runs.leave(edit state, machine, now)
       "OK"
     }
+  }
+}
+
+spec fn gains_view(before: State, after: State, shot: ShotId) -> Bool {
+  any key: FrameKey {
+    key.0 == shot
+      and any view in 0..terms.max_views { before.lacks(key, view) and not after.lacks(key, view) }
   }
 }
 

@@ -26,6 +26,7 @@ pub fn start_next(edit state: State, machine: Str, loaded: Name?, now: Monotonic
   }
 
   claim counts_failure_of_next(old state, state, machine)
+  claim state.tallies_new_failures(old state, machine, now)
   claim state.keeps_times_of(old state, machine)
   claim if is_resting(old state, machine, now) {
     state.runs.row(machine) is none and identical(state.machines, (old state).machines)
@@ -223,6 +224,7 @@ pub fn give_up(edit state: State, machine: Str, now: MonotonicTime) -> Bool {
   claim if (old state).is_valid() { state.is_valid() }
 
   claim is_given_up(old state, state, machine)
+  claim state.tallies_new_failures(old state, machine, now)
   claim result == any key: FrameKey { (old state).is_out_with(machine, key) }
 
   run = state.runs.get(machine) else return false
@@ -405,6 +407,7 @@ pub fn fail_frame(
 
   claim state.keeps_work_of(old state) and state.has_views_of(old state)
   claim if (old state).is_valid() { state.is_valid() }
+  claim state.tallies_new_failures(old state, machine, now)
   claim succeeds == run.frames.has(number)
   claim if succeeds {
     result == (old state).is_out_with(machine, (run.shot, number))

@@ -87,6 +87,7 @@ pub fn edit_shot(
 ) -> Size {
   claim if succeeds and (old state).is_valid() { state.is_valid() }
   claim if (old state).is_valid() { succeeds == can_edit(old state, show, name, span, revision) }
+  claim if succeeds and (old state).is_valid() { has_tallies_of_edit(old state, state, show, name) }
 
   (id, shot) = state.find_shot(show, name) else fail Rejection.missing
   if not shot.span.has(span.first) or not shot.span.has(span.last) { fail Rejection.outside }
@@ -122,6 +123,15 @@ pub spec fn is_edited(
     }
 }
 
+// Whether the shot's tallies are cleared if any frame has changed, and are otherwise as they were.
+pub spec fn has_tallies_of_edit(before: State, after: State, show: Name, name: Name) -> Bool {
+  if any key: FrameKey { after.frames.row(key) != before.frames.row(key) } {
+    after.clears_tallies_of(before, show, name)
+  } else {
+    identical(after.tallies, before.tallies)
+  }
+}
+
 spec fn is_revised(was: Frame?, now: Frame?, revision: Revision) -> Bool {
   (some(earlier), some(later)) = (was, now) else return false
   if earlier.revision == revision { return later == earlier }
@@ -145,6 +155,10 @@ fn revise_frames(edit state: State, shot: ShotId, span: Span, revision: Revision
         is_revised((old state).frames.row(key), state.frames.row(key), revision)
       }
     }
+  }
+
+  claim if succeeds {
+    (result > 0) == any key: FrameKey { state.frames.row(key) != (old state).frames.row(key) }
   }
 
   claim if fails {

@@ -5,6 +5,7 @@ import error
 import net
 import server/listener
 import server/rules
+import server/saved_state
 import ./calls { Calls }
 import ./commands
 import ./protocol
@@ -72,6 +73,11 @@ fn respond(
   // Only an artist's commands run as an artist's, and a machine only acts under its own name.
   claim before commands.run_for_artist(_, _, _) { caller is :artist(_) }
   claim before commands.run_for_machine(_, name, _, _) { caller is :machine(own) and own == name }
+
+  // The watchdog knows of a machine's call before that call waits for its change.
+  claim before saved_state.Database.change(_, _, _) {
+    caller is :artist(_) or Calls.begin(_, _) returned _
+  }
 
   match protocol.parse(line) {
     :query(query) => {

@@ -16,6 +16,10 @@ fn last_heard(state: State, machine: Str, started: MonotonicTime) -> MonotonicTi
 
 // Silence is counted in checks, so a time when the server was frozen counts as one at most.
 pub fn watch() {
+  claim before requeue_if_lost(machine, _, checked) {
+    last Calls.excuses(machine, _, checked) returned false
+  }
+
   started = Clock.monotonic()
   var checks: List<MonotonicTime> = [started]
   while tasks.sleep(check_interval) is :woke {
@@ -56,6 +60,7 @@ fn end_if_lost(
   claim result == ((old state).runs.row(machine) is not none and silence >= 2m)
   claim if result {
     runs.is_given_up(old state, state, machine)
+      and state.tallies_new_failures(old state, machine, now)
   } else {
     identical(state, old state)
   }
