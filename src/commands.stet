@@ -22,6 +22,10 @@ pub fn run_for_artist(edit state: State, command: ArtistCommand, now: MonotonicT
     }
   }
 
+  claim if succeeds and command is :add_shot(shot, revision) {
+    shows.is_added(old state, state, shot, revision)
+  }
+
   // An EDIT starts its own frames again, and doesn't so much as take another from its machine.
   claim if command is :edit_shot(show, shot, span, revision) and (old state).is_valid() {
     succeeds == shows.can_edit(old state, show, shot, span, revision)

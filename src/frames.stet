@@ -64,7 +64,12 @@ pub fn Frame.is_set_aside(self) -> Bool {
   @failures.size >= failures_to_set_aside
 }
 
-pub fn Frame.is_waiting(self) -> Bool { @needs_a_run() and @level > 0 }
+pub fn Frame.is_waiting(self) -> Bool {
+  // No frame is forgotten. One that isn't waiting is ready, in a run, set aside or paused.
+  claim result != (@is_ready() or @run is not none or @failures.size >= 5 or @level == 0)
+
+  @needs_a_run() and @level > 0
+}
 
 pub fn Frame.is_paused(self) -> Bool { @needs_a_run() and @level == 0 }
 

@@ -24,6 +24,8 @@ pub fn add_show(edit state: State, name: Name, show: Show) {
 pub fn add_shot(edit state: State, shot: Shot, revision: Revision) {
   claim if succeeds and (old state).is_valid() { state.is_valid() }
 
+  claim if succeeds { is_added(old state, state, shot, revision) }
+
   // Every frame is as it was, but for the new ones, which have no views.
   claim if succeeds {
     every key: FrameKey {
@@ -48,6 +50,13 @@ pub fn add_shot(edit state: State, shot: Shot, revision: Revision) {
   state.next_shot = ShotId(Int(id) + 1)
   state.shots.insert(id, shot)
   add_frames(edit state, id, shot.span, revision, show.view_count, state.levels_of(shot.show))
+}
+
+// Whether the shot is saved as it was given, and each of its frames is new at that revision.
+pub spec fn is_added(before: State, after: State, shot: Shot, revision: Revision) -> Bool {
+  after.shots.row(before.next_shot) == shot and every number in shot.span.first..=shot.span.last {
+    after.frames.row((before.next_shot, number)) is some(frame) and frame.is_new_at(revision)
+  }
 }
 
 fn add_frames(
