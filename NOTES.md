@@ -2,7 +2,6 @@
 
 ## Open questions
 - Should the wait for a request that's then refused, such as a `FAIL` that gets `ERR outside`, count as silence? Rule 12 could be read either way, but the ticket only excuses a request that breaks the silence. So today the machine keeps its run while it waits, and if its two minutes are up by then, it has only five or ten seconds more in which to call again.
-- Should a `FAIL` give two failures to a frame that its machine has already failed once? The ticket says two, but with three under one name, a second machine's two would set the frame aside, against rule 8. So today it gives one, which is enough to keep the frame from that machine. It does give two if two other machines have failed the frame as well, since rule 8 is safe then.
 
 ## Rules that must always hold
 1. A frame is called ready only when every one of its views has been confirmed for its current revision.
@@ -28,6 +27,7 @@
 - A frame at level 0 that's out with a machine is `rendering`, and one that's set aside is `aside`. `ETA` counts both as stuck. The first can still get a failure.
 - A machine is lost after two minutes of silence, and not when its connection drops. A view has no time limit, so a machine whose renderer hangs while its heartbeats go on keeps its current frame until an artist recalls it.
 - A machine may finish its frames out of order only in a run's first ten minutes. After that, a `DONE` or a `FAIL` of any frame but the first unfinished one is `STALE`.
+- Time spent waiting on the server isn't silence, but it does count toward a run's ten minutes and its measured speed.
 - A dropped shot may come back at a revision that it has had before.
 - Artists and machines each have a token, and any artist may change any show.
 - An idle machine holds a shot against a caller only if it may itself be given the first frame that this caller would get from the shot.

@@ -71,10 +71,10 @@ When it can't render a frame, it should send **`FAIL` for a fault in the frame,*
 - **Levels.** Of the frames that a machine may be given, in all shows, those of the highest level go first, and the rest of this list applies as if no lower frame were waiting. A new run's frames all have one level, and runs that are already out carry on. A frame at level 0 is paused: it goes to nobody and holds up nothing. A level starts at 5, and belongs to the show's frame number, whether or not a shot has it. So it outlasts edits, dropped shots and restarts, and goes with a dropped show.
 - **Order.** Within a level, frames go out in passes: …, every 8th frame, then the rest of every 4th, of every 2nd, and last the odd ones. All shows share the passes, so at one level, each gets a rough preview before any gets a fine one.
 - **Putting off.** The server counts each machine's failures in each shot, of any kind. At ten or more, that machine puts the shot off until 30 minutes after its latest failure there. For that machine alone, the shot's frames then go after all others of their level, whatever their spacing or scene. They're still given when nothing else of that level is open to it, in the usual order. A machine's count returns to 0 when it newly confirms a view in the shot, so **a shot that's only partly broken may still slow the others.** Every machine's does on an `EDIT` that requeues any of the shot, its `RETRY` or `DROP`, or a restart.
-- **Scenes.** Within a pass, a machine gets the scene that it has loaded. Failing that, it gets the one that the fewest machines are on. If an idle machine has a scene loaded, a shot of that scene waits up to ten seconds for it, so long as it may be given the frame that would go out first.
+- **Scenes.** Within a pass, a machine gets the scene that it has loaded. Failing that, it gets the one that the fewest machines are on. If an idle machine has a scene loaded, a shot of that scene waits up to ten seconds for it, so long as it may be given the frame that would go out first, and wasn't last told to wait while passing over a shot that it puts off.
 - **Size.** A machine that's new to a scene gets one frame. After that it gets five minutes' work at the speed of its last run, up to 256 frames. A run that's still going after ten minutes keeps only the frame that it has reached.
 - **Loss.** After two minutes of silence, a machine's unconfirmed views are requeued. Hanging up doesn't count, and nor does time that the server spent down or frozen, or that the machine spent waiting for the reply to a request that breaks its silence.
-- **Rest.** For 60 seconds after a `LEAVE` that gives back an unfinished frame, that machine's `NEXT` gets `WAIT 5`, and it holds no scene. So a sick machine can't keep a frame from the healthy ones. No other `LEAVE` starts or changes a rest, and a restart forgets it.
+- **Rest.** For 60 seconds after a `LEAVE` that gives back an unfinished frame, that machine's `NEXT` gets `WAIT 5`, and it holds no scene. So one sick machine can't keep a frame from the healthy ones. No other `LEAVE` starts or changes a rest, and a restart forgets it.
 - **Failures.** When a `NEXT`, a `RECALL` or two minutes of silence ends a run with unfinished frames, the first of them gets a failure under the machine's name. A `FAIL` takes just its frame from the run, with the views that it has, and gives it two. It gives one if the frame has four already, or if the second would be that machine's third and fewer than three machines have failed the frame. Nothing else counts as a failure. A machine with two failures on a frame is given work as if that frame weren't waiting. A frame with five in all is set aside: it keeps its views, goes to nobody and holds up nothing. A frame's failures are cleared when one of its views is newly confirmed, when an `EDIT` requeues it, or by a `RETRY`. They survive a restart, and go with a dropped shot.
 
 ## The time to finish
@@ -94,35 +94,49 @@ A frame is *live* if a shot has it, it's neither ready nor set aside, and its le
 - Shots, edits or levels that come later add work ahead of the part.
 
 ## Limits
-The queue holds 1,000 shows, 10,000 shots and 1,000,000 frames in all, with up to 50,000 frames in a shot and 32 views in a frame. Full, and with no failures, it takes about 75 MB and starts in a second or two. A largest shot's `SHOT`, `EDIT`, `DROP` and `RETRY` take 0.2 to 0.5 s. `NEXT` isn't slowed by the number of paused or failed frames, but it does look at each machine or pair of machines that a waiting frame is kept from, which takes about 7 ms for a thousand pairs. A `FAIL` in the longest run takes about a millisecond.
+The queue holds 1,000 shows, 10,000 shots and 1,000,000 frames in all, with up to 50,000 frames in a shot and 32 views in a frame. Full, and with no failures, it takes about 75 MB and starts in a second or two. A largest shot's `SHOT`, `EDIT`, `DROP` and `RETRY` take 0.2 to 0.5 s. `NEXT` isn't slowed by the number of paused or failed frames, but it does look at each machine or pair of machines that a waiting frame is kept from, which takes about 7 ms for a thousand pairs. For a machine that puts off every shot of the level, it takes up to seven times as long. A `FAIL` in the longest run takes about a millisecond.
 
 The largest `ETA`, with a million live frames, takes about 0.2 s, and holds up nobody. `PRIORITY` saves each frame whose level it changes, which takes about 0.4 s for 50,000. **The largest `PRIORITY`, of a million frames, takes 7 to 11 s,** and brings the server to about 660 MB. If every one of them has four failures under the longest names, that's up to 28 s and 2.3 GB. Reports are answered meanwhile, but other changes wait, including `NEXT` and `DONE`. Several such changes add up. A machine keeps its run however long it waits, so have it wait for its reply, since a repeated `NEXT` can count as a failure. Or change a very long show in parts.
+
+There are also these limits:
+- **A `WAIT` isn't enforced,** except during a rest. Machines that ignore it and `FAIL` everything can set aside a whole show in seconds. `RETRY` brings the frames back.
+- **A change that runs out of memory gets no reply.** Its connection is reset, nothing is changed, and the server carries on. Sending it again won't help, so give the server more memory or make the change in parts.
+- **A saved log that has been cut short isn't refused,** as after a bad copy, even with `DATA_THERE=1`. The server starts with the changes that are left, and logs only how many bytes it removed.
+- **Stop the server before restoring a backup.** If its data folder is replaced while it runs, it may go on acknowledging changes for some seconds, and those are gone after a restart.
 
 ## What's proved
 The proofs are about what a request does to the saved queue, and the facts that go into a report. They take the storage library's word for how its tables behave, and say nothing of a request that panics, which saves nothing. The numbers in the headings are those of the rules in NOTES.md.
 
 Several rules below depend on these jobs, which are **only tested**:
 - Reading a request, and writing its reply. That includes the choice of `OK`, `STALE` or `WAIT`, the count after it, and what a `RUN` lists.
-- Telling that a frame is waiting: it's unfinished, in no run, and neither paused nor set aside. The proofs use the program's own test for that, so they wouldn't notice a frame that it wrongly left out.
-- Noting when a run began, when a machine was last heard from, and which machines are idle.
+- Reading the clock, and noting when a run began, which machines are idle, and when each call began and got its reply.
+- That a restart forgets the rests and the counts of failures.
 
 **The queue stays consistent (4).** This is true of an empty queue, and every change keeps it true. Most of the proofs below rely on it, but the data that's read at startup isn't checked for it.
 - Each shot is inside its show, and shares no name or frame number with another there. It has just the frames of its range, each with the show's number of views.
 - Each frame has the level that its show gives its number.
-- Each frame is ready, waiting, paused, set aside, or out with exactly one machine, whose run lists it at its current revision.
+- Each frame is ready, waiting, paused, set aside, or out with exactly one machine, whose run lists it at its current revision. It's waiting exactly when it's none of the others, whatever its revision.
+
+**Shots.** A `SHOT` that's accepted saves the shot that it was given, with every frame at the revision that it was given.
 
 **Views (1, 2, 7).**
 - A frame is ready exactly when it lacks no view. Each revision starts with none confirmed, and a revision is never lowered, short of dropping the shot.
 - A view is only confirmed by a `DONE` that names it, from the machine that has the frame at its current revision. Such a `DONE` is accepted, and counts unless its run is ten minutes old and has an earlier frame unfinished. That such a run gives up its later frames is only tested.
 - A confirmed view is only lost to an `EDIT` that covers its frame, or a `DROP` of its shot. That `DROP` leaves every other shot, frame and run as it was.
-- A run is never ended for silence until two minutes after its machine was last heard from. That it does end then, and that the server's own outages don't count, are only tested.
 - Silence, `LEAVE` and `RECALL` take back just the run's unfinished frames, which keep their views.
 
-**Edits (3).** An `EDIT` is accepted exactly when its shot has all of the range and no frame there is newer. It starts each older frame in the range again, and changes nothing else.
+**Losing a run (12, 13).**
+- A run is never ended for silence until two minutes after its machine was last heard from. Nor is it ended by a check that finds a reply noted within those two minutes, or a call that has been waiting for five seconds. That this covers every wait, that a silent machine does lose its run, and that the server's own outages don't count, are only tested.
+- A `RECALL` is accepted exactly when the machine has a run, which has to be the one that it names, if any. It touches no other run.
+
+**Edits (3).** An `EDIT` is accepted exactly when its shot has all of the range and no frame there is newer. It starts each older frame in the range again, and changes nothing else but the shot's counts of failures.
 
 **Order (5).** A frame is *open* to a machine if it's waiting, and has fewer than two failures under that machine's name.
-- A machine is only handed a frame that's open to it. It never gets one while another that's open to it has a higher level, or the same level and a wider spacing.
-- `NEXT` gives a frame, unless the machine is giving one up, none is open to it, or one of those is held for an idle machine that has its scene and may be given it. That a hold only counts for the frames whose turn has come is only tested.
+- A machine is only handed a frame that's open to it. It never gets one while another that's open to it has a higher level, put off or not.
+- Within a level, it never gets a frame of a shot that it puts off while one of a shot that it doesn't is open to it. Apart from that, it never gets one while a more widely spaced one is open to it.
+- A machine's count for a shot grows by just the failures that it adds there. It returns to 0 just on its own newly confirmed view there, an `EDIT` that requeues a frame of the shot, or the shot's `RETRY` or `DROP`. The shot is put off exactly while the count is ten or more and the latest failure is under 30 minutes old.
+- `NEXT` gives a frame, even a put-off one, unless the machine is giving one up or resting, none is open to it, or one of those is held for an idle machine that has its scene and may be given it. That a hold only counts for the frames whose turn has come, and that machines never go on waiting for each other, are only tested.
+- A rest is started just by a `LEAVE` that gives back an unfinished frame, and no other call from a machine changes one. For its 60 seconds, `NEXT` gives no frame and doesn't make the machine idle with a scene.
 
 **Levels (9, 10).**
 - A frame at level 0 is never handed out. A paused frame waits again once a `PRIORITY` raises its level.
@@ -133,7 +147,7 @@ Several rules below depend on these jobs, which are **only tested**:
 - When a `NEXT`, a `RECALL` or silence ends a run, just its first unfinished frame gets a failure, under that machine's name. No other request adds one, except a `FAIL`.
 - A `FAIL` is accepted exactly when it names the machine's own run and a frame that the run was given. It loses no view and confirms none, and gives a failure only to the frame that it names, and only if that machine has it unfinished.
 - That frame leaves the run, gets one or two failures as described above, and can't be given to that machine until they're cleared. No other frame changes, except that a run that's ten minutes old may first lose its later frames, with no failure. That a `FAIL` doesn't count for `ETA` or a run's size is only tested.
-- A frame's failures are cleared just by a newly confirmed view, an `EDIT` that requeues it or a `RETRY` of its shot. A `RETRY` is accepted for any shot that exists, and changes nothing else.
+- A frame's failures are cleared just by a newly confirmed view, an `EDIT` that requeues it or a `RETRY` of its shot. A `RETRY` is accepted for any shot that exists, and changes nothing else but that shot's counts.
 - No frame is out with a machine that has two failures on it, or with any once it has five. The failures of two machines alone never set a frame aside.
 - That the other frames all get rendered in the end is only tested.
 
@@ -157,6 +171,7 @@ Of `ETA`, only the last step is proved: given the work, n and t, `seconds` is ro
 Every change is also checked as it's made. It isn't saved if it would lose a confirmed view within a revision, lower a revision, start one with a view, remove a frame but not its shot, mark a frame with a run that doesn't list it, leave an unfinished frame with an ended run, or give a run a frame that another machine has.
 
 The rest is only tested:
-- Against examples and a plain model of two shows that draws every command: requests and replies, sizing a run and keeping it to one level, accepting a valid `SHOW`, `SHOT`, `DROP` or `RECALL`, and that a `SHOW` or `SHOT` saves what it was given.
-- Sign-in, lost machines, races, crashes, freezes and disk faults, in simulation. That includes that what's acknowledged is on disk, and that no token turns up in a refusal, the log or the saved data.
-- The built server, with 20 machines, with thousands of failed frames, with a million paused ones and at its limits.
+- Against examples and a plain model of two shows that draws every command: requests and replies, sizing a run and keeping it to one level, accepting a valid `SHOW`, `SHOT` or `DROP`, and that a `SHOW` saves what it was given. It runs at small and large revisions.
+- Nights with broken frames, a wholly broken shot or a sick machine.
+- Sign-in, lost machines, races, backlogs, crashes, freezes and disk faults, in simulation. That includes that what's acknowledged is on disk, and that no token turns up in a refusal, the log or the saved data.
+- The built server, with 20 machines, with thousands of failed frames, with a million paused ones and at its limits. slow/backlog.py, which takes minutes and is run by hand, has machines wait behind the largest `PRIORITY`s.

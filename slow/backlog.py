@@ -1,7 +1,7 @@
 #!/usr/bin/env python3
 """Has machines call while minutes of PRIORITYs are waiting. Only the silent ones may lose a run.
 
-It takes about four minutes: PROGRAM=tmp/main PORT=7400 DATA=$(mktemp -d) slow/backlog.py
+It takes about three minutes: PROGRAM=tmp/main PORT=7400 DATA=$(mktemp -d) slow/backlog.py
 """
 import os
 import sys
