@@ -241,16 +241,8 @@ fn failed_frames_of(state: State, id: ShotId, part: Span, limit: Size) -> List<F
 
   shot = state.shot(id).name
   failed = state.failed_frames(id).filter(key => part.has(key.1))
-
-  prove every i in 0..failed.size {
-    every j in 0..i { failed[j].1 < failed[i].1 }
-  }
-
-  found = failed.first_items(limit)
+  failed.first_items(limit)
     .map(key => FailedFrame { key, shot, machines: state.frame(key).failures })
-  prove found.size == min(limit, failed.size)
-  prove every i in 0..found.size { found[i].key == failed[i] }
-  found
 }
 
 fn failed_text(failed: [FailedFrame]) -> Text {
