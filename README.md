@@ -126,7 +126,7 @@ Several rules below depend on these jobs, which are **only tested**:
 - Silence, `LEAVE` and `RECALL` take back just the run's unfinished frames, which keep their views.
 
 **Losing a run (12, 13).**
-- A run is never ended for silence until two minutes after its machine was last heard from. Nor is it ended by a check that finds a reply noted within those two minutes, or a call that has been waiting for five seconds. That this covers every wait, that a silent machine does lose its run, and that the server's own outages don't count, are only tested.
+- A run is never ended for silence until two minutes after its machine was last heard from. Nor is it ended by a check that finds one of its calls noted as waiting for five seconds or more. That this covers every wait, that the two minutes start again from the reply, that a silent machine does lose its run, and that the server's own outages don't count, are only tested.
 - A `RECALL` is accepted exactly when the machine has a run, which has to be the one that it names, if any. It touches no other run.
 
 **Edits (3).** An `EDIT` is accepted exactly when its shot has all of the range and no frame there is newer. It starts each older frame in the range again, and changes nothing else but the shot's counts of failures.
