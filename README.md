@@ -125,7 +125,7 @@ Several rules below depend on these jobs, which are **only tested**:
 - A confirmed view is only lost to an `EDIT` that covers its frame, or a `DROP` of its shot. That `DROP` leaves every other shot, frame and run as it was.
 - Silence, `LEAVE` and `RECALL` take back just the run's unfinished frames, which keep their views.
 
-**Losing a run (12, 13).**
+**Losing a run (9, 12).**
 - A run is never ended for silence until two minutes after its machine was last heard from. Nor is it ended by a check that finds one of its calls noted as waiting for five seconds or more. That this covers every wait, that the two minutes start again from the reply, that a silent machine does lose its run, and that the server's own outages don't count, are only tested.
 - A `RECALL` is accepted exactly when the machine has a run, which has to be the one that it names, if any. It touches no other run.
 
@@ -138,7 +138,7 @@ Several rules below depend on these jobs, which are **only tested**:
 - `NEXT` gives a frame, even a put-off one, unless the machine is giving one up or resting, none is open to it, or one of those is held for an idle machine that has its scene and may be given it. That a hold only counts for the frames whose turn has come, and that machines never go on waiting for each other, are only tested.
 - A rest is started just by a `LEAVE` that gives back an unfinished frame, and no other call from a machine changes one. For its 60 seconds, `NEXT` gives no frame and doesn't make the machine idle with a scene.
 
-**Levels (9, 10).**
+**Levels (4, 10).**
 - A frame at level 0 is never handed out. A paused frame waits again once a `PRIORITY` raises its level.
 - A `PRIORITY` that's accepted gives its level to each frame number in its part, and changes nothing else: no view, revision, failure or run, and no other level. When it's accepted is only tested.
 - No other request changes a level, except that a show's levels go when it's dropped.
