@@ -126,6 +126,23 @@ test "a RECALL that names a run takes only that run, however often it's repeated
   ])
 }
 
+test "a RECALL of a finished run is no failure, and a dropped shot's run can't be recalled" {
+  var farm = farm_after(["SHOW a 2 1", "SHOT a s 0 1 x 1"])
+  farm.check([
+    ("m1", "NEXT", "RUN 1 a s x 1 0:0"),
+    ("m1", "DONE 1 0 0", "OK 0"),
+    ("ann", "RUNS", "OK 1\nm1 1 a s 0"),
+    ("ann", "RECALL m1 1", "OK"),
+    ("ann", "FAILED a", "OK 0"),
+    ("ann", "FRAME a 0", "OK s 1 ready"),
+    ("m1", "DONE 1 0 0", "ERR gone"),
+    ("m1", "NEXT", "RUN 2 a s x 1 1:0"),
+    ("ann", "DROP a s", "OK"),
+    ("ann", "RECALL m1 2", "ERR gone"),
+    ("ann", "RECALL m1", "ERR missing"),
+  ])
+}
+
 // ## Edits
 
 test "an edit requeues its range and nothing else, widest frames first" {
@@ -682,6 +699,21 @@ test "a LEAVE starts no rest if an edit has taken the run's frames" {
   ])
 }
 
+test "a rest outlasts the shot that caused it" {
+  var farm = farm_after(["SHOW a 2 1", "SHOT a s 0 1 x 1"])
+  farm.check([
+    ("m1", "NEXT", "RUN 1 a s x 1 0:0"),
+    ("ann", "PRIORITY a 0 0 0", "OK"),
+    ("m1", "LEAVE", "OK"),
+    ("ann", "FRAME a 0", "OK s 1 paused 0"),
+    ("ann", "RETRY a s", "OK 0"),
+    ("ann", "DROP a s", "OK"),
+    ("ann", "SHOT a t 0 1 y 1", "OK"),
+    ("m1", "NEXT y", "WAIT 5"),
+    ("m2", "NEXT", "RUN 2 a t y 1 1:0"),
+  ])
+}
+
 // ## Putting a shot off
 
 // m1 has sent a FAIL for five of show a's frames, which makes ten failures.
@@ -768,6 +800,30 @@ test "two machines don't wait for each other when one puts off the shot that it 
     ("m1", "NEXT bad", "WAIT 5"),  // It now passes them over for b's, which are held for m2.
     ("m2", "NEXT good", "RUN 6 a s bad 1 4:0"),
     ("m1", "NEXT bad", "RUN 7 b t good 1 2:0"),
+  ])
+}
+
+test "two shots that are put off go in the usual order, ahead of a lower level but not their own" {
+  var farm = farm_after(["SHOW a 64 1", "SHOT a s 0 63 x 1"])
+  for at, number in [0, 32, 16, 48, 8] {
+    expect farm.send("m1", "NEXT") == "RUN {at + 1} a s x 1 {number}:0"
+    expect farm.send("m1", "FAIL {at + 1} {number}") == "WAIT 5"
+  }
+
+  for line in ["SHOW b 128 1", "SHOT b t 0 127 y 1"] { expect farm.artist(line) == "OK" }
+  for at, number in [0, 64, 32, 96, 16] {
+    expect farm.send("m1", "NEXT") == "RUN {at + 6} b t y 1 {number}:0"
+    expect farm.send("m1", "FAIL {at + 6} {number}") == "WAIT 5"
+  }
+
+  farm.check([
+    ("ann", "SHOW c 1 1", "OK"),
+    ("ann", "PRIORITY c 4", "OK"),
+    ("ann", "SHOT c u 0 0 z 1", "OK"),
+    ("m1", "NEXT x", "RUN 11 b t y 1 48:0"),
+    ("m1", "FAIL 11 48", "WAIT 5"),
+    ("ann", "PRIORITY c 5", "OK"),
+    ("m1", "NEXT y", "RUN 12 c u z 1 0:0"),
   ])
 }
 
@@ -872,6 +928,27 @@ test "pausing leaves a frame's run, its views and its failures" {
   expect farm.send("m3", "NEXT") == "WAIT 5"
   expect farm.artist("PRIORITY a 1 1 1") == "OK"
   expect farm.send("m3", "NEXT") == "RUN 7 a s x 1 1:1"
+}
+
+test "an edit brings back a frame that's set aside, but leaves it paused" {
+  var farm = farm_after(["SHOW a 1 2", "SHOT a s 0 0 x 1"])
+  farm.check([
+    ("m1", "NEXT", "RUN 1 a s x 1 0:0,1"),
+    ("m1", "DONE 1 0 0", "OK 1"),
+    ("m1", "FAIL 1 0", "WAIT 5"),
+  ])
+
+  for machine in ["m2", "m3"] { farm.fail_next_frame(machine) }
+  farm.check([
+    ("ann", "PRIORITY a 0", "OK"),
+    ("ann", "FRAME a 0", "OK s 1 aside 1"),
+    ("ann", "EDIT a s 0 0 2", "OK 1"),
+    ("ann", "FRAME a 0", "OK s 2 paused 0,1"),
+    ("ann", "FAILED a", "OK 0"),
+    ("ann", "ETA a", "OK 0 1 0 0"),
+    ("ann", "PRIORITY a 5", "OK"),
+    ("m1", "NEXT", "RUN 4 a s x 2 0:0,1"),
+  ])
 }
 
 // ## The time to finish

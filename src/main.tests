@@ -118,6 +118,43 @@ test "a line that's too long closes the connection" {
   })
 }
 
+test "a name may have 64 letters, and a line may have spare blanks up to 1,024 bytes" {
+  with_server(() => {
+    longest = "n".repeat(64)
+    expect call("ann", "SHOW {longest} 1 1") == "OK"
+    expect call("ann", "SHOW {longest}n 1 1") == "ERR bad"
+    for line in ["SHOW _A-1.b 007 1", "SHOW _a-1.b 8 1"] { expect call("ann", line) == "OK" }
+    for line in ["SHOWS", "  SHOWS \t\r", "SHOWS".pad_end(1_024)] {
+      expect call("ann", line) == "OK 3\n_A-1.b 7 1\n_a-1.b 8 1\n{longest} 1 1"
+    }
+
+    expect call("ann", "SHOWS".pad_end(1_025)) == "ERR unknown"
+  })
+}
+
+test "a request's form is checked before its caller" {
+  with_server(() => {
+    expect call("m1", "SHOW a 0 1") == "ERR bad"
+    expect call("m1", "SHOW a 1") == "ERR args"
+    expect call("m1", "SHOW a 1 1") == "ERR denied"
+    expect call("ann", "NEXT a/b") == "ERR bad"
+    expect call("ann", "NEXT a") == "ERR denied"
+  })
+}
+
+test "a machine's two tokens share one run" {
+  with_server(() => {
+    kill()
+    start(["MACHINES=m1:{token_of("first")},m1:{token_of("second")}"])
+    for line in ["SHOW a 1 2", "SHOT a s 0 0 x 1"] { expect call("ann", line) == "OK" }
+    expect call("first", "NEXT") == "RUN 1 a s x 1 0:0,1"
+    expect call("second", "DONE 1 0 0") == "OK 1"
+    expect call("second", "NEXT") == "WAIT 5"
+    expect call("first", "BEAT 1") == "ERR gone"
+    expect call("ann", "FAILED a") == "OK 1\n0 s m1"
+  })
+}
+
 test "a machine may read the shows, but not change them" {
   with_server(() => {
     expect call("m0", "SHOW orion 100 6") == "ERR denied"
