@@ -24,31 +24,28 @@ fn take_turn(
   machine: Machine,
   is_broken: fn(Str) -> Bool,
 ) -> ShowName? {
-  reply = farm.send(name, "NEXT {machine.loaded?.name else ""}")
-  words = reply.words().list()
-  ["RUN", id, show, ..] = words else return none
-  sends_fail = machine.trouble is :says_so
-    or (machine.trouble is :sometimes_says_so and id.to_int() is some(n) and n % 2 == 0)
+  run = try farm.take_run(name, "NEXT {machine.loaded?.name else ""}")
+  sends_fail =
+    machine.trouble is :says_so or (machine.trouble is :sometimes_says_so and run.id % 2 == 0)
 
-  for item in words[6..] {
-    (number, views) = item.cut(':')
-    for view in (views else panic("no views")).split(',') {
-      if is_broken("{show} {number} {view}") {
+  for frame in run.frames {
+    for view in frame.views {
+      if is_broken("{run.show} {frame.number} {view}") {
         if sends_fail {
-          answer = farm.send(name, "FAIL {id} {number}")
+          answer = farm.send(name, "FAIL {run.id} {frame.number}")
           expect answer == "WAIT 5" or answer.starts_with("OK")
           break
         }
 
         if machine.trouble is :hangs { expect farm.artist("RECALL {name}") == "OK" }
-        return ShowName.from_name(show)
+        return ShowName.from_name(run.show)
       }
 
-      expect farm.send(name, "DONE {id} {number} {view}").starts_with("OK")
+      expect farm.send(name, "DONE {run.id} {frame.number} {view}").starts_with("OK")
     }
   }
 
-  ShowName.from_name(show)
+  ShowName.from_name(run.show)
 }
 
 test "whichever frames are broken, the rest are rendered and the machines come to rest" (

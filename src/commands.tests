@@ -1,5 +1,5 @@
 // Examples of each request and its reply.
-import ./farm as farms { Farm, farm_after }
+import ./farm as farms { Farm, farm_after, GivenFrame }
 
 // ## Shots
 
@@ -40,9 +40,10 @@ test "a shot has to fit in a free part of its show" {
 
 test "frames go out from the most widely spaced to the closest, across all the shots" {
   var farm = farm_after(["SHOW orion 9 1", "SHOT orion a 0 4 sky 1", "SHOT orion b 5 8 sky 1"])
-  order =
-    List.filled_by(9, i => farm.send("m{i}", "NEXT").cut_last(' ').1.map(word => "{word}") else "")
-  expect order.join(" ") == "0:0 8:0 4:0 2:0 6:0 1:0 3:0 5:0 7:0"
+  for i, number in [0, 8, 4, 2, 6, 1, 3, 5, 7] {
+    expect farm.take_run("m{i}")?.frames == [GivenFrame { number, views: [0] }]
+  }
+
   expect farm.send("late", "NEXT") == "WAIT 5"
 }
 
@@ -336,7 +337,7 @@ fn farm_with_two_scenes() -> Farm {
 
 // Sends a NEXT, and returns the shot that the machine gets, or "wait".
 fn Farm.shot_for(edit self, machine: Str, line: Str) -> Text {
-  @send(machine, line).split(' ').get(3) else "wait"
+  @take_run(machine, line)?.shot else "wait"
 }
 
 test "a machine gets the scene that it has loaded" {
@@ -637,9 +638,9 @@ test "a FAIL isn't a view, for sizing a run or for the time to finish" {
 
 // Takes a run, which has to be of one frame, and sends a FAIL for it.
 fn Farm.fail_next_frame(edit self, machine: Str) {
-  reply = @send(machine, "NEXT")
-  ["RUN", id, _, _, _, _, item] = reply.words().list() else panic("it got {reply}")
-  expect @send(machine, "FAIL {id} {item.cut(':').0}") == "WAIT 5"
+  run = @take_run(machine) else panic("it was told to wait")
+  expect run.frames.size == 1
+  expect @send(machine, "FAIL {run.id} {run.frames[0].number}") == "WAIT 5"
 }
 
 test "a FAIL gives just one failure if two would be too many, in all or from two machines" {

@@ -42,24 +42,40 @@ pub fn farm_after(lines: [Str]) -> Farm {
   farm
 }
 
+// What a RUN reply says.
+pub data GivenRun { id: Int, show: Text, shot: Text, frames: List<GivenFrame> }
+pub data GivenFrame { number: Int, views: List<Int> }
+
+// Sends a NEXT, and returns the run that the machine gets, unless it's told to wait.
+pub fn Farm.take_run(edit self, machine: Str, line: Str = "NEXT") -> GivenRun? {
+  reply = @send(machine, line)
+  if reply == "WAIT 5" { return none }
+  words = reply.words().list()
+  ["RUN", id, show, shot, ..] = words else panic("it got {reply}")
+  frames = words[6..].map(item => {
+    (number, views) = item.cut(':')
+    GivenFrame {
+      number: number_in(number),
+      views: (views else panic("no views")).split(',').map(view => number_in(view)),
+    }
+  })
+
+  GivenRun { id: number_in(id), show, shot, frames }
+}
+
+fn number_in(word: Str) -> Int { word.to_int() else panic("{word} isn't a number") }
+
 // Takes the machine's next run, confirms all of it, and returns its frames.
 pub fn Farm.render(edit self, machine: Str, per_view: Duration = 1s) -> List<Int> {
-  reply = @send(machine, "NEXT")
-  words = reply.words().list()
-  ["RUN", id, ..] = words else return []
-
-  var numbers = List<Int>()
-  for item in words[6..] {
-    (number, views) = item.cut(':')
-    for view in (views else panic("no views")).split(',') {
+  run = @take_run(machine) else return []
+  for frame in run.frames {
+    for view in frame.views {
       @now += per_view
-      expect @send(machine, "DONE {id} {number} {view}").starts_with("OK")
+      expect @send(machine, "DONE {run.id} {frame.number} {view}").starts_with("OK")
     }
-
-    numbers.push(number.to_int() else panic("no frame"))
   }
 
-  numbers
+  run.frames.map(frame => frame.number)
 }
 
 // Renders all that's waiting, and returns the frames in the order that they went out.
