@@ -1,5 +1,66 @@
-// Examples of each request and its reply.
+// Examples of each request and its reply. farm.tests has the helpers that send them.
 import ./farm as farms { Farm, farm_after, GivenFrame }
+
+// ## Farms to start from
+
+// Only the odd frames of this show's 2,000 are left, and m1 hasn't rendered any.
+fn farm_in_last_pass() -> Farm {
+  var farm = farm_after(["SHOW orion 2000 2", "SHOT orion a 0 1999 sky 1"])
+  farm.render_even_frames("orion")
+  farm
+}
+
+// Only the odd frames are left. Shots a and c use the scene sky, and b uses sea.
+fn farm_with_two_scenes() -> Farm {
+  var farm = farm_after([
+    "SHOW orion 24 1",
+    "SHOT orion a 0 7 sky 1",
+    "SHOT orion b 8 15 sea 1",
+    "SHOT orion c 16 23 sky 1",
+  ])
+  farm.render_even_frames("orion")
+  expect farm.send("m0", "LEAVE") == "OK"
+  farm
+}
+
+// All is rendered, `warm` is idle with the scene loaded, and then frames 1 and 3 are edited.
+fn farm_with_idle_machine() -> Farm {
+  var farm = farm_after(["SHOW orion 4 1", "SHOT orion a 0 3 sky 1"])
+  _ = farm.render_all()
+  expect farm.send("warm", "NEXT sky") == "WAIT 5"
+  for number in [1, 3] {
+    expect farm.artist("EDIT orion a {number} {number} 2") == "OK 1"
+  }
+
+  farm
+}
+
+// m1 has frames 1, 3, 5 and 7, in run 3.
+fn farm_with_four_frames_out() -> Farm {
+  var farm = farm_after(["SHOW a 8 1", "SHOT a s 1 7 x 1"])
+  expect farm.render("m1") == [4]
+  expect farm.render("m1") == [2, 6]
+  expect farm.send("m1", "NEXT x") == "RUN 3 a s x 1 1:0 3:0 5:0 7:0"
+  farm
+}
+
+// m1 has sent a FAIL for five of show a's frames, which makes ten failures.
+fn farm_with_shot_put_off() -> Farm {
+  var farm = farm_after(["SHOW a 64 1", "SHOT a s 0 63 bad 1", "SHOW b 4 1", "SHOT b t 1 3 good 1"])
+  for at, number in [0, 32, 16, 48, 8] {
+    expect farm.send("m1", "NEXT") == "RUN {at + 1} a s bad 1 {number}:0"
+    expect farm.send("m1", "FAIL {at + 1} {number}") == "WAIT 5"
+  }
+
+  farm
+}
+
+// Nothing is rendered, and frames 3 to 5 of show b have the top level.
+fn farm_with_urgent_part() -> Farm {
+  farm_after([
+    "SHOW a 8 1", "SHOT a s 0 7 x 1", "SHOW b 8 2", "SHOT b s 0 7 y 1", "PRIORITY b 9 3 5",
+  ])
+}
 
 // ## Shots
 
@@ -252,14 +313,6 @@ test "a frame that's still rendering isn't ready in any report" {
 
 // ## The size of a run
 
-// Only the odd frames of this show's 2,000 are left, and m1 hasn't rendered any.
-fn farm_in_last_pass() -> Farm {
-  var farm = farm_after(["SHOW orion 2000 2", "SHOT orion a 0 1999 sky 1"])
-  while farm.artist("PREVIEW orion") != "OK 2" { _ = farm.render("m0") }
-
-  farm
-}
-
 test "a machine gets one frame to be measured by, and then five minutes' work at its latest speed" {
   set_time_limit(120s)
   var farm = farm_in_last_pass()
@@ -274,15 +327,13 @@ test "a machine gets one frame to be measured by, and then five minutes' work at
 
 test "a machine is measured again on another scene" {
   var farm = farm_after(["SHOW orion 16 1", "SHOT orion a 0 7 sky 1", "SHOT orion b 8 15 sea 1"])
-  while farm.artist("PREVIEW orion") != "OK 2" { _ = farm.render("m0") }
-
+  farm.render_even_frames("orion")
   expect List.filled_by(4, _ => farm.render("m1").size) == [1, 3, 1, 3]
 }
 
 test "views that are confirmed together, or twice, don't make a machine look faster" {
   var farm = farm_after(["SHOW orion 64 2", "SHOT orion a 0 63 sky 1"])
-  while farm.artist("PREVIEW orion") != "OK 2" { _ = farm.render("m0") }
-
+  farm.render_even_frames("orion")
   id = Int(farm.state.next_run)
   _ = farm.send("m1", "NEXT")
   farm.now += 100s
@@ -295,8 +346,7 @@ test "views that are confirmed together, or twice, don't make a machine look fas
 
 test "a run that takes twice its time keeps only the frame that it has reached" {
   var farm = farm_after(["SHOW orion 8 1", "SHOT orion a 0 7 sky 1"])
-  while farm.artist("PREVIEW orion") != "OK 2" { _ = farm.render("m0") }
-
+  farm.render_even_frames("orion")
   expect farm.send("m0", "NEXT") == "RUN 4 orion a sky 1 1:0 3:0 5:0 7:0"
   farm.now += 599s
   expect farm.send("m0", "DONE 4 1 0") == "OK 3"
@@ -309,8 +359,7 @@ test "a run that takes twice its time keeps only the frame that it has reached" 
 
 test "a run has one revision, and an edit takes only its own frames from it" {
   var farm = farm_after(["SHOW orion 8 1", "SHOT orion a 0 7 sky 1"])
-  while farm.artist("PREVIEW orion") != "OK 2" { _ = farm.render("m0") }
-
+  farm.render_even_frames("orion")
   expect farm.artist("EDIT orion a 7 7 2") == "OK 1"
   expect farm.send("m0", "NEXT") == "RUN 4 orion a sky 1 1:0 3:0 5:0"
   expect farm.artist("EDIT orion a 3 3 2") == "OK 1"
@@ -320,25 +369,6 @@ test "a run has one revision, and an edit takes only its own frames from it" {
 }
 
 // ## Loaded scenes
-
-// Only the odd frames are left. Shots a and c use the scene sky, and b uses sea.
-fn farm_with_two_scenes() -> Farm {
-  var farm = farm_after([
-    "SHOW orion 24 1",
-    "SHOT orion a 0 7 sky 1",
-    "SHOT orion b 8 15 sea 1",
-    "SHOT orion c 16 23 sky 1",
-  ])
-  while farm.artist("PREVIEW orion") != "OK 2" { _ = farm.render("m0") }
-
-  expect farm.send("m0", "LEAVE") == "OK"
-  farm
-}
-
-// Sends a NEXT, and returns the shot that the machine gets, or "wait".
-fn Farm.shot_for(edit self, machine: Str, line: Str) -> Text {
-  @take_run(machine, line)?.shot else "wait"
-}
 
 test "a machine gets the scene that it has loaded" {
   var farm = farm_with_two_scenes()
@@ -359,18 +389,6 @@ test "a loaded scene doesn't get ahead of a wider frame" {
   var farm = farm_with_two_scenes()
   expect farm.artist("EDIT orion b 10 10 2") == "OK 1"
   expect farm.shot_for("m1", "NEXT sky") == "b"
-}
-
-// All is rendered, `warm` is idle with the scene loaded, and then frames 1 and 3 are edited.
-fn farm_with_idle_machine() -> Farm {
-  var farm = farm_after(["SHOW orion 4 1", "SHOT orion a 0 3 sky 1"])
-  _ = farm.render_all()
-  expect farm.send("warm", "NEXT sky") == "WAIT 5"
-  for number in [1, 3] {
-    expect farm.artist("EDIT orion a {number} {number} 2") == "OK 1"
-  }
-
-  farm
 }
 
 test "new work waits for an idle machine that has its scene, and then others may help" {
@@ -434,11 +452,6 @@ test "a show can be dropped once it has no shots" {
 }
 
 // ## Failures
-
-// Sends the same line several times, and returns the replies.
-fn Farm.repeat(edit self, machine: Str, line: Str, times: Size) -> List<Text> {
-  List.filled_by(times, _ => @send(machine, line))
-}
 
 test "a machine that has crashed twice on a frame moves on to a healthy show" {
   var farm =
@@ -539,7 +552,7 @@ test "a retry clears one shot's failures, and leaves its views and its runs" {
 
 test "a run passes over the frames that its machine can't be given, and has the rest in order" {
   var farm = farm_after(["SHOW a 12 1", "SHOT a s 0 11 x 1"])
-  while farm.artist("PREVIEW a") != "OK 2" { _ = farm.render("m0") }
+  farm.render_even_frames("a")
 
   // Frame 3's revision would end a run that it was waiting for.
   expect farm.artist("EDIT a s 3 3 2") == "OK 1"
@@ -602,14 +615,6 @@ test "a FAIL takes one frame from its run, and the rest carry on" {
   expect farm.artist("FAILED a") == "OK 1\n7 s m1,m1"
 }
 
-fn farm_with_four_frames_out() -> Farm {
-  var farm = farm_after(["SHOW a 8 1", "SHOT a s 1 7 x 1"])
-  expect farm.render("m1") == [4]
-  expect farm.render("m1") == [2, 6]
-  expect farm.send("m1", "NEXT x") == "RUN 3 a s x 1 1:0 3:0 5:0 7:0"
-  farm
-}
-
 test "a repeated FAIL leaves the frame with the machine that has it now" {
   var farm = farm_after(["SHOW a 1 1", "SHOT a s 0 0 x 1"])
   _ = farm.send("m1", "NEXT")
@@ -634,13 +639,6 @@ test "a FAIL isn't a view, for sizing a run or for the time to finish" {
   var farm = farm_after(["SHOW a 20 1", "SHOT a s 0 19 x 1"])
   for _ in 0..10 { farm.fail_next_frame("m1") }
   expect farm.artist("ETA a") == "OK 20 0 20 unknown"
-}
-
-// Takes a run, which has to be of one frame, and sends a FAIL for it.
-fn Farm.fail_next_frame(edit self, machine: Str) {
-  run = @take_run(machine) else panic("it was told to wait")
-  expect run.frames.size == 1
-  expect @send(machine, "FAIL {run.id} {run.frames[0].number}") == "WAIT 5"
 }
 
 test "a FAIL gives just one failure if two would be too many, in all or from two machines" {
@@ -716,17 +714,6 @@ test "a rest outlasts the shot that caused it" {
 }
 
 // ## Putting a shot off
-
-// m1 has sent a FAIL for five of show a's frames, which makes ten failures.
-fn farm_with_shot_put_off() -> Farm {
-  var farm = farm_after(["SHOW a 64 1", "SHOT a s 0 63 bad 1", "SHOW b 4 1", "SHOT b t 1 3 good 1"])
-  for at, number in [0, 32, 16, 48, 8] {
-    expect farm.send("m1", "NEXT") == "RUN {at + 1} a s bad 1 {number}:0"
-    expect farm.send("m1", "FAIL {at + 1} {number}") == "WAIT 5"
-  }
-
-  farm
-}
 
 test "a shot with ten failures goes last, until its machine confirms a view there" {
   var farm = farm_with_shot_put_off()
@@ -867,12 +854,6 @@ test "the highest level goes first, in any show" {
   var farm = farm_with_urgent_part()
   expect ["m1", "m2", "m3", "m4"].map(machine => farm.send(machine, "NEXT x"))
     == ["RUN 1 b s y 1 4:0,1", "RUN 2 b s y 1 3:0,1", "RUN 3 b s y 1 5:0,1", "RUN 4 a s x 1 0:0"]
-}
-
-fn farm_with_urgent_part() -> Farm {
-  farm_after([
-    "SHOW a 8 1", "SHOT a s 0 7 x 1", "SHOW b 8 2", "SHOT b s 0 7 y 1", "PRIORITY b 9 3 5",
-  ])
 }
 
 test "a level belongs to its frame numbers, outlasts edits and shots, and goes with its show" {

@@ -30,6 +30,11 @@ fn respond(edit state: State, caller: Str, line: Str, now: MonotonicTime) -> Tex
   }
 }
 
+// Sends the same line several times, and returns the replies.
+pub fn Farm.repeat(edit self, machine: Str, line: Str, times: Size) -> List<Text> {
+  List.filled_by(times, _ => @send(machine, line))
+}
+
 // Sends each caller's line in turn, and expects the reply that's beside it.
 pub fn Farm.check(edit self, calls: [(Str, Str, Str)]) {
   for (caller, line, reply) in calls { expect (line, @send(caller, line)) == (line, reply) }
@@ -41,6 +46,8 @@ pub fn farm_after(lines: [Str]) -> Farm {
 
   farm
 }
+
+// ## Acting as a machine
 
 // What a RUN reply says.
 pub data GivenRun { id: Int, show: Text, shot: Text, frames: List<GivenFrame> }
@@ -65,6 +72,18 @@ pub fn Farm.take_run(edit self, machine: Str, line: Str = "NEXT") -> GivenRun? {
 
 fn number_in(word: Str) -> Int { word.to_int() else panic("{word} isn't a number") }
 
+// Sends a NEXT, and returns the shot that the machine gets, or "wait".
+pub fn Farm.shot_for(edit self, machine: Str, line: Str) -> Text {
+  @take_run(machine, line)?.shot else "wait"
+}
+
+// Takes a run, which has to be of one frame, and sends a FAIL for it.
+pub fn Farm.fail_next_frame(edit self, machine: Str) {
+  run = @take_run(machine) else panic("it was told to wait")
+  expect run.frames.size == 1
+  expect @send(machine, "FAIL {run.id} {run.frames[0].number}") == "WAIT 5"
+}
+
 // Takes the machine's next run, confirms all of it, and returns its frames.
 pub fn Farm.render(edit self, machine: Str, per_view: Duration = 1s) -> List<Int> {
   run = @take_run(machine) else return []
@@ -86,4 +105,9 @@ pub fn Farm.render_all(edit self) -> List<Int> {
     if run.is_empty() { return numbers }
     numbers.append(run)
   }
+}
+
+// Has m0 render a show until only its odd frames are left.
+pub fn Farm.render_even_frames(edit self, show: Str) {
+  while @artist("PREVIEW {show}") != "OK 2" { _ = @render("m0") }
 }
