@@ -42,6 +42,16 @@ fn call(name: Str, request: Str) -> Text {
   reply
 }
 
+// Makes a call during a crash, a power loss or a disk fault. A test that uses this runs many times,
+// each with a different one.
+fn call_as_something_fails(name: Str, request: Str) -> Text {
+  reply = simulate(() => call(name, request))
+
+  // An unanswered request may still be on its way to the disk, so let it land before anyone looks.
+  if reply == "" { wait(10s) }
+  reply
+}
+
 // Begins with the show orion, which is all one shot.
 fn with_shot(length: Int, view_count: Int, scenario: fn()) {
   with_server(() => {
@@ -180,7 +190,7 @@ test "each command is refused to the other kind of caller, and changes nothing" 
       expect call("m1", line) == "ERR denied"
     }
 
-    for line in ["NEXT sky", "DONE 1 0 0", "FAIL 1 0", "BEAT 1", "LEAVE"] {
+    for line in ["NEXT", "NEXT sky", "DONE 1 0 0", "FAIL 1 0", "BEAT 1", "LEAVE"] {
       expect call("ann", line) == "ERR denied"
     }
 
@@ -205,14 +215,6 @@ test "a wrong token tells nothing about the right ones, and no token is logged o
     expect from_start.was_logged("went silent")
     expect not from_start.was_logged(token_of(""))
     expect scenarios.count_files_containing(token_of("")) == 0
-  })
-}
-
-test "an artist can't take a run or confirm a view" {
-  with_shot(1, 1, () => {
-    expect call("ann", "NEXT") == "ERR denied"
-    expect call("m0", "NEXT") == "RUN 1 orion a sky 1 0:0"
-    expect call("ann", "DONE 1 0 0") == "ERR denied"
   })
 }
 
@@ -393,11 +395,7 @@ fn progress() -> List<Text> {
 fn check_all_or_nothing(name: Str, request: Str, expected: [Text]) {
   with_work_begun(() => {
     before = progress()
-    reply = simulate(() => call(name, request))
-
-    // An unanswered request may still be on its way to the disk, and `progress` takes several
-    // reads.
-    if reply == "" { wait(10s) }
+    reply = call_as_something_fails(name, request)
     after = progress()
     expect after == expected or (after == before and reply is "" | "ERR down")
 
@@ -723,8 +721,7 @@ test "a RECALL that races its machine's NEXT makes one failure" {
 
 test "whatever fails, a named RECALL that's repeated as its machine carries on makes one failure" {
   with_work_begun(() => {
-    reply = simulate(() => call("ann", "RECALL m0 2"))
-    if reply == "" { wait(10s) }
+    reply = call_as_something_fails("ann", "RECALL m0 2")
     if reply != "OK" { expect call("ann", "RECALL m0 2") is "OK" | "ERR gone" }
 
     replies = simulate(only: [], () => {
@@ -739,8 +736,7 @@ test "whatever fails, a named RECALL that's repeated as its machine carries on m
 
 test "whatever fails, a failure is saved with the end of its run, and counts once" {
   with_work_begun(() => {
-    reply = simulate(() => call("m0", "NEXT"))
-    if reply == "" { wait(10s) }
+    reply = call_as_something_fails("m0", "NEXT")
     if reply != "WAIT 5" { _ = call("m0", "NEXT") }
 
     power_loss()
@@ -818,8 +814,7 @@ test "an edit that races a FAIL leaves the new revision with no failure" {
 
 test "whatever fails, an acknowledged FAIL is kept, and repeating it adds nothing" {
   with_work_begun(() => {
-    reply = simulate(() => call("m0", "FAIL 2 2"))
-    if reply == "" { wait(10s) }
+    reply = call_as_something_fails("m0", "FAIL 2 2")
     power_loss()
     start([])
 
@@ -909,8 +904,7 @@ test "a pause that races a NEXT leaves the frame with that machine, or else paus
 
 test "whatever fails, a level is saved for both the show and its frames, or for neither" {
   with_work_begun(() => {
-    reply = simulate(() => call("ann", "PRIORITY orion 0"))
-    if reply == "" { wait(10s) }
+    reply = call_as_something_fails("ann", "PRIORITY orion 0")
     power_loss()
     start([])
 
