@@ -9,6 +9,8 @@ import ./stalling_disk { Stall, StallEnd, StallingDisk }
 
 with scenarios, Stall = StallEnd {}
 
+// ## Helpers for calling the server
+
 fn token_of(name: Str) -> Text { "0123456789abcdef-{name}" }
 
 fn roster_of(names: [Str]) -> Text { names.map(name => "{name}:{token_of(name)}").join(",") }
@@ -19,8 +21,6 @@ fn server_settings() -> List<Text> {
   machines = "MACHINES={roster_of(["m0", "m1", "m2", "m3"])}"
   ["--listen", "127.0.0.1:8090", artists, machines]
 }
-
-fn with_server(scenario: fn()) { scenarios.run(main, settings: server_settings(), scenario) }
 
 fn greeting_of(name: Str) -> Text {
   "{if name == "ann" { "ARTIST" } else { "MACHINE" }} {token_of(name)}"
@@ -52,6 +52,26 @@ fn call_as_something_fails(name: Str, request: Str) -> Text {
   reply
 }
 
+type Outage = killed | frozen
+
+fn go_through(outage: Outage, length: Duration) {
+  match outage {
+    :killed => {
+      kill()
+      wait(length)
+      start([])
+    }
+    :frozen => {
+      scenarios.main_host().pause(length)
+      wait(length)
+    }
+  }
+}
+
+// ## Scenes to start from
+
+fn with_server(scenario: fn()) { scenarios.run(main, settings: server_settings(), scenario) }
+
 // Begins with the show orion, which is all one shot.
 fn with_shot(length: Int, view_count: Int, scenario: fn()) {
   with_server(() => {
@@ -61,27 +81,34 @@ fn with_shot(length: Int, view_count: Int, scenario: fn()) {
   })
 }
 
-test "a show survives a power failure" {
-  with_server(() => {
-    expect call("ann", "SHOW orion 100 6") == "OK"
-    power_loss()
-    start([])
-    expect call("ann", "SHOWS") == "OK 1\norion 100 6"
-    expect call("ann", "SHOW orion 100 6") == "ERR exists"
+// Frame 0 is ready, and m0 has frame 2 with one of its views confirmed.
+fn with_work_begun(scenario: fn()) {
+  with_shot(3, 2, () => {
+    for line in ["NEXT", "DONE 1 0 0", "DONE 1 0 1", "NEXT", "DONE 2 2 0"] { _ = call("m0", line) }
+    expect call("ann", "SHOTS orion") == "OK 1\na 0 2 sky 1"
+    scenario()
   })
 }
 
-test "a date or the largest number is a revision like any other, even after a restart" {
-  with_server(() => {
-    for line in ["SHOW a 2 1", "SHOT a s 0 1 x 20270107"] { expect call("ann", line) == "OK" }
-    expect call("ann", "EDIT a s 1 1 9223372036854775807") == "OK 1"
-    power_loss()
-    start([])
-    expect call("ann", "FRAME a 0") == "OK s 20270107 waiting 0"
-    expect call("m1", "NEXT") == "RUN 1 a s x 20270107 0:0"
-    expect call("m2", "NEXT") == "RUN 2 a s x 9223372036854775807 1:0"
+// m0 has had frames 1 and 3 for ten minutes, so that even its next BEAT has something to save.
+fn with_overdue_run(scenario: fn()) {
+  with_shot(4, 1, () => {
+    for line in ["NEXT", "DONE 1 0 0", "NEXT", "DONE 2 2 0", "NEXT"] { _ = call("m0", line) }
+    for _ in 0..6 {
+      expect call("m0", "BEAT 3") == "RUN 3 orion a sky 1 1:0 3:0"
+      wait(100s)
+    }
+
+    scenario()
   })
 }
+
+// Returns the state of each frame of `with_work_begun`'s show, and then the runs.
+fn progress() -> List<Text> {
+  ["FRAME orion 0", "FRAME orion 1", "FRAME orion 2", "RUNS"].map(line => call("ann", line))
+}
+
+// ## Lines and callers
 
 test "a line that isn't a command closes the connection, and the lines after it aren't run" {
   with_server(() => {
@@ -218,6 +245,54 @@ test "a wrong token tells nothing about the right ones, and no token is logged o
   })
 }
 
+// ## Restarts
+
+test "a show survives a power failure" {
+  with_server(() => {
+    expect call("ann", "SHOW orion 100 6") == "OK"
+    power_loss()
+    start([])
+    expect call("ann", "SHOWS") == "OK 1\norion 100 6"
+    expect call("ann", "SHOW orion 100 6") == "ERR exists"
+  })
+}
+
+test "a date or the largest number is a revision like any other, even after a restart" {
+  with_server(() => {
+    for line in ["SHOW a 2 1", "SHOT a s 0 1 x 20270107"] { expect call("ann", line) == "OK" }
+    expect call("ann", "EDIT a s 1 1 9223372036854775807") == "OK 1"
+    power_loss()
+    start([])
+    expect call("ann", "FRAME a 0") == "OK s 20270107 waiting 0"
+    expect call("m1", "NEXT") == "RUN 1 a s x 20270107 0:0"
+    expect call("m2", "NEXT") == "RUN 2 a s x 9223372036854775807 1:0"
+  })
+}
+
+test "a run that outlasts a restart doesn't make a slow machine look fast" {
+  with_shot(4, 1, () => {
+    for line in ["NEXT", "DONE 1 0 0"] { _ = call("m0", line) }
+    expect call("m0", "NEXT") == "RUN 2 orion a sky 1 2:0"
+    kill()
+    wait(6m)
+    start([])
+
+    expect call("m0", "DONE 2 2 0") == "OK 0"
+    expect call("m0", "NEXT") == "RUN 3 orion a sky 1 1:0"
+  })
+}
+
+test "a restart forgets a machine's rest" {
+  with_work_begun(() => {
+    expect call("m0", "LEAVE") == "OK"
+    expect call("m0", "NEXT") == "WAIT 5"
+    go_through(:killed, 1s)
+    expect call("m0", "NEXT") == "RUN 3 orion a sky 1 2:1"
+  })
+}
+
+// ## Races
+
 test "machines that ask at once get different frames" {
   with_shot(2, 1, () => {
     replies = simulate(only: [], () => tasks.map_index(3, i => call("m{i}", "NEXT")))
@@ -225,22 +300,50 @@ test "machines that ask at once get different frames" {
   })
 }
 
-// This runs many times, each with a different crash, power loss or disk fault inside `simulate`.
-test "whatever fails, an acknowledged view is kept, and the machine can carry on" {
+test "a view that arrives as its machine is given up on is either kept or refused" {
   with_shot(1, 2, () => {
-    expect call("m0", "NEXT") == "RUN 1 orion a sky 1 0:0,1"
-    reply = simulate(() => call("m0", "DONE 1 0 0"))
+    _ = call("m0", "NEXT")
+    wait(119s)
+    reply = simulate(only: [], () => {
+      wait(Sim.below(70) * 100ms)
+      call("m0", "DONE 1 0 0")
+    })
 
-    frame = call("ann", "FRAME orion 0")
-    expect frame == "OK a 1 rendering 1" or (frame == "OK a 1 rendering 0,1" and reply != "OK 1")
-    expect call("m0", "DONE 1 0 0") == "OK 1"
-    expect call("m0", "DONE 1 0 1") == "OK 0"
-
-    power_loss()
-    start([])
-    expect call("ann", "FRAME orion 0") == "OK a 1 ready"
+    wait(10s)
+    outcome = (reply, call("ann", "FRAME orion 0"))
+    expect outcome is ("OK 1", "OK a 1 rendering 1") | ("ERR gone", "OK a 1 waiting 0,1")
   })
 }
+
+test "an edit that races a frame's last view always leaves the frame to be rendered again" {
+  with_shot(1, 1, () => {
+    _ = call("m0", "NEXT")
+    (confirmed, edited) = simulate(only: [], () => {
+      tasks.all(() => call("m0", "DONE 1 0 0"), () => call("ann", "EDIT orion a 0 0 2"))
+    })
+
+    expect confirmed is "OK 0" | "STALE 0" and edited == "OK 1"
+    expect call("ann", "FRAME orion 0") == "OK a 2 waiting 0"
+  })
+}
+
+test "a drop that races a view and a NEXT leaves no run behind" {
+  with_work_begun(() => {
+    (confirmed, given, dropped) = simulate(only: [], () => {
+      tasks.all(
+        () => call("m0", "DONE 2 2 1"),
+        () => call("m1", "NEXT"),
+        () => call("ann", "DROP orion a"),
+      )
+    })
+
+    expect confirmed is "OK 0" | "ERR gone" and dropped == "OK"
+    expect given is "RUN 3 orion a sky 1 1:0,1" | "WAIT 5"
+    expect progress() == ["ERR missing", "ERR missing", "ERR missing", "OK 0"]
+  })
+}
+
+// ## Silence
 
 test "a lost machine's confirmed views are kept, and only the rest are requeued" {
   with_shot(1, 3, () => {
@@ -288,23 +391,8 @@ test "a machine isn't lost because the server was frozen" {
   })
 }
 
-type Outage = killed | frozen
 type OutageSeconds = Int where 1 <= it <= 200
 type Outages = List<(Outage, OutageSeconds)> where it.size <= 3
-
-fn go_through(outage: Outage, length: Duration) {
-  match outage {
-    :killed => {
-      kill()
-      wait(length)
-      start([])
-    }
-    :frozen => {
-      scenarios.main_host().pause(length)
-      wait(length)
-    }
-  }
-}
 
 test "no outage of the server's counts as a machine's silence" (outages: Outages) {
   with_work_begun(() => {
@@ -328,45 +416,7 @@ test "a server that keeps freezing still gives up on a lost machine" {
   })
 }
 
-test "a run that outlasts a restart doesn't make a slow machine look fast" {
-  with_shot(4, 1, () => {
-    for line in ["NEXT", "DONE 1 0 0"] { _ = call("m0", line) }
-    expect call("m0", "NEXT") == "RUN 2 orion a sky 1 2:0"
-    kill()
-    wait(6m)
-    start([])
-
-    expect call("m0", "DONE 2 2 0") == "OK 0"
-    expect call("m0", "NEXT") == "RUN 3 orion a sky 1 1:0"
-  })
-}
-
-test "a view that arrives as its machine is given up on is either kept or refused" {
-  with_shot(1, 2, () => {
-    _ = call("m0", "NEXT")
-    wait(119s)
-    reply = simulate(only: [], () => {
-      wait(Sim.below(70) * 100ms)
-      call("m0", "DONE 1 0 0")
-    })
-
-    wait(10s)
-    outcome = (reply, call("ann", "FRAME orion 0"))
-    expect outcome is ("OK 1", "OK a 1 rendering 1") | ("ERR gone", "OK a 1 waiting 0,1")
-  })
-}
-
-test "an edit that races a frame's last view always leaves the frame to be rendered again" {
-  with_shot(1, 1, () => {
-    _ = call("m0", "NEXT")
-    (confirmed, edited) = simulate(only: [], () => {
-      tasks.all(() => call("m0", "DONE 1 0 0"), () => call("ann", "EDIT orion a 0 0 2"))
-    })
-
-    expect confirmed is "OK 0" | "STALE 0" and edited == "OK 1"
-    expect call("ann", "FRAME orion 0") == "OK a 2 waiting 0"
-  })
-}
+// ## Saving a change whole
 
 test "an edit that's refused partway through its range changes nothing" {
   with_shot(4, 1, () => {
@@ -376,18 +426,21 @@ test "an edit that's refused partway through its range changes nothing" {
   })
 }
 
-// Frame 0 is ready, and m0 has frame 2 with one of its views confirmed.
-fn with_work_begun(scenario: fn()) {
-  with_shot(3, 2, () => {
-    for line in ["NEXT", "DONE 1 0 0", "DONE 1 0 1", "NEXT", "DONE 2 2 0"] { _ = call("m0", line) }
-    expect call("ann", "SHOTS orion") == "OK 1\na 0 2 sky 1"
-    scenario()
-  })
-}
+// This runs many times, each with a different crash, power loss or disk fault inside `simulate`.
+test "whatever fails, an acknowledged view is kept, and the machine can carry on" {
+  with_shot(1, 2, () => {
+    expect call("m0", "NEXT") == "RUN 1 orion a sky 1 0:0,1"
+    reply = simulate(() => call("m0", "DONE 1 0 0"))
 
-// Returns the state of each frame of that show, and then the runs.
-fn progress() -> List<Text> {
-  ["FRAME orion 0", "FRAME orion 1", "FRAME orion 2", "RUNS"].map(line => call("ann", line))
+    frame = call("ann", "FRAME orion 0")
+    expect frame == "OK a 1 rendering 1" or (frame == "OK a 1 rendering 0,1" and reply != "OK 1")
+    expect call("m0", "DONE 1 0 0") == "OK 1"
+    expect call("m0", "DONE 1 0 1") == "OK 0"
+
+    power_loss()
+    start([])
+    expect call("ann", "FRAME orion 0") == "OK a 1 ready"
+  })
 }
 
 // Sends a request as something fails. It has to take effect whole or not at all, and whole if it
@@ -425,15 +478,6 @@ test "whatever fails, a run that's given back requeues only its unconfirmed view
   ])
 }
 
-test "a restart forgets a machine's rest" {
-  with_work_begun(() => {
-    expect call("m0", "LEAVE") == "OK"
-    expect call("m0", "NEXT") == "WAIT 5"
-    go_through(:killed, 1s)
-    expect call("m0", "NEXT") == "RUN 3 orion a sky 1 2:1"
-  })
-}
-
 test "whatever fails, the frame of a NEXT that got no reply isn't forgotten" {
   with_shot(1, 1, () => {
     _ = simulate(() => call("m0", "NEXT"))
@@ -441,6 +485,8 @@ test "whatever fails, the frame of a NEXT that got no reply isn't forgotten" {
     expect call("m1", "NEXT").ends_with(" orion a sky 1 0:0")
   })
 }
+
+// ## A full disk
 
 test "a machine that's lost while the disk is full is requeued once there's room" {
   with_work_begun(() => {
@@ -481,19 +527,6 @@ test "a machine that only repeats its DONE while the disk is full keeps its run"
   })
 }
 
-// m0 has had frames 1 and 3 for ten minutes, so that even its next BEAT has something to save.
-fn with_overdue_run(scenario: fn()) {
-  with_shot(4, 1, () => {
-    for line in ["NEXT", "DONE 1 0 0", "NEXT", "DONE 2 2 0", "NEXT"] { _ = call("m0", line) }
-    for _ in 0..6 {
-      expect call("m0", "BEAT 3") == "RUN 3 orion a sky 1 1:0 3:0"
-      wait(100s)
-    }
-
-    scenario()
-  })
-}
-
 test "any call that can't be saved gives its machine two more minutes, whoever else is calling" {
   with_overdue_run(() => {
     request = each("NEXT", "DONE 3 1 0", "FAIL 3 1", "BEAT 3", "LEAVE")
@@ -511,22 +544,6 @@ test "any call that can't be saved gives its machine two more minutes, whoever e
     expect call("ann", "RUNS") == "OK 1\nm0 3 orion a 2"
     wait(20s)
     expect call("ann", "RUNS") == "OK 0"
-  })
-}
-
-test "a drop that races a view and a NEXT leaves no run behind" {
-  with_work_begun(() => {
-    (confirmed, given, dropped) = simulate(only: [], () => {
-      tasks.all(
-        () => call("m0", "DONE 2 2 1"),
-        () => call("m1", "NEXT"),
-        () => call("ann", "DROP orion a"),
-      )
-    })
-
-    expect confirmed is "OK 0" | "ERR gone" and dropped == "OK"
-    expect given is "RUN 3 orion a sky 1 1:0,1" | "WAIT 5"
-    expect progress() == ["ERR missing", "ERR missing", "ERR missing", "OK 0"]
   })
 }
 
@@ -913,6 +930,8 @@ test "whatever fails, a level is saved for both the show and its frames, or for 
       or (after == ("OK 0", "OK a 1 waiting 0,1") and reply is "" | "ERR down")
   })
 }
+
+// ## The time to finish
 
 test "the time to finish counts every machine's views, and a restart forgets them" {
   with_shot(3, 5, () => {
