@@ -9,7 +9,7 @@ import time
 from concurrent.futures import ThreadPoolExecutor
 
 sys.path.insert(0, os.path.join(os.path.dirname(os.path.abspath(__file__)), "..", "test"))
-from harness import Client, start_server
+from harness import Client, Server
 
 
 def ask_at(second, name, request):
@@ -22,8 +22,7 @@ def ask_at(second, name, request):
     return reply
 
 
-server = start_server(["m1", "m2", "m3"])
-try:
+with Server(["m1", "m2", "m3"]):
     ann = Client("ann")
     ann.expect("SHOW a 1000000 1", "OK")
     for i in range(20):
@@ -50,5 +49,3 @@ try:
     assert all(change.result() == "OK" for change in changes)
     assert ask_at(0, "m1", "BEAT 1") == "RUN 1 a s0 x 1 0:0"
     assert ann.list("FAILED a") == ["262144 s5 m3"]
-finally:
-    server.kill()

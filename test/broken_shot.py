@@ -1,10 +1,6 @@
 #!/usr/bin/env python3
 """Has four machines FAIL every frame of a long shot, and checks that a healthy show goes first."""
-import os
-import sys
-
-sys.path.insert(0, os.path.dirname(os.path.abspath(__file__)))
-from harness import Client, start_server, timed, views_in
+from harness import Client, Server, timed, views_in
 
 NAMES = ["m1", "m2", "m3", "m4"]
 
@@ -23,8 +19,7 @@ def work_until(request, expected):
     return waits
 
 
-server = start_server(NAMES)
-try:
+with Server(NAMES):
     ann, machines = Client("ann"), [Client(name) for name in NAMES]
     for line in ["SHOW a 3000 1", "SHOT a s 0 2999 bad 1", "SHOW b 100 1", "SHOT b s 0 99 good 1"]:
         ann.expect(line, "OK")
@@ -36,5 +31,3 @@ try:
 
     timed("the broken shot", lambda: work_until("FRAME a 2999", "OK s 1 aside 0"))
     ann.expect("ETA a", "OK 0 3000 0 0")
-finally:
-    server.kill()

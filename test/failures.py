@@ -1,10 +1,6 @@
 #!/usr/bin/env python3
 """Has two machines fail thousands of frames, and checks that NEXT is as quick as it was."""
-import os
-import sys
-
-sys.path.insert(0, os.path.dirname(os.path.abspath(__file__)))
-from harness import Client, check_speed, start_server
+from harness import Client, Server, check_speed
 
 LENGTH = 4000
 
@@ -16,8 +12,7 @@ def fail_everything(machine):
         machine.expect("NEXT", "WAIT 5")
 
 
-server = start_server(["m1", "m2", "m3"])
-try:
+with Server(["m1", "m2", "m3"]):
     ann, m1, m2, m3 = (Client(name) for name in ["ann", "m1", "m2", "m3"])
     ann.expect(f"SHOW orion {LENGTH} 1", "OK")
     ann.expect(f"SHOT orion late 600 {LENGTH - 1} sky 1", "OK")
@@ -33,5 +28,3 @@ try:
     assert m3.ask("NEXT").endswith(" orion early sky 1 0:0")
     ann.expect("RETRY orion late", f"OK {LENGTH - 600}")
     assert m1.ask("NEXT").endswith(" orion late sky 1 2048:0")
-finally:
-    server.kill()

@@ -12,17 +12,42 @@ def token_of(name):
     return f"0123456789abcdef-{name}"
 
 
-def start_server(machines):
-    def roster(names):
-        return ",".join(f"{name}:{token_of(name)}" for name in names)
+def roster_of(names):
+    return ",".join(f"{name}:{token_of(name)}" for name in names)
 
-    server = subprocess.Popen(
-        [os.environ["PROGRAM"], "--listen", f"127.0.0.1:{PORT}"],
-        env={**os.environ, "ARTISTS": roster(["ann"]), "MACHINES": roster(machines)},
-        stdout=subprocess.PIPE,
-    )
-    assert server.stdout.readline().startswith(b"listening"), "the server didn't start"
-    return server
+
+class Server:
+    """The built server, with the artist ann and these machines. It runs for one `with` block."""
+
+    def __init__(self, machines):
+        self.env = {**os.environ, "ARTISTS": roster_of(["ann"]), "MACHINES": roster_of(machines)}
+        self.is_gone_for_good = False
+
+    def __enter__(self):
+        self.start()
+        return self
+
+    def __exit__(self, *_):
+        self.is_gone_for_good = True
+        self.kill()
+
+    def start(self):
+        command = [os.environ["PROGRAM"], "--listen", f"127.0.0.1:{PORT}"]
+        self.process = subprocess.Popen(command, env=self.env, stdout=subprocess.PIPE)
+        assert self.process.stdout.readline().startswith(b"listening"), "the server didn't start"
+
+    def kill(self):
+        self.process.kill()
+        self.process.wait()
+
+    def restart(self):
+        """Kills it with no warning, and starts it again on the same data."""
+        self.kill()
+        self.start()
+
+    def stop(self):
+        self.process.terminate()
+        assert self.process.wait(20) == 0, "the server didn't stop cleanly"
 
 
 class Client:

@@ -1,10 +1,6 @@
 #!/usr/bin/env python3
 """Fills the queue to its limits, runs each command there, and prints how long each took."""
-import os
-import sys
-
-sys.path.insert(0, os.path.dirname(os.path.abspath(__file__)))
-from harness import Client, check, start_server, timed, views_in
+from harness import Client, Server, check, timed, views_in
 
 
 def submit_all(requests):
@@ -21,8 +17,7 @@ def render(machine):
     confirm_all(machine, machine.ask("NEXT").split())
 
 
-server = start_server(["m0"])
-try:
+with Server(["m0"]) as server:
     # One shot is as long as a shot may be, and the other 9,999 share the rest of the frames.
     ann, m0 = Client("ann"), Client("m0")
     check(ann, "SHOW huge 1000000 1", "OK")
@@ -45,9 +40,7 @@ try:
     # The machine gives up a frame of the long shot twice, and its failures outlast the restart.
     timed("4 NEXTs", lambda: [m0.ask("NEXT") for _ in range(4)])
 
-    server.kill()
-    server.wait()
-    server = timed("a restart", lambda: start_server(["m0"]))
+    timed("a restart", server.restart)
     ann = Client("ann")
     check(ann, "PREVIEW huge 50000 999999", "OK 1024")
     assert timed("FAILED", lambda: ann.list("FAILED huge")) == ["0 long m0,m0"]
@@ -66,5 +59,3 @@ try:
 
     check(ann, "DROP huge long", "OK")
     check(ann, "SHOT s0 extra 0 49999 sky 1", "OK")
-finally:
-    server.kill()

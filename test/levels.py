@@ -1,13 +1,8 @@
 #!/usr/bin/env python3
 """Pauses a million frames at once, and checks that NEXT is as quick as it is with none."""
-import os
-import sys
+from harness import Client, Server, check, check_speed, timed
 
-sys.path.insert(0, os.path.dirname(os.path.abspath(__file__)))
-from harness import Client, check, check_speed, start_server, timed
-
-server = start_server(["m0"])
-try:
+with Server(["m0"]) as server:
     ann, m0 = Client("ann"), Client("m0")
     ann.expect("SHOW huge 1000000 32", "OK")
     for i in range(20):
@@ -22,13 +17,9 @@ try:
         ann.expect(f"PRIORITY huge 5 {number} {number}", "OK")
     check(ann, "PRIORITY huge 9 999999 999999", "ERR full")
 
-    server.kill()
-    server.wait()
-    server = timed("a restart", lambda: start_server(["m0"]))
+    timed("a restart", server.restart)
     m0 = Client("m0")
     ranges = [f"{number} {number} 0" for number in range(0, 1998, 2)] + ["1998 999999 0"]
     assert timed("PRIORITIES", lambda: m0.list("PRIORITIES huge")) == ranges
     check(m0, "ETA huge", f"OK 999 999001 {999 * 32} unknown")
     assert timed("NEXT", lambda: m0.ask("NEXT")).startswith("RUN 1 huge s0 sky 1 1:0,1,")
-finally:
-    server.kill()

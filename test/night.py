@@ -1,12 +1,9 @@
 #!/usr/bin/env python3
 """Renders a show on 20 machines at once, with an edit and a kill of the server partway through."""
-import os
-import sys
 import time
 from concurrent.futures import ThreadPoolExecutor
 
-sys.path.insert(0, os.path.dirname(os.path.abspath(__file__)))
-from harness import Client, start_server, views_in
+from harness import Client, Server, views_in
 
 LENGTH, VIEWS, EDITED = 2000, 3, range(600, 700)
 MACHINES = [f"m{i}" for i in range(20)]
@@ -21,7 +18,7 @@ def work(name):
     def ask(request):
         """Repeats a request until it gets an answer, as the protocol allows."""
         nonlocal client
-        while time.monotonic() < deadline:
+        while time.monotonic() < deadline and not server.is_gone_for_good:
             try:
                 client = client or Client(name)
                 return client.ask(request).split()
@@ -54,8 +51,7 @@ def wait_until(condition):
         time.sleep(0.005)
 
 
-server = start_server(MACHINES)
-try:
+with Server(MACHINES) as server:
     ann = Client("ann")
     ann.expect(f"SHOW orion {LENGTH} {VIEWS}", "OK")
     for i in range(4):
@@ -67,9 +63,7 @@ try:
     ann.expect("EDIT orion s1 600 699 2", "OK 100")
 
     wait_until(lambda: len(confirmed) >= 3000)
-    server.kill()
-    server.wait()
-    server = start_server(MACHINES)
+    server.restart()
 
     ann = Client("ann")
     wait_until(lambda: ann.ask("PREVIEW orion") == "OK 1")
@@ -83,8 +77,4 @@ try:
     assert sorted(current) == expected
     assert ann.list("STRETCHES orion 1") == [f"0 {LENGTH - 1}"]
 
-    server.terminate()
-    assert server.wait(20) == 0, "the server didn't stop cleanly"
-finally:
-    deadline = 0
-    server.kill()
+    server.stop()
