@@ -70,11 +70,11 @@ When it can't render a frame, it should send **`FAIL` for a fault in the frame,*
 ## How work is shared out
 - **Levels.** Of the frames that a machine may be given, in all shows, those of the highest level go first, and the rest of this list applies as if no lower frame were waiting. A new run's frames all have one level, and runs that are already out carry on. A frame at level 0 is paused: it goes to nobody and holds up nothing. A level starts at 5, and belongs to the show's frame number, whether or not a shot has it. So it outlasts edits, dropped shots and restarts, and goes with a dropped show.
 - **Order.** Within a level, frames go out in passes: …, every 8th frame, then the rest of every 4th, of every 2nd, and last the odd ones. All shows share the passes, so at one level, each gets a rough preview before any gets a fine one.
-- **Putting off.** The server counts each machine's failures in each shot, of any kind. At ten or more, that machine puts the shot off until 30 minutes after its latest failure there. For that machine alone, the shot's frames then go after all others of their level, whatever their spacing or scene. They're still given when nothing else of that level is open to it, in the usual order. A machine's count returns to 0 when it newly confirms a view in the shot, so **a shot that's only partly broken may still slow the others.** Every machine's does on an `EDIT` that requeues any of the shot, its `RETRY` or `DROP`, or a restart.
+- **Putting off.** The server tallies each machine's failures in each shot, of any kind. At ten or more, that machine puts the shot off until 30 minutes after its latest failure there. For that machine alone, the shot's frames then go after all others of their level, whatever their spacing or scene. They're still given when nothing else of that level is open to it, in the usual order. A machine's tally returns to 0 when it newly confirms a view in the shot, so **a shot that's only partly broken may still slow the others.** Every machine's does on an `EDIT` that requeues any of the shot, its `RETRY` or `DROP`, or a restart.
 - **Scenes.** Within a pass, a machine gets the scene that it has loaded. Failing that, it gets the one that the fewest machines are on. If an idle machine has a scene loaded, a shot of that scene waits up to ten seconds for it, so long as it may be given the frame that would go out first, and wasn't last told to wait while passing over a shot that it puts off.
 - **Size.** A machine that's new to a scene gets one frame. After that it gets five minutes' work at the speed of its last run, up to 256 frames. A run that's still going after ten minutes keeps only the frame that it has reached.
 - **Loss.** After two minutes of silence, a machine's unconfirmed views are requeued. Hanging up doesn't count, and nor does time that the server spent down or frozen, or that the machine spent waiting for the reply to a request that breaks its silence.
-- **Rest.** For 60 seconds after a `LEAVE` that gives back an unfinished frame, that machine's `NEXT` gets `WAIT 5`, and it holds no scene. So one sick machine can't keep a frame from the healthy ones. No other `LEAVE` starts or changes a rest, and a restart forgets it.
+- **Rest.** For 60 seconds after a `LEAVE` that gives back an unfinished frame, that machine's `NEXT` gets `WAIT 5`, and it reserves no scene. So one sick machine can't keep a frame from the healthy ones. No other `LEAVE` starts or changes a rest, and a restart forgets it.
 - **Failures.** When a `NEXT`, a `RECALL` or two minutes of silence ends a run with unfinished frames, the first of them gets a failure under the machine's name. A `FAIL` takes just its frame from the run, with the views that it has, and gives it two. It gives one if the frame has four already, or if the second would be that machine's third and fewer than three machines have failed the frame. Nothing else counts as a failure. A machine with two failures on a frame is given work as if that frame weren't waiting. A frame with five in all is set aside: it keeps its views, goes to nobody and holds up nothing. A frame's failures are cleared when one of its views is newly confirmed, when an `EDIT` requeues it, or by a `RETRY`. They survive a restart, and go with a dropped shot.
 
 ## The time to finish
@@ -110,7 +110,7 @@ The proofs are about what a request does to the saved queue, and the facts that 
 Several rules below depend on these jobs, which are **only tested**:
 - Reading a request, and writing its reply. That includes the choice of `OK`, `STALE` or `WAIT`, the count after it, and what a `RUN` lists.
 - Reading the clock, and noting when a run began, which machines are idle, and when each call began and got its reply.
-- That a restart forgets the rests and the counts of failures.
+- That a restart forgets the rests and the tallies.
 
 **The queue stays consistent (4).** This is true of an empty queue, and every change keeps it true. Most of the proofs below rely on it, but the data that's read at startup isn't checked for it.
 - Each shot is inside its show, and shares no name or frame number with another there. It has just the frames of its range, each with the show's number of views.
@@ -129,13 +129,13 @@ Several rules below depend on these jobs, which are **only tested**:
 - A run is never ended for silence until two minutes after its machine was last heard from. Nor is it ended by a check that finds one of its calls noted as waiting for five seconds or more. That this covers every wait, that the two minutes start again from the reply, that a silent machine does lose its run, and that the server's own outages don't count, are only tested.
 - A `RECALL` is accepted exactly when the machine has a run, which has to be the one that it names, if any. It touches no other run.
 
-**Edits (3).** An `EDIT` is accepted exactly when its shot has all of the range and no frame there is newer. It starts each older frame in the range again, and changes nothing else but the shot's counts of failures.
+**Edits (3).** An `EDIT` is accepted exactly when its shot has all of the range and no frame there is newer. It starts each older frame in the range again, and changes nothing else but the shot's tallies.
 
 **Order (5).** A frame is *open* to a machine if it's waiting, and has fewer than two failures under that machine's name.
 - A machine is only handed a frame that's open to it. It never gets one while another that's open to it has a higher level, put off or not.
 - Within a level, it never gets a frame of a shot that it puts off while one of a shot that it doesn't is open to it. Apart from that, it never gets one while a more widely spaced one is open to it.
-- A machine's count for a shot grows by just the failures that it adds there. It returns to 0 just on its own newly confirmed view there, an `EDIT` that requeues a frame of the shot, or the shot's `RETRY` or `DROP`. The shot is put off exactly while the count is ten or more and the latest failure is under 30 minutes old.
-- `NEXT` gives a frame, even a put-off one, unless the machine is giving one up or resting, none is open to it, or one of those is held for an idle machine that has its scene and may be given it. That a hold only counts for the frames whose turn has come, and that machines never go on waiting for each other, are only tested.
+- A machine's tally for a shot grows by just the failures that it adds there. It returns to 0 just on its own newly confirmed view there, an `EDIT` that requeues a frame of the shot, or the shot's `RETRY` or `DROP`. The shot is put off exactly while the tally is ten or more and the latest failure is under 30 minutes old.
+- `NEXT` gives a frame, even a put-off one, unless the machine is giving one up or resting, none is open to it, or one of those is reserved for an idle machine that has its scene and may be given it. That a reservation only counts for the frames whose turn has come, and that machines never go on waiting for each other, are only tested.
 - A rest is started just by a `LEAVE` that gives back an unfinished frame, and no other call from a machine changes one. For its 60 seconds, `NEXT` gives no frame and doesn't make the machine idle with a scene.
 
 **Levels (4, 10).**
@@ -147,7 +147,7 @@ Several rules below depend on these jobs, which are **only tested**:
 - When a `NEXT`, a `RECALL` or silence ends a run, just its first unfinished frame gets a failure, under that machine's name. No other request adds one, except a `FAIL`.
 - A `FAIL` is accepted exactly when it names the machine's own run and a frame that the run was given. It loses no view and confirms none, and gives a failure only to the frame that it names, and only if that machine has it unfinished.
 - That frame leaves the run, gets one or two failures as described above, and can't be given to that machine until they're cleared. No other frame changes, except that a run that's ten minutes old may first lose its later frames, with no failure. That a `FAIL` doesn't count for `ETA` or a run's size is only tested.
-- A frame's failures are cleared just by a newly confirmed view, an `EDIT` that requeues it or a `RETRY` of its shot. A `RETRY` is accepted for any shot that exists, and changes nothing else but that shot's counts.
+- A frame's failures are cleared just by a newly confirmed view, an `EDIT` that requeues it or a `RETRY` of its shot. A `RETRY` is accepted for any shot that exists, and changes nothing else but that shot's tallies.
 - No frame is out with a machine that has two failures on it, or with any once it has five. The failures of two machines alone never set a frame aside.
 - That the other frames all get rendered in the end is only tested.
 
@@ -164,7 +164,7 @@ Of `ETA`, only the last step is proved: given the work, n and t, `seconds` is ro
 **Callers (7).** Nothing runs before a sign-in. Only an artist's connection runs an artist's command, and a machine acts only under the name that it signed in with. Nothing that a machine sends changes a show, a level, a shot, a revision, or another machine's run or frames. Checking the token is only tested.
 
 **Scenes and speeds.**
-- Given a list of shots and a loaded scene, the choice among them is that scene if it's there, and never another that's held for an idle machine. That `NEXT` makes the right list, passes on the machine's scene and follows the choice is only tested.
+- Given a list of shots and a loaded scene, the choice among them is that scene if it's there, and never another that's reserved for an idle machine. That `NEXT` makes the right list, passes on the machine's scene and follows the choice is only tested.
 - Given a time per frame, a run's limit is the most frames that fit in five minutes, from 1 to 256. Measuring that time, and keeping a run to its limit, are only tested.
 
 ## What's checked or tested

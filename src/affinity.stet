@@ -1,4 +1,4 @@
-// Chooses which shot a machine works on, among those with frames waiting in the earliest turn.
+// Chooses which shot a machine works on, among those whose turn has come for it.
 must not panic
 
 import ./terms { Name, ShotId }

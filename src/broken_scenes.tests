@@ -90,7 +90,7 @@ test "whichever frames are broken, the rest are rendered and the machines come t
 
 type BrokenLength = Int where 1 <= it <= 24
 
-// The machines' loaded scenes never change, so they also hold shots against each other.
+// The machines' loaded scenes never change, so they also reserve shots against each other.
 test "a shot that's broken throughout costs a healthy show ten runs a machine, and is still tried" (
   machines: Machines,
   broken_length: BrokenLength,

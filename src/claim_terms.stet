@@ -161,7 +161,7 @@ pub spec fn State.clears_tallies_of(self, before: State, show: Name, name: Name)
 pub spec fn State.keeps_times_of(self, before: State, machine: Str) -> Bool {
   @machines.differs_only_at(before.machines, machine)
     and @machines.row(machine)?.heard == before.machines.row(machine)?.heard
-    and @machines.row(machine)?.left_work == before.machines.row(machine)?.left_work
+    and @machines.row(machine)?.rest_began == before.machines.row(machine)?.rest_began
 }
 
 // Whether every other machine has the same run as before, and its frames are untouched.

@@ -170,18 +170,18 @@ pub fn run_for_machine(
 
   claim if command is :leave { succeeds and runs.is_ended(old state, state, machine) }
 
-  // A resting machine gets no frame, and holds no scene.
+  // A resting machine gets no frame, and reserves no scene.
   claim if command is :next(_) and runs.is_resting(old state, machine, now) {
     state.runs.row(machine) is none and state.machines.row(machine)?.idle_with is none
   }
 
   // Just a LEAVE that gives back an unfinished frame starts a rest, and nothing else changes one.
   claim state.machines.differs_only_at((old state).machines, machine)
-  claim state.machines.row(machine)?.left_work
+  claim state.machines.row(machine)?.rest_began
     == if command is :leave and any key: FrameKey { (old state).is_out_with(machine, key) } {
       some(now)
     } else {
-      (old state).machines.row(machine)?.left_work
+      (old state).machines.row(machine)?.rest_began
     }
 
   // A FAIL is accepted just for the machine's own run, and a frame that it was given.

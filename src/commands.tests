@@ -467,7 +467,7 @@ test "a machine that has crashed twice on a frame moves on to a healthy show" {
   expect farm.artist("FAILED a") == "OK 1\n0 s m1,m1"
 }
 
-test "a machine doesn't hold a scene for a frame that it can't be given" {
+test "a machine doesn't reserve a scene for a frame that it can't be given" {
   var farm = farm_after(["SHOW a 1 1", "SHOT a s 0 0 x 1"])
   expect farm.repeat("m1", "NEXT x", 5)
     == ["RUN 1 a s x 1 0:0", "WAIT 5", "RUN 2 a s x 1 0:0", "WAIT 5", "WAIT 5"]
@@ -568,7 +568,7 @@ test "a run passes over the frames that its machine can't be given, and has the 
   expect farm.render("m3") == [3]
 }
 
-test "an idle machine's hold depends on the first frame that the caller would get" {
+test "an idle machine's reservation depends on the first frame that the caller would get" {
   var farm = farm_after(["SHOW a 6 1", "SHOT a s 0 5 x 1"])
   _ = farm.render_all()
   expect farm.artist("EDIT a s 1 1 2") == "OK 1"
@@ -739,7 +739,7 @@ test "a shot is put off for one machine alone, and only within a level" {
   ])
 }
 
-test "a retry or an edit of the shot clears the count" {
+test "a retry or an edit of the shot clears the tally" {
   var farm = farm_with_shot_put_off()
   (line, reply, run) = each(
     ("RETRY a s", "OK 5", "RUN 6 a s bad 1 0:0"),
@@ -753,7 +753,7 @@ test "a retry or an edit of the shot clears the count" {
   expect farm.send("m1", "NEXT") == run
 }
 
-test "a shot is put off until 30 minutes after the latest failure, and the count outlasts that" {
+test "a shot is put off until 30 minutes after the latest failure, and the tally outlasts that" {
   var farm = farm_with_shot_put_off()
   farm.now += each(30m, 31m)
   farm.check([("m1", "NEXT", "RUN 6 a s bad 1 24:0"), ("m1", "FAIL 6 24", "WAIT 5")])
@@ -769,7 +769,7 @@ test "a FAIL that adds one failure counts as one" {
     == ["RUN 6 a s bad 1 8:0", "WAIT 5", "RUN 7 a s bad 1 8:0", "WAIT 5", "RUN 8 b t good 1 1:0"]
 }
 
-test "a dropped shot's counts go with it" {
+test "a dropped shot's tallies go with it" {
   var farm = farm_with_shot_put_off()
   for line in ["DROP a s", "SHOT a s 0 63 bad 2"] { expect farm.artist(line) == "OK" }
   expect farm.state.tallies.size() == 0
@@ -783,9 +783,9 @@ test "two machines don't wait for each other when one puts off the shot that it 
     ("m1", "NEXT bad", "WAIT 5"),
     ("m2", "NEXT good", "WAIT 5"),
     ("ann", "PRIORITY a 5 1 7", "OK"),
-    ("m2", "NEXT good", "WAIT 5"),  // m1 would take a's frames, so they're held for it.
+    ("m2", "NEXT good", "WAIT 5"),  // m1 would take a's frames, so they're reserved for it.
     ("ann", "PRIORITY b 5", "OK"),
-    ("m1", "NEXT bad", "WAIT 5"),  // It now passes them over for b's, which are held for m2.
+    ("m1", "NEXT bad", "WAIT 5"),  // It now passes them over for b's, which are reserved for m2.
     ("m2", "NEXT good", "RUN 6 a s bad 1 4:0"),
     ("m1", "NEXT bad", "RUN 7 b t good 1 2:0"),
   ])
@@ -884,7 +884,7 @@ test "a machine that can't be given the higher level gets the lower" {
   expect farm.send("m2", "NEXT") == "RUN 4 a s x 1 1:0"
 }
 
-test "a machine waits for a held frame, and isn't given one of a lower level" {
+test "a machine waits for a reserved frame, and isn't given one of a lower level" {
   var farm = farm_with_idle_machine()
   for line in ["SHOW b 1 1", "PRIORITY b 4", "SHOT b s 0 0 sea 1"] {
     expect farm.artist(line) == "OK"

@@ -159,8 +159,8 @@ pub fn Frame.release(edit self, run: RunId) {
 
 pub fn Frame.add_failure(edit self, machine: Str) { @failures.push(machine) }
 
-// Adds the two failures of a FAIL, or just one if there's no room for both.
-pub fn Frame.add_two_failures(edit self, machine: Str) {
+// A FAIL adds two failures, or just one if there's no room for both.
+pub fn Frame.add_failures_of_fail(edit self, machine: Str) {
   claim @has_fail_added(old self, machine)
   claim @bars(machine) or @is_set_aside()
 

@@ -21,7 +21,7 @@ type Step =
   | fail_next(Machine, Scene)           // It sends NEXT, and then fails the first frame.
   | crash(Machine, Scene)               // It sends NEXT twice.
   | beat(Machine)
-  | lose(Machine)
+  | leave(Machine)
   | recall(Machine)
   | recall_run(Machine, runs_ago: Age)  // It names one of the latest runs, whoever had it.
   | keep_crashing(Machine, Scene)       // It sends NEXT four times.
@@ -67,7 +67,7 @@ table Era      | offset: Int {
 type ViewCount = Int where 1 <= it <= 3
 type Age = Int where 0 <= it <= 3
 type Shortest = Int where 1 <= it <= 4
-type Seconds = Int where 10 <= it <= 200  // No scene is held for an idle machine for this long.
+type Seconds = Int where 10 <= it <= 200  // No idle machine reserves a scene for this long.
 
 data ModelShow { length: Int, view_count: Int, levels: List<Int> = List.filled(max_length, 5) }
 data ModelShot { show: ShowName, name: ShotName, first: Int, last: Int, scene: Scene }
@@ -95,14 +95,14 @@ fn ModelFrame.spacing(self) -> Int {
   [16, 8, 4, 2].first_where(each => @number % each == 0) else 1
 }
 
-// What a machine was last told. It keeps this after it's lost.
+// What a machine was last told. It keeps this after its run has ended.
 data Order {
   id: Text,
   shot: ModelShot,
   view_count: Int,
   revision: Int,
   numbers: List<Int>,
-  is_lost: Bool = false,
+  has_ended: Bool = false,
   timed_from: MonotonicTime?,
 }
 
@@ -148,7 +148,7 @@ fn Model.find_shot(self, show: ShowName, name: ShotName) -> ModelShot? {
 // Returns the order that a machine is working on.
 fn Model.run_of(self, machine: Machine) -> Order? {
   order = try @orders.get(machine)
-  if order.is_lost { none } else { order }
+  if order.has_ended { none } else { order }
 }
 
 fn Model.release(edit self, machine: Machine) {
@@ -156,7 +156,7 @@ fn Model.release(edit self, machine: Machine) {
     if frame.holder == machine { frame.holder = none }
   }
 
-  if edit @orders.get(machine) is some(order) { order.is_lost = true }
+  if edit @orders.get(machine) is some(order) { order.has_ended = true }
 }
 
 // Ends a run as a NEXT or a RECALL does.
@@ -647,7 +647,7 @@ fn Model.take_step(edit self, step: Step) {
       for _ in 0..2 { @next(machine, loaded) }
     }
     :beat(machine) => @beat(machine)
-    :lose(machine) => {
+    :leave(machine) => {
       expect @farm.send(machine.name, "LEAVE") == "OK"
       if not @unfinished(machine).is_empty() { @rests[machine] = @farm.now + 60s }
       @release(machine)
@@ -760,7 +760,7 @@ fn check_against_model(head_start: HeadStart, steps: [Step], era: Era = :small) 
     model.check_reports()
   }
 
-  for machine in Machine.all { model.take_step(:lose(machine)) }
+  for machine in Machine.all { model.take_step(:leave(machine)) }
   model.wait(60s)
   for frame in model.frames.filter(frame => model.level_of(frame) == 0) {
     model.take_step(:set_level(frame.shot.show, :low, frame.number, frame.number))

@@ -34,7 +34,7 @@ pub fn start_next(edit state: State, machine: Str, loaded: Name?, now: Monotonic
 
   // Give the others a chance at a frame that it has failed, before it tries again.
   if give_up(edit state, machine, now) { return none }
-  if state.machine(machine).left_work is some(left) and now - left < rest { return none }
+  if state.machine(machine).rest_began is some(left) and now - left < rest { return none }
 
   front = front_of_queue(state, machine, now) else {
     state.edit_machine(machine, idle => idle.idle_with = loaded)
@@ -42,7 +42,7 @@ pub fn start_next(edit state: State, machine: Str, loaded: Name?, now: Monotonic
   }
 
   shot_id = choose_shot(state, front.firsts, loaded, now) else {
-    // If it held a shot that it's passing over, two machines could wait for each other.
+    // If it reserved a shot that it's passing over, two machines could wait for each other.
     if not front.has_passed_over { state.edit_machine(machine, idle => idle.idle_with = loaded) }
     return none
   }
@@ -73,18 +73,19 @@ pub spec fn may_go_without(state: State, machine: Str, now: MonotonicTime) -> Bo
 }
 
 pub spec fn is_resting(state: State, machine: Str, now: MonotonicTime) -> Bool {
-  state.machines.row(machine)?.left_work is some(left) and now - left < 60s
+  state.machines.row(machine)?.rest_began is some(left) and now - left < 60s
 }
 
-// Whether nothing is waiting that the machine may be given, or else such a frame is held for an
-// idle machine.
+// Whether nothing is waiting that the machine may be given, or else such a frame is reserved for
+// an idle machine.
 spec fn has_no_work(state: State, machine: Str, now: MonotonicTime) -> Bool {
-  (every key: FrameKey { not state.may_give(machine, key) })
-    or any key: FrameKey { state.may_give(machine, key) and is_held(state, key, now) }
+  (every key: FrameKey { not state.may_give(machine, key) }) or any key: FrameKey {
+    state.may_give(machine, key) and is_reserved(state, key, now)
+  }
 }
 
 // Whether an idle machine has the frame's scene loaded, and may itself be given the frame.
-spec fn is_held(state: State, key: FrameKey, now: MonotonicTime) -> Bool {
+spec fn is_reserved(state: State, key: FrameKey, now: MonotonicTime) -> Bool {
   state.shots.row(key.0) is some(shot) and any machine: Text {
     is_idle_with(state, machine, shot.scene, now) and state.may_give(machine, key)
   }
@@ -137,7 +138,7 @@ fn choose_shot(state: State, firsts: [FrameKey], loaded: Name?, now: MonotonicTi
   claim if result is some(shot) {
     any first in firsts { first.0 == shot }
   } else {
-    every first in firsts { is_held(state, first, now) }
+    every first in firsts { is_reserved(state, first, now) }
   }
 
   var rendering = Map<Name, Int>()
@@ -164,7 +165,7 @@ fn idle_machines(state: State, now: MonotonicTime) -> Map<Name, List<Text>> {
     every name in names { is_idle_with(state, name, scene, now) }
   }
 
-  // An idle machine that has missed its next call no longer holds anyone up.
+  // An idle machine that has missed its next call no longer reserves its scene.
   var idle = Map<Name, List<Text>>()
   for row in state.machines.all() {
     other = row.value()
@@ -233,7 +234,7 @@ pub fn give_up(edit state: State, machine: Str, now: MonotonicTime) -> Bool {
 
   first = unfinished.min() else return false
   state.edit_frame((run.shot, first), frame => frame.add_failure(machine))
-  state.count_failures(machine, run.shot, 1, now)
+  state.add_to_tally(machine, run.shot, 1, now)
   true
 }
 
@@ -263,7 +264,7 @@ pub fn leave(edit state: State, machine: Str, now: MonotonicTime) {
   claim is_ended(old state, state, machine)
 
   if state.runs.get(machine) is some(run) and not frames_left(state, run).is_empty() {
-    state.edit_machine(machine, known => known.left_work = now)
+    state.edit_machine(machine, known => known.rest_began = now)
   }
 
   end(edit state, machine)
@@ -427,8 +428,8 @@ pub fn fail_frame(
   var frame = state.frame((run.shot, number))
   earlier = frame.failures.size
   frame.release(run.id)
-  frame.add_two_failures(machine)
-  state.count_failures(machine, run.shot, frame.failures.size - earlier, now)
+  frame.add_failures_of_fail(machine)
+  state.add_to_tally(machine, run.shot, frame.failures.size - earlier, now)
   state.frames.put((run.shot, number), frame)
   true
 }

@@ -66,8 +66,10 @@ fn Run.lists(self, key: FrameKey, frame: Frame) -> Bool {
 pub data Machine {
   heard: MonotonicTime,
   stopwatch: Stopwatch? = none,  // for its run, or its last one
-  idle_with: Name? = none,  // The scene that it has loaded, if its last call found no work.
-  left_work: MonotonicTime? = none,  // When its LEAVE last gave back an unfinished frame.
+  // The scene that it reserves, which its last call named. That call was a NEXT that found no work,
+  // and not one that gave up a run, came during a rest or passed over a shot that it puts off.
+  idle_with: Name? = none,
+  rest_began: MonotonicTime? = none,  // When its LEAVE last gave back an unfinished frame.
 }
 
 pub data State {

@@ -1,4 +1,5 @@
-// Counts each machine's failures in each shot, so that it can put off a shot that it keeps failing.
+// Keeps a tally of each machine's failures in each shot, so that it can put off a shot that it
+// keeps failing.
 part of state
 
 const failures_to_put_off = 10
@@ -15,13 +16,7 @@ pub fn State.puts_off(self, machine: Str, shot: ShotId, now: MonotonicTime) -> B
     and now - tally.latest < put_off_time
 }
 
-pub fn State.count_failures(
-  edit self,
-  machine: Str,
-  shot: ShotId,
-  added: Size,
-  now: MonotonicTime,
-) {
+pub fn State.add_to_tally(edit self, machine: Str, shot: ShotId, added: Size, now: MonotonicTime) {
   earlier = @tallies.get((shot, machine))?.failures else 0
   @tallies.put((shot, machine), Tally { failures: earlier + added, latest: now })
 }
