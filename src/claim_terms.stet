@@ -46,10 +46,6 @@ pub spec fn State.is_paused(self, key: FrameKey) -> Bool {
   @frames.row(key) is some(frame) and frame.is_paused()
 }
 
-spec fn State.is_in_lane(self, lane: Lane, key: FrameKey) -> Bool {
-  @frames.row(key) is some(frame) and frame.is_waiting() and frame.lane() == lane
-}
-
 // Whether the frame is waiting, and that machine may be given it.
 pub spec fn State.may_give(self, machine: Str, key: FrameKey) -> Bool {
   @frames.row(key) is some(frame) and frame.is_waiting() and not frame.bars(machine)

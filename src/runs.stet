@@ -6,6 +6,7 @@ import ./passes { Turn }
 import ./rejection { Rejection }
 import ./state { FrameKey, Run, State }
 import ./terms { FrameNumber, Name, RunId, ShotId, View }
+import ./waiting
 
 pub const poll_interval = 5s  // How soon a machine with nothing to do should ask again.
 const rest = 60s              // How long a machine gets no work after its LEAVE gives some back.
@@ -52,7 +53,12 @@ pub fn start_next(edit state: State, machine: Str, loaded: Name?, now: Monotonic
   length = pace.run_length(last_run, shot.scene, state.show(shot.show).view_count)
   stopwatch = Stopwatch { scene: shot.scene, started: now }
   state.edit_machine(machine, known => known.stopwatch = stopwatch)
-  assign(edit state, machine, shot_id, state.waiting_frames(machine, front.turn, shot_id, length))
+  assign(
+    edit state,
+    machine,
+    shot_id,
+    waiting.frames_of_shot(state, machine, front.turn, shot_id, length),
+  )
 }
 
 // A NEXT gives up a run that has an unfinished frame, and otherwise changes no frame's failures.
@@ -113,7 +119,7 @@ fn front_of_queue(state: State, machine: Str, now: MonotonicTime) -> Front? {
     every key: FrameKey { not state.may_give(machine, key) }
   }
 
-  earliest = try state.earliest_waiting_turn(machine)
+  earliest = try waiting.earliest_turn(state, machine)
   var has_passed_over = false
   for turn in earliest..passes.last_turn_of_level(earliest) + 1 {
     invariant every key: FrameKey {
@@ -122,14 +128,18 @@ fn front_of_queue(state: State, machine: Str, now: MonotonicTime) -> Front? {
       }
     }
 
-    waiting = state.waiting_shots(machine, turn)
-    firsts = waiting.filter(first => not state.puts_off(machine, first.0, now))
-    if firsts.size < waiting.size { has_passed_over = true }
+    all = waiting.firsts_of_shots(state, machine, turn)
+    firsts = all.filter(first => not state.puts_off(machine, first.0, now))
+    if firsts.size < all.size { has_passed_over = true }
     if not firsts.is_empty() { return Front { turn, firsts, has_passed_over } }
   }
 
   // It puts off every shot of this level, so they go in the usual order.
-  Front { turn: earliest, firsts: state.waiting_shots(machine, earliest), has_passed_over: false }
+  Front {
+    turn: earliest,
+    firsts: waiting.firsts_of_shots(state, machine, earliest),
+    has_passed_over: false,
+  }
 }
 
 fn choose_shot(state: State, firsts: [FrameKey], loaded: Name?, now: MonotonicTime) -> ShotId? {

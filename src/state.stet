@@ -32,7 +32,7 @@ pub type FrameKey = (ShotId, FrameNumber)
 // Where a frame waits, which is its Lane, its turn and its shot.
 pub type Place = (Bool, Text, Text, Turn, ShotId)
 
-fn place(lane: Lane, turn: Turn, shot: ShotId) -> Place { (lane.0, lane.1, lane.2, turn, shot) }
+pub fn place(lane: Lane, turn: Turn, shot: ShotId) -> Place { (lane.0, lane.1, lane.2, turn, shot) }
 
 // `waiting` is the queue. It's worked out from the rows, so no change can leave a frame out of it.
 pub data FrameIndexes {
@@ -280,218 +280,6 @@ pub fn State.failed_frames(self, shot: ShotId) -> List<FrameKey> {
   }
 
   @frames.all_with_key(it => it.failed, shot).keys()
-}
-
-// Returns the lanes whose frames the machine may be given.
-fn State.lanes_for(self, machine: Str) -> List<Lane> {
-  claim every lane in result { not frames.is_barred_from(lane, machine) }
-  claim every key: FrameKey {
-    if @may_give(machine, key) {
-      any lane in result { @is_in_lane(lane, key) }
-    }
-  }
-
-  var lanes = List<Lane>(), lane = frames.open_lane
-  loop {
-    invariant every key: FrameKey {
-      if @may_give(machine, key) {
-        (any each in lanes { @is_in_lane(each, key) })
-          or @is_in_lane(lane, key)
-          or any later: Lane { @is_in_lane(later, key) and comes_before(lane, later) }
-      }
-    }
-
-    if not frames.is_barred_from(lane, machine) { lanes.push(lane) }
-    lane = @lane_after(lane) else return lanes
-  }
-}
-
-spec fn comes_before(lane: Lane, later: Lane) -> Bool {
-  later.0 and (not lane.0 or (lane.1, lane.2) < (later.1, later.2))
-}
-
-// Returns the next lane that has a frame.
-fn State.lane_after(self, lane: Lane) -> Lane? {
-  claim every each: (Lane, FrameKey) {
-    if @is_in_lane(each.0, each.1) and comes_before(lane, each.0) {
-      result is some(next) and (next == each.0 or comes_before(next, each.0))
-    }
-  }
-
-  var rest = @frames.all_by(it => it.barring)
-  if lane.0 { rest = rest.after((lane.1, lane.2)) }
-  spec in_range = rest.plan.rows
-  found = rest.limit(1).keys().first()
-  prove if found is some(first) { @frames.row(first) is some(frame) and frame.lane().0 }
-  prove every each: (Lane, FrameKey) {
-    if @is_in_lane(each.0, each.1) and comes_before(lane, each.0) {
-      found is some(first)
-        and @frames.row(first) is some(frame)
-        and (frame.lane().1, frame.lane().2) <= (each.0.1, each.0.2)
-    }
-  } by {
-    prove @frames.rows_with(it => it.barring, (each.0.1, each.0.2)).get(each.1) is not none
-    prove in_range.get(each.1) is not none
-  }
-
-  @frame(try found).lane()
-}
-
-// Returns the earliest turn that has a frame waiting for the machine.
-pub fn State.earliest_waiting_turn(self, machine: Str) -> Turn? {
-  // No such frame is overlooked, or has an earlier turn than that.
-  claim every key: FrameKey {
-    if @may_give(machine, key) { result is some(turn) and turn <= @turn_of(key) }
-  }
-
-  // A frame is waiting in it.
-  claim if result is some(turn) {
-    any key: FrameKey { @may_give_in(turn, machine, key) }
-  }
-
-  @lanes_for(machine).filter_map(lane => @earliest_turn_in(lane)).min()
-}
-
-fn State.earliest_turn_in(self, lane: Lane) -> Turn? {
-  claim every key: FrameKey {
-    if @is_in_lane(lane, key) { result is some(turn) and turn <= @turn_of(key) }
-  }
-
-  claim if result is some(turn) {
-    any key: FrameKey { @is_in_lane(lane, key) and @turn_of(key) == turn }
-  }
-
-  prefix: store.Prefix<Place> = lane
-  prove every at: Place { prefix.covers(at) == ((at.0, at.1, at.2) == lane) }
-  queued = @frames.all_by(it => it.waiting).under(prefix)
-  spec in_range = queued.plan.rows
-  found = queued.limit(1).keys().first()
-  prove if found is some(first) { @is_in_lane(lane, first) }
-  prove every key: FrameKey {
-    if @is_in_lane(lane, key) { found is some(first) and @turn_of(first) <= @turn_of(key) }
-  } by {
-    prove @frames.rows_with(it => it.waiting, place(lane, @turn_of(key), key.0)).get(key)
-      is not none
-    prove in_range.get(key) is not none
-    prove found is not none
-    prove if found is some(first) {
-      place(lane, @turn_of(first), first.0) <= place(lane, @turn_of(key), key.0)
-    }
-  }
-
-  first = try found
-  passes.turn_of(@frame(first).level, first.1)
-}
-
-// Returns each shot's first frame that's waiting for the machine in a turn, oldest shot first.
-pub fn State.waiting_shots(self, machine: Str, turn: Turn) -> List<FrameKey> {
-  claim every key: FrameKey {
-    if @may_give_in(turn, machine, key) {
-      any first in result { first.0 == key.0 }
-    }
-  }
-
-  claim every first in result { @may_give_in(turn, machine, first) }
-
-  found = @lanes_for(machine).flat_map(lane => @waiting_shots_in(lane, turn))
-  prove every key: FrameKey {
-    if @may_give_in(turn, machine, key) {
-      any first in found { first.0 == key.0 }
-    }
-  }
-
-  var firsts = found.sorted()
-  firsts.dedup_by(first => first.0)
-  firsts
-}
-
-fn State.waiting_shots_in(self, lane: Lane, turn: Turn) -> List<FrameKey> {
-  claim every key: FrameKey {
-    if @is_in_lane(lane, key) and @turn_of(key) == turn {
-      any first in result { first.0 == key.0 }
-    }
-  }
-
-  claim every first in result { @is_in_lane(lane, first) and @turn_of(first) == turn }
-
-  var firsts = List<FrameKey>(), next = Int.min_value()
-  loop {
-    invariant every key: FrameKey {
-      if @is_in_lane(lane, key) and @turn_of(key) == turn and Int(key.0) < next {
-        any found in firsts { found.0 == key.0 }
-      }
-    }
-
-    first = @first_waiting(lane, turn, ShotId(next)) else return firsts
-    firsts.push(first)
-    next = Int(first.0) + 1  // This skips the rest of its frames.
-  }
-}
-
-fn State.first_waiting(self, lane: Lane, turn: Turn, lowest: ShotId) -> FrameKey? {
-  claim if result is some(first) { @is_in_lane(lane, first) and @turn_of(first) == turn }
-  claim every key: FrameKey {
-    if @is_in_lane(lane, key) and @turn_of(key) == turn and Int(key.0) >= Int(lowest) {
-      result is some(first) and Int(first.0) <= Int(key.0)
-    }
-  }
-
-  start: store.Prefix<Place> = place(lane, turn, lowest)
-  prefix: store.Prefix<Place> = (lane.0, lane.1, lane.2, turn)
-  prove every at: Place { prefix.covers(at) == (at == place(lane, turn, at.4)) }
-  rest = @frames.all_by(it => it.waiting).under(prefix).from(start)
-  spec in_range = rest.plan.rows
-  found = rest.limit(1).keys().first()
-  prove if found is some(first) { @is_waiting(first) }
-  prove if found is some(first) { @is_in_lane(lane, first) }
-  prove if found is some(first) { @turn_of(first) == turn }
-  prove every key: FrameKey {
-    if @is_in_lane(lane, key) and @turn_of(key) == turn and Int(key.0) >= Int(lowest) {
-      found is some(first) and Int(first.0) <= Int(key.0)
-    }
-  } by {
-    prove not start.follows(place(lane, turn, key.0))
-    prove @frames.rows_with(it => it.waiting, place(lane, turn, key.0)).get(key) is not none
-    prove in_range.get(key) is not none
-    prove found is not none
-    prove if found is some(first) { place(lane, turn, first.0) <= place(lane, turn, key.0) }
-  }
-
-  found
-}
-
-// Returns the first of a shot's frames that are waiting for the machine in a turn, up to any change
-// of revision.
-pub fn State.waiting_frames(
-  self,
-  machine: Str,
-  turn: Turn,
-  shot: ShotId,
-  limit: Size,
-) -> List<FrameNumber> {
-  claim every number in result {
-    @may_give_in(turn, machine, (shot, number))
-      and @frames.row((shot, number))?.revision == @frames.row((shot, result[0]))?.revision
-  }
-
-  found = @lanes_for(machine).flat_map(lane => @frames_at(lane, turn, shot, limit))
-  prove every number in found { @may_give_in(turn, machine, (shot, number)) }
-  numbers = found.sorted().first_items(limit)
-  revisions = numbers.map(number => @frame((shot, number)).revision)
-  numbers[..revisions.find_where(revision => revision != revisions[0]) else numbers.size]
-}
-
-fn State.frames_at(self, lane: Lane, turn: Turn, shot: ShotId, limit: Size) -> List<FrameNumber> {
-  claim every number in result {
-    @is_in_lane(lane, (shot, number)) and @turn_of((shot, number)) == turn
-  }
-
-  keys = @frames.all_with_key(it => it.waiting, place(lane, turn, shot)).limit(limit).keys()
-  prove every key in keys {
-    @is_in_lane(lane, key) and key.0 == shot and @turn_of(key) == turn
-  }
-
-  keys.map(key => key.1)
 }
 
 pub fn State.hear_from(edit self, name: Str, now: MonotonicTime) {
