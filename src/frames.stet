@@ -90,25 +90,28 @@ pub fn Frame.bars(self, machine: Str) -> Bool {
 }
 
 // Waiting frames that bar the same machines share a lane of the queue, so a machine can pass over
-// all of them at once. A lane says whether it bars any, and then has the first and last of their
-// names. A frame can't bar more than two before it's set aside.
-pub type Lane = (Bool, Text, Text)
+// all of them at once. A frame can't bar more than two before it's set aside, so the first and last
+// of their names are all of them.
+pub data Lane { has_bars: Bool, first_barred: Text, last_barred: Text }
 
-pub const open_lane: Lane = (false, "", "")
+pub Lane is Ordered
 
-pub fn is_barred_from(lane: Lane, machine: Str) -> Bool {
-  (has_bars, first, last) = lane
-  has_bars and (machine == first or machine == last)
+pub const open_lane = Lane { has_bars: false, first_barred: "", last_barred: "" }
+
+pub fn Lane.names(self) -> (Text, Text) { (@first_barred, @last_barred) }
+
+pub fn Lane.bars(self, machine: Str) -> Bool {
+  @has_bars and (machine == @first_barred or machine == @last_barred)
 }
 
 pub fn Frame.lane(self) -> Lane {
   claim if @is_waiting() {
-    every machine: Text { is_barred_from(result, machine) == @bars(machine) }
+    every machine: Text { result.bars(machine) == @bars(machine) }
   }
 
   barred = @failures.filter(name => @bars(name))
-  (some(first), some(last)) = (barred.min(), barred.max()) else return open_lane
-  (true, first, last)
+  (some(first_barred), some(last_barred)) = (barred.min(), barred.max()) else return open_lane
+  Lane { has_bars: true, first_barred, last_barred }
 }
 
 pub spec fn Frame.with_run(self, run: RunId?) -> Frame { Frame { ..self, run } }

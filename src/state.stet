@@ -29,10 +29,8 @@ pub ShotIndexes is store.Indexes<ShotId, Shot> {
 // A frame's number counts from the start of its show, and not of its shot.
 pub type FrameKey = (ShotId, FrameNumber)
 
-// Where a frame waits, which is its Lane, its turn and its shot.
-pub type Place = (Bool, Text, Text, Turn, ShotId)
-
-pub fn place(lane: Lane, turn: Turn, shot: ShotId) -> Place { (lane.0, lane.1, lane.2, turn, shot) }
+// Where a frame waits. It's a tuple so that a search can name just its lane, or its lane and turn.
+pub type Place = (Lane, Turn, ShotId)
 
 // `waiting` is the queue. It's worked out from the rows, so no change can leave a frame out of it.
 pub data FrameIndexes {
@@ -44,13 +42,14 @@ pub data FrameIndexes {
 
 pub FrameIndexes is store.Indexes<FrameKey, Frame> {
   fn add_keys(edit self, key: FrameKey, frame: Frame) {
+    (shot, number) = key
     if frame.is_waiting() {
-      (has_bars, first, last) = frame.lane()
-      @waiting.add((has_bars, first, last, passes.turn_of(frame.level, key.1), key.0))
-      if has_bars { @barring.add((first, last)) }
+      lane = frame.lane()
+      @waiting.add((lane, passes.turn_of(frame.level, number), shot))
+      if lane.has_bars { @barring.add(lane.names()) }
     }
 
-    if not frame.failures.is_empty() { @failed.add(key.0) }
+    if not frame.failures.is_empty() { @failed.add(shot) }
   }
 }
 

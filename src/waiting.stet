@@ -3,7 +3,7 @@
 import server/store
 import ./frames { Lane }
 import ./passes { Turn }
-import ./state { FrameKey, Place, place, State }
+import ./state { FrameKey, Place, State }
 import ./terms { FrameNumber, ShotId }
 
 // Returns the earliest turn that has a frame waiting for the machine.
@@ -69,7 +69,7 @@ pub fn frames_of_shot(
 
 // Returns the lanes whose frames the machine may be given.
 fn lanes_for(state: State, machine: Str) -> List<Lane> {
-  claim every lane in result { not frames.is_barred_from(lane, machine) }
+  claim every lane in result { not lane.bars(machine) }
   claim every key: FrameKey {
     if state.may_give(machine, key) {
       any lane in result { is_in_lane(state, lane, key) }
@@ -86,33 +86,43 @@ fn lanes_for(state: State, machine: Str) -> List<Lane> {
       }
     }
 
-    if not frames.is_barred_from(lane, machine) { lanes.push(lane) }
+    if not lane.bars(machine) { lanes.push(lane) }
     lane = lane_after(state, lane) else return lanes
   }
 }
 
 // Returns the next lane that has a frame.
 fn lane_after(state: State, lane: Lane) -> Lane? {
-  claim every each: (Lane, FrameKey) {
-    if is_in_lane(state, each.0, each.1) and comes_before(lane, each.0) {
-      result is some(next) and (next == each.0 or comes_before(next, each.0))
+  claim every later: Lane {
+    every key: FrameKey {
+      if is_in_lane(state, later, key) and comes_before(lane, later) {
+        result is some(next) and (next == later or comes_before(next, later))
+      }
     }
   }
 
   var rest = state.frames.all_by(it => it.barring)
-  if lane.0 { rest = rest.after((lane.1, lane.2)) }
+  start: store.Prefix<(Text, Text)> = lane.names()
+  prove every names: (Text, Text) { start.covers(names) == (names == lane.names()) }
+  prove every names: (Text, Text) { start.follows(names) == (names < lane.names()) }
+  if lane.has_bars { rest = rest.after(start) }
   spec in_range = rest.plan.rows
   found = rest.limit(1).keys().first()
-  prove if found is some(first) { state.frames.row(first) is some(frame) and frame.lane().0 }
-  prove every each: (Lane, FrameKey) {
-    if is_in_lane(state, each.0, each.1) and comes_before(lane, each.0) {
-      found is some(first)
-        and state.frames.row(first) is some(frame)
-        and (frame.lane().1, frame.lane().2) <= (each.0.1, each.0.2)
+  prove if found is some(first) {
+    state.frames.row(first) is some(frame) and frame.lane().has_bars
+  }
+
+  prove every later: Lane {
+    every key: FrameKey {
+      if is_in_lane(state, later, key) and comes_before(lane, later) {
+        found is some(first)
+          and state.frames.row(first) is some(frame)
+          and frame.lane().names() <= later.names()
+      }
     }
   } by {
-    prove state.frames.rows_with(it => it.barring, (each.0.1, each.0.2)).get(each.1) is not none
-    prove in_range.get(each.1) is not none
+    prove state.frames.rows_with(it => it.barring, later.names()).get(key) is not none
+    prove in_range.get(key) is not none
   }
 
   state.frame(try found).lane()
@@ -130,7 +140,7 @@ fn earliest_turn_in(state: State, lane: Lane) -> Turn? {
   }
 
   prefix: store.Prefix<Place> = lane
-  prove every at: Place { prefix.covers(at) == ((at.0, at.1, at.2) == lane) }
+  prove every at: Place { prefix.covers(at) == (at.0 == lane) }
   queued = state.frames.all_by(it => it.waiting).under(prefix)
   spec in_range = queued.plan.rows
   found = queued.limit(1).keys().first()
@@ -140,13 +150,10 @@ fn earliest_turn_in(state: State, lane: Lane) -> Turn? {
       found is some(first) and state.turn_of(first) <= state.turn_of(key)
     }
   } by {
-    prove state.frames.rows_with(it => it.waiting, place(lane, state.turn_of(key), key.0)).get(key)
-      is not none
+    prove state.frames.rows_with(it => it.waiting, place_of(state, lane, key)).get(key) is not none
     prove in_range.get(key) is not none
     prove found is not none
-    prove if found is some(first) {
-      place(lane, state.turn_of(first), first.0) <= place(lane, state.turn_of(key), key.0)
-    }
+    prove if found is some(first) { place_of(state, lane, first) <= place_of(state, lane, key) }
   }
 
   first = try found
@@ -189,9 +196,9 @@ fn first_from(state: State, lane: Lane, turn: Turn, lowest: ShotId) -> FrameKey?
     }
   }
 
-  start: store.Prefix<Place> = place(lane, turn, lowest)
-  prefix: store.Prefix<Place> = (lane.0, lane.1, lane.2, turn)
-  prove every at: Place { prefix.covers(at) == (at == place(lane, turn, at.4)) }
+  start: store.Prefix<Place> = (lane, turn, lowest)
+  prefix: store.Prefix<Place> = (lane, turn)
+  prove every at: Place { prefix.covers(at) == (at == (lane, turn, at.2)) }
   rest = state.frames.all_by(it => it.waiting).under(prefix).from(start)
   spec in_range = rest.plan.rows
   found = rest.limit(1).keys().first()
@@ -203,11 +210,11 @@ fn first_from(state: State, lane: Lane, turn: Turn, lowest: ShotId) -> FrameKey?
       found is some(first) and Int(first.0) <= Int(key.0)
     }
   } by {
-    prove not start.follows(place(lane, turn, key.0))
-    prove state.frames.rows_with(it => it.waiting, place(lane, turn, key.0)).get(key) is not none
+    prove not start.follows(place_of(state, lane, key))
+    prove state.frames.rows_with(it => it.waiting, place_of(state, lane, key)).get(key) is not none
     prove in_range.get(key) is not none
     prove found is not none
-    prove if found is some(first) { place(lane, turn, first.0) <= place(lane, turn, key.0) }
+    prove if found is some(first) { place_of(state, lane, first) <= place_of(state, lane, key) }
   }
 
   found
@@ -218,7 +225,7 @@ fn frames_at(state: State, lane: Lane, turn: Turn, shot: ShotId, limit: Size) ->
     is_in_lane(state, lane, (shot, number)) and state.turn_of((shot, number)) == turn
   }
 
-  keys = state.frames.all_with_key(it => it.waiting, place(lane, turn, shot)).limit(limit).keys()
+  keys = state.frames.all_with_key(it => it.waiting, (lane, turn, shot)).limit(limit).keys()
   prove every key in keys {
     is_in_lane(state, lane, key) and key.0 == shot and state.turn_of(key) == turn
   }
@@ -232,6 +239,11 @@ spec fn is_in_lane(state: State, lane: Lane, key: FrameKey) -> Bool {
   state.frames.row(key) is some(frame) and frame.is_waiting() and frame.lane() == lane
 }
 
+// The open lane is first, and the others go by their names.
 spec fn comes_before(lane: Lane, later: Lane) -> Bool {
-  later.0 and (not lane.0 or (lane.1, lane.2) < (later.1, later.2))
+  later.has_bars and (not lane.has_bars or lane.names() < later.names())
+}
+
+spec fn place_of(state: State, lane: Lane, key: FrameKey) -> Place {
+  (lane, state.turn_of(key), key.0)
 }
