@@ -1,4 +1,5 @@
 // Carries out each command on a State, and words its reply. Nothing here waits.
+import ./next_work
 import ./protocol { ArtistCommand, MachineCommand, views_text }
 import ./rejection { Rejection }
 import ./runs
@@ -307,7 +308,7 @@ spec fn fails_own_frame(
     and state.is_out_with(machine, key)
 }
 
-fn wait_reply() -> Text { "WAIT {runs.poll_interval.seconds()}" }
+fn wait_reply() -> Text { "WAIT {next_work.poll_interval.seconds()}" }
 
 // Lists the views that the run has yet to confirm.
 fn describe_run(state: State, run: Run) -> Text {

@@ -1,15 +1,14 @@
-// Hands frames out to machines, and takes their views in. A machine has at most one run.
-import ./affinity { Offer }
+// The life of a run: how it starts, takes in views and failures, and ends. A machine has at most
+// one run. next_work.stet chooses what goes in it.
 import ./eta
+import ./next_work
 import ./pace { Stopwatch }
-import ./passes { Turn }
 import ./rejection { Rejection }
 import ./state { FrameKey, Run, State }
 import ./terms { FrameNumber, Name, RunId, ShotId, View }
 import ./waiting
 
-pub const poll_interval = 5s  // How soon a machine with nothing to do should ask again.
-const rest = 60s              // How long a machine gets no work after its LEAVE gives some back.
+const rest = 60s  // How long a machine gets no work after its LEAVE gives some back.
 
 // Ends the machine's last run, and starts another unless the machine has to wait.
 pub fn start_next(edit state: State, machine: Str, loaded: Name?, now: MonotonicTime) -> Run? {
@@ -37,28 +36,22 @@ pub fn start_next(edit state: State, machine: Str, loaded: Name?, now: Monotonic
   if give_up(edit state, machine, now) { return none }
   if state.machine(machine).rest_began is some(left) and now - left < rest { return none }
 
-  front = front_of_queue(state, machine, now) else {
-    state.edit_machine(machine, idle => idle.idle_with = loaded)
-    return none
-  }
+  match next_work.choose(state, machine, loaded, now) {
+    :work(shot_id, turn) => {
+      shot = state.shot(shot_id)
+      last_run = state.machine(machine).stopwatch
+      length = pace.run_length(last_run, shot.scene, state.show(shot.show).view_count)
+      numbers = waiting.frames_of_shot(state, machine, turn, shot_id, length)
 
-  shot_id = choose_shot(state, front.firsts, loaded, now) else {
-    // If it reserved a shot that it's passing over, two machines could wait for each other.
-    if not front.has_passed_over { state.edit_machine(machine, idle => idle.idle_with = loaded) }
-    return none
+      stopwatch = Stopwatch { scene: shot.scene, started: now }
+      state.edit_machine(machine, known => known.stopwatch = stopwatch)
+      assign(edit state, machine, shot_id, numbers)
+    }
+    :wait(reserved_scene) => {
+      state.edit_machine(machine, known => known.idle_with = reserved_scene)
+      none
+    }
   }
-
-  shot = state.shot(shot_id)
-  last_run = state.machine(machine).stopwatch
-  length = pace.run_length(last_run, shot.scene, state.show(shot.show).view_count)
-  stopwatch = Stopwatch { scene: shot.scene, started: now }
-  state.edit_machine(machine, known => known.stopwatch = stopwatch)
-  assign(
-    edit state,
-    machine,
-    shot_id,
-    waiting.frames_of_shot(state, machine, front.turn, shot_id, length),
-  )
 }
 
 // A NEXT gives up a run that has an unfinished frame, and otherwise changes no frame's failures.
@@ -75,116 +68,11 @@ pub spec fn counts_failure_of_next(before: State, after: State, machine: Str) ->
 pub spec fn may_go_without(state: State, machine: Str, now: MonotonicTime) -> Bool {
   (any key: FrameKey { state.is_out_with(machine, key) })
     or is_resting(state, machine, now)
-    or has_no_work(state, machine, now)
+    or next_work.has_no_work(state, machine, now)
 }
 
 pub spec fn is_resting(state: State, machine: Str, now: MonotonicTime) -> Bool {
   state.machines.row(machine)?.rest_began is some(left) and now - left < 60s
-}
-
-// Whether nothing is waiting that the machine may be given, or else such a frame is reserved for
-// an idle machine.
-spec fn has_no_work(state: State, machine: Str, now: MonotonicTime) -> Bool {
-  (every key: FrameKey { not state.may_give(machine, key) }) or any key: FrameKey {
-    state.may_give(machine, key) and is_reserved(state, key, now)
-  }
-}
-
-// Whether an idle machine has the frame's scene loaded, and may itself be given the frame.
-spec fn is_reserved(state: State, key: FrameKey, now: MonotonicTime) -> Bool {
-  state.shots.row(key.0) is some(shot) and any machine: Text {
-    is_idle_with(state, machine, shot.scene, now) and state.may_give(machine, key)
-  }
-}
-
-spec fn is_idle_with(state: State, machine: Str, scene: Name, now: MonotonicTime) -> Bool {
-  state.machines.row(machine) is some(idle) and idle.idle_with == scene and now - idle.heard < 10s
-}
-
-// The shots whose turn has come for a machine.
-data Front {
-  turn: Turn,
-  firsts: List<FrameKey>,  // The first frame that each would give it, oldest shot first.
-  has_passed_over: Bool,   // A shot that it puts off has a frame of this turn or an earlier one.
-}
-
-fn front_of_queue(state: State, machine: Str, now: MonotonicTime) -> Front? {
-  claim if result is some(front) {
-    not front.firsts.is_empty() and every first in front.firsts {
-      state.may_give_in(front.turn, machine, first) and every other: FrameKey {
-        not state.may_give(machine, other) or not state.outranks(other, first, machine, now)
-      }
-    }
-  } else {
-    every key: FrameKey { not state.may_give(machine, key) }
-  }
-
-  earliest = try waiting.earliest_turn(state, machine)
-  var has_passed_over = false
-  for turn in earliest..passes.last_turn_of_level(earliest) + 1 {
-    invariant every key: FrameKey {
-      if state.may_give(machine, key) and state.turn_of(key) < turn {
-        state.is_put_off(machine, key.0, now)
-      }
-    }
-
-    all = waiting.firsts_of_shots(state, machine, turn)
-    firsts = all.filter(first => not state.puts_off(machine, first.0, now))
-    if firsts.size < all.size { has_passed_over = true }
-    if not firsts.is_empty() { return Front { turn, firsts, has_passed_over } }
-  }
-
-  // It puts off every shot of this level, so they go in the usual order.
-  Front {
-    turn: earliest,
-    firsts: waiting.firsts_of_shots(state, machine, earliest),
-    has_passed_over: false,
-  }
-}
-
-fn choose_shot(state: State, firsts: [FrameKey], loaded: Name?, now: MonotonicTime) -> ShotId? {
-  proved require every first in firsts { state.is_waiting(first) }
-
-  claim if result is some(shot) {
-    any first in firsts { first.0 == shot }
-  } else {
-    every first in firsts { is_reserved(state, first, now) }
-  }
-
-  var rendering = Map<Name, Int>()
-  for row in state.runs.all() { rendering.increment(state.shot(row.value().shot).scene) }
-
-  idle = idle_machines(state, now)
-  offers = firsts.map(first => {
-    scene = state.shot(first.0).scene
-    Offer {
-      shot: first.0,
-      scene,
-      is_reserved: idle.get(scene) is some(names)
-        and names.any(name => not state.frame(first).bars(name)),
-      machines_on_scene: rendering.get(scene) else 0,
-    }
-  })
-
-  offers[try affinity.choose(offers, loaded)].shot
-}
-
-// Returns the names of the idle machines, by the scene that they have loaded.
-fn idle_machines(state: State, now: MonotonicTime) -> Map<Name, List<Text>> {
-  claim every scene, names in result {
-    every name in names { is_idle_with(state, name, scene, now) }
-  }
-
-  // An idle machine that has missed its next call no longer reserves its scene.
-  var idle = Map<Name, List<Text>>()
-  for row in state.machines.all() {
-    other = row.value()
-    if other.idle_with is some(scene) and now - other.heard < poll_interval * 2 {
-      idle.get_or_insert(scene, []).push(row.key())
-    }
-  }
-
-  idle
 }
 
 fn assign(edit state: State, machine: Str, shot: ShotId, numbers: List<FrameNumber>) -> Run {
