@@ -1,5 +1,7 @@
 // The life of a run: how it starts, takes in views and failures, and ends. A machine has at most
 // one run. next_work.stet chooses what goes in it.
+part run_terms
+
 import ./eta
 import ./next_work
 import ./pace { Stopwatch }
@@ -9,6 +11,8 @@ import ./terms { FrameNumber, Name, RunId, ShotId, View }
 import ./waiting
 
 const rest = 60s  // How long a machine gets no work after its LEAVE gives some back.
+
+// ## Starting a run
 
 // Ends the machine's last run, and starts another unless the machine has to wait.
 pub fn start_next(edit state: State, machine: Str, loaded: Name?, now: MonotonicTime) -> Run? {
@@ -54,27 +58,6 @@ pub fn start_next(edit state: State, machine: Str, loaded: Name?, now: Monotonic
   }
 }
 
-// A NEXT gives up a run that has an unfinished frame, and otherwise changes no frame's failures.
-pub spec fn counts_failure_of_next(before: State, after: State, machine: Str) -> Bool {
-  if any key: FrameKey { before.is_out_with(machine, key) } {
-    is_given_up(before, after, machine)
-  } else {
-    every key: FrameKey { after.has_failures_of(before, key) }
-  }
-}
-
-// A machine is only told to wait if it's giving up a frame or resting, or if there's no work to be
-// had.
-pub spec fn may_go_without(state: State, machine: Str, now: MonotonicTime) -> Bool {
-  (any key: FrameKey { state.is_out_with(machine, key) })
-    or is_resting(state, machine, now)
-    or next_work.has_no_work(state, machine, now)
-}
-
-pub spec fn is_resting(state: State, machine: Str, now: MonotonicTime) -> Bool {
-  state.machines.row(machine)?.rest_began is some(left) and now - left < 60s
-}
-
 fn assign(edit state: State, machine: Str, shot: ShotId, numbers: List<FrameNumber>) -> Run {
   proved require every number in numbers {
     state.frames.row((shot, number))?.revision == state.frames.row((shot, numbers[0]))?.revision
@@ -116,101 +99,7 @@ fn mark(edit state: State, shot: ShotId, numbers: [FrameNumber], id: RunId) {
   for number in numbers { state.edit_frame((shot, number), frame => frame.assign(id)) }
 }
 
-// Ends the machine's run, and gives its first unfinished frame a failure. Returns whether there was
-// such a frame.
-pub fn give_up(edit state: State, machine: Str, now: MonotonicTime) -> Bool {
-  claim state.keeps_work_of(old state) and state.has_views_of(old state)
-  claim if (old state).is_valid() { state.is_valid() }
-
-  claim is_given_up(old state, state, machine)
-  claim state.tallies_new_failures(old state, machine, now)
-  claim result == any key: FrameKey { (old state).is_out_with(machine, key) }
-
-  run = state.runs.get(machine) else return false
-  unfinished = frames_left(state, run)
-  end(edit state, machine)
-
-  first = unfinished.min() else return false
-  state.edit_frame((run.shot, first), frame => frame.add_failure(machine))
-  state.add_to_tally(machine, run.shot, 1, now)
-  true
-}
-
-// Whether the run has ended as in `is_ended`, except that its first unfinished frame has one more
-// failure, under the machine's name.
-pub spec fn is_given_up(before: State, after: State, machine: Str) -> Bool {
-  after.runs.row(machine) is none
-    and after.runs.differs_only_at(before.runs, machine)
-    and every key: FrameKey {
-      if before.frames.row(key) is some(was) and before.is_out_with(machine, key) {
-        after.frames.row(key) is some(now)
-          and if before.has_earlier_frame(machine, key) {
-            now == was.with_run(none)
-          } else {
-            now.is_failed_once_more(was.with_run(none), machine)
-          }
-      } else {
-        after.frames.row(key) == before.frames.row(key)
-      }
-    }
-}
-
-// A machine that gives back work may be sick, so it rests while the others take that work.
-pub fn leave(edit state: State, machine: Str, now: MonotonicTime) {
-  claim state.keeps_work_of(old state)
-  claim if (old state).is_valid() { state.is_valid() }
-  claim is_ended(old state, state, machine)
-
-  if state.runs.get(machine) is some(run) and not frames_left(state, run).is_empty() {
-    state.edit_machine(machine, known => known.rest_began = now)
-  }
-
-  end(edit state, machine)
-}
-
-// Puts what the machine hasn't confirmed back in the queue.
-pub fn end(edit state: State, machine: Str) {
-  claim state.keeps_work_of(old state)
-  claim if (old state).is_valid() { state.is_valid() }
-
-  claim is_ended(old state, state, machine)
-
-  run = state.runs.get(machine) else return
-  release(edit state, run, frames_left(state, run))
-  state.runs.remove(machine)
-}
-
-// Whether the machine now has no run, its unfinished frames are waiting with the views that they
-// had, and no other run or frame is touched.
-pub spec fn is_ended(before: State, after: State, machine: Str) -> Bool {
-  after.runs.row(machine) is none
-    and after.runs.differs_only_at(before.runs, machine)
-    and every key: FrameKey {
-      if before.frames.row(key) is some(frame) and before.is_out_with(machine, key) {
-        after.frames.row(key) == frame.with_run(none)
-      } else {
-        after.frames.row(key) == before.frames.row(key)
-      }
-    }
-}
-
-fn release(edit state: State, run: Run, numbers: [FrameNumber]) {
-  claim state.keeps_work_of(old state)
-  claim every key: FrameKey {
-    if key.0 == run.shot
-        and numbers.has(key.1)
-        and (old state).frames.row(key) is some(frame)
-        and frame.run == run.id {
-      state.frames.row(key) == frame.with_run(none)
-    } else {
-      state.frames.row(key) == (old state).frames.row(key)
-    }
-  }
-
-  for number in numbers {
-    state.edit_frame((run.shot, number), frame => frame.release(run.id))
-  }
-}
+// ## Working through a run
 
 // Returns the run that a machine says it's working on. If it's overdue, it keeps only the frame
 // that it has reached.
@@ -242,27 +131,6 @@ pub fn check_in(edit state: State, machine: Str, id: RunId, now: MonotonicTime) 
   }
 
   run
-}
-
-// Whether the machine's run is ten minutes old, and has an unfinished frame before this one.
-pub spec fn is_too_late_for(state: State, machine: Str, key: FrameKey, now: MonotonicTime) -> Bool {
-  state.machines.row(machine)?.stopwatch is some(stopwatch)
-    and now - stopwatch.started >= 10m
-    and state.has_earlier_frame(machine, key)
-}
-
-// Whether the machine had the frame but was too late for it, and it has only been taken back.
-pub spec fn is_taken_as_overdue(
-  before: State,
-  after: State,
-  machine: Str,
-  key: FrameKey,
-  now: MonotonicTime,
-) -> Bool {
-  is_too_late_for(before, machine, key, now)
-    and before.is_out_with(machine, key)
-    and before.frames.row(key) is some(frame)
-    and after.frames.row(key) == frame.with_run(none)
 }
 
 // Returns false if the frame has been taken from the run, so that the view doesn't count.
@@ -332,14 +200,6 @@ pub fn fail_frame(
   true
 }
 
-// Whether the frame has left its run with the failures of a FAIL, and can't go to that machine.
-pub spec fn has_fail_added(before: State, after: State, machine: Str, key: FrameKey) -> Bool {
-  before.frames.row(key) is some(was)
-    and after.frames.row(key) is some(now)
-    and now.has_fail_added(was.with_run(none), machine)
-    and not after.may_give(machine, key)
-}
-
 // Returns the frames that the run still has, and that still need a view.
 pub fn frames_left(state: State, run: Run) -> List<FrameNumber> {
   claim every number: FrameNumber {
@@ -354,4 +214,69 @@ pub fn frames_left(state: State, run: Run) -> List<FrameNumber> {
     frame = state.frame((run.shot, number))
     frame.run == run.id and not frame.is_ready()
   })
+}
+
+// ## Ending a run
+
+// Ends the machine's run, and gives its first unfinished frame a failure. Returns whether there was
+// such a frame.
+pub fn give_up(edit state: State, machine: Str, now: MonotonicTime) -> Bool {
+  claim state.keeps_work_of(old state) and state.has_views_of(old state)
+  claim if (old state).is_valid() { state.is_valid() }
+
+  claim is_given_up(old state, state, machine)
+  claim state.tallies_new_failures(old state, machine, now)
+  claim result == any key: FrameKey { (old state).is_out_with(machine, key) }
+
+  run = state.runs.get(machine) else return false
+  unfinished = frames_left(state, run)
+  end(edit state, machine)
+
+  first = unfinished.min() else return false
+  state.edit_frame((run.shot, first), frame => frame.add_failure(machine))
+  state.add_to_tally(machine, run.shot, 1, now)
+  true
+}
+
+// A machine that gives back work may be sick, so it rests while the others take that work.
+pub fn leave(edit state: State, machine: Str, now: MonotonicTime) {
+  claim state.keeps_work_of(old state)
+  claim if (old state).is_valid() { state.is_valid() }
+  claim is_ended(old state, state, machine)
+
+  if state.runs.get(machine) is some(run) and not frames_left(state, run).is_empty() {
+    state.edit_machine(machine, known => known.rest_began = now)
+  }
+
+  end(edit state, machine)
+}
+
+// Puts what the machine hasn't confirmed back in the queue.
+pub fn end(edit state: State, machine: Str) {
+  claim state.keeps_work_of(old state)
+  claim if (old state).is_valid() { state.is_valid() }
+
+  claim is_ended(old state, state, machine)
+
+  run = state.runs.get(machine) else return
+  release(edit state, run, frames_left(state, run))
+  state.runs.remove(machine)
+}
+
+fn release(edit state: State, run: Run, numbers: [FrameNumber]) {
+  claim state.keeps_work_of(old state)
+  claim every key: FrameKey {
+    if key.0 == run.shot
+        and numbers.has(key.1)
+        and (old state).frames.row(key) is some(frame)
+        and frame.run == run.id {
+      state.frames.row(key) == frame.with_run(none)
+    } else {
+      state.frames.row(key) == (old state).frames.row(key)
+    }
+  }
+
+  for number in numbers {
+    state.edit_frame((run.shot, number), frame => frame.release(run.id))
+  }
 }
