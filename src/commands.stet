@@ -1,7 +1,6 @@
 // Carries out each command on a State, and words its reply. Nothing here waits.
 import ./next_work
 import ./protocol { ArtistCommand, MachineCommand, views_text }
-import ./rejection { Rejection }
 import ./runs
 import ./shows
 import ./state { FrameKey, Run, State }
@@ -106,9 +105,7 @@ pub fn run_for_artist(edit state: State, command: ArtistCommand, now: MonotonicT
       "OK"
     }
     :recall(machine, named) => {
-      if named is some(id) and state.runs.get(machine)?.id != id { fail Rejection.gone }
-      if not state.runs.has(machine) { fail Rejection.missing }
-      _ = runs.give_up(edit state, machine, now)
+      runs.recall(edit state, machine, named, now)
       "OK"
     }
     :retry(show, shot) => "OK {shows.retry_shot(edit state, show, shot)}"

@@ -238,6 +238,13 @@ pub fn give_up(edit state: State, machine: Str, now: MonotonicTime) -> Bool {
   true
 }
 
+// Takes back the machine's run, which has to be the one that's named, if any is.
+pub fn recall(edit state: State, machine: Str, named: RunId?, now: MonotonicTime) {
+  if named is some(id) and state.runs.get(machine)?.id != id { fail Rejection.gone }
+  if not state.runs.has(machine) { fail Rejection.missing }
+  _ = give_up(edit state, machine, now)
+}
+
 // A machine that gives back work may be sick, so it rests while the others take that work.
 pub fn leave(edit state: State, machine: Str, now: MonotonicTime) {
   claim state.keeps_work_of(old state)
