@@ -101,7 +101,7 @@ pub spec fn State.hands_out_in_order(self, before: State) -> Bool {
           and before.may_give(machine, key)
           and @machines.row(machine) is some(caller)
           and every other: FrameKey {
-            not @may_give(machine, other) or not @outranks(other, key, machine, caller.heard)
+            not @may_give(machine, other) or not @outranks(other, key, machine, caller.last_call)
           }
       }
     }
@@ -156,7 +156,7 @@ pub spec fn State.clears_tallies_of(self, before: State, show: Name, name: Name)
 // Whether nothing that's known of any machine has changed, but this one's stopwatch and idleness.
 pub spec fn State.keeps_times_of(self, before: State, machine: Str) -> Bool {
   @machines.differs_only_at(before.machines, machine)
-    and @machines.row(machine)?.heard == before.machines.row(machine)?.heard
+    and @machines.row(machine)?.last_call == before.machines.row(machine)?.last_call
     and @machines.row(machine)?.rest_began == before.machines.row(machine)?.rest_began
 }
 

@@ -65,7 +65,7 @@ pub fn run_for_machine(
   claim only_next_or_fail_blames(command, old state, state, machine)           // rules 7, 11
   claim machine_is_obeyed(command, old state, state, machine, now, succeeds)   // the command's own
 
-  state.hear_from(machine, now)
+  state.note_call(machine, now)
   match command {
     :next(loaded) => {
       run = runs.start_next(edit state, machine, loaded, now) else return wait_reply()

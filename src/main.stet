@@ -8,12 +8,13 @@ import tasks
 import server/listener
 import server/saved_state
 import ./sign_in { Roster }
+import ./silence
 import ./state { database }
 import ./talk
-import ./watchdog
 
-// Every change is a signed-in caller's request or the watchdog's, so their claims cover them all.
-claim never uses saved_state.Database.change except [talk.respond, watchdog.requeue_if_lost]
+// Every change is a signed-in caller's request or the end of a silent machine's run, so their
+// claims cover them all.
+claim never uses saved_state.Database.change except [talk.respond, silence.requeue_if_lost]
 claim never uses talk.respond except [talk.handle_connection]
 
 data Options is cli.Cli {
@@ -28,7 +29,7 @@ fn serve(address: net.Address, roster: Roster) {
     port => Console.line("listening on {address.line_with_port(port)}"),
     connection => talk.handle_connection(edit connection, roster),
     talk.send_goodbye,
-    background: watchdog.watch,
+    background: silence.watch,
   )
   if not has_listened { tasks.quit(1) }
 }

@@ -98,7 +98,7 @@ fn idle_machines(state: State, now: MonotonicTime) -> Map<Name, List<Text>> {
   var idle = Map<Name, List<Text>>()
   for row in state.machines.all() {
     other = row.value()
-    if other.idle_with is some(scene) and now - other.heard < poll_interval * 2 {
+    if other.idle_with is some(scene) and now - other.last_call < poll_interval * 2 {
       idle.get_or_insert(scene, []).push(row.key())
     }
   }
@@ -124,5 +124,7 @@ spec fn is_reserved(state: State, key: FrameKey, now: MonotonicTime) -> Bool {
 }
 
 spec fn is_idle_with(state: State, machine: Str, scene: Name, now: MonotonicTime) -> Bool {
-  state.machines.row(machine) is some(idle) and idle.idle_with == scene and now - idle.heard < 10s
+  state.machines.row(machine) is some(idle)
+    and idle.idle_with == scene
+    and now - idle.last_call < 10s
 }

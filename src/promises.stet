@@ -310,7 +310,7 @@ spec fn machine_keeps_times(
   gives_back_work = command is :leave and any key: FrameKey { before.is_out_with(machine, key) }
 
   after.machines.differs_only_at(before.machines, machine)
-    and after.machines.row(machine)?.heard == now
+    and after.machines.row(machine)?.last_call == now
     and after.machines.row(machine)?.rest_began
       == if gives_back_work { some(now) } else { before.machines.row(machine)?.rest_began }
 }

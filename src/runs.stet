@@ -16,7 +16,7 @@ const rest = 60s  // How long a machine gets no work after its LEAVE gives some 
 
 // Ends the machine's last run, and starts another unless the machine has to wait.
 pub fn start_next(edit state: State, machine: Str, loaded: Name?, now: MonotonicTime) -> Run? {
-  proved require state.machines.row(machine)?.heard == now
+  proved require state.machines.row(machine)?.last_call == now
 
   claim state.keeps_work_of(old state) and state.has_views_of(old state)
   claim if (old state).is_valid() { state.is_valid() and state.spares_others(old state, machine) }

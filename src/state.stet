@@ -63,7 +63,7 @@ fn Run.lists(self, key: FrameKey, frame: Frame) -> Bool {
 
 // What's known of a machine that has called since the server started.
 pub data Machine {
-  heard: MonotonicTime,
+  last_call: MonotonicTime,      // When its latest accepted command was carried out.
   stopwatch: Stopwatch? = none,  // for its run, or its last one
   // The scene that it reserves, which its last call named. That call was a NEXT that found no work,
   // and not one that gave up a run, came during a rest or passed over a shot that it puts off.
@@ -281,13 +281,13 @@ pub fn State.failed_frames(self, shot: ShotId) -> List<FrameKey> {
   @frames.all_with_key(it => it.failed, shot).keys()
 }
 
-pub fn State.hear_from(edit self, name: Str, now: MonotonicTime) {
-  known = @machines.get(name) else Machine { heard: now }
-  @machines.put(name, Machine { ..known, heard: now, idle_with: none })
+pub fn State.note_call(edit self, name: Str, now: MonotonicTime) {
+  known = @machines.get(name) else Machine { last_call: now }
+  @machines.put(name, Machine { ..known, last_call: now, idle_with: none })
 }
 
 pub fn State.machine(self, name: Str) -> Machine {
-  @machines.get(name) else panic("each call begins with `hear_from`")
+  @machines.get(name) else panic("each call begins with `note_call`")
 }
 
 pub fn State.edit_machine(edit self, name: Str, make_edit: fn(edit Machine)) {

@@ -12,7 +12,7 @@ fn is_allowed(make_edit: fn(edit State)) -> Bool {
   shot = Shot { show: "orion", name: "a", span: Span { first: 0, last: 1 }, scene: "sky" }
   shows.add_shot(edit before, shot, 5)
   now = Clock.monotonic()
-  before.hear_from("m0", now)
+  before.note_call("m0", now)
   run = runs.start_next(edit before, "m0", none, now) else panic("a frame is waiting")
   expect runs.confirm(edit before, "m0", run, 0, 0, now)
 

@@ -6,12 +6,12 @@ import net
 import server/listener
 import server/rules
 import server/saved_state
-import ./calls { Calls }
 import ./commands
 import ./protocol
 import ./queries
 import ./rejection { Rejection }
 import ./sign_in { Caller, Roster }
+import ./silence { Calls }
 import ./state { database }
 
 const max_line_size = 1_024
@@ -29,7 +29,7 @@ pub const options: listener.Options = listener.Options {
 
 pub fn handle_connection(edit connection: listener.Connection, roster: Roster) {
   // Nothing runs before a sign-in, or for anyone but the caller who signed in.
-  claim before respond(_, asker, _, _) {
+  claim before respond(_, asker, _) {
     last Roster.identify(_, _, _) returned found and found == asker
   }
 
@@ -39,15 +39,15 @@ pub fn handle_connection(edit connection: listener.Connection, roster: Roster) {
     roster.identify(connection.socket, first_line) else return connection.send("ERR denied\n")
   connection.send("OK\n")
 
-  var owes_reply = false  // A request has broken a machine's silence, and its reply isn't sent yet.
+  var outbox = silence.Outbox()
   loop {
     connection.mark_idle()  // A shutdown doesn't wait for a connection that is between requests.
     line = connection.read_line(max_line_size)
-    reply = respond(edit connection, caller, line, edit owes_reply) catch e {
+    reply = respond(edit connection, caller, line) catch e {
       match e {
         // The client may be speaking another protocol, so its later lines mustn't run as commands.
         Rejection(:unknown) => return connection.send("ERR unknown\n")
-        Rejection(reason) => "ERR {reason.name}"
+        Rejection(reason) => Reply { text: "ERR {reason.name}" }
         listener.EndReason(reason) => fail reason
         error.Error(failure) => {
           Log.line("can't save a change: {failure}")
@@ -56,25 +56,21 @@ pub fn handle_connection(edit connection: listener.Connection, roster: Roster) {
       }
     }
 
-    connection.send("{reply}\n")
-
-    // `send` holds a reply back for the requests behind it, and that wait isn't silence either.
-    if owes_reply and caller is :machine(name) { Calls.break_silence(name, Clock.monotonic()) }
-    if not connection.buffered().has('\n') { owes_reply = false }
+    connection.send("{reply.text}\n")
+    if caller is :machine(name) {
+      outbox.note_reply(name, reply.breaks_silence, is_held_back: connection.buffered().has('\n'))
+    }
   }
 }
 
-fn respond(
-  edit connection: listener.Connection,
-  caller: Caller,
-  line: [u8],
-  edit owes_reply: Bool,
-) -> Text {
+data Reply { text: Text, breaks_silence: Bool = false }
+
+fn respond(edit connection: listener.Connection, caller: Caller, line: [u8]) -> Reply {
   // Only an artist's commands run as an artist's, and a machine only acts under its own name.
   claim before commands.run_for_artist(_, _, _) { caller is :artist(_) }
   claim before commands.run_for_machine(_, name, _, _) { caller is :machine(own) and own == name }
 
-  // The watchdog knows of a machine's call before that call waits for its change.
+  // A machine's call is noted before it waits for its change.
   claim before saved_state.Database.change(_, _, _) {
     caller is :artist(_) or Calls.begin(_, _) returned _
   }
@@ -86,29 +82,29 @@ fn respond(
       // A report may read a whole show, so other connections take turns with it.
       state = database.state()
       now = Clock.monotonic()
-      cores.compute(() => queries.answer(state, query, now)) else fail listener.EndReason.aborted
+      text = cores.compute(() => queries.answer(state, query, now))
+      Reply { text: text else fail listener.EndReason.aborted }
     }
     :artist(command) => {
       if caller is not :artist(_) { fail Rejection.denied }
-      database.change(
+      text = database.change(
         rules.no_caller(),
         (state, _) => commands.run_for_artist(edit state, command, Clock.monotonic()),
       )
+
+      Reply { text }
     }
     :machine(command) => {
       :machine(name) = caller else fail Rejection.denied
       call = Calls.begin(name, Clock.monotonic())
-      reply = database.change(
-        rules.no_caller(),
-        (state, _) => commands.run_for_machine(edit state, name, command, Clock.monotonic()),
-      ) catch error.Error(failure) {
-        call.break_silence()
-        fail failure
-      }
+      text = call.answer(() => {
+        database.change(
+          rules.no_caller(),
+          (state, _) => commands.run_for_machine(edit state, name, command, Clock.monotonic()),
+        )
+      })
 
-      call.break_silence()
-      owes_reply = true
-      reply
+      Reply { text, breaks_silence: true }
     }
   }
 }

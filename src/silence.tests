@@ -1,13 +1,13 @@
 // Calls that overlap a check, which in a scene only happens behind a backlog.
 
-// Makes a check every five seconds, and returns whether each excused m0. It has had no reply.
+// Makes a check every five seconds, and returns whether m0 kept its run at each. It's never heard.
 fn check_with(each_wait: [Duration?]) -> List<Bool> {
-  var callers = Callers {}, now = MonotonicTime.distant_past() + 1h
+  var log = CallLog {}, now = MonotonicTime.distant_past() + 1h
   each_wait.map(waited => {
     now += 5s
-    edit caller = callers.by_name.get_or_insert("m0", Caller {})
-    caller.waiting = if waited is some(time) { [now - time] } else { [] }
-    callers.excuses("m0", now - 2m, now)
+    edit contact = log.by_machine.get_or_insert("m0", Contact {})
+    contact.waiting = if waited is some(time) { [now - time] } else { [] }
+    log.may_keep_run("m0", now - 2m, now)
   })
 }
 
