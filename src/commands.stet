@@ -59,7 +59,9 @@ pub fn run_for_machine(
   claim state.keeps_work_of(old state)                                         // rules 2, 7
   claim if (old state).is_valid() { state.spares_others(old state, machine) }  // rule 7
   claim state.hands_out_in_order(old state)                                    // rule 5
-  claim machine_keeps_times(command, old state, state, machine, now)           // rules 5, 12
+  claim state.machines.row(machine)?.last_call == now                          // rules 5, 12
+  claim state.machines.differs_only_at((old state).machines, machine)          // rule 7
+  claim only_leave_starts_rest(command, old state, state, machine, now)        // rule 4
   claim machine_keeps_tallies(command, old state, state, machine, now)         // rule 5
   claim only_done_confirms(command, old state, state, machine)                 // rules 1, 7
   claim only_next_or_fail_blames(command, old state, state, machine)           // rules 7, 11

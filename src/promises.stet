@@ -298,19 +298,19 @@ spec fn gains_view(before: State, after: State, shot: ShotId) -> Bool {
   }
 }
 
-// Rules 5 and 12 go by the time of the call, which is noted for this machine alone. Just a LEAVE
-// that gives back an unfinished frame starts a rest, and nothing else changes one.
-spec fn machine_keeps_times(
+// Rule 4: a sick machine mustn't keep a frame from the others. So a LEAVE that gives back an
+// unfinished frame starts a rest, and nothing else starts or changes one.
+spec fn only_leave_starts_rest(
   command: MachineCommand,
   before: State,
   after: State,
   machine: Str,
   now: MonotonicTime,
 ) -> Bool {
-  gives_back_work = command is :leave and any key: FrameKey { before.is_out_with(machine, key) }
-
-  after.machines.differs_only_at(before.machines, machine)
-    and after.machines.row(machine)?.last_call == now
-    and after.machines.row(machine)?.rest_began
-      == if gives_back_work { some(now) } else { before.machines.row(machine)?.rest_began }
+  after.machines.row(machine)?.rest_began
+    == if command is :leave and any key: FrameKey { before.is_out_with(machine, key) } {
+      some(now)
+    } else {
+      before.machines.row(machine)?.rest_began
+    }
 }
