@@ -25,12 +25,22 @@ There are none.
 - Repeating a `SHOW` or a `SHOT` gives `ERR exists`, and repeating a `DROP` gives `ERR missing`.
 
 ### Handing out work
+- A level belongs to the show's frame number, whether or not a shot has it. It outlasts edits, dropped shots and restarts, and goes with a dropped show. A new run's frames all have one level, and runs that are already out carry on when it changes.
+- A frame that's paused or set aside holds up nothing, and a machine with two failures on a frame is given work as if that frame weren't waiting.
+- An idle machine's reservation keeps a shot from a caller only if it may itself be given the first frame that this caller would get from the shot.
+- A machine that's told to wait while it's passing over a shot that it puts off reserves no scene, or two machines could each wait for the other.
+- A resting machine's `NEXT` gets `WAIT 5`. A `LEAVE` that gives back no frame neither starts nor changes a rest, and a restart forgets it.
 - If all the frames whose turn has come are reserved for idle machines, the caller is told to wait, even though frames of a lower level, or of a shot that it puts off, are waiting.
 - A scene counts as loaded by its name, whatever the revision or the show.
 - Ties between shots go to the one that was submitted first.
 - A machine that sends `NEXT` with frames unfinished is told to wait, so that another can take them.
 - A run outlasts the `DONE` or `FAIL` of its last frame, so repeating that `FAIL` gives `STALE 0`. The `WAIT 5` that a `FAIL` gets reserves no scene.
 - Speeds aren't saved, so after a restart each machine's first new run is one frame. A run that was already out has ten minutes from its machine's next call.
+
+### Failures
+- A `FAIL` gives one failure, and not two, if the frame has four already, or if the second would be that machine's third and fewer than three machines have failed the frame.
+- Nothing but a `FAIL`, a `NEXT`, a `RECALL` or silence gives a failure. Failures survive a restart, and go with a dropped shot. A frame that's set aside keeps its views.
+- Every machine's tally for a shot returns to 0 on an `EDIT` that requeues any of it, its `RETRY` or `DROP`, or a restart.
 
 ### Silence
 - A machine breaks its silence with a `NEXT`, `DONE`, `FAIL`, `BEAT` or `LEAVE` that's accepted or gets `ERR down`, and its two minutes start from the reply. A report or any other refusal doesn't count.
