@@ -9,7 +9,7 @@ There are none.
 3. An edit never touches a frame outside its range.
 4. No frame is out with two machines at once, and none is forgotten. Each is ready, out with one machine, waiting (even if it's put off), paused, or set aside and listed by `FAILED`. A paused frame is never handed out, and waits again once its level is raised.
 5. No machine is handed a frame while one that it may be given waits at a higher level, or at the same level and more widely spaced. The one exception is that within a level, the shots that a machine puts off go after all the others, and then in that same order.
-6. The reports can be trusted. The preview is complete and no finer pass's is, and a stretch has no frame that isn't ready.
+6. The reports can be trusted. The preview is complete and no finer one is, and a stretch has no frame that isn't ready.
 7. Only an artist changes a show, and only the machine that has a frame confirms its views or can `FAIL` it.
 8. A frame that keeps failing never stops the other frames, and the failures of two machines alone never set a frame aside.
 9. A `RECALL` that names a run touches no other run.
